@@ -1,0 +1,69 @@
+// These tests run the real server on a simulated network, disk and clock.
+import json
+import server/access_test { Customer }
+import server/request_search
+import server/scenarios { Reply, TestClient, anonymous, as_user, day, kill, start, wait }
+
+fn with_server(scene: fn()) { scenarios.run(main, scene) }
+
+fn sign_up(name: Str) -> TestClient {
+  as_user(name).with_login(anonymous().post("/join", "name={name}&password={name}+password", :form))
+}
+
+fn log_in(name: Str) -> TestClient {
+  as_user(name)
+    .with_login(anonymous().post("/login", "name={name}&password={name}+password", :form))
+}
+
+fn open_mill(player: TestClient, name: Str) -> Reply {
+  player.post("/mill", json.object().put("name", name).finish())
+}
+
+// Signs up a player, whose mill has their name.
+fn new_player(name: Str) -> TestClient {
+  player = sign_up(name)
+  expect open_mill(player, name).status() == 201
+  player
+}
+
+test "a player has one mill, with a name of its own, and it survives a crash" with scenarios {
+  with_server(() => {
+    (ann, bo) = (new_player("ann"), sign_up("bo"))
+    kill()
+    start([])
+    expect ann.get("/mill").text_at("name") == "ann"
+    expect bo.get("/mill").text_at("error") == "no_mill"
+    expect open_mill(ann, "Second").text_at("error") == "has_mill"
+    expect open_mill(bo, " ANN").text_at("error") == "name_taken"
+    for name in ["", " ", "a\nb", "a".repeat(41)] { expect open_mill(bo, name).status() == 400 }
+    expect open_mill(anonymous(), "Ghost").status() == 401
+  })
+}
+
+test "an old session needs the password to delete the account, which frees the mill's name"
+    with scenarios {
+  with_server(() => {
+    ann = new_player("ann")
+    wait(day)
+    expect ann.delete("/me").status() == 403
+    expect ann.call("DELETE", "/me", `{"password":"ann password"}`).status() == 204
+    wait(1m)
+    expect open_mill(sign_up("bo"), "ann").status() == 201
+  })
+}
+
+// The next two tests find each route by themselves. If one of them can't make a request work, send
+// that route one here.
+fn set_up_customer(name: Str) -> Customer {
+  (owner, spare) = (new_player(name), log_in(name))
+  Customer { people: [owner], leavers: [(spare, spare.new_request("POST", "/logout", ""))] }
+}
+
+test "each route keeps rivals apart" with scenarios {
+  set_time_limit(5m)
+  access_test.run(with_server, set_up_customer)
+}
+
+test "no sequence of requests breaks a rule" (seed: request_search.Seed) with scenarios {
+  request_search.run(with_server, seed, set_up_customer)
+}

@@ -1,0 +1,39 @@
+// The stored data, and the rules that every change to it has to pass.
+import unicode
+import server/saved_state { Tx }
+import server/store
+import ./mill { Mill }
+
+// A week closes for every mill in one change, which this keeps short.
+pub const max_mills = 200
+
+pub data MillIndexes { name: store.Index<Text> }
+
+pub MillIndexes is store.Indexes<Text, Mill> {
+  fn add_keys(edit self, _owner: Text, mill: Mill) { @name.add_unique(unicode.name_key(mill.name)) }
+}
+
+pub type State {
+  pub mills: store.Table<Text, Mill, store.InMemory, MillIndexes> = store.Table(),  // by owner
+}
+
+pub State is store.Tables
+
+pub const database = saved_state.Database<State>.new()
+
+// Closes a removed member's mill. The library calls it as that member.
+pub fn State.remove_member(edit self, edit tx: Tx, _member_id: Str) {
+  State { mills: _ } = self  // A new table won't compile until it's listed here.
+  @mills.remove(tx.user_id)
+}
+
+pub State is saved_state.Stored {
+  keeps_members = true
+
+  fn rules(before: State, after: State, edit tx: Tx) {
+    State { mills } = after  // A new table won't compile until it's listed here.
+
+    only_own_mill = mills.all_changes(before.mills, (owner, _, _) => owner == tx.user_id)
+    tx.guard_rule("a player can change only their own mill", only_own_mill)
+  }
+}

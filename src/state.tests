@@ -1,0 +1,18 @@
+// These tests break each rule in `State.rules` on purpose. The routes never do, so nothing else
+// would notice if a rule were weakened or removed.
+
+// Returns whether the rules let `user_id` make this edit, in a region where Ann has a mill.
+fn is_allowed(user_id: Str, make_edit: fn(edit State)) -> Bool {
+  var before = State {}
+  before.mills.insert("ann", Mill { name: "Ann's" })
+  var after = copy before, tx = saved_state.fake_tx(user_id, Moment.epoch())
+  make_edit(edit after)
+  saved_state.run_rules(before, after, edit tx)
+  tx.broken_rule is none
+}
+
+test "a player can change only their own mill" {
+  expect is_allowed("ann", state => state.mills.remove("ann"))
+  expect not is_allowed("bo", state => state.mills.remove("ann"))
+  expect not is_allowed("bo", state => state.mills.put("cy", Mill { name: "Cy's" }))
+}
