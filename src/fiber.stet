@@ -39,6 +39,12 @@ pub fn Fiber.plus(self, other: Fiber) -> Fiber {
   Fiber { by_length: arrays.filled_by(i => @by_length[i] + other.by_length[i]) }
 }
 
+pub fn Fiber.minus(self, other: Fiber) -> Fiber {
+  claim every i in 0..lengths { result.by_length[i] == @by_length[i] - other.by_length[i] }
+
+  Fiber { by_length: arrays.filled_by(i => @by_length[i] - other.by_length[i]) }
+}
+
 // Takes `part / whole` of each length, rounded down.
 pub fn Fiber.share(self, part: Int, whole: Int) -> Fiber {
   require 0 <= part, 0 < whole

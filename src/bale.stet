@@ -1,0 +1,60 @@
+// Bales of wastepaper and of fresh pulp.
+import ./fiber { Fiber, lengths }
+
+// Every bale weighs this much, so its water and dirt are paid for in place of fiber.
+pub const bale_kg = 500
+
+pub type Crowns = Int
+pub type Brightness = Int where 0 <= it <= 100
+
+// The price is a bale's usual one.
+pub table Grade | is_fresh_pulp: Bool | price: Crowns {
+  boxes         | false               | 80
+  news          | false               | 70
+  office        | false               | 130
+  kraft         | true                | 320
+  bleached      | true                | 380
+}
+
+// The parts of a bale that aren't fiber.
+pub type ImpurityKg = Int where 0 <= it <= 200
+pub data Impurities { water_kg: ImpurityKg, dirt_kg: ImpurityKg }
+
+pub fn Impurities.room_for_fiber(self) -> Int { bale_kg - @water_kg - @dirt_kg }
+
+// What's really in a bale. The rest of its weight is water.
+pub data Bale { fiber: Fiber, dirt_kg: ImpurityKg, brightness: Brightness }
+  where fiber.kg() + dirt_kg <= bale_kg
+
+pub fn Bale.water_kg(self) -> Int { bale_kg - @fiber.kg() - @dirt_kg }
+
+// Returns a bale whose lengths are in the same proportions as those of `mix`.
+pub fn press(mix: Fiber, brightness: Brightness, impurities: Impurities) -> Bale {
+  require mix.kg() > 0
+
+  fiber = mix.share(impurities.room_for_fiber(), mix.kg())
+  Bale { fiber, dirt_kg: impurities.dirt_kg, brightness }
+}
+
+// Presses as many bales as `part` kilograms of the pile will fill, and takes them out of it.
+// Returns one of them and their number, or none if that wouldn't fill one.
+pub fn press_from(
+  edit pile: Fiber,
+  part: Int,
+  brightness: Brightness,
+  impurities: Impurities,
+) -> (Bale, Int)? {
+  require 0 <= part <= pile.kg()
+  claim if result is none { pile == old pile }
+  claim if result is some((bale, count)) {
+    count > 0 and every i in 0..lengths {
+      pile.by_length[i] + count * bale.fiber.by_length[i] == (old pile).by_length[i]
+    }
+  }
+
+  count = part / impurities.room_for_fiber()
+  if count == 0 { return none }
+  bale = press(pile, brightness, impurities)
+  pile = pile.minus(bale.fiber.share(count, 1))
+  (bale, count)
+}
