@@ -10,11 +10,13 @@ import server/members
 import server/saved_state
 import ./accounts
 import ./mill_routes
+import ./region_routes
 import ./state { database }
 
 fn add_routes(edit router: http.Router<Text>) {
   accounts.add_routes(edit router)
   mill_routes.add_routes(edit router)
+  region_routes.add_routes(edit router)
   router.health("/healthz", () => true)
 }
 

@@ -52,6 +52,20 @@ test "an old session needs the password to delete the account, which frees the m
   })
 }
 
+test "the market shows a lot's label, and not its water or dirt" with scenarios {
+  with_server(() => {
+    ann = new_player("ann")
+    market = ann.get("/market")
+    expect market.json_at("lots.0")
+      == `{"lot":"1-boxes-town","grade":"boxes","dealer":"town","fiber_mm":1.95,"fines_percent":3,`
+        + `"strength":67,"brightness":28,"price":80,"bales_left":16}`
+    expect market.int_at("lots.size") == 5 and market.text_at("lots.3.lot") == "kraft"
+
+    region = ann.get("/region")
+    expect region.int_at("fiber_kg.stock") == region.int_at("fiber_kg.opening")
+  })
+}
+
 // The next two tests find each route by themselves. If one of them can't make a request work, send
 // that route one here.
 fn set_up_customer(name: Str) -> Customer {
@@ -61,7 +75,7 @@ fn set_up_customer(name: Str) -> Customer {
 
 test "each route keeps rivals apart" with scenarios {
   set_time_limit(5m)
-  access_test.run(with_server, set_up_customer)
+  access_test.run(with_server, set_up_customer, [:shared("/market"), :shared("/region")])
 }
 
 test "no sequence of requests breaks a rule" (seed: request_search.Seed) with scenarios {

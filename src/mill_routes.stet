@@ -1,6 +1,7 @@
 // The routes by which a player runs their own mill.
 import error
 import json { Json }
+import random { Rng }
 import server/http { Created, Reply, Request, Response, SignedIn }
 import server/verbs { Verbs }
 import ./mill { Mill, MillName }
@@ -23,7 +24,9 @@ fn open_mill(caller: SignedIn<Text>, request: Request, new: NewMill) -> Response
       fail error.conflict("another mill has that name", "name_taken")
     }
 
+    var rng = new_rng()
     state.mills.insert(tx.user_id, mill)
+    state.region.make_room_for(state.mills.size(), edit rng)
     Created(MillView { name: new.name }).respond()
   })
 }
@@ -35,3 +38,6 @@ fn show_mill(caller: SignedIn<Text>, request: Request) -> MillView {
 fn mill_of(state: State, owner: Str) -> Mill {
   state.mills.get(owner) else fail error.new(404, "you haven't opened a mill", "no_mill")
 }
+
+// Players mustn't be able to predict a lot's water and dirt, so each change gets a new seed.
+fn new_rng() -> Rng { random.new(Random.below(Int.max_value())) }

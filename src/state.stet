@@ -3,6 +3,7 @@ import unicode
 import server/saved_state { Tx }
 import server/store
 import ./mill { Mill }
+import ./region { Region }
 
 // A week closes for every mill in one change, which this keeps short.
 pub const max_mills = 200
@@ -14,6 +15,7 @@ pub MillIndexes is store.Indexes<Text, Mill> {
 }
 
 pub type State {
+  pub region: Region = Region {},
   pub mills: store.Table<Text, Mill, store.InMemory, MillIndexes> = store.Table(),  // by owner
 }
 
@@ -23,7 +25,7 @@ pub const database = saved_state.Database<State>.new()
 
 // Closes a removed member's mill. The library calls it as that member.
 pub fn State.remove_member(edit self, edit tx: Tx, _member_id: Str) {
-  State { mills: _ } = self  // A new table won't compile until it's listed here.
+  State { region: _, mills: _ } = self  // A new table won't compile until it's listed here.
   @mills.remove(tx.user_id)
 }
 
@@ -31,9 +33,12 @@ pub State is saved_state.Stored {
   keeps_members = true
 
   fn rules(before: State, after: State, edit tx: Tx) {
-    State { mills } = after  // A new table won't compile until it's listed here.
+    State { region, mills } = after  // A new table won't compile until it's listed here.
 
     only_own_mill = mills.all_changes(before.mills, (owner, _, _) => owner == tx.user_id)
     tx.guard_rule("a player can change only their own mill", only_own_mill)
+
+    fiber_adds_up = region.kg_at_mills() == before.region.kg_at_mills()
+    tx.guard_rule("no fiber appears or vanishes", fiber_adds_up)
   }
 }

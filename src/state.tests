@@ -16,3 +16,8 @@ test "a player can change only their own mill" {
   expect not is_allowed("bo", state => state.mills.remove("ann"))
   expect not is_allowed("bo", state => state.mills.put("cy", Mill { name: "Cy's" }))
 }
+
+test "no fiber appears or vanishes" {
+  expect not is_allowed("ann", state => state.region.pulp_kg += 1)
+  expect not is_allowed("ann", state => state.region.waste_kg += 1)
+}

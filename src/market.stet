@@ -1,0 +1,50 @@
+// The wastepaper that's for sale, which all of the mills share.
+import random { Rng }
+import ./bale { Brightness, Crowns, Grade }
+import ./fiber { Fiber }
+import ./lot { Dealer, Label, Lot }
+
+pub type BalesLeft = Int where 0 <= it <= 1_000_000
+
+// `price` is for one bale, and `week` is when the lot came on the market.
+pub data Offer { lot: Lot, bales: BalesLeft, price: Crowns, week: Int }
+
+pub fn Offer.fiber_kg(self) -> Int { @bales * @lot.bale.fiber.kg() }
+
+pub data Market { offers: List<Offer> = [] }
+
+pub fn Market.fiber_kg(self) -> Int { @offers.sum(offer => offer.fiber_kg()) }
+
+// A dealer has at most one new lot of each grade in a week, so this is unique.
+pub fn lot_id(week: Int, grade: Grade, dealer: Dealer) -> Text {
+  "{week}-{grade.name}-{dealer.name}"
+}
+
+// The wastepaper that a mill's town already has when the mill opens.
+pub data TownPaper { grade: Grade, bales: Int, mix: Fiber, brightness: Brightness }
+
+pub const town_paper: List<TownPaper> = [
+  TownPaper { grade: :boxes, bales: 16, mix: percents([10, 35, 30, 15, 7, 3]), brightness: 28 },
+  TownPaper { grade: :news, bales: 12, mix: percents([0, 5, 30, 35, 22, 8]), brightness: 55 },
+  TownPaper { grade: :office, bales: 12, mix: percents([0, 25, 40, 22, 10, 3]), brightness: 78 },
+]
+
+fn percents(by_length: [fiber.Kg; fiber.lengths]) -> Fiber { Fiber { by_length } }
+
+// Puts a town's bales on sale, and returns the kilograms of fiber in them. If the town dealer has
+// a lot of that grade from this week, they join it, so the market stays short enough to read.
+pub fn Market.add_town_bales(edit self, paper: TownPaper, week: Int, edit rng: Rng) -> Int {
+  claim @fiber_kg() == (old self).fiber_kg() + result
+
+  id = lot_id(week, paper.grade, :town)
+  if @offers.find_where(offer => offer.lot.label.id == id) is some(at) {
+    @offers[at].bales += paper.bales
+    return paper.bales * @offers[at].lot.bale.fiber.kg()
+  }
+
+  label = Label(id, paper.grade, :town, paper.mix, paper.brightness)
+  lot = Lot(label, Dealer.town.draw_impurities(edit rng))
+  offer = Offer { lot, bales: paper.bales, price: paper.grade.price, week }
+  @offers.push(offer)
+  offer.fiber_kg()
+}

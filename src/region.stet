@@ -1,0 +1,34 @@
+// All that the mills share, and the account of where the region's fiber is.
+import random { Rng }
+import ./market { Market }
+
+pub data Region {
+  week: Int = 1,
+  market: Market = Market {},
+  towns: Int = 0,
+
+  // The kilograms of fiber that have ever entered the region,
+  opening_kg: Int = 0,
+  pulp_kg: Int = 0,
+
+  // and those that are out of use for good.
+  sludge_kg: Int = 0,
+  waste_kg: Int = 0,
+}
+
+// The fiber that has entered and that the region doesn't hold, which has to be in the mills' yards.
+pub fn Region.kg_at_mills(self) -> Int {
+  @opening_kg + @pulp_kg - @market.fiber_kg() - @sludge_kg - @waste_kg
+}
+
+// Each mill has a town, whose wastepaper joins the supply, so that the supply suits any number of
+// players. A mill that replaces one that closed gets its town, so reopening adds no fiber.
+pub fn Region.make_room_for(edit self, mills: Int, edit rng: Rng) {
+  claim @kg_at_mills() == (old self).kg_at_mills()
+
+  if mills <= @towns { return }
+  @towns += 1
+  for paper in market.town_paper {
+    @opening_kg += @market.add_town_bales(paper, @week, edit rng)
+  }
+}

@@ -1,0 +1,55 @@
+// The routes that show what all of the mills share.
+import format
+import json { Json }
+import server/http { Request, SignedIn }
+import server/verbs { Verbs }
+import ./bale { Crowns }
+import ./lot
+import ./state { database }
+import ./views { LabelView }
+
+pub fn add_routes(edit router: http.Router<Text>) {
+  router.read("GET /market", show_market)
+  router.read("GET /region", show_region)
+}
+
+// `bales_left` is left out for fresh pulp, which never runs out.
+data OfferView { label: format.Flat<LabelView>, price: Crowns, bales_left: Int? }
+data MarketView is Json { week: Int, lots: List<OfferView> }
+
+fn show_market(_: SignedIn<Text>, request: Request) -> MarketView {
+  database.read(request, state => {
+    wastepaper = state.region.market.offers.map(offer => OfferView {
+      label: format.Flat(LabelView(offer.lot.label)),
+      price: offer.price,
+      bales_left: offer.bales,
+    })
+
+    pulp = lot.pulps.map(pulp => OfferView {
+      label: format.Flat(LabelView(pulp.label)),
+      price: pulp.label.grade.price,
+      bales_left: none,
+    })
+
+    MarketView { week: state.region.week, lots: wastepaper + pulp }
+  })
+}
+
+// The first two add up to the same as the rest.
+data FiberAccount { opening: Int, fresh_pulp: Int, stock: Int, sludge: Int, waste: Int }
+data RegionView is Json { week: Int, fiber_kg: FiberAccount }
+
+fn show_region(_: SignedIn<Text>, request: Request) -> RegionView {
+  database.read(request, state => {
+    region = state.region
+    fiber_kg = FiberAccount {
+      opening: region.opening_kg,
+      fresh_pulp: region.pulp_kg,
+      stock: region.market.fiber_kg(),
+      sludge: region.sludge_kg,
+      waste: region.waste_kg,
+    }
+
+    RegionView { week: region.week, fiber_kg }
+  })
+}
