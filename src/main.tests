@@ -1,5 +1,6 @@
 // These tests run the real server on a simulated network, disk and clock.
 import json
+import tasks
 import server/access_test { Customer }
 import server/request_search
 import server/scenarios { Reply, TestClient, anonymous, as_user, day, kill, start, wait }
@@ -66,10 +67,69 @@ test "the market shows a lot's label, and not its water or dirt" with scenarios 
   })
 }
 
+fn buy(player: TestClient, lot: Str, bales: Int) -> Reply {
+  player.post("/purchases", json.object().put("lot", lot).put("bales", bales).finish())
+}
+
+fn expect_fiber_adds_up(player: TestClient) {
+  region = player.get("/region")
+  expect ["opening", "fresh_pulp"].sum(part => region.int_at("fiber_kg.{part}"))
+    == ["stock", "sludge", "waste"].sum(part => region.int_at("fiber_kg.{part}"))
+}
+
+test "when rivals race for the last bales, only those who get them pay" with scenarios {
+  with_server(() => {
+    rivals = [new_player("ann"), new_player("bo"), new_player("cy")]
+    replies = simulate(only: [], () => tasks.map_index(3, i => buy(rivals[i], "1-boxes-town", 20)))
+    expect replies.count(reply => reply.status() == 201) == 2
+    for i, rival in rivals {
+      bales = if replies[i].status() == 201 { 20 } else { 0 }
+      expect bales == 20 or replies[i].text_at("error") == "sold_out"
+      expect rival.get("/mill").int_at("yard_room") == 80 - bales
+      expect rival.get("/mill").int_at("spent_this_week.bales") == 80 * bales
+    }
+
+    expect rivals[0].get("/market").int_at("lots.0.bales_left") == 8
+    expect_fiber_adds_up(rivals[0])
+  })
+}
+
+fn buy_once(player: TestClient, i: Int) -> Reply {
+  buy(player.with_header("idempotency-key", "key-{i}"), "1-news-town", 2)
+}
+
+test "whatever fails, an acknowledged purchase is kept and a retry isn't charged twice"
+    with scenarios {
+  with_server(() => {
+    ann = new_player("ann")
+    replies = simulate(() => tasks.map_index(2, i => buy_once(ann, i)))
+    acknowledged = replies.count(reply => reply.end is :status(201))
+    expect ann.get("/mill").int_at("yard_room") <= 80 - 2 * acknowledged
+
+    for i in 0..2 { expect buy_once(ann, i).status() == 201 }
+    expect ann.get("/mill").int_at("yard.0.bales") == 4
+    expect ann.get("/mill").int_at("spent_this_week.bales") == 280
+  })
+}
+
+test "the bales of a player who leaves go to waste" with scenarios {
+  with_server(() => {
+    (ann, bo) = (new_player("ann"), sign_up("bo"))
+    for bales in [-1, 0, 81] { expect buy(ann, "kraft", bales).status() == 400 }
+    expect buy(bo, "kraft", 2).text_at("error") == "no_mill"
+    expect buy(ann, "kraft", 2).status() == 201
+    expect ann.delete("/me").status() == 204
+    wait(1m)
+    expect bo.get("/region").int_at("fiber_kg.waste") == 900
+    expect_fiber_adds_up(bo)
+  })
+}
+
 // The next two tests find each route by themselves. If one of them can't make a request work, send
 // that route one here.
 fn set_up_customer(name: Str) -> Customer {
   (owner, spare) = (new_player(name), log_in(name))
+  expect buy(owner, "1-boxes-town", 2).status() == 201
   Customer { people: [owner], leavers: [(spare, spare.new_request("POST", "/logout", ""))] }
 }
 

@@ -1,5 +1,8 @@
 // One player's mill.
 import unicode
+import ./bale { Crowns }
+import ./lot { Lot }
+import ./refusal { Refusal }
 
 pub type MillName = Text where is_mill_name(it), "must be 1 to 40 printable characters"
 
@@ -9,4 +12,34 @@ pub fn is_mill_name(name: Str) -> Bool {
     and not name.chars.any(char => char.is_unsafe_to_print())
 }
 
-pub data Mill { name: MillName }
+pub const yard_bales = 80
+
+// This keeps whoever is first in a week from emptying the market.
+pub const wastepaper_bales_a_week = 28
+
+pub type BaleCount = Int where 1 <= it <= yard_bales
+
+pub data YardBale { lot: Lot }
+pub type Yard = List<YardBale> where it.size <= yard_bales
+
+pub data Spending { bales: Crowns = 0 }
+
+// `hauled` and `spent` are for this week.
+pub data Mill { name: MillName, yard: Yard = [], hauled: Int = 0, spent: Spending = Spending {} }
+
+pub fn Mill.stock_kg(self) -> Int { @yard.sum(held => held.lot.bale.fiber.kg()) }
+
+pub fn Mill.receive(edit self, lot: Lot, bales: BaleCount, price: Crowns) {
+  claim if fails { self == old self }
+  claim if succeeds {
+    @stock_kg() == (old self).stock_kg() + bales * lot.bale.fiber.kg()
+  }
+
+  hauled = if lot.label.grade.is_fresh_pulp { @hauled } else { @hauled + bales }
+  if hauled > wastepaper_bales_a_week { fail Refusal.trucks_full }
+  if @yard.size + bales > yard_bales { fail Refusal.yard_full }
+
+  @yard.grow_by(bales, YardBale { lot })
+  @hauled = hauled
+  @spent.bales += bales * price
+}

@@ -45,7 +45,7 @@ fn show_region(_: SignedIn<Text>, request: Request) -> RegionView {
     fiber_kg = FiberAccount {
       opening: region.opening_kg,
       fresh_pulp: region.pulp_kg,
-      stock: region.market.fiber_kg(),
+      stock: region.market.fiber_kg() + state.mills.all().values().sum(mill => mill.stock_kg()),
       sludge: region.sludge_kg,
       waste: region.waste_kg,
     }

@@ -23,9 +23,11 @@ pub State is store.Tables
 
 pub const database = saved_state.Database<State>.new()
 
-// Closes a removed member's mill. The library calls it as that member.
+// Closes a removed member's mill, whose bales go to waste. The library calls it as that member.
 pub fn State.remove_member(edit self, edit tx: Tx, _member_id: Str) {
   State { region: _, mills: _ } = self  // A new table won't compile until it's listed here.
+  mill = @mills.get(tx.user_id) else return
+  @region.waste_kg += mill.stock_kg()
   @mills.remove(tx.user_id)
 }
 
@@ -38,7 +40,8 @@ pub State is saved_state.Stored {
     only_own_mill = mills.all_changes(before.mills, (owner, _, _) => owner == tx.user_id)
     tx.guard_rule("a player can change only their own mill", only_own_mill)
 
-    fiber_adds_up = region.kg_at_mills() == before.region.kg_at_mills()
+    fiber_adds_up = mills.total_change(before.mills, mill => mill.stock_kg())
+      == i128(region.kg_at_mills()) - i128(before.region.kg_at_mills())
     tx.guard_rule("no fiber appears or vanishes", fiber_adds_up)
   }
 }

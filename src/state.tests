@@ -1,5 +1,6 @@
 // These tests break each rule in `State.rules` on purpose. The routes never do, so nothing else
 // would notice if a rule were weakened or removed.
+import ./lot
 
 // Returns whether the rules let `user_id` make this edit, in a region where Ann has a mill.
 fn is_allowed(user_id: Str, make_edit: fn(edit State)) -> Bool {
@@ -17,7 +18,16 @@ test "a player can change only their own mill" {
   expect not is_allowed("bo", state => state.mills.put("cy", Mill { name: "Cy's" }))
 }
 
+fn add_kraft(edit state: State) {
+  _ = state.mills.update("ann", mill => mill.receive(lot.kraft, 1, 0))
+}
+
 test "no fiber appears or vanishes" {
   expect not is_allowed("ann", state => state.region.pulp_kg += 1)
   expect not is_allowed("ann", state => state.region.waste_kg += 1)
+  expect not is_allowed("ann", state => add_kraft(edit state))
+  expect is_allowed("ann", state => {
+    add_kraft(edit state)
+    state.region.pulp_kg += 450
+  })
 }

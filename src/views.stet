@@ -1,8 +1,11 @@
-// The shapes in which several routes show the same things.
+// What players are shown of lots and mills. Nothing here reads what's really in a bale.
+import format
 import json { Json }
 import ./bale { Grade }
 import ./fiber { Fiber }
 import ./lot { Dealer, Label }
+import ./mill { Mill, Spending }
+import ./region { Region }
 
 pub type Millimeters = Decimal(2)
 
@@ -28,5 +31,30 @@ pub fn LabelView.new(label: Label) -> LabelView {
     fines_percent: label.mix.by_length[fiber.fines] / 10,
     strength: label.mix.without_fines().strength(),
     brightness: label.brightness,
+  }
+}
+
+pub data StockView { label: format.Flat<LabelView>, bales: Int }
+
+pub data MillView is Json {
+  name: Text,
+  week: Int,
+  spent_this_week: Spending,
+  truck_room: Int,
+  yard_room: Int,
+  yard: List<StockView>,
+}
+
+pub fn MillView.new(region: Region, own: Mill) -> MillView {
+  MillView {
+    name: own.name,
+    week: region.week,
+    spent_this_week: own.spent,
+    truck_room: mill.wastepaper_bales_a_week - own.hauled,
+    yard_room: mill.yard_bales - own.yard.size,
+    yard: own.yard.group_by(held => held.lot.label.id).map((_, bales) => StockView {
+      label: format.Flat(LabelView(bales[0].lot.label)),
+      bales: bales.size,
+    }),
   }
 }

@@ -1,0 +1,15 @@
+// Why a player can't do something. A case's name is the code that the client gets.
+import error
+
+pub table Refusal | status: u16 | message: error.Sentence {
+  no_mill         | 404         | "You haven't opened a mill."
+  has_mill        | 409         | "You already have a mill."
+  name_taken      | 409         | "Another mill has that name."
+  region_full     | 409         | "The region has no room for another mill."
+  no_such_lot     | 404         | "There's no such lot."
+  sold_out        | 409         | "The lot doesn't have that many bales left."
+  yard_full       | 409         | "Your yard has no room for that many bales."
+  trucks_full     | 409         | "Your trucks can't haul that much more wastepaper this week."
+}
+
+pub fn Refusal.error(self) -> error.Error { error.new(@status, @message, code: "{self}") }
