@@ -1,5 +1,8 @@
-// How bales get from the market to a mill's yard.
-import ./lot
+// Buying bales, and sampling them before or after.
+import random { Rng }
+import ./bale { Impurities }
+import ./lab
+import ./lot { Lot }
 import ./mill { BaleCount, Mill }
 import ./refusal { Refusal }
 import ./region { Region }
@@ -9,16 +12,37 @@ pub fn buy(edit region: Region, edit mill: Mill, lot_id: Str, bales: BaleCount) 
   claim region.kg_at_mills() - mill.stock_kg() == (old region).kg_at_mills() - (old mill).stock_kg()
   claim if fails { region == old region and mill == old mill }
 
-  if lot.pulps.first_where(each => each.label.id == lot_id) is some(pulp) {
+  if lot.find_pulp(lot_id) is some(pulp) {
     mill.receive(pulp, bales, pulp.label.grade.price)
     region.pulp_kg += bales * pulp.bale.fiber.kg()
     return
   }
 
-  at = region.market.offers.find_where(offer => offer.lot.label.id == lot_id)
-    else fail Refusal.no_such_lot
+  at = region.market.find(lot_id) else fail Refusal.no_such_lot
   edit offer = region.market.offers[at]
   if offer.bales < bales { fail Refusal.sold_out }
   mill.receive(offer.lot, bales, offer.price)
   offer.bales -= bales
+}
+
+// Samples a lot that's on the market or in the mill's own yard.
+pub fn sample(region: Region, edit mill: Mill, lot_id: Str, edit rng: Rng) -> Impurities {
+  claim mill.yard == (old mill).yard
+  claim if succeeds {
+    mill.spent.samples == (old mill).spent.samples + lab.sample_fee
+  }
+
+  if lot.find_pulp(lot_id) is not none { fail Refusal.fresh_pulp }
+  sampled = lot_in_reach(region, mill, lot_id) else fail Refusal.no_such_lot
+  if mill.notebook.sample_count(lot_id) >= lab.samples_a_lot { fail Refusal.fully_sampled }
+
+  reading = lab.take_sample(sampled.bale, edit rng)
+  mill.notebook.samples.get_or_insert(lot_id, []).push(reading)
+  mill.spent.samples += lab.sample_fee
+  reading
+}
+
+fn lot_in_reach(region: Region, mill: Mill, lot_id: Str) -> Lot? {
+  if region.market.find(lot_id) is some(at) { return region.market.offers[at].lot }
+  mill.yard.first_where(held => held.lot.label.id == lot_id)?.lot
 }

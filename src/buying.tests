@@ -25,3 +25,17 @@ test "trucks limit wastepaper, and only the yard limits fresh pulp" {
   expect buy(edit region, edit mill, "bleached", 1) fails :yard_full
   expect region.pulp_kg == 52 * 450 and mill.stock_kg() == region.kg_at_mills()
 }
+
+test "a lot can be sampled five times, for a fee, on the market or in the yard" {
+  var (region, mill) = new_game()
+  var rng = random.new(2)
+  _ = sample(region, edit mill, "1-boxes-town", edit rng)
+  buy(edit region, edit mill, "1-boxes-town", 1)
+  region.market.offers.clear()
+  for _ in 0..4 { _ = sample(region, edit mill, "1-boxes-town", edit rng) }
+
+  expect sample(region, edit mill, "1-boxes-town", edit rng) fails :fully_sampled
+  expect sample(region, edit mill, "1-news-town", edit rng) fails :no_such_lot
+  expect sample(region, edit mill, "kraft", edit rng) fails :fresh_pulp
+  expect mill.spent.samples == 75
+}

@@ -16,6 +16,10 @@ pub fn Dealer.draw_impurities(self, edit rng: Rng) -> Impurities {
   Impurities { water_kg: rng.between(@water.0, @water.1), dirt_kg: rng.between(@dirt.0, @dirt.1) }
 }
 
+pub fn Dealer.usual_impurities(self) -> Impurities {
+  Impurities { water_kg: (@water.0 + @water.1) / 2, dirt_kg: (@dirt.0 + @dirt.1) / 2 }
+}
+
 // What anyone may know about a lot. None of it depends on the lot's water or dirt. `mix` is how
 // much of each length there is in a tonne of the fiber that the lot was pressed from.
 pub data Label { id: Text, grade: Grade, dealer: Dealer, mix: Fiber, brightness: Brightness }
@@ -42,10 +46,12 @@ pub fn Lot.new(label: Label, impurities: Impurities) -> Lot {
 
 fn pulp(grade: Grade, mix: Fiber, brightness: Brightness) -> Lot {
   label = Label(grade.name, grade, :pulp_mill, mix, brightness)
-  Lot(label, Impurities { water_kg: Dealer.pulp_mill.water.0, dirt_kg: 0 })
+  Lot(label, Dealer.pulp_mill.usual_impurities())
 }
 
 // Fresh pulp never runs out. Kraft is the strongest, and bleached pulp is the brightest.
 pub const kraft = pulp(:kraft, Fiber { by_length: [1, 0, 0, 0, 0, 0] }, 30)
 pub const bleached = pulp(:bleached, Fiber { by_length: [0, 1, 0, 0, 0, 0] }, 92)
 pub const pulps: List<Lot> = [kraft, bleached]
+
+pub fn find_pulp(id: Str) -> Lot? { pulps.first_where(each => each.label.id == id) }

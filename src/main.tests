@@ -4,6 +4,7 @@ import tasks
 import server/access_test { Customer }
 import server/request_search
 import server/scenarios { Reply, TestClient, anonymous, as_user, day, kill, start, wait }
+import server/two_worlds
 
 fn with_server(scene: fn()) { scenarios.run(main, scene) }
 
@@ -59,7 +60,8 @@ test "the market shows a lot's label, and not its water or dirt" with scenarios 
     market = ann.get("/market")
     expect market.json_at("lots.0")
       == `{"lot":"1-boxes-town","grade":"boxes","dealer":"town","fiber_mm":1.95,"fines_percent":3,`
-        + `"strength":67,"brightness":28,"price":80,"bales_left":16}`
+        + `"strength":67,"brightness":28,"estimate":{"water_kg":77,"dirt_kg":21,"samples":0},`
+        + `"price":80,"bales_left":16}`
     expect market.int_at("lots.size") == 5 and market.text_at("lots.3.lot") == "kraft"
 
     region = ann.get("/region")
@@ -125,11 +127,29 @@ test "the bales of a player who leaves go to waste" with scenarios {
   })
 }
 
+fn sample(player: TestClient, lot: Str) -> Reply {
+  player.post("/samples", json.object().put("lot", lot).finish())
+}
+
+test "a sample changes its buyer's estimate, and rivals can't tell that it was taken"
+    with scenarios {
+  two_worlds.run(with_server, worlds => {
+    (ann, bo) = (new_player("ann"), new_player("bo"))
+    _ = worlds.secretly(owner: ann, outsiders: [bo, anonymous()], () => {
+      reading = sample(ann, "1-news-town")
+      expect ann.get("/market").int_at("lots.1.estimate.dirt_kg") == reading.int_at("dirt_kg")
+      expect ann.get("/mill").int_at("spent_this_week.samples") == 15
+      reading
+    })
+  })
+}
+
 // The next two tests find each route by themselves. If one of them can't make a request work, send
 // that route one here.
 fn set_up_customer(name: Str) -> Customer {
   (owner, spare) = (new_player(name), log_in(name))
   expect buy(owner, "1-boxes-town", 2).status() == 201
+  expect sample(owner, "1-boxes-town").status() == 201
   Customer { people: [owner], leavers: [(spare, spare.new_request("POST", "/logout", ""))] }
 }
 

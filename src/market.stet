@@ -15,6 +15,8 @@ pub data Market { offers: List<Offer> = [] }
 
 pub fn Market.fiber_kg(self) -> Int { @offers.sum(offer => offer.fiber_kg()) }
 
+pub fn Market.find(self, id: Str) -> Size? { @offers.find_where(offer => offer.lot.label.id == id) }
+
 // A dealer has at most one new lot of each grade in a week, so this is unique.
 pub fn lot_id(week: Int, grade: Grade, dealer: Dealer) -> Text {
   "{week}-{grade.name}-{dealer.name}"
@@ -37,7 +39,7 @@ pub fn Market.add_town_bales(edit self, paper: TownPaper, week: Int, edit rng: R
   claim @fiber_kg() == (old self).fiber_kg() + result
 
   id = lot_id(week, paper.grade, :town)
-  if @offers.find_where(offer => offer.lot.label.id == id) is some(at) {
+  if @find(id) is some(at) {
     @offers[at].bales += paper.bales
     return paper.bales * @offers[at].lot.bale.fiber.kg()
   }

@@ -1,6 +1,7 @@
 // One player's mill.
 import unicode
 import ./bale { Crowns }
+import ./lab { Notebook }
 import ./lot { Lot }
 import ./refusal { Refusal }
 
@@ -22,10 +23,16 @@ pub type BaleCount = Int where 1 <= it <= yard_bales
 pub data YardBale { lot: Lot }
 pub type Yard = List<YardBale> where it.size <= yard_bales
 
-pub data Spending { bales: Crowns = 0 }
+pub data Spending { bales: Crowns = 0, samples: Crowns = 0 }
 
 // `hauled` and `spent` are for this week.
-pub data Mill { name: MillName, yard: Yard = [], hauled: Int = 0, spent: Spending = Spending {} }
+pub data Mill {
+  name: MillName,
+  yard: Yard = [],
+  notebook: Notebook = Notebook {},
+  hauled: Int = 0,
+  spent: Spending = Spending {},
+}
 
 pub fn Mill.stock_kg(self) -> Int { @yard.sum(held => held.lot.bale.fiber.kg()) }
 

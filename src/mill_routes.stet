@@ -3,7 +3,9 @@ import json { Json }
 import random { Rng }
 import server/http { Created, Reply, Request, Response, SignedIn }
 import server/verbs { Verbs }
+import ./bale { Crowns, Impurities }
 import ./buying
+import ./lab
 import ./mill { BaleCount, Mill, MillName }
 import ./refusal { Refusal }
 import ./state { State, database, max_mills }
@@ -13,6 +15,7 @@ pub fn add_routes(edit router: http.Router<Text>) {
   router.write("POST /mill", open_mill)
   router.read("GET /mill", show_mill)
   router.write("POST /purchases", buy)
+  router.write("POST /samples", sample)
 }
 
 data NewMill is Json { name: MillName }
@@ -46,6 +49,26 @@ fn buy(caller: SignedIn<Text>, request: Request, purchase: Purchase) -> Response
 
     state.mills.put(tx.user_id, mill)
     Created(MillView(state.region, mill)).respond()
+  })
+}
+
+data NewSample is Json { lot: Text }
+data SampleView is Json { water_kg: Int, dirt_kg: Int, fee: Crowns }
+
+fn sample(caller: SignedIn<Text>, request: Request, new: NewSample) -> Response {
+  database.write(request, caller, (state, tx) => {
+    var mill = mill_of(state, tx.user_id), rng = new_rng()
+    Impurities { water_kg, dirt_kg } = buying.sample(
+      state.region,
+      edit mill,
+      new.lot,
+      edit rng,
+    ) catch e {
+      fail e.error()
+    }
+
+    state.mills.put(tx.user_id, mill)
+    Created(SampleView { water_kg, dirt_kg, fee: lab.sample_fee }).respond()
   })
 }
 

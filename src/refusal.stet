@@ -10,6 +10,8 @@ pub table Refusal | status: u16 | message: error.Sentence {
   sold_out        | 409         | "The lot doesn't have that many bales left."
   yard_full       | 409         | "Your yard has no room for that many bales."
   trucks_full     | 409         | "Your trucks can't haul that much more wastepaper this week."
+  fresh_pulp      | 409         | "Fresh pulp is always as listed, so there's no need to sample it."
+  fully_sampled   | 409         | "You've taken all the samples that you may of that lot."
 }
 
 pub fn Refusal.error(self) -> error.Error { error.new(@status, @message, code: "{self}") }

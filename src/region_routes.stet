@@ -4,6 +4,7 @@ import json { Json }
 import server/http { Request, SignedIn }
 import server/verbs { Verbs }
 import ./bale { Crowns }
+import ./lab { Notebook }
 import ./lot
 import ./state { database }
 import ./views { LabelView }
@@ -17,16 +18,17 @@ pub fn add_routes(edit router: http.Router<Text>) {
 data OfferView { label: format.Flat<LabelView>, price: Crowns, bales_left: Int? }
 data MarketView is Json { week: Int, lots: List<OfferView> }
 
-fn show_market(_: SignedIn<Text>, request: Request) -> MarketView {
+fn show_market(caller: SignedIn<Text>, request: Request) -> MarketView {
   database.read(request, state => {
+    notebook = state.mills.get(caller.id)?.notebook else Notebook {}
     wastepaper = state.region.market.offers.map(offer => OfferView {
-      label: format.Flat(LabelView(offer.lot.label)),
+      label: format.Flat(LabelView(offer.lot.label, notebook)),
       price: offer.price,
       bales_left: offer.bales,
     })
 
     pulp = lot.pulps.map(pulp => OfferView {
-      label: format.Flat(LabelView(pulp.label)),
+      label: format.Flat(LabelView(pulp.label, notebook)),
       price: pulp.label.grade.price,
       bales_left: none,
     })

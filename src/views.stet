@@ -1,8 +1,9 @@
 // What players are shown of lots and mills. Nothing here reads what's really in a bale.
 import format
 import json { Json }
-import ./bale { Grade }
+import ./bale { Grade, Impurities }
 import ./fiber { Fiber }
+import ./lab { Notebook }
 import ./lot { Dealer, Label }
 import ./mill { Mill, Spending }
 import ./region { Region }
@@ -10,6 +11,9 @@ import ./region { Region }
 pub type Millimeters = Decimal(2)
 
 pub fn mean_length(fiber: Fiber) -> Millimeters { Millimeters.units(fiber.mean_microns() / 10) }
+
+// The water and dirt that a player expects in each bale, from that many samples of their own.
+pub data Estimate { water_kg: Int, dirt_kg: Int, samples: Int }
 
 // `strength` is that of clean paper made from this lot alone, once its fines have washed out.
 pub data LabelView is Json {
@@ -20,9 +24,11 @@ pub data LabelView is Json {
   fines_percent: Int,
   strength: Int,
   brightness: Int,
+  estimate: Estimate,
 }
 
-pub fn LabelView.new(label: Label) -> LabelView {
+pub fn LabelView.new(label: Label, notebook: Notebook) -> LabelView {
+  Impurities { water_kg, dirt_kg } = notebook.estimate(label)
   LabelView {
     lot: label.id,
     grade: label.grade,
@@ -31,6 +37,7 @@ pub fn LabelView.new(label: Label) -> LabelView {
     fines_percent: label.mix.by_length[fiber.fines] / 10,
     strength: label.mix.without_fines().strength(),
     brightness: label.brightness,
+    estimate: Estimate { water_kg, dirt_kg, samples: notebook.sample_count(label.id) },
   }
 }
 
@@ -53,7 +60,7 @@ pub fn MillView.new(region: Region, own: Mill) -> MillView {
     truck_room: mill.wastepaper_bales_a_week - own.hauled,
     yard_room: mill.yard_bales - own.yard.size,
     yard: own.yard.group_by(held => held.lot.label.id).map((_, bales) => StockView {
-      label: format.Flat(LabelView(bales[0].lot.label)),
+      label: format.Flat(LabelView(bales[0].lot.label, own.notebook)),
       bales: bales.size,
     }),
   }
