@@ -69,6 +69,16 @@ test "the market shows a lot's label, and not its water or dirt" with scenarios 
   })
 }
 
+test "rivals see the same orders, each with just the limits that it sets" with scenarios {
+  with_server(() => {
+    orders = new_player("ann").get("/orders")
+    expect new_player("bo").get("/orders").body == orders.body
+    expect orders.int_at("orders.size") == 6 and orders.text_at("orders.0.id") == "1-fluting"
+    expect not orders.json_at("orders.0").contains("max_dirt")
+    expect orders.int_at("orders.5.limits.max_dirt") == 25
+  })
+}
+
 fn buy(player: TestClient, lot: Str, bales: Int) -> Reply {
   player.post("/purchases", json.object().put("lot", lot).put("bales", bales).finish())
 }
@@ -155,7 +165,11 @@ fn set_up_customer(name: Str) -> Customer {
 
 test "each route keeps rivals apart" with scenarios {
   set_time_limit(5m)
-  access_test.run(with_server, set_up_customer, [:shared("/market"), :shared("/region")])
+  access_test.run(with_server, set_up_customer, [
+    :shared("/market"),
+    :shared("/orders"),
+    :shared("/region"),
+  ])
 }
 
 test "no sequence of requests breaks a rule" (seed: request_search.Seed) with scenarios {

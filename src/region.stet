@@ -1,10 +1,12 @@
 // All that the mills share, and the account of where the region's fiber is.
 import random { Rng }
 import ./market { Market }
+import ./order { Order }
 
 pub data Region {
   week: Int = 1,
   market: Market = Market {},
+  orders: List<Order> = [],
   towns: Int = 0,
 
   // The kilograms of fiber that have ever entered the region,
@@ -22,11 +24,13 @@ pub fn Region.kg_at_mills(self) -> Int {
 }
 
 // Each mill has a town, whose wastepaper joins the supply, so that the supply suits any number of
-// players. A mill that replaces one that closed gets its town, so reopening adds no fiber.
+// players. A mill that replaces one that closed gets its town, so reopening adds no fiber. The
+// first mill also brings the first orders.
 pub fn Region.make_room_for(edit self, mills: Int, edit rng: Rng) {
   claim @kg_at_mills() == (old self).kg_at_mills()
 
   if mills <= @towns { return }
+  if @towns == 0 { @orders = order.draw_week(@week, edit rng) }
   @towns += 1
   for paper in market.town_paper {
     @opening_kg += @market.add_town_bales(paper, @week, edit rng)

@@ -6,11 +6,13 @@ import server/verbs { Verbs }
 import ./bale { Crowns }
 import ./lab { Notebook }
 import ./lot
+import ./order { Order }
 import ./state { database }
 import ./views { LabelView }
 
 pub fn add_routes(edit router: http.Router<Text>) {
   router.read("GET /market", show_market)
+  router.read("GET /orders", show_orders)
   router.read("GET /region", show_region)
 }
 
@@ -34,6 +36,15 @@ fn show_market(caller: SignedIn<Text>, request: Request) -> MarketView {
     })
 
     MarketView { week: state.region.week, lots: wastepaper + pulp }
+  })
+}
+
+data OrdersView is Json { week: Int, orders: List<Order> }
+
+fn show_orders(_: SignedIn<Text>, request: Request) -> OrdersView {
+  database.read(request, state => OrdersView {
+    week: state.region.week,
+    orders: state.region.orders,
   })
 }
 
