@@ -154,12 +154,38 @@ test "a sample changes its buyer's estimate, and rivals can't tell that it was t
   })
 }
 
+fn set_recipe(player: TestClient, order: Str, lot: Str, bales: Int) -> Reply {
+  player.put(
+    "/recipes/{order}",
+    "\{\"blend\":[{json.object().put("lot", lot).put("bales", bales).finish()}]}",
+  )
+}
+
+test "a recipe comes with a forecast, and holds its bales until it's canceled" with scenarios {
+  with_server(() => {
+    ann = new_player("ann")
+    expect buy(ann, "kraft", 20).status() == 201
+    expect set_recipe(ann, "1-newsprint", "kraft", 17).status() == 400
+
+    recipe = set_recipe(ann, "1-newsprint", "kraft", 10)
+    expect recipe.json_at("forecast")
+      == `{"kg":4320,"strength":100,"brightness":30,"dirt":0,"fiber_mm":3.00}`
+    expect recipe.json_at("likely_faults") == `["too_dark"]`
+    expect ann.get("/mill").json_at("recipes.0") == recipe.body
+    expect set_recipe(ann, "1-fluting", "kraft", 11).text_at("error") == "not_in_yard"
+
+    expect ann.delete("/recipes/1-newsprint").status() == 204
+    expect ann.get("/mill").int_at("yard.0.spare") == 20
+  })
+}
+
 // The next two tests find each route by themselves. If one of them can't make a request work, send
 // that route one here.
 fn set_up_customer(name: Str) -> Customer {
   (owner, spare) = (new_player(name), log_in(name))
   expect buy(owner, "1-boxes-town", 2).status() == 201
   expect sample(owner, "1-boxes-town").status() == 201
+  expect set_recipe(owner, "1-fluting", "1-boxes-town", 1).status() == 200
   Customer { people: [owner], leavers: [(spare, spare.new_request("POST", "/logout", ""))] }
 }
 

@@ -20,7 +20,11 @@ pub const wastepaper_bales_a_week = 28
 
 pub type BaleCount = Int where 1 <= it <= yard_bales
 
-pub data YardBale { lot: Lot }
+// `order` is the one whose recipe has set this bale aside.
+pub data YardBale { lot: Lot, order: Text? = none }
+
+pub fn YardBale.is_for(self, order_id: Str) -> Bool { @order is some(id) and id == order_id }
+
 pub type Yard = List<YardBale> where it.size <= yard_bales
 
 pub data Spending { bales: Crowns = 0, samples: Crowns = 0 }
@@ -35,6 +39,12 @@ pub data Mill {
 }
 
 pub fn Mill.stock_kg(self) -> Int { @yard.sum(held => held.lot.bale.fiber.kg()) }
+
+pub fn Mill.has_recipe(self, order_id: Str) -> Bool { @yard.any(held => held.is_for(order_id)) }
+
+pub fn Mill.bales_for(self, order_id: Str) -> List<YardBale> {
+  @yard.filter(held => held.is_for(order_id))
+}
 
 pub fn Mill.receive(edit self, lot: Lot, bales: BaleCount, price: Crowns) {
   claim if fails { self == old self }

@@ -7,15 +7,18 @@ import ./bale { Crowns, Impurities }
 import ./buying
 import ./lab
 import ./mill { BaleCount, Mill, MillName }
+import ./recipe { Blend }
 import ./refusal { Refusal }
 import ./state { State, database, max_mills }
-import ./views { MillView }
+import ./views { MillView, RecipeView }
 
 pub fn add_routes(edit router: http.Router<Text>) {
   router.write("POST /mill", open_mill)
   router.read("GET /mill", show_mill)
   router.write("POST /purchases", buy)
   router.write("POST /samples", sample)
+  router.write("PUT /recipes/:order", set_recipe)
+  router.write("DELETE /recipes/:order", cancel_recipe)
 }
 
 data NewMill is Json { name: MillName }
@@ -69,6 +72,26 @@ fn sample(caller: SignedIn<Text>, request: Request, new: NewSample) -> Response 
 
     state.mills.put(tx.user_id, mill)
     Created(SampleView { water_kg, dirt_kg, fee: lab.sample_fee }).respond()
+  })
+}
+
+data NewRecipe is Json { blend: Blend }
+
+fn set_recipe(caller: SignedIn<Text>, request: Request, order: Str, new: NewRecipe) -> Response {
+  database.write(request, caller, (state, tx) => {
+    var mill = mill_of(state, tx.user_id)
+    wanted = recipe.set(state.region, edit mill, order, new.blend) catch e { fail e.error() }
+    state.mills.put(tx.user_id, mill)
+    http.json_of(200, RecipeView(mill, wanted))
+  })
+}
+
+fn cancel_recipe(caller: SignedIn<Text>, request: Request, order: Str) -> Response {
+  database.write(request, caller, (state, tx) => {
+    var mill = mill_of(state, tx.user_id)
+    recipe.cancel(edit mill, order) catch e { fail e.error() }
+    state.mills.put(tx.user_id, mill)
+    http.empty(204)
   })
 }
 

@@ -12,6 +12,10 @@ pub table Refusal | status: u16 | message: error.Sentence {
   trucks_full     | 409         | "Your trucks can't haul that much more wastepaper this week."
   fresh_pulp      | 409         | "Fresh pulp is always as listed, so there's no need to sample it."
   fully_sampled   | 409         | "You've taken all the samples that you may of that lot."
+  no_such_order   | 404         | "There's no such order this week."
+  no_recipe       | 404         | "You have no recipe for that order."
+  not_in_yard     | 409         | "Your yard doesn't have that many spare bales of each lot."
+  machine_full    | 409         | "Your machine can't make another roll this week."
 }
 
 pub fn Refusal.error(self) -> error.Error { error.new(@status, @message, code: "{self}") }

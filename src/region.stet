@@ -23,6 +23,8 @@ pub fn Region.kg_at_mills(self) -> Int {
   @opening_kg + @pulp_kg - @market.fiber_kg() - @sludge_kg - @waste_kg
 }
 
+pub fn Region.order(self, id: Str) -> Order? { @orders.first_where(order => order.id == id) }
+
 // Each mill has a town, whose wastepaper joins the supply, so that the supply suits any number of
 // players. A mill that replaces one that closed gets its town, so reopening adds no fiber. The
 // first mill also brings the first orders.

@@ -6,7 +6,10 @@ import ./fiber { Fiber }
 import ./lab { Notebook }
 import ./lot { Dealer, Label }
 import ./mill { Mill, Spending }
+import ./order { Fault, Order }
+import ./recipe { Ingredient }
 import ./region { Region }
+import ./roll { Roll }
 
 pub type Millimeters = Decimal(2)
 
@@ -41,7 +44,32 @@ pub fn LabelView.new(label: Label, notebook: Notebook) -> LabelView {
   }
 }
 
-pub data StockView { label: format.Flat<LabelView>, bales: Int }
+pub data RollView { kg: Int, strength: Int, brightness: Int, dirt: Int, fiber_mm: Millimeters }
+
+pub fn RollView.new(roll: Roll) -> RollView {
+  Roll { fiber, strength, brightness, dirt, .. } = roll
+  RollView { kg: fiber.kg(), strength, brightness, dirt, fiber_mm: mean_length(fiber) }
+}
+
+pub data RecipeView is Json {
+  order: Order,
+  blend: List<Ingredient>,
+  forecast: RollView,
+  likely_faults: List<Fault>,
+}
+
+pub fn RecipeView.new(own: Mill, order: Order) -> RecipeView {
+  forecast = recipe.forecast(own, order.id)
+  RecipeView {
+    order,
+    blend: recipe.blend_of(own.bales_for(order.id)),
+    forecast: RollView(forecast),
+    likely_faults: order.limits.faults(forecast),
+  }
+}
+
+// `spare` is how many of the bales no recipe has set aside.
+pub data StockView { label: format.Flat<LabelView>, bales: Int, spare: Int }
 
 pub data MillView is Json {
   name: Text,
@@ -50,6 +78,7 @@ pub data MillView is Json {
   truck_room: Int,
   yard_room: Int,
   yard: List<StockView>,
+  recipes: List<RecipeView>,
 }
 
 pub fn MillView.new(region: Region, own: Mill) -> MillView {
@@ -62,6 +91,10 @@ pub fn MillView.new(region: Region, own: Mill) -> MillView {
     yard: own.yard.group_by(held => held.lot.label.id).map((_, bales) => StockView {
       label: format.Flat(LabelView(bales[0].lot.label, own.notebook)),
       bales: bales.size,
+      spare: bales.count(held => held.order is none),
     }),
+    recipes: region.orders
+      .filter(order => own.has_recipe(order.id))
+      .map(order => RecipeView(own, order)),
   }
 }
