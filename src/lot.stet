@@ -20,6 +20,11 @@ pub fn Dealer.usual_impurities(self) -> Impurities {
   Impurities { water_kg: (@water.0 + @water.1) / 2, dirt_kg: (@dirt.0 + @dirt.1) / 2 }
 }
 
+// A dealer has at most one new lot of each grade in a week, so this is unique.
+pub fn id_for(week: Int, grade: Grade, dealer: Dealer) -> Text {
+  "{week}-{grade.name}-{dealer.name}"
+}
+
 // What anyone may know about a lot. None of it depends on the lot's water or dirt. `mix` is how
 // much of each length there is in a tonne of the fiber that the lot was pressed from.
 pub data Label { id: Text, grade: Grade, dealer: Dealer, mix: Fiber, brightness: Brightness }

@@ -17,11 +17,6 @@ pub fn Market.fiber_kg(self) -> Int { @offers.sum(offer => offer.fiber_kg()) }
 
 pub fn Market.find(self, id: Str) -> Size? { @offers.find_where(offer => offer.lot.label.id == id) }
 
-// A dealer has at most one new lot of each grade in a week, so this is unique.
-pub fn lot_id(week: Int, grade: Grade, dealer: Dealer) -> Text {
-  "{week}-{grade.name}-{dealer.name}"
-}
-
 // The wastepaper that a mill's town already has when the mill opens.
 pub data TownPaper { grade: Grade, bales: Int, mix: Fiber, brightness: Brightness }
 
@@ -38,15 +33,20 @@ fn percents(by_length: [fiber.Kg; fiber.lengths]) -> Fiber { Fiber { by_length }
 pub fn Market.add_town_bales(edit self, paper: TownPaper, week: Int, edit rng: Rng) -> Int {
   claim @fiber_kg() == (old self).fiber_kg() + result
 
-  id = lot_id(week, paper.grade, :town)
+  id = lot.id_for(week, paper.grade, :town)
   if @find(id) is some(at) {
     @offers[at].bales += paper.bales
     return paper.bales * @offers[at].lot.bale.fiber.kg()
   }
 
   label = Label(id, paper.grade, :town, paper.mix, paper.brightness)
-  lot = Lot(label, Dealer.town.draw_impurities(edit rng))
-  offer = Offer { lot, bales: paper.bales, price: paper.grade.price, week }
+  offer = Offer {
+    lot: Lot(label, Dealer.town.draw_impurities(edit rng)),
+    bales: paper.bales,
+    price: paper.grade.price,
+    week,
+  }
+
   @offers.push(offer)
   offer.fiber_kg()
 }

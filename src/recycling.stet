@@ -1,0 +1,95 @@
+// Paper in use, and how part of it comes back as bales.
+import random { Rng }
+import ./bale { Brightness, Grade }
+import ./fiber { Fiber, fines, lengths }
+import ./lot { Dealer, Label, Lot }
+
+// Each kind of paper is collected on its own. What's sold in one week is on the market again
+// `weeks_in_use` later.
+pub table Stream | grade: Grade | weeks_in_use: Int | collected_percent: Int {
+  boxes          | :boxes       | 3                 | 90
+  news           | :news        | 2                 | 80
+  office         | :office      | 4                 | 80
+}
+
+// Ink and age leave paper this much of its brightness.
+const brightness_percent = 92
+
+const dealers: [Dealer; 3] = [:curbside, :town, :sorters]
+
+// All of one stream's paper that's thrown out in week `due`, whoever made it. `brightness_total`
+// adds up the brightness of each kilogram.
+pub data Pile { stream: Stream, due: Int, fiber: Fiber, brightness_total: Int }
+
+pub data PaperInUse { piles: List<Pile> = [] }
+
+pub fn PaperInUse.fiber_kg(self) -> Int { @piles.sum(pile => pile.fiber.kg()) }
+
+pub fn PaperInUse.add(edit self, stream: Stream, due: Int, fiber: Fiber, brightness: Brightness) {
+  claim @fiber_kg() == (old self).fiber_kg() + fiber.kg()
+
+  brightness_total = brightness * fiber.kg()
+  if @piles.find_where(pile => pile.stream == stream and pile.due == due) is some(at) {
+    @piles[at].fiber = @piles[at].fiber.plus(fiber)
+    @piles[at].brightness_total += brightness_total
+  } else {
+    @piles.push(Pile { stream, due, fiber, brightness_total })
+  }
+}
+
+pub fn PaperInUse.take_due(edit self, week: Int) -> List<Pile> {
+  claim @fiber_kg() + result.sum(pile => pile.fiber.kg()) == (old self).fiber_kg()
+
+  due = @piles.filter(pile => pile.due <= week)
+  @piles.retain(pile => pile.due > week)
+  due
+}
+
+pub data Batch { lot: Lot, bales: Int }
+
+// `waste_kg` is the fiber that nobody collected, or that was too little to fill a bale.
+pub data Recycled { batches: List<Batch>, waste_kg: Int }
+
+// Shortens the part of the pile that's collected, and shares it evenly among the dealers.
+pub fn recycle(pile: Pile, edit rng: Rng) -> Recycled {
+  claim result.waste_kg >= 0
+  claim result.batches.sum(batch => batch.bales * batch.lot.bale.fiber.kg()) + result.waste_kg
+    == pile.fiber.kg()
+
+  // Nothing is lengthened,
+  claim every length in 0..lengths {
+    kg_at_least(result.batches, length) <= pile.fiber.at_least(length)
+  }
+
+  // and whatever can be shortened is.
+  claim every length in 0..fines {
+    kg_at_least(result.batches, length) <= pile.fiber.at_least(length - 1)
+  }
+
+  collected = pile.fiber.share(pile.stream.collected_percent, 100).recycled()
+  if collected.kg() == 0 { return Recycled { batches: [], waste_kg: pile.fiber.kg() } }
+
+  grade = pile.stream.grade
+  brightness = pile.brightness_total / pile.fiber.kg() * brightness_percent / 100
+  var loose = copy collected, batches = List<Batch>()
+  for served, dealer in dealers {
+    invariant every length in 0..lengths {
+      loose.at_least(length) + kg_at_least(batches, length) == collected.at_least(length)
+    }
+
+    invariant loose.kg() + batches.sum(batch => batch.bales * batch.lot.bale.fiber.kg())
+      == collected.kg()
+
+    part = loose.kg() / (dealers.size - served)
+    (pressed, bales) =
+      bale.press_from(edit loose, part, brightness, dealer.draw_impurities(edit rng)) else continue
+    label = Label(lot.id_for(pile.due, grade, dealer), grade, dealer, collected, brightness)
+    batches.push(Batch { lot: Lot { label, bale: pressed }, bales })
+  }
+
+  Recycled { batches, waste_kg: pile.fiber.kg() - collected.kg() + loose.kg() }
+}
+
+spec fn kg_at_least(batches: [Batch], length: Int) -> Int {
+  batches.sum(batch => batch.bales * batch.lot.bale.fiber.at_least(length))
+}
