@@ -63,9 +63,7 @@ test "the market shows a lot's label, and not its water or dirt" with scenarios 
         + `"strength":67,"brightness":28,"estimate":{"water_kg":77,"dirt_kg":21,"samples":0},`
         + `"price":80,"bales_left":16}`
     expect market.int_at("lots.size") == 5 and market.text_at("lots.3.lot") == "kraft"
-
-    region = ann.get("/region")
-    expect region.int_at("fiber_kg.stock") == region.int_at("fiber_kg.opening")
+    expect_fiber_adds_up(ann)
   })
 }
 
@@ -86,7 +84,7 @@ fn buy(player: TestClient, lot: Str, bales: Int) -> Reply {
 fn expect_fiber_adds_up(player: TestClient) {
   region = player.get("/region")
   expect ["opening", "fresh_pulp"].sum(part => region.int_at("fiber_kg.{part}"))
-    == ["stock", "sludge", "waste"].sum(part => region.int_at("fiber_kg.{part}"))
+    == ["stock", "in_use", "sludge", "waste"].sum(part => region.int_at("fiber_kg.{part}"))
 }
 
 test "when rivals race for the last bales, only those who get them pay" with scenarios {

@@ -1,8 +1,9 @@
 // The wastepaper that's for sale, which all of the mills share.
 import random { Rng }
-import ./bale { Brightness, Crowns, Grade }
+import ./bale { Brightness, Crowns }
 import ./fiber { Fiber }
 import ./lot { Dealer, Label, Lot }
+import ./recycling { Batch, Stream }
 
 pub type BalesLeft = Int where 0 <= it <= 1_000_000
 
@@ -18,12 +19,12 @@ pub fn Market.fiber_kg(self) -> Int { @offers.sum(offer => offer.fiber_kg()) }
 pub fn Market.find(self, id: Str) -> Size? { @offers.find_where(offer => offer.lot.label.id == id) }
 
 // The wastepaper that a mill's town already has when the mill opens.
-pub data TownPaper { grade: Grade, bales: Int, mix: Fiber, brightness: Brightness }
+pub data TownPaper { stream: Stream, bales: Int, mix: Fiber, brightness: Brightness }
 
 pub const town_paper: List<TownPaper> = [
-  TownPaper { grade: :boxes, bales: 16, mix: percents([10, 35, 30, 15, 7, 3]), brightness: 28 },
-  TownPaper { grade: :news, bales: 12, mix: percents([0, 5, 30, 35, 22, 8]), brightness: 55 },
-  TownPaper { grade: :office, bales: 12, mix: percents([0, 25, 40, 22, 10, 3]), brightness: 78 },
+  TownPaper { stream: :boxes, bales: 16, mix: percents([10, 35, 30, 15, 7, 3]), brightness: 28 },
+  TownPaper { stream: :news, bales: 12, mix: percents([0, 5, 30, 35, 22, 8]), brightness: 55 },
+  TownPaper { stream: :office, bales: 12, mix: percents([0, 25, 40, 22, 10, 3]), brightness: 78 },
 ]
 
 fn percents(by_length: [fiber.Kg; fiber.lengths]) -> Fiber { Fiber { by_length } }
@@ -33,20 +34,50 @@ fn percents(by_length: [fiber.Kg; fiber.lengths]) -> Fiber { Fiber { by_length }
 pub fn Market.add_town_bales(edit self, paper: TownPaper, week: Int, edit rng: Rng) -> Int {
   claim @fiber_kg() == (old self).fiber_kg() + result
 
-  id = lot.id_for(week, paper.grade, :town)
+  id = lot.id_for(week, paper.stream.grade, :town)
   if @find(id) is some(at) {
     @offers[at].bales += paper.bales
     return paper.bales * @offers[at].lot.bale.fiber.kg()
   }
 
-  label = Label(id, paper.grade, :town, paper.mix, paper.brightness)
+  label = Label(id, paper.stream.grade, :town, paper.mix, paper.brightness)
   offer = Offer {
     lot: Lot(label, Dealer.town.draw_impurities(edit rng)),
     bales: paper.bales,
-    price: paper.grade.price,
+    price: paper.stream.grade.price,
     week,
   }
 
   @offers.push(offer)
   offer.fiber_kg()
+}
+
+// A lot that doesn't sell gets cheaper each week, and at last it rots.
+const markdown_percent = 10
+const weeks_on_sale = 4
+
+// Gets the market ready for a new week, and returns the kilograms of fiber that have rotted.
+pub fn Market.age(edit self, week: Int) -> Int {
+  claim @fiber_kg() + result == (old self).fiber_kg()
+
+  rotted = @offers.filter(offer => not offer.is_on_sale(week))
+  @offers.retain(offer => offer.is_on_sale(week))
+  for edit offer in @offers { offer.price -= offer.price * markdown_percent / 100 }
+  rotted.sum(offer => offer.fiber_kg())
+}
+
+fn Offer.is_on_sale(self, week: Int) -> Bool { @bales > 0 and week < @week + weeks_on_sale }
+
+// Puts a grade's new lots on sale. They cost more the less of that grade the mills left unsold.
+pub fn Market.restock(edit self, stream: Stream, batches: [Batch], week: Int) {
+  claim @fiber_kg()
+    == (old self).fiber_kg() + batches.sum(batch => batch.bales * batch.lot.bale.fiber.kg())
+
+  unsold = @offers.sum(offer => if offer.lot.label.grade == stream.grade { offer.bales } else { 0 })
+  supply = unsold + batches.sum(batch => batch.bales)
+  for batch in batches {
+    scarcity_percent = 150 - 100 * unsold / supply
+    price = stream.grade.price * batch.lot.label.dealer.markup * scarcity_percent / 10_000
+    @offers.push(Offer { lot: batch.lot, bales: batch.bales, price, week })
+  }
 }

@@ -2,10 +2,12 @@
 import random { Rng }
 import ./market { Market }
 import ./order { Order }
+import ./recycling { PaperInUse }
 
 pub data Region {
   week: Int = 1,
   market: Market = Market {},
+  in_use: PaperInUse = PaperInUse {},
   orders: List<Order> = [],
   towns: Int = 0,
 
@@ -20,7 +22,7 @@ pub data Region {
 
 // The fiber that has entered and that the region doesn't hold, which has to be in the mills' yards.
 pub fn Region.kg_at_mills(self) -> Int {
-  @opening_kg + @pulp_kg - @market.fiber_kg() - @sludge_kg - @waste_kg
+  @opening_kg + @pulp_kg - @market.fiber_kg() - @in_use.fiber_kg() - @sludge_kg - @waste_kg
 }
 
 pub fn Region.order(self, id: Str) -> Order? { @orders.first_where(order => order.id == id) }
@@ -36,5 +38,29 @@ pub fn Region.make_room_for(edit self, mills: Int, edit rng: Rng) {
   @towns += 1
   for paper in market.town_paper {
     @opening_kg += @market.add_town_bales(paper, @week, edit rng)
+
+    // This keeps the dealers supplied until the mill's own first paper comes back.
+    weekly = paper.mix.share(town_kg_a_week, paper.mix.kg())
+    for ahead in 1..paper.stream.weeks_in_use {
+      @in_use.add(paper.stream, @week + ahead, weekly, paper.brightness)
+      @opening_kg += weekly.kg()
+    }
+  }
+}
+
+const town_kg_a_week = 4000
+
+// Starts the next week, with new orders, and with the paper that's due back on the market.
+pub fn Region.next_week(edit self, edit rng: Rng) {
+  claim @kg_at_mills() == (old self).kg_at_mills()
+  claim @week == old @week + 1
+
+  @week += 1
+  @orders = order.draw_week(@week, edit rng)
+  @waste_kg += @market.age(@week)
+  for pile in @in_use.take_due(@week) {
+    recycled = recycling.recycle(pile, edit rng)
+    @market.restock(pile.stream, recycled.batches, @week)
+    @waste_kg += recycled.waste_kg
   }
 }

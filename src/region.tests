@@ -3,5 +3,35 @@ test "each new town adds its bales to the week's lots, and a reopened mill adds 
   for mills in [1, 2, 2, 1] { region.make_room_for(mills, edit rng) }
   expect region.market.offers.map(offer => "{offer.lot.label.id} {offer.bales}")
     == ["1-boxes-town 32", "1-news-town 24", "1-office-town 24"]
-  expect region.opening_kg == region.market.fiber_kg()
+  expect region.opening_kg == region.market.fiber_kg() + region.in_use.fiber_kg()
+}
+
+fn Region.offer(self, id: Str) -> market.Offer {
+  @market.offers[@market.find(id) else panic("that lot isn't on sale")]
+}
+
+test "an unsold lot gets cheaper and then rots, and with no mills at work it all ends as waste" {
+  var region = Region {}, rng = random.new(1)
+  region.make_room_for(1, edit rng)
+  for price in [80, 72, 65, 59] {
+    expect region.offer("1-boxes-town").price == price
+    region.next_week(edit rng)
+  }
+
+  expect region.market.find("1-boxes-town") is none and region.order("5-fluting") is not none
+  for _ in 0..3 { region.next_week(edit rng) }
+  expect region.market.offers.is_empty() and region.waste_kg == region.opening_kg
+}
+
+test "new lots cost more when their grade has sold out" {
+  var glut = Region {}, rng = random.new(1)
+  glut.make_room_for(1, edit rng)
+  var shortage = copy glut
+  shortage.market.offers[0].bales = 0
+
+  glut.next_week(edit rng)
+  shortage.next_week(edit rng)
+  expect shortage.market.find("1-boxes-town") is none
+  expect shortage.offer("2-boxes-town").price == 120 and glut.offer("2-boxes-town").price < 80
+  expect shortage.offer("2-boxes-curbside").price == 90
 }

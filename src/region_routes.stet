@@ -49,7 +49,15 @@ fn show_orders(_: SignedIn<Text>, request: Request) -> OrdersView {
 }
 
 // The first two add up to the same as the rest.
-data FiberAccount { opening: Int, fresh_pulp: Int, stock: Int, sludge: Int, waste: Int }
+data FiberAccount {
+  opening: Int,
+  fresh_pulp: Int,
+  stock: Int,
+  in_use: Int,
+  sludge: Int,
+  waste: Int,
+}
+
 data RegionView is Json { week: Int, fiber_kg: FiberAccount }
 
 fn show_region(_: SignedIn<Text>, request: Request) -> RegionView {
@@ -59,6 +67,7 @@ fn show_region(_: SignedIn<Text>, request: Request) -> RegionView {
       opening: region.opening_kg,
       fresh_pulp: region.pulp_kg,
       stock: region.market.fiber_kg() + state.mills.all().values().sum(mill => mill.stock_kg()),
+      in_use: region.in_use.fiber_kg(),
       sludge: region.sludge_kg,
       waste: region.waste_kg,
     }
