@@ -29,13 +29,14 @@ pub type Yard = List<YardBale> where it.size <= yard_bales
 
 pub data Spending { bales: Crowns = 0, samples: Crowns = 0 }
 
-// `hauled` and `spent` are for this week.
+// `hauled` and `spent` are for this week, and `profit` is for all of those that have closed.
 pub data Mill {
   name: MillName,
   yard: Yard = [],
   notebook: Notebook = Notebook {},
   hauled: Int = 0,
   spent: Spending = Spending {},
+  profit: Crowns = 0,
 }
 
 pub fn Mill.stock_kg(self) -> Int { @yard.sum(held => held.lot.bale.fiber.kg()) }

@@ -1,0 +1,95 @@
+// What a mill makes, earns and spends when a week closes.
+import ./bale { Bale, Crowns }
+import ./mill { Mill, Spending, YardBale }
+import ./order { Fault, Order }
+import ./recipe { Ingredient }
+import ./region { Region }
+import ./roll { Roll }
+
+const machine_cost_a_roll: Crowns = 300
+const rent_a_bale: Crowns = 4
+
+// `water_kg` and `dirt_kg` are what the bales turned out to hold.
+pub data Delivery {
+  order: Order,
+  blend: List<Ingredient>,
+  water_kg: Int,
+  dirt_kg: Int,
+  roll: Roll,
+  faults: List<Fault>,
+  paid: Crowns,
+}
+
+pub data Costs { bales: Crowns, samples: Crowns, machine: Crowns, rent: Crowns }
+pub data Report { deliveries: List<Delivery>, sales: Crowns, costs: Costs }
+
+pub fn Report.profit(self) -> Crowns {
+  Costs { bales, samples, machine, rent } = @costs
+  @sales - bales - samples - machine - rent
+}
+
+// Makes a roll for each of the mill's recipes, and closes its books for the week.
+pub fn run_week(edit region: Region, edit mill: Mill) -> Report {
+  claim region.kg_at_mills() - mill.stock_kg() == (old region).kg_at_mills() - (old mill).stock_kg()
+  claim mill.profit == (old mill).profit + result.profit()
+  claim result.sales == result.deliveries.sum(each => due_for(each.roll, each.order))
+
+  var deliveries = List<Delivery>()
+  for order in copy region.orders {
+    if mill.has_recipe(order.id) { deliveries.push(deliver(edit region, edit mill, order)) }
+  }
+
+  costs = Costs {
+    bales: mill.spent.bales,
+    samples: mill.spent.samples,
+    machine: deliveries.size * machine_cost_a_roll,
+    rent: mill.yard.size * rent_a_bale,
+  }
+
+  sales = deliveries.sum(delivery => delivery.paid)
+  report = Report { deliveries, sales, costs }
+  mill.profit += report.profit()
+  mill.spent = Spending {}
+  mill.hauled = 0
+  report
+}
+
+// Makes the order's roll. It goes into use if the customer takes it, and otherwise to waste.
+fn deliver(edit region: Region, edit mill: Mill, order: Order) -> Delivery {
+  claim region.kg_at_mills() - mill.stock_kg() == (old region).kg_at_mills() - (old mill).stock_kg()
+  claim result.order == order and result.paid == due_for(result.roll, order)
+
+  // The roll is made from exactly the bales that leave the yard, which are the recipe's.
+  claim result.roll == roll.make(contents((old mill).yard.filter(held => held.order == order.id)))
+  claim mill.yard == (old mill).yard.filter(held => held.order != order.id)
+
+  used = mill.bales_for(order.id)
+  mill.yard.retain(held => not held.is_for(order.id))
+  bales = contents(used)
+  made = roll.make(bales)
+  faults = order.limits.faults(made)
+
+  region.sludge_kg += made.sludge_kg
+  if faults.is_empty() {
+    stream = order.product.stream
+    region.in_use.add(stream, region.week + stream.weeks_in_use, made.fiber, made.brightness)
+  } else {
+    region.waste_kg += made.fiber.kg()
+  }
+
+  Delivery {
+    order,
+    blend: recipe.blend_of(used),
+    water_kg: bales.sum(bale => bale.water_kg()),
+    dirt_kg: bales.sum(bale => Int(bale.dirt_kg)),
+    roll: made,
+    paid: if faults.is_empty() { order.price } else { 0 },
+    faults,
+  }
+}
+
+fn contents(held: [YardBale]) -> List<Bale> { held.map(each => each.lot.bale) }
+
+spec fn due_for(made: Roll, wanted: Order) -> Int {
+  if order.meets(made, wanted.limits) { wanted.price } else { 0 }
+}
