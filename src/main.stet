@@ -12,11 +12,13 @@ import ./accounts
 import ./mill_routes
 import ./region_routes
 import ./state { database }
+import ./weeks { Schedule }
 
 fn add_routes(edit router: http.Router<Text>) {
   accounts.add_routes(edit router)
   mill_routes.add_routes(edit router)
   region_routes.add_routes(edit router)
+  weeks.add_clock(edit router)
   router.health("/healthz", () => true)
 }
 
@@ -28,11 +30,12 @@ fn main() {
   system.private_file_modes()  // so that this machine's other users can't read what it saves
   host = settings.host("HOST") else "127.0.0.1"
   port = settings.port("PORT") else 8080
+  schedule = Schedule.from_settings()
   http_config = http.Config { max_body: 65_536 }
 
   // Check the settings first, since opening the data may upgrade it, and that can't be undone.
   http_config.validate(host)
-  with saved_state.Store = database.open() {
+  with settings.Given = settings.give(schedule), saved_state.Store = database.open() {
     cores.each(config.core_count(port), _ => {
       http.serve(
         host,

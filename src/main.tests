@@ -6,7 +6,9 @@ import server/request_search
 import server/scenarios { Reply, TestClient, anonymous, as_user, day, kill, start, wait }
 import server/two_worlds
 
-fn with_server(scene: fn()) { scenarios.run(main, scene) }
+const week = 1h
+
+fn with_server(scene: fn()) { scenarios.run(main, settings: ["WEEK=1h"], scene) }
 
 fn sign_up(name: Str) -> TestClient {
   as_user(name).with_login(anonymous().post("/join", "name={name}&password={name}+password", :form))
@@ -174,6 +176,59 @@ test "a recipe comes with a forecast, and holds its bales until it's canceled" w
 
     expect ann.delete("/recipes/1-newsprint").status() == 204
     expect ann.get("/mill").int_at("yard.0.spare") == 20
+  })
+}
+
+// Plans a roll of pure kraft, which always passes, and returns the profit that it will make.
+fn plan_linerboard(player: TestClient) -> Int {
+  expect buy(player, "kraft", 10).status() == 201
+  set_recipe(player, "1-linerboard", "kraft", 10).int_at("order.price") - 3200 - 300
+}
+
+test "what a mill sells comes back weeks later, shorter, for its rivals to buy" with scenarios {
+  with_server(() => {
+    (ann, bo) = (new_player("ann"), new_player("bo"))
+    profit = plan_linerboard(ann)
+    wait(week - 1m)
+    expect ann.get("/mill").int_at("profit") == 0
+
+    wait(2m)
+    expect ann.get("/mill").int_at("profit") == profit and ann.get("/mill").int_at("yard.size") == 0
+    expect set_recipe(ann, "1-linerboard", "kraft", 1).text_at("error") == "no_such_order"
+
+    wait(week * 2)
+    expect buy(bo, "4-boxes-sorters", 1).text_at("yard.0.fiber_mm") == "2.40"
+    expect_fiber_adds_up(bo)
+  })
+}
+
+test "whatever fails as a week closes, it closes once for every mill" with scenarios {
+  with_server(() => {
+    rivals = [new_player("ann"), new_player("bo")]
+    profits = rivals.map(rival => plan_linerboard(rival))
+    wait(week - 1m)
+    simulate(() => wait(2m))
+
+    wait(10m)
+    expect rivals[0].get("/region").int_at("week") == 2
+    expect rivals.map(rival => rival.get("/mill").int_at("profit")) == profits
+    expect_fiber_adds_up(rivals[0])
+  })
+}
+
+test "the clock waits for the first mill, and an outage costs no weeks" with scenarios {
+  with_server(() => {
+    ann = sign_up("ann")
+    wait(week * 3)
+    expect open_mill(ann, "ann").int_at("week") == 1
+
+    kill()
+    wait(week * 5)
+    start([])
+    wait(week - 1m)
+    expect ann.get("/region").int_at("week") == 2
+    wait(2m)
+    expect ann.get("/region").int_at("week") == 3
   })
 }
 

@@ -1,6 +1,6 @@
 // The routes by which a player runs their own mill.
 import json { Json }
-import random { Rng }
+import settings
 import server/http { Created, Reply, Request, Response, SignedIn }
 import server/verbs { Verbs }
 import ./bale { Crowns, Impurities }
@@ -11,6 +11,7 @@ import ./recipe { Blend }
 import ./refusal { Refusal }
 import ./state { State, database, max_mills }
 import ./views { MillView, RecipeView }
+import ./weeks { Schedule }
 
 pub fn add_routes(edit router: http.Router<Text>) {
   router.write("POST /mill", open_mill)
@@ -24,15 +25,17 @@ pub fn add_routes(edit router: http.Router<Text>) {
 data NewMill is Json { name: MillName }
 
 fn open_mill(caller: SignedIn<Text>, request: Request, new: NewMill) -> Response {
+  schedule = settings.Given<Schedule>.get()
   database.write(request, caller, (state, tx) => {
     mill = Mill { name: new.name }
     if state.mills.has(tx.user_id) { fail Refusal.has_mill.error() }
     if state.mills.size() >= max_mills { fail Refusal.region_full.error() }
     if state.mills.has_conflict(tx.user_id, mill) { fail Refusal.name_taken.error() }
 
-    var rng = new_rng()
+    var rng = weeks.new_rng()
     state.mills.insert(tx.user_id, mill)
     state.region.make_room_for(state.mills.size(), edit rng)
+    weeks.start_clock(edit state, tx.now, schedule)
     Created(MillView(state.region, mill)).respond()
   })
 }
@@ -60,7 +63,7 @@ data SampleView is Json { water_kg: Int, dirt_kg: Int, fee: Crowns }
 
 fn sample(caller: SignedIn<Text>, request: Request, new: NewSample) -> Response {
   database.write(request, caller, (state, tx) => {
-    var mill = mill_of(state, tx.user_id), rng = new_rng()
+    var mill = mill_of(state, tx.user_id), rng = weeks.new_rng()
     Impurities { water_kg, dirt_kg } = buying.sample(
       state.region,
       edit mill,
@@ -98,6 +101,3 @@ fn cancel_recipe(caller: SignedIn<Text>, request: Request, order: Str) -> Respon
 fn mill_of(state: State, owner: Str) -> Mill {
   state.mills.get(owner) else fail Refusal.no_mill.error()
 }
-
-// Players mustn't be able to predict a lot's water and dirt, so each change gets a new seed.
-fn new_rng() -> Rng { random.new(Random.below(Int.max_value())) }

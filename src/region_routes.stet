@@ -58,7 +58,7 @@ data FiberAccount {
   waste: Int,
 }
 
-data RegionView is Json { week: Int, fiber_kg: FiberAccount }
+data RegionView is Json { week: Int, closes_at: Moment?, fiber_kg: FiberAccount }
 
 fn show_region(_: SignedIn<Text>, request: Request) -> RegionView {
   database.read(request, state => {
@@ -72,6 +72,7 @@ fn show_region(_: SignedIn<Text>, request: Request) -> RegionView {
       waste: region.waste_kg,
     }
 
-    RegionView { week: region.week, fiber_kg }
+    closes_at = state.deadlines.get(region.week)?.closes_at
+    RegionView { week: region.week, closes_at, fiber_kg }
   })
 }

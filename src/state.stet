@@ -14,9 +14,19 @@ pub MillIndexes is store.Indexes<Text, Mill> {
   fn add_keys(edit self, _owner: Text, mill: Mill) { @name.add_unique(unicode.name_key(mill.name)) }
 }
 
+pub data Deadline { closes_at: Moment }
+pub data DeadlineIndexes { closes: store.Due }
+
+pub DeadlineIndexes is store.Indexes<Int, Deadline> {
+  fn add_keys(edit self, _week: Int, deadline: Deadline) { @closes.add(deadline.closes_at) }
+}
+
 pub type State {
   pub region: Region = Region {},
   pub mills: store.Table<Text, Mill, store.InMemory, MillIndexes> = store.Table(),  // by owner
+
+  // Once the game has begun, this has one row, for the week that's open.
+  pub deadlines: store.Table<Int, Deadline, store.InMemory, DeadlineIndexes> = store.Table(),
 }
 
 pub State is store.Tables
@@ -25,7 +35,8 @@ pub const database = saved_state.Database<State>.new()
 
 // Closes a removed member's mill, whose bales go to waste. The library calls it as that member.
 pub fn State.remove_member(edit self, edit tx: Tx, _member_id: Str) {
-  State { region: _, mills: _ } = self  // A new table won't compile until it's listed here.
+  // A new table won't compile until it's listed here.
+  State { region: _, mills: _, deadlines: _ } = self
   mill = @mills.get(tx.user_id) else return
   @region.waste_kg += mill.stock_kg()
   @mills.remove(tx.user_id)
@@ -35,9 +46,16 @@ pub State is saved_state.Stored {
   keeps_members = true
 
   fn rules(before: State, after: State, edit tx: Tx) {
-    State { region, mills } = after  // A new table won't compile until it's listed here.
+    // A new table won't compile until it's listed here.
+    State { region, mills, deadlines: _ } = after
 
-    only_own_mill = mills.all_changes(before.mills, (owner, _, _) => owner == tx.user_id)
+    is_closing = region.week != before.region.week
+    is_due = before.deadlines.get(before.region.week) is some(due) and due.closes_at <= tx.now
+    on_time = not is_closing or (is_due and region.week == before.region.week + 1)
+    tx.guard_rule("weeks close one at a time, and never early", on_time)
+
+    only_own_mill =
+      is_closing or mills.all_changes(before.mills, (owner, _, _) => owner == tx.user_id)
     tx.guard_rule("a player can change only their own mill", only_own_mill)
 
     fiber_adds_up = mills.total_change(before.mills, mill => mill.stock_kg())

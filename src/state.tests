@@ -2,10 +2,12 @@
 // would notice if a rule were weakened or removed.
 import ./lot
 
-// Returns whether the rules let `user_id` make this edit, in a region where Ann has a mill.
-fn is_allowed(user_id: Str, make_edit: fn(edit State)) -> Bool {
+// Returns whether the rules let `user_id` make this edit, in a region where Ann has a mill and
+// the week has `time_left` to run.
+fn is_allowed(user_id: Str, time_left: Duration = 1h, make_edit: fn(edit State)) -> Bool {
   var before = State {}
   before.mills.insert("ann", Mill { name: "Ann's" })
+  before.deadlines.insert(1, Deadline { closes_at: Moment.epoch() + time_left })
   var after = copy before, tx = saved_state.fake_tx(user_id, Moment.epoch())
   make_edit(edit after)
   saved_state.run_rules(before, after, edit tx)
@@ -30,4 +32,10 @@ test "no fiber appears or vanishes" {
     add_kraft(edit state)
     state.region.pulp_kg += 450
   })
+}
+
+test "weeks close one at a time, and never early" {
+  expect is_allowed("", 0s, state => state.region.week += 1)
+  expect not is_allowed("", 0s, state => state.region.week += 2)
+  expect not is_allowed("", 1ms, state => state.region.week += 1)
 }

@@ -1,7 +1,7 @@
 // What players are shown of lots and mills. Nothing here reads what's really in a bale.
 import format
 import json { Json }
-import ./bale { Grade, Impurities }
+import ./bale { Crowns, Grade, Impurities }
 import ./fiber { Fiber }
 import ./lab { Notebook }
 import ./lot { Dealer, Label }
@@ -74,6 +74,7 @@ pub data StockView { label: format.Flat<LabelView>, bales: Int, spare: Int }
 pub data MillView is Json {
   name: Text,
   week: Int,
+  profit: Crowns,
   spent_this_week: Spending,
   truck_room: Int,
   yard_room: Int,
@@ -85,6 +86,7 @@ pub fn MillView.new(region: Region, own: Mill) -> MillView {
   MillView {
     name: own.name,
     week: region.week,
+    profit: own.profit,
     spent_this_week: own.spent,
     truck_room: mill.wastepaper_bales_a_week - own.hauled,
     yard_room: mill.yard_bales - own.yard.size,

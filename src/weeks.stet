@@ -1,0 +1,62 @@
+// The game's clock, which closes each week for all of the mills in one change.
+import random { Rng }
+import settings
+import server/http
+import server/jobs
+import server/saved_state { Tx }
+import ./production
+import ./state { Deadline, State, database }
+
+pub data Schedule { week_length: Duration }
+
+pub fn Schedule.from_settings() -> Schedule {
+  week_length = settings.duration("WEEK") else 168h
+  if not 1s <= week_length <= 8760h { fail settings.invalid("WEEK", "it must be from 1s to 8760h") }
+  Schedule { week_length }
+}
+
+// Weeks keep their rhythm, unless the server was down for so long that players would get less than
+// half a week. They couldn't play then, so they get a whole one, and no weeks are made up.
+pub fn Schedule.next_close(self, last: Moment, now: Moment) -> Moment {
+  if now - last <= @week_length / 2 { last + @week_length } else { now + @week_length }
+}
+
+pub fn add_clock(edit router: http.Router<Text>) {
+  router.background(() => {
+    schedule = settings.Given<Schedule>.get()
+    jobs.when_due(
+      database,
+      state => state.deadlines.times(it => it.closes),
+      (state, tx, week) => on_deadline(edit state, tx, week, schedule),
+    )
+  })
+}
+
+// The first week begins when the first mill opens.
+pub fn start_clock(edit state: State, now: Moment, schedule: Schedule) {
+  if state.deadlines.has(state.region.week) { return }
+  state.deadlines.insert(state.region.week, Deadline { closes_at: now + schedule.week_length })
+}
+
+fn on_deadline(edit state: State, tx: Tx, week: Int, schedule: Schedule) {
+  due = state.deadlines.get(week) else panic("a row that's due is there")
+  var rng = new_rng()
+  close_week(edit state, edit rng)
+
+  state.deadlines.remove(week)
+  closes_at = schedule.next_close(due.closes_at, tx.now)
+  state.deadlines.insert(state.region.week, Deadline { closes_at })
+}
+
+pub fn close_week(edit state: State, edit rng: Rng) {
+  for owner in state.mills.all().keys() {
+    var mill = state.mills.get(owner) else panic("that key was just listed")
+    _ = production.run_week(edit state.region, edit mill)
+    state.mills.put(owner, mill)
+  }
+
+  state.region.next_week(edit rng)
+}
+
+// Players mustn't be able to predict a lot's water and dirt, so each change gets a new seed.
+pub fn new_rng() -> Rng { random.new(Random.below(Int.max_value())) }
