@@ -42,6 +42,15 @@ pub fn sample(region: Region, edit mill: Mill, lot_id: Str, edit rng: Rng) -> Im
   reading
 }
 
+// Forgets the lots that the mill can no longer buy or use, so that its notebook stays small.
+pub fn forget_old_samples(region: Region, edit mill: Mill) {
+  claim mill.yard == (old mill).yard
+
+  var notebook = mill.notebook
+  notebook.samples.retain((lot_id, _) => lot_in_reach(region, mill, lot_id) is not none)
+  mill.notebook = notebook
+}
+
 fn lot_in_reach(region: Region, mill: Mill, lot_id: Str) -> Lot? {
   if region.market.find(lot_id) is some(at) { return region.market.offers[at].lot }
   mill.yard.first_where(held => held.lot.label.id == lot_id)?.lot

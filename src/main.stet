@@ -11,6 +11,7 @@ import server/saved_state
 import ./accounts
 import ./mill_routes
 import ./region_routes
+import ./report_routes
 import ./state { database }
 import ./weeks { Schedule }
 
@@ -18,6 +19,7 @@ fn add_routes(edit router: http.Router<Text>) {
   accounts.add_routes(edit router)
   mill_routes.add_routes(edit router)
   region_routes.add_routes(edit router)
+  report_routes.add_routes(edit router)
   weeks.add_clock(edit router)
   router.health("/healthz", () => true)
 }

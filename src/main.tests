@@ -6,9 +6,9 @@ import server/request_search
 import server/scenarios { Reply, TestClient, anonymous, as_user, day, kill, start, wait }
 import server/two_worlds
 
-const week = 1h
+const week = 24h
 
-fn with_server(scene: fn()) { scenarios.run(main, settings: ["WEEK=1h"], scene) }
+fn with_server(scene: fn()) { scenarios.run(main, settings: ["WEEK=24h"], scene) }
 
 fn sign_up(name: Str) -> TestClient {
   as_user(name).with_login(anonymous().post("/join", "name={name}&password={name}+password", :form))
@@ -179,6 +179,20 @@ test "a recipe comes with a forecast, and holds its bales until it's canceled" w
   })
 }
 
+test "rivals each have their own recipe for the same order" with scenarios {
+  with_server(() => {
+    (ann, bo) = (new_player("ann"), new_player("bo"))
+    _ = plan_linerboard(ann)
+    before = ann.get("/mill").body
+    expect set_recipe(bo, "1-linerboard", "kraft", 1).text_at("error") == "not_in_yard"
+    expect bo.delete("/recipes/1-linerboard").text_at("error") == "no_recipe"
+
+    _ = plan_linerboard(bo)
+    expect bo.delete("/recipes/1-linerboard").status() == 204
+    expect ann.get("/mill").body == before
+  })
+}
+
 // Plans a roll of pure kraft, which always passes, and returns the profit that it will make.
 fn plan_linerboard(player: TestClient) -> Int {
   expect buy(player, "kraft", 10).status() == 201
@@ -199,6 +213,26 @@ test "what a mill sells comes back weeks later, shorter, for its rivals to buy" 
     wait(week * 2)
     expect buy(bo, "4-boxes-sorters", 1).text_at("yard.0.fiber_mm") == "2.40"
     expect_fiber_adds_up(bo)
+  })
+}
+
+test "a player comes back to a report of profit and rejected rolls" with scenarios {
+  with_server(() => {
+    (ann, bo) = (new_player("ann"), new_player("bo"))
+    profit = plan_linerboard(ann)
+    expect buy(ann, "kraft", 1).status() == 201
+    expect set_recipe(ann, "1-copy_paper", "kraft", 1).status() == 200
+    wait(week * 2 + 1m)
+
+    newest = ann.get("/reports?limit=1")
+    expect newest.int_at("reports.0.week") == 2
+    first = ann.get("/reports?from={newest.text_at("next")}")
+    expect first.int_at("reports.size") == 1
+    expect first.int_at("reports.0.profit") == profit - 320 - 300
+    expect first.json_at("reports.0.rolls.0.faults") == "[]"
+    expect first.json_at("reports.0.rolls.1.faults") == `["too_light","too_dark"]`
+    expect first.int_at("reports.0.rolls.1.paid") == 0
+    expect bo.get("/reports").int_at("reports.1.rolls.size") == 0
   })
 }
 
@@ -248,6 +282,9 @@ test "each route keeps rivals apart" with scenarios {
     :shared("/market"),
     :shared("/orders"),
     :shared("/region"),
+    // Every mill may fill each order, with a recipe of its own.
+    :shared_input("PUT /recipes/:order", "order"),
+    :shared_input("DELETE /recipes/:order", "order"),
   ])
 }
 

@@ -3,6 +3,7 @@ import unicode
 import server/saved_state { Tx }
 import server/store
 import ./mill { Mill }
+import ./production { Report }
 import ./region { Region }
 
 // A week closes for every mill in one change, which this keeps short.
@@ -24,6 +25,7 @@ pub DeadlineIndexes is store.Indexes<Int, Deadline> {
 pub type State {
   pub region: Region = Region {},
   pub mills: store.Table<Text, Mill, store.InMemory, MillIndexes> = store.Table(),  // by owner
+  pub reports: store.Table<(Text, Int), Report> = store.Table(),  // by owner and week
 
   // Once the game has begun, this has one row, for the week that's open.
   pub deadlines: store.Table<Int, Deadline, store.InMemory, DeadlineIndexes> = store.Table(),
@@ -36,10 +38,11 @@ pub const database = saved_state.Database<State>.new()
 // Closes a removed member's mill, whose bales go to waste. The library calls it as that member.
 pub fn State.remove_member(edit self, edit tx: Tx, _member_id: Str) {
   // A new table won't compile until it's listed here.
-  State { region: _, mills: _, deadlines: _ } = self
+  State { region: _, mills: _, reports: _, deadlines: _ } = self
   mill = @mills.get(tx.user_id) else return
   @region.waste_kg += mill.stock_kg()
   @mills.remove(tx.user_id)
+  _ = @reports.remove_range(:under(tx.user_id))
 }
 
 pub State is saved_state.Stored {
@@ -47,7 +50,7 @@ pub State is saved_state.Stored {
 
   fn rules(before: State, after: State, edit tx: Tx) {
     // A new table won't compile until it's listed here.
-    State { region, mills, deadlines: _ } = after
+    State { region, mills, reports, deadlines: _ } = after
 
     is_closing = region.week != before.region.week
     is_due = before.deadlines.get(before.region.week) is some(due) and due.closes_at <= tx.now
@@ -57,6 +60,22 @@ pub State is saved_state.Stored {
     only_own_mill =
       is_closing or mills.all_changes(before.mills, (owner, _, _) => owner == tx.user_id)
     tx.guard_rule("a player can change only their own mill", only_own_mill)
+
+    all_reported =
+      not is_closing or mills.all().keys().all(owner => reports.has((owner, before.region.week)))
+    tx.guard_rule("a week closes for every mill", all_reported)
+
+    profit_is_earned = mills.all_changes(before.mills, (owner, old_mill, new_mill) => {
+      earned = if is_closing {
+        reports.get((owner, before.region.week))?.profit() else 0
+      } else {
+        0
+      }
+
+      if new_mill is some(mill) { mill.profit == (old_mill?.profit else 0) + earned } else { true }
+    })
+
+    tx.guard_rule("profit changes only by what a closing week reports", profit_is_earned)
 
     fiber_adds_up = mills.total_change(before.mills, mill => mill.stock_kg())
       == i128(region.kg_at_mills()) - i128(before.region.kg_at_mills())

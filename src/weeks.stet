@@ -4,6 +4,7 @@ import settings
 import server/http
 import server/jobs
 import server/saved_state { Tx }
+import ./buying
 import ./production
 import ./state { Deadline, State, database }
 
@@ -48,11 +49,17 @@ fn on_deadline(edit state: State, tx: Tx, week: Int, schedule: Schedule) {
   state.deadlines.insert(state.region.week, Deadline { closes_at })
 }
 
+const weeks_of_reports = 260
+
 pub fn close_week(edit state: State, edit rng: Rng) {
+  week = state.region.week
   for owner in state.mills.all().keys() {
     var mill = state.mills.get(owner) else panic("that key was just listed")
-    _ = production.run_week(edit state.region, edit mill)
+    report = production.run_week(edit state.region, edit mill)
+    buying.forget_old_samples(state.region, edit mill)
     state.mills.put(owner, mill)
+    state.reports.insert((owner, week), report)
+    state.reports.remove((owner, week - weeks_of_reports))
   }
 
   state.region.next_week(edit rng)
