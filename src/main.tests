@@ -151,6 +151,9 @@ test "a sample changes its buyer's estimate, and rivals can't tell that it was t
       expect ann.get("/mill").int_at("spent_this_week.samples") == 15
       reading
     })
+
+    expect buy(bo, "1-news-town", 9).status() == 201
+    expect set_recipe(bo, "1-newsprint", "1-news-town", 9).status() == 200
   })
 }
 
@@ -236,6 +239,27 @@ test "a player comes back to a report of profit and rejected rolls" with scenari
   })
 }
 
+test "everyone sees the standings, and how much fresh pulp went into each week" with scenarios {
+  with_server(() => {
+    (ann, bo) = (new_player("ann"), new_player("bo"))
+    expect buy(ann, "1-news-town", 2).status() == 201
+    expect set_recipe(ann, "1-fluting", "1-news-town", 2).status() == 200
+    expect buy(bo, "kraft", 1).status() == 201
+    expect set_recipe(bo, "1-fluting", "kraft", 1).status() == 200
+    expect bo.get("/region").json_at("standings.0")
+      == `{"mill":"ann","profit":0,"bales_used":{"fresh_pulp":0,"wastepaper":0}}`
+
+    _ = plan_linerboard(bo)
+    wait(week + 1m)
+    expect bo.get("/region").json_at("standings.0")
+      == `{"mill":"ann","profit":-440,"bales_used":{"fresh_pulp":0,"wastepaper":2}}`
+    history = ann.get("/history")
+    expect history.int_at("weeks.0.rolls") == 3 and history.int_at("weeks.0.rejected") == 2
+    expect history.json_at("weeks.0.bales_used") == `{"fresh_pulp":11,"wastepaper":2}`
+    expect history.int_at("weeks.0.supply.bales") > 78
+  })
+}
+
 test "whatever fails as a week closes, it closes once for every mill" with scenarios {
   with_server(() => {
     rivals = [new_player("ann"), new_player("bo")]
@@ -282,6 +306,7 @@ test "each route keeps rivals apart" with scenarios {
     :shared("/market"),
     :shared("/orders"),
     :shared("/region"),
+    :shared("/history"),
     // Every mill may fill each order, with a recipe of its own.
     :shared_input("PUT /recipes/:order", "order"),
     :shared_input("DELETE /recipes/:order", "order"),

@@ -29,7 +29,16 @@ pub type Yard = List<YardBale> where it.size <= yard_bales
 
 pub data Spending { bales: Crowns = 0, samples: Crowns = 0 }
 
-// `hauled` and `spent` are for this week, and `profit` is for all of those that have closed.
+// The bales that have gone into rolls.
+pub data BalesUsed { fresh_pulp: Int = 0, wastepaper: Int = 0 }
+
+pub fn BalesUsed.add(edit self, more: BalesUsed) {
+  @fresh_pulp += more.fresh_pulp
+  @wastepaper += more.wastepaper
+}
+
+// `hauled` and `spent` are for this week, and `profit` and `used` for all of those that have
+// closed.
 pub data Mill {
   name: MillName,
   yard: Yard = [],
@@ -37,6 +46,7 @@ pub data Mill {
   hauled: Int = 0,
   spent: Spending = Spending {},
   profit: Crowns = 0,
+  used: BalesUsed = BalesUsed {},
 }
 
 pub fn Mill.stock_kg(self) -> Int { @yard.sum(held => held.lot.bale.fiber.kg()) }

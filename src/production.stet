@@ -1,6 +1,7 @@
 // What a mill makes, earns and spends when a week closes.
 import ./bale { Bale, Crowns }
-import ./mill { Mill, Spending, YardBale }
+import ./lot
+import ./mill { BalesUsed, Mill, Spending, YardBale }
 import ./order { Fault, Order }
 import ./recipe { Ingredient }
 import ./region { Region }
@@ -28,6 +29,19 @@ pub fn Report.profit(self) -> Crowns {
   @sales - bales - samples - machine - rent
 }
 
+pub fn Report.bales_used(self) -> BalesUsed {
+  var used = BalesUsed {}
+  for part in @deliveries.flat_map(delivery => delivery.blend) {
+    if lot.find_pulp(part.lot) is none {
+      used.wastepaper += part.bales
+    } else {
+      used.fresh_pulp += part.bales
+    }
+  }
+
+  used
+}
+
 // Makes a roll for each of the mill's recipes, and closes its books for the week.
 pub fn run_week(edit region: Region, edit mill: Mill) -> Report {
   claim region.kg_at_mills() - mill.stock_kg() == (old region).kg_at_mills() - (old mill).stock_kg()
@@ -49,6 +63,7 @@ pub fn run_week(edit region: Region, edit mill: Mill) -> Report {
   sales = deliveries.sum(delivery => delivery.paid)
   report = Report { deliveries, sales, costs }
   mill.profit += report.profit()
+  mill.used.add(report.bales_used())
   mill.spent = Spending {}
   mill.hauled = 0
   report

@@ -6,6 +6,7 @@ import server/verbs { Verbs }
 import ./bale { Crowns }
 import ./lab { Notebook }
 import ./lot
+import ./mill { BalesUsed }
 import ./order { Order }
 import ./state { database }
 import ./views { LabelView }
@@ -58,21 +59,33 @@ data FiberAccount {
   waste: Int,
 }
 
-data RegionView is Json { week: Int, closes_at: Moment?, fiber_kg: FiberAccount }
+// This shows only the weeks that have closed, so it says nothing of a rival's plans.
+data Standing { mill: Text, profit: Crowns, bales_used: BalesUsed }
+
+data RegionView is Json {
+  week: Int,
+  closes_at: Moment?,
+  fiber_kg: FiberAccount,
+  standings: List<Standing>,
+}
 
 fn show_region(_: SignedIn<Text>, request: Request) -> RegionView {
   database.read(request, state => {
     region = state.region
+    mills = state.mills.all().values()
     fiber_kg = FiberAccount {
       opening: region.opening_kg,
       fresh_pulp: region.pulp_kg,
-      stock: region.market.fiber_kg() + state.mills.all().values().sum(mill => mill.stock_kg()),
+      stock: region.market.fiber_kg() + mills.sum(mill => mill.stock_kg()),
       in_use: region.in_use.fiber_kg(),
       sludge: region.sludge_kg,
       waste: region.waste_kg,
     }
 
+    standings = mills
+      .map(mill => Standing { mill: mill.name, profit: mill.profit, bales_used: mill.used })
+      .sorted_by(standing => (-standing.profit, standing.mill[..]))
     closes_at = state.deadlines.get(region.week)?.closes_at
-    RegionView { week: region.week, closes_at, fiber_kg }
+    RegionView { week: region.week, closes_at, fiber_kg, standings }
   })
 }

@@ -3,13 +3,17 @@ import json { Json }
 import server/http { Request, SignedIn }
 import server/verbs { Verbs }
 import ./bale { Crowns }
+import ./mill { BalesUsed }
 import ./order { Fault, Order }
 import ./production { Costs, Delivery }
 import ./recipe { Ingredient }
 import ./state { database }
-import ./views { RollView }
+import ./views { Millimeters, RollView }
 
-pub fn add_routes(edit router: http.Router<Text>) { router.read("GET /reports", list_reports) }
+pub fn add_routes(edit router: http.Router<Text>) {
+  router.read("GET /reports", list_reports)
+  router.read("GET /history", list_weeks)
+}
 
 type PageSize = Int where 1 <= it <= 100
 data Wanted is http.Query { from: Text = "", limit: PageSize = 10 }
@@ -61,5 +65,29 @@ fn list_reports(caller: SignedIn<Text>, request: Request, wanted: Wanted) -> Rep
     })
 
     ReportsView { reports: page.items, next: page.next }
+  })
+}
+
+data SupplyView { bales: Int, fiber_mm: Millimeters, strength: Int }
+data WeekView { week: Int, rolls: Int, rejected: Int, bales_used: BalesUsed, supply: SupplyView }
+data HistoryView is Json { weeks: List<WeekView>, next: Text? }
+
+fn list_weeks(_: SignedIn<Text>, request: Request, wanted: Wanted) -> HistoryView {
+  database.read(request, state => {
+    page = state.history.all()
+      .reversed()
+      .page(wanted.from, wanted.limit, (week, summary) => WeekView {
+        week,
+        rolls: summary.rolls,
+        rejected: summary.rejected,
+        bales_used: summary.used,
+        supply: SupplyView {
+          bales: summary.supply.bales,
+          fiber_mm: views.mean_length(summary.supply.fiber),
+          strength: summary.supply.fiber.without_fines().strength(),
+        },
+      })
+
+    HistoryView { weeks: page.items, next: page.next }
   })
 }

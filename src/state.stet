@@ -2,6 +2,7 @@
 import unicode
 import server/saved_state { Tx }
 import server/store
+import ./history { WeekSummary }
 import ./mill { Mill }
 import ./production { Report }
 import ./region { Region }
@@ -26,6 +27,7 @@ pub type State {
   pub region: Region = Region {},
   pub mills: store.Table<Text, Mill, store.InMemory, MillIndexes> = store.Table(),  // by owner
   pub reports: store.Table<(Text, Int), Report> = store.Table(),  // by owner and week
+  pub history: store.Table<Int, WeekSummary> = store.Table(),  // by week
 
   // Once the game has begun, this has one row, for the week that's open.
   pub deadlines: store.Table<Int, Deadline, store.InMemory, DeadlineIndexes> = store.Table(),
@@ -38,7 +40,7 @@ pub const database = saved_state.Database<State>.new()
 // Closes a removed member's mill, whose bales go to waste. The library calls it as that member.
 pub fn State.remove_member(edit self, edit tx: Tx, _member_id: Str) {
   // A new table won't compile until it's listed here.
-  State { region: _, mills: _, reports: _, deadlines: _ } = self
+  State { region: _, mills: _, reports: _, history: _, deadlines: _ } = self
   mill = @mills.get(tx.user_id) else return
   @region.waste_kg += mill.stock_kg()
   @mills.remove(tx.user_id)
@@ -50,7 +52,7 @@ pub State is saved_state.Stored {
 
   fn rules(before: State, after: State, edit tx: Tx) {
     // A new table won't compile until it's listed here.
-    State { region, mills, reports, deadlines: _ } = after
+    State { region, mills, reports, history: _, deadlines: _ } = after
 
     is_closing = region.week != before.region.week
     is_due = before.deadlines.get(before.region.week) is some(due) and due.closes_at <= tx.now

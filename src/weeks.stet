@@ -5,7 +5,8 @@ import server/http
 import server/jobs
 import server/saved_state { Tx }
 import ./buying
-import ./production
+import ./history { WeekSummary }
+import ./production { Report }
 import ./state { Deadline, State, database }
 
 pub data Schedule { week_length: Duration }
@@ -53,6 +54,7 @@ const weeks_of_reports = 260
 
 pub fn close_week(edit state: State, edit rng: Rng) {
   week = state.region.week
+  var reports = List<Report>()
   for owner in state.mills.all().keys() {
     var mill = state.mills.get(owner) else panic("that key was just listed")
     report = production.run_week(edit state.region, edit mill)
@@ -60,9 +62,12 @@ pub fn close_week(edit state: State, edit rng: Rng) {
     state.mills.put(owner, mill)
     state.reports.insert((owner, week), report)
     state.reports.remove((owner, week - weeks_of_reports))
+    reports.push(report)
   }
 
   state.region.next_week(edit rng)
+  state.history.insert(week, WeekSummary(reports, state.region.market))
+  state.history.remove(week - weeks_of_reports)
 }
 
 // Players mustn't be able to predict a lot's water and dirt, so each change gets a new seed.

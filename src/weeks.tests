@@ -18,6 +18,8 @@ test "a mill keeps five years of reports, and only the samples that it can still
 
   state.mills.insert("ann", mill)
   for _ in 0..262 { close_week(edit state, edit rng) }
-  expect state.reports.size() == 260 and state.reports.has(("ann", 3))
+  expect state.reports.size() == 260
+    and state.reports.has(("ann", 3))
+    and state.history.size() == 260
   expect state.mills.get("ann")?.notebook.samples.keys() == ["1-news-town"]
 }

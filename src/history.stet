@@ -1,0 +1,33 @@
+// The region's public record, which sets the mills' use of fresh pulp beside the supply it leaves.
+import ./fiber { Fiber }
+import ./market { Market }
+import ./mill { BalesUsed }
+import ./production { Report }
+
+// The wastepaper that was on sale once the week had closed.
+pub data Supply { bales: Int, fiber: Fiber }
+
+pub fn Supply.of(market: Market) -> Supply {
+  var supply = Supply { bales: 0, fiber: Fiber {} }
+  for offer in market.offers {
+    supply.bales += offer.bales
+    supply.fiber = supply.fiber.plus(offer.lot.bale.fiber.share(offer.bales, 1))
+  }
+
+  supply
+}
+
+pub data WeekSummary { rolls: Int, rejected: Int, used: BalesUsed, supply: Supply }
+
+pub fn WeekSummary.new(reports: [Report], market: Market) -> WeekSummary {
+  deliveries = reports.flat_map(report => report.deliveries)
+  var used = BalesUsed {}
+  for report in reports { used.add(report.bales_used()) }
+
+  WeekSummary {
+    rolls: deliveries.size,
+    rejected: deliveries.count(delivery => not delivery.faults.is_empty()),
+    used,
+    supply: Supply.of(market),
+  }
+}
