@@ -7,12 +7,12 @@ import ./roll { Roll }
 // `strength` and `brightness` are the lowest limits that an order sets, `dirt` is its limit on
 // dirt, and `price` is for a tonne at those limits. The paper comes back in `stream`.
 pub table Product | stream: Stream | strength: Int | brightness: Int? | dirt: Int? | price: Crowns {
-  fluting         | :boxes         | 46            | none             | none       | 500
-  linerboard      | :boxes         | 70            | none             | 50         | 680
-  newsprint       | :news          | 42            | 48               | none       | 520
-  magazine        | :news          | 50            | 60               | 45         | 680
-  envelopes       | :office        | 58            | 56               | 50         | 700
-  copy_paper      | :office        | 60            | 76               | 25         | 860
+  fluting         | :boxes         | 46            | none             | none       | 580
+  linerboard      | :boxes         | 70            | none             | 50         | 760
+  newsprint       | :news          | 42            | 48               | none       | 600
+  magazine        | :news          | 50            | 60               | 45         | 750
+  envelopes       | :office        | 58            | 56               | 50         | 770
+  copy_paper      | :office        | 60            | 76               | 25         | 920
 }
 
 pub data Limits { min_kg: Int, min_strength: Int, min_brightness: Int?, max_dirt: Int? }
