@@ -9,7 +9,7 @@ import ./region { Region }
 
 // Buys all of the bales at the listed price, or fails and buys none.
 pub fn buy(edit region: Region, edit mill: Mill, lot_id: Str, bales: BaleCount) {
-  claim region.kg_at_mills() - mill.stock_kg() == (old region).kg_at_mills() - (old mill).stock_kg()
+  claim region.balance() - mill.stock_kg() == (old region).balance() - (old mill).stock_kg()
   claim if fails { region == old region and mill == old mill }
 
   if lot.find_pulp(lot_id) is some(pulp) {

@@ -16,6 +16,8 @@ pub data Market { offers: List<Offer> = [] }
 
 pub fn Market.fiber_kg(self) -> Int { @offers.sum(offer => offer.fiber_kg()) }
 
+pub spec fn Market.held_kg(self) -> Int { @offers.sum(offer => offer.fiber_kg()) }
+
 pub fn Market.find(self, id: Str) -> Size? { @offers.find_where(offer => offer.lot.label.id == id) }
 
 // The wastepaper that a mill's town already has when the mill opens.
@@ -32,7 +34,7 @@ fn percents(by_length: [fiber.Kg; fiber.lengths]) -> Fiber { Fiber { by_length }
 // Puts a town's bales on sale, and returns the kilograms of fiber in them. If the town dealer has
 // a lot of that grade from this week, they join it, so the market stays short enough to read.
 pub fn Market.add_town_bales(edit self, paper: TownPaper, week: Int, edit rng: Rng) -> Int {
-  claim @fiber_kg() == (old self).fiber_kg() + result
+  claim @held_kg() == (old self).held_kg() + result
 
   id = lot.id_for(week, paper.stream.grade, :town)
   if @find(id) is some(at) {
@@ -58,11 +60,18 @@ const weeks_on_sale = 4
 
 // Gets the market ready for a new week, and returns the kilograms of fiber that have rotted.
 pub fn Market.age(edit self, week: Int) -> Int {
-  claim @fiber_kg() + result == (old self).fiber_kg()
+  claim @held_kg() + result == (old self).held_kg()
 
   rotted = @offers.filter(offer => not offer.is_on_sale(week))
   @offers.retain(offer => offer.is_on_sale(week))
-  for edit offer in @offers { offer.price -= offer.price * markdown_percent / 100 }
+  spec kept_kg = @held_kg()
+  prove kept_kg + rotted.sum(offer => offer.fiber_kg()) == (old self).held_kg()
+  for at in 0..@offers.size {
+    invariant @held_kg() == kept_kg
+
+    @offers[at].price -= @offers[at].price * markdown_percent / 100
+  }
+
   rotted.sum(offer => offer.fiber_kg())
 }
 
@@ -70,8 +79,8 @@ fn Offer.is_on_sale(self, week: Int) -> Bool { @bales > 0 and week < @week + wee
 
 // Puts a grade's new lots on sale. They cost more the less of that grade the mills left unsold.
 pub fn Market.restock(edit self, stream: Stream, batches: [Batch], week: Int) {
-  claim @fiber_kg()
-    == (old self).fiber_kg() + batches.sum(batch => batch.bales * batch.lot.bale.fiber.kg())
+  claim @held_kg()
+    == (old self).held_kg() + batches.sum(batch => batch.bales * batch.lot.bale.fiber.kg())
 
   unsold = @offers.sum(offer => if offer.lot.label.grade == stream.grade { offer.bales } else { 0 })
   supply = unsold + batches.sum(batch => batch.bales)

@@ -23,7 +23,11 @@ pub type BaleCount = Int where 1 <= it <= yard_bales
 // `order` is the one whose recipe has set this bale aside.
 pub data YardBale { lot: Lot, order: Text? = none }
 
-pub fn YardBale.is_for(self, order_id: Str) -> Bool { @order is some(id) and id == order_id }
+pub fn YardBale.is_for(self, order_id: Str) -> Bool {
+  claim result == (@order == order_id)
+
+  @order is some(id) and id == order_id
+}
 
 pub type Yard = List<YardBale> where it.size <= yard_bales
 

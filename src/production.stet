@@ -44,12 +44,15 @@ pub fn Report.bales_used(self) -> BalesUsed {
 
 // Makes a roll for each of the mill's recipes, and closes its books for the week.
 pub fn run_week(edit region: Region, edit mill: Mill) -> Report {
-  claim region.kg_at_mills() - mill.stock_kg() == (old region).kg_at_mills() - (old mill).stock_kg()
+  claim region.balance() - mill.stock_kg() == (old region).balance() - (old mill).stock_kg()
   claim mill.profit == (old mill).profit + result.profit()
   claim result.sales == result.deliveries.sum(each => due_for(each.roll, each.order))
 
   var deliveries = List<Delivery>()
   for order in copy region.orders {
+    invariant region.balance() - mill.stock_kg() == (old region).balance() - (old mill).stock_kg()
+    invariant every each in deliveries { each.paid == due_for(each.roll, each.order) }
+
     if mill.has_recipe(order.id) { deliveries.push(deliver(edit region, edit mill, order)) }
   }
 
@@ -71,16 +74,18 @@ pub fn run_week(edit region: Region, edit mill: Mill) -> Report {
 
 // Makes the order's roll. It goes into use if the customer takes it, and otherwise to waste.
 fn deliver(edit region: Region, edit mill: Mill, order: Order) -> Delivery {
-  claim region.kg_at_mills() - mill.stock_kg() == (old region).kg_at_mills() - (old mill).stock_kg()
+  claim region.balance() - mill.stock_kg() == (old region).balance() - (old mill).stock_kg()
   claim result.order == order and result.paid == due_for(result.roll, order)
 
   // The roll is made from exactly the bales that leave the yard, which are the recipe's.
-  claim result.roll == roll.make(contents((old mill).yard.filter(held => held.order == order.id)))
-  claim mill.yard == (old mill).yard.filter(held => held.order != order.id)
+  claim result.roll == roll.make(contents((old mill).yard.filter(held => held.is_for(order.id))))
+  claim mill.yard == (old mill).yard.filter(held => not held.is_for(order.id))
 
   used = mill.bales_for(order.id)
   mill.yard.retain(held => not held.is_for(order.id))
   bales = contents(used)
+  prove mill.stock_kg() + used.sum(held => held.lot.bale.fiber.kg()) == (old mill).stock_kg()
+  prove bales.sum(bale => bale.fiber.kg()) == used.sum(held => held.lot.bale.fiber.kg())
   made = roll.make(bales)
   faults = order.limits.faults(made)
 

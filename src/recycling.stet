@@ -25,8 +25,10 @@ pub data PaperInUse { piles: List<Pile> = [] }
 
 pub fn PaperInUse.fiber_kg(self) -> Int { @piles.sum(pile => pile.fiber.kg()) }
 
+pub spec fn PaperInUse.held_kg(self) -> Int { @piles.sum(pile => pile.fiber.kg()) }
+
 pub fn PaperInUse.add(edit self, stream: Stream, due: Int, fiber: Fiber, brightness: Brightness) {
-  claim @fiber_kg() == (old self).fiber_kg() + fiber.kg()
+  claim @held_kg() == (old self).held_kg() + fiber.kg()
 
   brightness_total = brightness * fiber.kg()
   if @piles.find_where(pile => pile.stream == stream and pile.due == due) is some(at) {
@@ -38,7 +40,7 @@ pub fn PaperInUse.add(edit self, stream: Stream, due: Int, fiber: Fiber, brightn
 }
 
 pub fn PaperInUse.take_due(edit self, week: Int) -> List<Pile> {
-  claim @fiber_kg() + result.sum(pile => pile.fiber.kg()) == (old self).fiber_kg()
+  claim @held_kg() + result.sum(pile => pile.fiber.kg()) == (old self).held_kg()
 
   due = @piles.filter(pile => pile.due <= week)
   @piles.retain(pile => pile.due > week)

@@ -22,7 +22,14 @@ pub data Region {
 
 // The fiber that has entered and that the region doesn't hold, which has to be in the mills' yards.
 pub fn Region.kg_at_mills(self) -> Int {
+  claim result == @balance()
+
   @opening_kg + @pulp_kg - @market.fiber_kg() - @in_use.fiber_kg() - @sludge_kg - @waste_kg
+}
+
+// The same for claims, where it can't overflow.
+pub spec fn Region.balance(self) -> Int {
+  @opening_kg + @pulp_kg - @market.held_kg() - @in_use.held_kg() - @sludge_kg - @waste_kg
 }
 
 pub fn Region.order(self, id: Str) -> Order? { @orders.first_where(order => order.id == id) }
@@ -31,17 +38,21 @@ pub fn Region.order(self, id: Str) -> Order? { @orders.first_where(order => orde
 // players. A mill that replaces one that closed gets its town, so reopening adds no fiber. The
 // first mill also brings the first orders.
 pub fn Region.make_room_for(edit self, mills: Int, edit rng: Rng) {
-  claim @kg_at_mills() == (old self).kg_at_mills()
+  claim @balance() == (old self).balance()
 
   if mills <= @towns { return }
   if @towns == 0 { @orders = order.draw_week(@week, edit rng) }
   @towns += 1
   for paper in market.town_paper {
+    invariant @balance() == (old self).balance()
+
     @opening_kg += @market.add_town_bales(paper, @week, edit rng)
 
     // This keeps the dealers supplied until the mill's own first paper comes back.
     weekly = paper.mix.share(town_kg_a_week, paper.mix.kg())
     for ahead in 1..paper.stream.weeks_in_use {
+      invariant @balance() == (old self).balance()
+
       @in_use.add(paper.stream, @week + ahead, weekly, paper.brightness)
       @opening_kg += weekly.kg()
     }
@@ -52,13 +63,17 @@ const town_kg_a_week = 4000
 
 // Starts the next week, with new orders, and with the paper that's due back on the market.
 pub fn Region.next_week(edit self, edit rng: Rng) {
-  claim @kg_at_mills() == (old self).kg_at_mills()
+  claim @balance() == (old self).balance()
   claim @week == old @week + 1
 
   @week += 1
   @orders = order.draw_week(@week, edit rng)
   @waste_kg += @market.age(@week)
-  for pile in @in_use.take_due(@week) {
+  due = @in_use.take_due(@week)
+  for at, pile in due {
+    invariant @balance() == (old self).balance() + due[at..].sum(each => each.fiber.kg())
+    invariant @week == old @week + 1
+
     recycled = recycling.recycle(pile, edit rng)
     @market.restock(pile.stream, recycled.batches, @week)
     @waste_kg += recycled.waste_kg
