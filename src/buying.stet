@@ -3,7 +3,7 @@ import random { Rng }
 import ./bale { Impurities }
 import ./lab
 import ./lot { Lot }
-import ./mill { BaleCount, Mill }
+import ./mill { BaleCount, Mill, YardBale }
 import ./refusal { Refusal }
 import ./region { Region }
 
@@ -11,6 +11,13 @@ import ./region { Region }
 pub fn buy(edit region: Region, edit mill: Mill, lot_id: Str, bales: BaleCount) {
   claim region.balance() - mill.stock_kg() == (old region).balance() - (old mill).stock_kg()
   claim if fails { region == old region and mill == old mill }
+
+  // The mill gets the bales that it asked for, and is charged what the market showed for them.
+  claim if succeeds {
+    listing(old region, lot_id) is some((listed, price))
+      and mill.yard == (old mill).yard + List.filled(bales, YardBale { lot: listed })
+      and mill.spent.bales == (old mill).spent.bales + bales * price
+  }
 
   if lot.find_pulp(lot_id) is some(pulp) {
     mill.receive(pulp, bales, pulp.label.grade.price)
@@ -23,6 +30,12 @@ pub fn buy(edit region: Region, edit mill: Mill, lot_id: Str, bales: BaleCount) 
   if offer.bales < bales { fail Refusal.sold_out }
   mill.receive(offer.lot, bales, offer.price)
   offer.bales -= bales
+}
+
+spec fn listing(region: Region, lot_id: Str) -> (Lot, Int)? {
+  if lot.find_pulp(lot_id) is some(pulp) { return (pulp, pulp.label.grade.price) }
+  offer = try region.market.offers.first_where(each => each.lot.label.id == lot_id)
+  (offer.lot, offer.price)
 }
 
 // Samples a lot that's on the market or in the mill's own yard.

@@ -81,6 +81,7 @@ pub State is saved_state.Stored {
 
     fiber_adds_up = mills.total_change(before.mills, mill => mill.stock_kg())
       == i128(region.kg_at_mills()) - i128(before.region.kg_at_mills())
-    tx.guard_rule("no fiber appears or vanishes", fiber_adds_up)
+    kept_fiber_adds_up = tx.keeps_rule("no fiber appears or vanishes", fiber_adds_up)
+    proved require kept_fiber_adds_up
   }
 }

@@ -53,9 +53,15 @@ fn on_deadline(edit state: State, tx: Tx, week: Int, schedule: Schedule) {
 const weeks_of_reports = 260
 
 pub fn close_week(edit state: State, edit rng: Rng) {
+  claim state.mills.sum_change((old state).mills, mill => mill.stock_kg())
+    == state.region.balance() - (old state).region.balance()
+
   week = state.region.week
   var reports = List<Report>()
   for owner in state.mills.all().keys() {
+    invariant state.mills.sum_change((old state).mills, mill => mill.stock_kg())
+      == state.region.balance() - (old state).region.balance()
+
     var mill = state.mills.get(owner) else panic("that key was just listed")
     report = production.run_week(edit state.region, edit mill)
     buying.forget_old_samples(state.region, edit mill)
