@@ -1,5 +1,7 @@
+import ./fiber { lengths }
 import ./mill { Mill }
 import ./recipe { Ingredient }
+import ./roll
 
 test "a late close keeps the rhythm, unless that would leave under half a week" {
   (schedule, due) = (Schedule { week_length: 10h }, Moment.epoch())
@@ -42,4 +44,97 @@ fn strength_of_returns(lot: Str) -> Int {
 test "the shared supply is stronger after fresh pulp than after old boxes" {
   expect strength_of_returns("kraft") == 80
   expect strength_of_returns("1-boxes-town") < 60
+}
+
+type Player = ann | bo
+type Pick = Int where 0 <= it <= 40
+type Few = Int where 1 <= it <= 12
+
+// A roll is planned by buying some wastepaper and some pulp, and putting all of it in the recipe.
+data Plan { player: Player, order: Pick, lot: Pick, wastepaper: Few, pulp: Few, is_bleached: Bool }
+type Move = plan(Plan) | close
+
+fn try_plan(edit state: State, plan: Plan) {
+  offers = state.region.market.offers
+  pulp = Ingredient { lot: if plan.is_bleached { "bleached" } else { "kraft" }, bales: plan.pulp }
+  var blend: List<Ingredient> = [pulp]
+  if not offers.is_empty() and plan.pulp + plan.wastepaper <= recipe.bales_a_roll {
+    blend.push(Ingredient {
+      lot: offers[plan.lot % offers.size].lot.label.id,
+      bales: plan.wastepaper,
+    })
+  }
+
+  // Refusals are part of the game. They leave spare bales in the yard.
+  var mill = state.mills.get(plan.player.name) else panic("both players have mills")
+  for part in blend {
+    buying.buy(edit state.region, edit mill, part.lot, part.bales) catch _ {}
+  }
+
+  _ = recipe.set(state.region, edit mill, state.region.orders[plan.order % 6].id, blend) catch _ {}
+  state.mills.put(plan.player.name, mill)
+}
+
+// Counts all of the fiber that's in stock or in use, a bale at a time.
+fn live_fiber(state: State) -> [Int; lengths] {
+  var all = state.region.in_use.piles.map(pile => pile.fiber), kg = [0; lengths]
+  for offer in state.region.market.offers { all.grow_by(offer.bales, offer.lot.bale.fiber) }
+  for mill in state.mills.all().values() { all.append(mill.yard.map(held => held.lot.bale.fiber)) }
+  for i in 0..lengths { kg[i] = all.sum(each => Int(each.by_length[i])) }
+  kg
+}
+
+fn expect_fair_close(before: State, after: State) {
+  (was, now) = (live_fiber(before), live_fiber(after))
+  for length in 1..=lengths { expect now[..length].sum() <= was[..length].sum() }
+
+  for offer in before.region.market.offers {
+    same = after.region.market.offers.filter(each => each.lot.label.id == offer.lot.label.id)
+    expect same.size <= 1 and same.all(each => each.lot == offer.lot and each.price <= offer.price)
+  }
+
+  for (owner, mill) in before.mills.all().to_list() {
+    report = after.reports.get((owner, before.region.week)) else panic("every mill gets a report")
+    planned = before.region.orders.filter(order => mill.yard.any(held => held.order == order.id))
+    expect report.deliveries.map(each => each.order) == planned and planned.size <= 3
+    expect after.mills.get(owner)?.yard == mill.yard.filter(held => held.order is none)
+
+    for delivery in report.deliveries {
+      (made, limits) = (delivery.roll, delivery.order.limits)
+      used = mill.yard.filter(held => held.order == delivery.order.id)
+      expect made == roll.make(used.map(held => held.lot.bale))
+      passes = made.fiber.kg() >= limits.min_kg
+        and made.strength >= limits.min_strength
+        and made.brightness >= (limits.min_brightness else 0)
+        and made.dirt <= (limits.max_dirt else Int.max_value())
+      expect delivery.paid == if passes { delivery.order.price } else { 0 }
+    }
+  }
+}
+
+test "in any game, fiber adds up and never lengthens, and every week closes fairly" (
+  seed: u32,
+  moves: List<Move>,
+) {
+  var state = State {}, rng = random.new(seed)
+  for player in Player.all {
+    state.mills.insert(player.name, Mill { name: player.name })
+    state.region.make_room_for(state.mills.size(), edit rng)
+  }
+
+  // The last weeks let all of the paper come back.
+  for move in moves + List.filled(5, Move.close) {
+    match move {
+      :plan(plan) => try_plan(edit state, plan)
+      :close => {
+        before = copy state
+        close_week(edit state, edit rng)
+        expect_fair_close(before, state)
+      }
+    }
+
+    region = state.region
+    expect live_fiber(state).sum() + region.sludge_kg + region.waste_kg
+      == region.opening_kg + region.pulp_kg
+  }
 }
