@@ -2,11 +2,14 @@
 
 ## Open questions
 - **How long is a week?** The spec says "each week", so it's seven real days unless the operator
-  sets a shorter one.
+  sets another length.
 - **Who may play?** The spec doesn't say, so anyone who can reach the server may sign up and open a
-  mill. Nothing stops one person from using two accounts.
+  mill. Nothing stops one person from taking several of the 200 places, or from deleting their
+  account to be rid of a loss.
 - **Does the game end?** The spec gives no ending, so the one region runs for as long as its data
-  is kept.
+  is kept. A new class needs a new data folder.
+- **Should early buyers have an edge?** Bales go to whoever asks first. The weekly limit on hauling
+  softens that, and sealed bids would remove it.
 
 ## Rules that must always hold
 1. No fiber appears or vanishes. Every kilogram that entered the region is stock, paper in use,
@@ -15,5 +18,26 @@
 3. My roll's quality comes from the bales that went into it, and no bale is used twice.
 4. I'm paid for an order when my roll meets every limit that it sets, and only then.
 5. I get the bales that I pay for, at no more than the price that I saw, and no bale is sold twice.
-6. Rivals can't see into my mill or change it, and nobody learns a lot's water and dirt for free.
+6. Rivals can't see my yard, samples or recipes, or change my mill. Nobody is shown a lot's real
+   water and dirt before they've sampled or used it.
 7. Each week closes once, for every mill together, even if the server crashes.
+
+## Other rules
+- Profit starts at 0 and may go below it. There's no cash to run out of, so nobody is put out of
+  the game.
+- A mill's name has 1 to 40 printable characters, and is unique whatever its case.
+- Each mill that takes the region to a new size brings 40 bales to the market, and some paper in
+  use. That's the account's `opening` fiber. The bales join the town dealer's lots of that week, if
+  there are any, and are then the same as those.
+- A roll that ties with a limit meets it. A roll that's over the weight is delivered whole, and
+  earns no more.
+- A recipe lasts for one week. It isn't refused for a bad forecast.
+- A request counts for the week that's open when it's saved, even just after `closes_at`.
+- A week that comes due while the server is down closes when it starts, and no other weeks are made
+  up. If that's over half a week late, the next week is a whole one from then.
+- A new `WEEK` applies from the next week on.
+- Fiber that's too little to fill a bale is waste, and so is the yard of a mill whose owner leaves.
+- The bales of a lot are all alike. Dealers share a week's fiber evenly, so a lot with more bales
+  than its neighbors is probably wetter.
+- Samples of a lot are forgotten once it's neither on the market nor in the yard.
+- Reports and history are kept for 260 weeks.
