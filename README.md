@@ -92,6 +92,7 @@ Checked before each change is saved: a week closes once, for every mill, and nev
 changes only then. At any other time, a player can change only their own mill.
 
 Only tested: the formulas for strength, brightness and dirt, against a plain model; that every recipe
-gets its roll; that fiber is never lengthened over a whole game; the costs, the weekly limits, and
-that a lot's price never rises; what the routes show, and that it hides rivals' plans and unsampled
-water and dirt; and races, crashes, disk faults and a full region of 200 mills.
+gets its roll; how much paper comes back, and when; that fiber is never lengthened over a whole
+game; the costs, which requests are refused, and that a lot's price never rises; what the routes
+show, and that it hides rivals' plans and unsampled water and dirt; and races, crashes, disk faults
+and a full region of 200 mills.

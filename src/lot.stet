@@ -59,4 +59,8 @@ pub const kraft = pulp(:kraft, Fiber { by_length: [1, 0, 0, 0, 0, 0] }, 30)
 pub const bleached = pulp(:bleached, Fiber { by_length: [0, 1, 0, 0, 0, 0] }, 92)
 pub const pulps: List<Lot> = [kraft, bleached]
 
-pub fn find_pulp(id: Str) -> Lot? { pulps.first_where(each => each.label.id == id) }
+pub fn find_pulp(id: Str) -> Lot? {
+  claim if result is some(found) { found.label.id == id }
+
+  pulps.first_where(each => each.label.id == id)
+}

@@ -1,7 +1,7 @@
 // What a mill makes, earns and spends when a week closes.
-import ./bale { Bale, Crowns }
+import ./bale { Crowns }
 import ./lot
-import ./mill { BalesUsed, Mill, Spending, YardBale }
+import ./mill { BalesUsed, Mill, Spending }
 import ./order { Fault, Order }
 import ./recipe { Ingredient }
 import ./region { Region }
@@ -45,7 +45,12 @@ pub fn Report.bales_used(self) -> BalesUsed {
 // Makes a roll for each of the mill's recipes, and closes its books for the week.
 pub fn run_week(edit region: Region, edit mill: Mill) -> Report {
   claim region.balance() - mill.stock_kg() == (old region).balance() - (old mill).stock_kg()
-  claim mill.profit == (old mill).profit + result.profit()
+  claim mill.profit - (old mill).profit
+    == result.sales
+      - result.costs.bales
+      - result.costs.samples
+      - result.costs.machine
+      - result.costs.rent
   claim result.sales == result.deliveries.sum(each => due_for(each.roll, each.order))
 
   var deliveries = List<Delivery>()
@@ -78,12 +83,13 @@ fn deliver(edit region: Region, edit mill: Mill, order: Order) -> Delivery {
   claim result.order == order and result.paid == due_for(result.roll, order)
 
   // The roll is made from exactly the bales that leave the yard, which are the recipe's.
-  claim result.roll == roll.make(contents((old mill).yard.filter(held => held.is_for(order.id))))
+  claim result.roll
+    == roll.make((old mill).yard.filter(held => held.is_for(order.id)).map(held => held.lot.bale))
   claim mill.yard == (old mill).yard.filter(held => not held.is_for(order.id))
 
   used = mill.bales_for(order.id)
   mill.yard.retain(held => not held.is_for(order.id))
-  bales = contents(used)
+  bales = used.map(held => held.lot.bale)
   prove mill.stock_kg() + used.sum(held => held.lot.bale.fiber.kg()) == (old mill).stock_kg()
   prove bales.sum(bale => bale.fiber.kg()) == used.sum(held => held.lot.bale.fiber.kg())
   made = roll.make(bales)
@@ -107,8 +113,6 @@ fn deliver(edit region: Region, edit mill: Mill, order: Order) -> Delivery {
     faults,
   }
 }
-
-fn contents(held: [YardBale]) -> List<Bale> { held.map(each => each.lot.bale) }
 
 spec fn due_for(made: Roll, wanted: Order) -> Int {
   if order.meets(made, wanted.limits) { wanted.price } else { 0 }
