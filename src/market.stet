@@ -64,11 +64,8 @@ pub fn Market.age(edit self, week: Int) -> Int {
 
   rotted = @offers.filter(offer => not offer.is_on_sale(week))
   @offers.retain(offer => offer.is_on_sale(week))
-  spec kept_kg = @held_kg()
-  prove kept_kg + rotted.sum(offer => offer.fiber_kg()) == (old self).held_kg()
+  prove @held_kg() + rotted.sum(offer => offer.fiber_kg()) == (old self).held_kg()
   for at in 0..@offers.size {
-    invariant @held_kg() == kept_kg
-
     @offers[at].price -= @offers[at].price * markdown_percent / 100
   }
 

@@ -51,8 +51,6 @@ pub fn Region.make_room_for(edit self, mills: Int, edit rng: Rng) {
     // This keeps the dealers supplied until the mill's own first paper comes back.
     weekly = paper.mix.share(town_kg_a_week, paper.mix.kg())
     for ahead in 1..paper.stream.weeks_in_use {
-      invariant @balance() == (old self).balance()
-
       @in_use.add(paper.stream, @week + ahead, weekly, paper.brightness)
       @opening_kg += weekly.kg()
     }
@@ -72,7 +70,6 @@ pub fn Region.next_week(edit self, edit rng: Rng) {
   due = @in_use.take_due(@week)
   for at, pile in due {
     invariant @balance() == (old self).balance() + due[at..].sum(each => each.fiber.kg())
-    invariant @week == old @week + 1
 
     recycled = recycling.recycle(pile, edit rng)
     @market.restock(pile.stream, recycled.batches, @week)

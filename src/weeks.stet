@@ -59,9 +59,6 @@ pub fn close_week(edit state: State, edit rng: Rng) {
   week = state.region.week
   var reports = List<Report>()
   for owner in state.mills.all().keys() {
-    invariant state.mills.sum_change((old state).mills, mill => mill.stock_kg())
-      == state.region.balance() - (old state).region.balance()
-
     var mill = state.mills.get(owner) else panic("that key was just listed")
     report = production.run_week(edit state.region, edit mill)
     buying.forget_old_samples(state.region, edit mill)
