@@ -1,5 +1,4 @@
 // Dry fiber, counted in whole kilograms of each length.
-import arrays
 
 // A length is a position in these lists, so a higher one is shorter. The last is the fines, which
 // are too short to make paper.
@@ -12,6 +11,10 @@ const strengths: [Int; lengths] = [100, 80, 62, 46, 32, 0]
 pub type Kg = Int where 0 <= it <= 1_000_000_000
 
 pub data Fiber { by_length: [Kg; lengths] = [0; lengths] }
+
+fn with_each_length(kg: fn(Int) -> Int) -> Fiber {
+  Fiber { by_length: [kg(0), kg(1), kg(2), kg(3), kg(4), kg(5)] }
+}
 
 pub fn Fiber.kg(self) -> Int {
   claim 0 <= result <= 6_000_000_000
@@ -36,13 +39,13 @@ pub fn Fiber.plus(self, other: Fiber) -> Fiber {
   claim every i in 0..lengths { result.by_length[i] == @by_length[i] + other.by_length[i] }
   claim result.kg() == @kg() + other.kg()
 
-  Fiber { by_length: arrays.filled_by(i => @by_length[i] + other.by_length[i]) }
+  with_each_length(i => @by_length[i] + other.by_length[i])
 }
 
 pub fn Fiber.minus(self, other: Fiber) -> Fiber {
   claim every i in 0..lengths { result.by_length[i] == @by_length[i] - other.by_length[i] }
 
-  Fiber { by_length: arrays.filled_by(i => @by_length[i] - other.by_length[i]) }
+  with_each_length(i => @by_length[i] - other.by_length[i])
 }
 
 // Takes `part / whole` of each length, rounded down.
@@ -50,7 +53,7 @@ pub fn Fiber.share(self, part: Int, whole: Int) -> Fiber {
   require 0 <= part, 0 < whole
   claim every i in 0..lengths { result.by_length[i] == @by_length[i] * part / whole }
 
-  Fiber { by_length: arrays.filled_by(i => @by_length[i] * part / whole) }
+  with_each_length(i => @by_length[i] * part / whole)
 }
 
 // One trip through recycling makes every fiber one length shorter, and fines stay fines.

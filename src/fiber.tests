@@ -21,7 +21,7 @@ test "the longest fiber is fines after five trips" {
 }
 
 test "recycled fiber is never longer or stronger" (amounts: [Small; 6]) {
-  fiber = Fiber { by_length: arrays.filled_by(i => amounts[i]) }
+  fiber = with_each_length(i => amounts[i])
   expect fiber.recycled().mean_microns() <= fiber.mean_microns()
   expect fiber.recycled().strength() <= fiber.strength()
 }
