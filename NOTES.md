@@ -1,6 +1,9 @@
 # Notes
 
 ## Open questions
+- **May players see the fiber account?** The spec says that it's kept, and not who sees it. Its exact
+  figures give away a lot's real fiber and a rival's purchases, even after the week has closed. So
+  rule 6 wins, and only the trainer sees it.
 - **How long is a week?** The spec says "each week", so it's seven real days unless the operator
   sets another length.
 - **Who may play?** The spec doesn't say, so anyone who can reach the server may sign up and open a

@@ -11,7 +11,8 @@ your rivals' wastepaper next month.
 
 It listens on `HOST` and `PORT` (127.0.0.1 and 8080), and keeps one region in the folder `DATA`
 (data). `WEEK` is how long a week lasts, from 1s to 8760h, and is seven days if it isn't set. The
-first week begins when the first mill opens.
+first week begins when the first mill opens. Set `TRAINER_NAME` and `TRAINER_PASSWORD` to add an
+account for whoever runs the class, who logs in as a player does and can see the fiber account.
 
 ## A first week
 
@@ -42,8 +43,9 @@ until you like it. Once the week has closed, `api /reports` shows what really ha
 | `POST /purchases` | Buy `bales` of a `lot`, which arrive at once. Send an `Idempotency-Key` to retry safely |
 | `PUT`, `DELETE /recipes/:order` | Set aside a `blend` of your bales for an order, or free them |
 | `GET /reports` | Your closed weeks: rolls, faults, sales and costs |
-| `GET /region` | When the week closes, the standings, and where all of the fiber is |
+| `GET /region` | When the week closes, and the standings |
 | `GET /history` | Each week's use of fresh pulp, beside the wastepaper that was on sale after it |
+| `GET /fiber` | Where all of the fiber is, in kilograms. Only the trainer may see this |
 
 The last week comes first in `/reports` and `/history`. They take a `limit`, and `from` set to the
 previous page's `next`. A refusal has a code and a message, as in `{"error": "sold_out", …}`.

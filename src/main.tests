@@ -8,7 +8,13 @@ import server/two_worlds
 
 const week = 24h
 
-fn with_server(scene: fn()) { scenarios.run(main, settings: ["WEEK=24h"], scene) }
+fn with_server(scene: fn()) {
+  scenarios.run(
+    main,
+    settings: ["WEEK=24h", "TRAINER_NAME=trainer", "TRAINER_PASSWORD=trainer password"],
+    scene,
+  )
+}
 
 fn sign_up(name: Str) -> TestClient {
   as_user(name).with_login(anonymous().post("/join", "name={name}&password={name}+password", :form))
@@ -65,7 +71,7 @@ test "the market shows a lot's label, and not its water or dirt" with scenarios 
         + `"strength":67,"brightness":28,"estimate":{"water_kg":77,"dirt_kg":21,"samples":0},`
         + `"price":80,"bales_left":16}`
     expect market.int_at("lots.size") == 5 and market.text_at("lots.3.lot") == "kraft"
-    expect_fiber_adds_up(ann)
+    expect_fiber_adds_up()
   })
 }
 
@@ -83,10 +89,19 @@ fn buy(player: TestClient, lot: Str, bales: Int) -> Reply {
   player.post("/purchases", json.object().put("lot", lot).put("bales", bales).finish())
 }
 
-fn expect_fiber_adds_up(player: TestClient) {
-  region = player.get("/region")
-  expect ["opening", "fresh_pulp"].sum(part => region.int_at("fiber_kg.{part}"))
-    == ["stock", "in_use", "sludge", "waste"].sum(part => region.int_at("fiber_kg.{part}"))
+fn expect_fiber_adds_up() {
+  account = log_in("trainer").get("/fiber")
+  expect ["opening", "fresh_pulp"].sum(part => account.int_at(part))
+    == ["stock", "in_use", "sludge", "waste"].sum(part => account.int_at(part))
+}
+
+test "only the trainer sees the fiber account" with scenarios {
+  with_server(() => {
+    ann = new_player("ann")
+    expect buy(ann, "kraft", 7).status() == 201
+    expect log_in("trainer").get("/fiber").int_at("fresh_pulp") == 3150
+    expect ann.get("/fiber").status() == 403 and anonymous().get("/fiber").status() == 401
+  })
 }
 
 test "when rivals race for the last bales, only those who get them pay" with scenarios {
@@ -102,7 +117,7 @@ test "when rivals race for the last bales, only those who get them pay" with sce
     }
 
     expect rivals[0].get("/market").int_at("lots.0.bales_left") == 8
-    expect_fiber_adds_up(rivals[0])
+    expect_fiber_adds_up()
   })
 }
 
@@ -132,8 +147,8 @@ test "the bales of a player who leaves go to waste" with scenarios {
     expect buy(ann, "kraft", 2).status() == 201
     expect ann.delete("/me").status() == 204
     wait(1m)
-    expect bo.get("/region").int_at("fiber_kg.waste") == 900
-    expect_fiber_adds_up(bo)
+    expect log_in("trainer").get("/fiber").int_at("waste") == 900
+    expect_fiber_adds_up()
   })
 }
 
@@ -162,6 +177,65 @@ fn set_recipe(player: TestClient, order: Str, lot: Str, bales: Int) -> Reply {
     "/recipes/{order}",
     "\{\"blend\":[{json.object().put("lot", lot).put("bales", bales).finish()}]}",
   )
+}
+
+test "rivals can't tell that a mill has bought pulp, or set a recipe" with scenarios {
+  two_worlds.run(with_server, worlds => {
+    (ann, bo) = (new_player("ann"), new_player("bo"))
+    expect buy(ann, "1-boxes-town", 9).status() == 201
+    _ = worlds.secretly(owner: ann, outsiders: [bo, anonymous()], () => {
+      expect buy(ann, "kraft", 7).status() == 201
+      set_recipe(ann, "1-fluting", "1-boxes-town", 9)
+    })
+  })
+}
+
+test "rivals see wastepaper leave the market, but not who bought it" with scenarios {
+  two_worlds.run(with_server, worlds => {
+    (ann, bo, cy) = (new_player("ann"), new_player("bo"), new_player("cy"))
+    _ = worlds.secretly_either(
+      owner: ann,
+      outsiders: [bo],
+      () => buy(ann, "1-news-town", 7),
+      () => buy(cy, "1-news-town", 7),
+    )
+
+    expect set_recipe(bo, "1-newsprint", "1-news-town", 7).text_at("error") == "not_in_yard"
+  })
+}
+
+// The standings show what Ann spent and how many bales she used, so those are the same in both
+// worlds. The two lots hold different amounts of fiber.
+test "a closed week doesn't tell rivals which bales a mill used, or which it kept" with scenarios {
+  two_worlds.run(with_server, worlds => {
+    (ann, bo) = (new_player("ann"), new_player("bo"))
+    for lot in ["1-boxes-town", "1-news-town"] { expect buy(ann, lot, 2).status() == 201 }
+    _ = worlds.secretly_either(
+      owner: ann,
+      outsiders: [bo],
+      () => set_recipe(ann, "1-fluting", "1-boxes-town", 2),
+      () => set_recipe(ann, "1-magazine", "1-news-town", 2),
+    )
+
+    wait(week + 1m)
+  })
+}
+
+test "a player who leaves gives away nothing about the bales in their yard" with scenarios {
+  two_worlds.run(with_server, worlds => {
+    (ann, bo, cy) = (new_player("ann"), new_player("bo"), new_player("cy"))
+
+    // Either Ann or Cy has the bale, and only Cy's goes to waste.
+    _ = worlds.secretly_either(
+      owner: ann,
+      outsiders: [bo],
+      () => buy(ann, "1-boxes-town", 1),
+      () => buy(cy, "1-boxes-town", 1),
+    )
+
+    expect cy.delete("/me").status() == 204
+    wait(1m)
+  })
 }
 
 test "a recipe comes with a forecast, and holds its bales until it's canceled" with scenarios {
@@ -215,7 +289,7 @@ test "what a mill sells comes back weeks later, shorter, for its rivals to buy" 
 
     wait(week * 2)
     expect buy(bo, "4-boxes-sorters", 1).text_at("yard.0.fiber_mm") == "2.40"
-    expect_fiber_adds_up(bo)
+    expect_fiber_adds_up()
   })
 }
 
@@ -270,7 +344,7 @@ test "whatever fails as a week closes, it closes once for every mill" with scena
     wait(10m)
     expect rivals[0].get("/region").int_at("week") == 2
     expect rivals.map(rival => rival.get("/mill").int_at("profit")) == profits
-    expect_fiber_adds_up(rivals[0])
+    expect_fiber_adds_up()
   })
 }
 
@@ -297,7 +371,12 @@ fn set_up_customer(name: Str) -> Customer {
   expect buy(owner, "1-boxes-town", 2).status() == 201
   expect sample(owner, "1-boxes-town").status() == 201
   expect set_recipe(owner, "1-fluting", "1-boxes-town", 1).status() == 200
-  Customer { people: [owner], leavers: [(spare, spare.new_request("POST", "/logout", ""))] }
+  Customer {
+    people: [owner],
+    staff: [log_in("trainer")],
+    staff_only: ["/fiber"],
+    leavers: [(spare, spare.new_request("POST", "/logout", ""))],
+  }
 }
 
 test "each route keeps rivals apart" with scenarios {

@@ -1,7 +1,7 @@
 // The routes that show what all of the mills share.
 import format
 import json { Json }
-import server/http { Request, SignedIn }
+import server/http { Request, SignedIn, Staff }
 import server/verbs { Verbs }
 import ./bale { Crowns }
 import ./lab { Notebook }
@@ -15,6 +15,7 @@ pub fn add_routes(edit router: http.Router<Text>) {
   router.read("GET /market", show_market)
   router.read("GET /orders", show_orders)
   router.read("GET /region", show_region)
+  router.read("GET /fiber", show_fiber)
 }
 
 // `bales_left` is left out for fresh pulp, which never runs out.
@@ -49,8 +50,24 @@ fn show_orders(_: SignedIn<Text>, request: Request) -> OrdersView {
   })
 }
 
+// This shows only the weeks that have closed, so it says nothing of a rival's plans.
+data Standing { mill: Text, profit: Crowns, bales_used: BalesUsed }
+
+data RegionView is Json { week: Int, closes_at: Moment?, standings: List<Standing> }
+
+fn show_region(_: SignedIn<Text>, request: Request) -> RegionView {
+  database.read(request, state => {
+    standings = state.mills.all()
+      .values()
+      .map(mill => Standing { mill: mill.name, profit: mill.profit, bales_used: mill.used })
+      .sorted_by(standing => (-standing.profit, standing.mill[..]))
+    week = state.region.week
+    RegionView { week, closes_at: state.deadlines.get(week)?.closes_at, standings }
+  })
+}
+
 // The first two add up to the same as the rest.
-data FiberAccount {
+data FiberAccount is Json {
   opening: Int,
   fresh_pulp: Int,
   stock: Int,
@@ -59,33 +76,18 @@ data FiberAccount {
   waste: Int,
 }
 
-// This shows only the weeks that have closed, so it says nothing of a rival's plans.
-data Standing { mill: Text, profit: Crowns, bales_used: BalesUsed }
-
-data RegionView is Json {
-  week: Int,
-  closes_at: Moment?,
-  fiber_kg: FiberAccount,
-  standings: List<Standing>,
-}
-
-fn show_region(_: SignedIn<Text>, request: Request) -> RegionView {
+// Only the trainer sees this. Each figure moves by exactly what's in some bales, so even once a
+// week has closed, it would tell players a lot's real fiber, or what a rival has bought.
+fn show_fiber(_: Staff<Text>, request: Request) -> FiberAccount {
   database.read(request, state => {
     region = state.region
-    mills = state.mills.all().values()
-    fiber_kg = FiberAccount {
+    FiberAccount {
       opening: region.opening_kg,
       fresh_pulp: region.pulp_kg,
-      stock: region.market.fiber_kg() + mills.sum(mill => mill.stock_kg()),
+      stock: region.market.fiber_kg() + state.mills.all().values().sum(mill => mill.stock_kg()),
       in_use: region.in_use.fiber_kg(),
       sludge: region.sludge_kg,
       waste: region.waste_kg,
     }
-
-    standings = mills
-      .map(mill => Standing { mill: mill.name, profit: mill.profit, bales_used: mill.used })
-      .sorted_by(standing => (-standing.profit, standing.mill[..]))
-    closes_at = state.deadlines.get(region.week)?.closes_at
-    RegionView { week: region.week, closes_at, fiber_kg, standings }
   })
 }

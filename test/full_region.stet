@@ -13,7 +13,11 @@ fn start() -> exec.Child {
   program = settings.program("PROGRAM") else panic("PROGRAM isn't set")
   options = exec.Start {
     output: :pipe,
-    settings: [exec.EnvVar { name: "WEEK", value: "30s" }],
+    settings: [
+      exec.EnvVar { name: "WEEK", value: "30s" },
+      exec.EnvVar { name: "TRAINER_NAME", value: "trainer" },
+      exec.EnvVar { name: "TRAINER_PASSWORD", value: "a long password" },
+    ],
     overrides: exec.any_environment(),
   }
 
@@ -28,6 +32,11 @@ data NewMill is Json { name: Text }
 data Sample is Json { lot: Text }
 data Bales is Json { lot: Text, bales: Int }
 data Recipe is Json { blend: List<Bales> }
+
+fn get_token(url: Url, path: Url, name: Str) -> Text {
+  login = Login { name, password: "a long password" }
+  web.Client { site: web.site(url) }.post_json<Joined>(path, json.encode(login)).token
+}
 
 fn client(url: Url, token: Str) -> web.Client {
   web.Client { site: web.site(url), auth: web.bearer_from_secret(copy token, url) }
@@ -64,11 +73,7 @@ fn read(api: web.Client, path: Url) -> json.Doc { json.parse(api.get(path).body)
 fn main() {
   url = settings.url("URL") else panic("URL isn't set")
   var server = start()
-  tokens = tasks.map_index(mills + 1, 4, i => {
-    login = Login { name: "player{i}", password: "a long password" }
-    web.Client { site: web.site(url) }.post_json<Joined>("/join", json.encode(login)).token
-  })
-
+  tokens = tasks.map_index(mills + 1, 4, i => get_token(url, "/join", "player{i}"))
   _ = tasks.map_index(mills, 32, i => play_week(client(url, tokens[i]), "Mill {i}"))
   late = web.Request { method: "POST", body: :json(json.encode(NewMill { name: "Late" })) }
   if client(url, tokens[mills]).send("/mill", late).status() != 409 { panic("the region grew") }
@@ -88,8 +93,7 @@ fn main() {
     panic("some rolls are missing, or were misjudged")
   }
 
-  region = read(api, "/region")
-  kg = region.at("fiber_kg")
+  kg = read(client(url, get_token(url, "/login", "trainer")), "/fiber")
   entered = kg.at("opening").int() + kg.at("fresh_pulp").int()
   found =
     kg.at("stock").int() + kg.at("in_use").int() + kg.at("sludge").int() + kg.at("waste").int()
