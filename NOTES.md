@@ -40,7 +40,8 @@
   up. If that's over half a week late, the next week is a whole one from then.
 - A new `WEEK` applies from the next week on.
 - Fiber that's too little to fill a bale is waste, and so is the yard of a mill whose owner leaves.
-- The bales of a lot are all alike. Dealers share a week's fiber evenly, so a lot with more bales
-  than its neighbors is probably wetter.
+- The bales of a lot are all alike. How many there are, and their price, say nothing of their water
+  and dirt: dealers count out even shares at their usual water and dirt. A wet lot leaves more of
+  the pile as waste.
 - Samples of a lot are forgotten once it's neither on the market nor in the yard.
 - Reports and history are kept for 260 weeks.

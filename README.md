@@ -73,7 +73,7 @@ less a point for each 12. All of these are rounded against the mill. A roll that
 earns nothing, and goes to waste.
 
 **Sold paper** comes back as news after two weeks, boxes after three and office paper after four, a
-little darker. 90% of boxes are collected, and 80% of the others. New lots cost more when their
+little darker. About 90% of boxes are collected, and 80% of the others. New lots cost more when their
 grade is scarce. An unsold lot gets 10% cheaper each week, and rots after four.
 
 ## What's proved, and what's tested

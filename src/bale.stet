@@ -1,5 +1,5 @@
 // Bales of wastepaper and of fresh pulp.
-import ./fiber { Fiber, lengths }
+import ./fiber { Fiber }
 
 // Every bale weighs this much, so its water and dirt are paid for in place of fiber.
 pub const bale_kg = 500
@@ -34,27 +34,4 @@ pub fn press(mix: Fiber, brightness: Brightness, impurities: Impurities) -> Bale
 
   fiber = mix.share(impurities.room_for_fiber(), mix.kg())
   Bale { fiber, dirt_kg: impurities.dirt_kg, brightness }
-}
-
-// Presses as many bales as `part` kilograms of the pile will fill, and takes them out of it.
-// Returns one of them and their number, or none if that wouldn't fill one.
-pub fn press_from(
-  edit pile: Fiber,
-  part: Int,
-  brightness: Brightness,
-  impurities: Impurities,
-) -> (Bale, Int)? {
-  require 0 <= part <= pile.kg()
-  claim if result is none { pile == old pile }
-  claim if result is some((bale, count)) {
-    count > 0 and every i in 0..lengths {
-      pile.by_length[i] + count * bale.fiber.by_length[i] == (old pile).by_length[i]
-    }
-  }
-
-  count = part / impurities.room_for_fiber()
-  if count == 0 { return none }
-  bale = press(pile, brightness, impurities)
-  pile = pile.minus(bale.fiber.share(count, 1))
-  (bale, count)
 }

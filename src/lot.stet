@@ -20,6 +20,10 @@ pub fn Dealer.usual_impurities(self) -> Impurities {
   Impurities { water_kg: (@water.0 + @water.1) / 2, dirt_kg: (@dirt.0 + @dirt.1) / 2 }
 }
 
+pub fn Dealer.least_impurities(self) -> Impurities {
+  Impurities { water_kg: @water.0, dirt_kg: @dirt.0 }
+}
+
 // A dealer has at most one new lot of each grade in a week, so this is unique.
 pub fn id_for(week: Int, grade: Grade, dealer: Dealer) -> Text {
   "{week}-{grade.name}-{dealer.name}"

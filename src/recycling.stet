@@ -52,7 +52,7 @@ pub data Batch { lot: Lot, bales: Int }
 // `waste_kg` is the fiber that nobody collected, or that was too little to fill a bale.
 pub data Recycled { batches: List<Batch>, waste_kg: Int }
 
-// Shortens the part of the pile that's collected, and shares it evenly among the dealers.
+// Shortens the pile's fiber, and presses each dealer's bales from it.
 pub fn recycle(pile: Pile, edit rng: Rng) -> Recycled {
   claim result.waste_kg >= 0
   claim result.batches.sum(batch => batch.bales * batch.lot.bale.fiber.kg()) + result.waste_kg
@@ -68,28 +68,45 @@ pub fn recycle(pile: Pile, edit rng: Rng) -> Recycled {
     kg_at_least(result.batches, length) <= pile.fiber.at_least(length - 1)
   }
 
-  collected = pile.fiber.share(pile.stream.collected_percent, 100).recycled()
-  if collected.kg() == 0 { return Recycled { batches: [], waste_kg: pile.fiber.kg() } }
+  shortened = pile.fiber.recycled()
+  if shortened.kg() == 0 { return Recycled { batches: [], waste_kg: 0 } }
 
   grade = pile.stream.grade
   brightness = pile.brightness_total / pile.fiber.kg() * brightness_percent / 100
-  var loose = copy collected, batches = List<Batch>()
-  for served, dealer in dealers {
+  var loose = copy shortened, batches = List<Batch>()
+  for (dealer, bales) in collection(pile) {
     invariant every length in 0..lengths {
-      loose.at_least(length) + kg_at_least(batches, length) == collected.at_least(length)
+      loose.at_least(length) + kg_at_least(batches, length) == shortened.at_least(length)
     }
 
     invariant loose.kg() + batches.sum(batch => batch.bales * batch.lot.bale.fiber.kg())
-      == collected.kg()
+      == shortened.kg()
 
-    part = loose.kg() / (dealers.size - served)
-    (pressed, bales) =
-      bale.press_from(edit loose, part, brightness, dealer.draw_impurities(edit rng)) else continue
-    label = Label(lot.id_for(pile.due, grade, dealer), grade, dealer, collected, brightness)
+    label = Label(lot.id_for(pile.due, grade, dealer), grade, dealer, shortened, brightness)
+    pressed = bale.press(shortened, brightness, dealer.draw_impurities(edit rng))
+    loose = loose.minus(pressed.fiber.share(bales, 1))
     batches.push(Batch { lot: Lot { label, bale: pressed }, bales })
   }
 
-  Recycled { batches, waste_kg: pile.fiber.kg() - collected.kg() + loose.kg() }
+  Recycled { batches, waste_kg: loose.kg() }
+}
+
+// How many bales each dealer collects. Players see these numbers, so they're settled before any
+// water or dirt is drawn: the dealers get even shares at their usual water and dirt, and no more
+// than the pile could fill if every lot turned out as dry and clean as it can be.
+fn collection(pile: Pile) -> List<(Dealer, Int)> {
+  var wanted_kg = pile.fiber.kg() * pile.stream.collected_percent / 100
+  var spare_kg = pile.fiber.kg(), shares = List<(Dealer, Int)>()
+  for served, dealer in dealers {
+    usual_kg = dealer.usual_impurities().room_for_fiber()
+    most_kg = dealer.least_impurities().room_for_fiber()
+    bales = min(wanted_kg / (dealers.size - served) / usual_kg, spare_kg / most_kg)
+    if bales > 0 { shares.push((dealer, bales)) }
+    wanted_kg -= bales * usual_kg
+    spare_kg -= bales * most_kg
+  }
+
+  shares
 }
 
 spec fn kg_at_least(batches: [Batch], length: Int) -> Int {
