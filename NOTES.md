@@ -43,5 +43,6 @@
 - The bales of a lot are all alike. How many there are, and their price, say nothing of their water
   and dirt: dealers count out even shares at their usual water and dirt. A wet lot leaves more of
   the pile as waste.
+- The history's supply counts each lot at its dealer's usual water and dirt.
 - Samples of a lot are forgotten once it's neither on the market nor in the yard.
 - Reports and history are kept for 260 weeks.

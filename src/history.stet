@@ -1,17 +1,21 @@
 // The region's public record, which sets the mills' use of fresh pulp beside the supply it leaves.
+import ./bale
 import ./fiber { Fiber }
 import ./market { Market }
 import ./mill { BalesUsed }
 import ./production { Report }
 
-// The wastepaper that was on sale once the week had closed.
+// The wastepaper that was on sale once the week had closed. Everyone sees this, so it counts each
+// lot at its dealer's usual water and dirt, and not at the real ones.
 pub data Supply { bales: Int, fiber: Fiber }
 
 pub fn Supply.of(market: Market) -> Supply {
   var supply = Supply { bales: 0, fiber: Fiber {} }
   for offer in market.offers {
+    label = offer.lot.label
+    usual = bale.press(label.mix, label.brightness, label.dealer.usual_impurities())
     supply.bales += offer.bales
-    supply.fiber = supply.fiber.plus(offer.lot.bale.fiber.share(offer.bales, 1))
+    supply.fiber = supply.fiber.plus(usual.fiber.share(offer.bales, 1))
   }
 
   supply
