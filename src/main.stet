@@ -10,6 +10,7 @@ import server/members
 import server/saved_state
 import ./accounts
 import ./mill_routes
+import ./privacy
 import ./region_routes
 import ./report_routes
 import ./state { database }

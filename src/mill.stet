@@ -2,7 +2,7 @@
 import unicode
 import ./bale { Crowns }
 import ./lab { Notebook }
-import ./lot { Lot }
+import ./lot { Label, Lot }
 import ./refusal { Refusal }
 
 pub type MillName = Text where is_mill_name(it), "must be 1 to 40 printable characters"
@@ -29,6 +29,9 @@ pub fn YardBale.is_for(self, order_id: Str) -> Bool {
   @order is some(id) and id == order_id
 }
 
+// A bale as its owner knows it, without what's really in it.
+pub data KnownBale { label: Label, order: Text? }
+
 pub type Yard = List<YardBale> where it.size <= yard_bales
 
 pub data Spending { bales: Crowns = 0, samples: Crowns = 0 }
@@ -54,6 +57,10 @@ pub data Mill {
 }
 
 pub fn Mill.stock_kg(self) -> Int { @yard.sum(held => held.lot.bale.fiber.kg()) }
+
+pub fn Mill.known_bales(self) -> List<KnownBale> {
+  @yard.map(held => KnownBale { label: held.lot.label, order: held.order })
+}
 
 pub fn Mill.has_recipe(self, order_id: Str) -> Bool { @yard.any(held => held.is_for(order_id)) }
 

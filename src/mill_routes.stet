@@ -9,6 +9,7 @@ import ./lab
 import ./mill { BaleCount, Mill, MillName }
 import ./recipe { Blend }
 import ./refusal { Refusal }
+import ./replies
 import ./state { State, database, max_mills }
 import ./views { MillView, RecipeView }
 import ./weeks { Schedule }
@@ -41,7 +42,8 @@ fn open_mill(caller: SignedIn<Text>, request: Request, new: NewMill) -> Response
 }
 
 fn show_mill(caller: SignedIn<Text>, request: Request) -> MillView {
-  database.read(request, state => MillView(state.region, mill_of(state, caller.id)))
+  database.read(request, state => replies.own_mill(state, caller.id))
+    else fail Refusal.no_mill.error()
 }
 
 data Purchase is Json { lot: Text, bales: BaleCount }
@@ -85,7 +87,7 @@ fn set_recipe(caller: SignedIn<Text>, request: Request, order: Str, new: NewReci
     var mill = mill_of(state, tx.user_id)
     wanted = recipe.set(state.region, edit mill, order, new.blend) catch e { fail e.error() }
     state.mills.put(tx.user_id, mill)
-    http.json_of(200, RecipeView(mill, wanted))
+    http.json_of(200, RecipeView(mill.known_bales(), mill.notebook, wanted))
   })
 }
 

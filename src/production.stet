@@ -105,7 +105,7 @@ fn deliver(edit region: Region, edit mill: Mill, order: Order) -> Delivery {
 
   Delivery {
     order,
-    blend: recipe.blend_of(used),
+    blend: recipe.blend_of(used.map(held => held.lot.label)),
     water_kg: bales.sum(bale => bale.water_kg()),
     dirt_kg: bales.sum(bale => Int(bale.dirt_kg)),
     roll: made,

@@ -1,6 +1,8 @@
 // A recipe sets aside bales in the yard for one of the week's orders. It's kept as a mark on each
 // of those bales, so it can't name a bale that isn't there, or one that another recipe has.
 import ./bale
+import ./lab { Notebook }
+import ./lot { Label }
 import ./mill { BaleCount, Mill, Yard, YardBale }
 import ./order { Order }
 import ./refusal { Refusal }
@@ -14,8 +16,8 @@ pub data Ingredient { lot: Text, bales: BaleCount }
 
 pub type Blend = List<Ingredient> where is_blend(it), "must add up to between 1 and 16 bales"
 
-pub fn blend_of(bales: [YardBale]) -> List<Ingredient> {
-  bales.group_by(held => held.lot.label.id).map((lot, same) => Ingredient { lot, bales: same.size })
+pub fn blend_of(labels: [Label]) -> List<Ingredient> {
+  labels.group_by(label => label.id).map((lot, same) => Ingredient { lot, bales: same.size })
 }
 
 pub fn is_blend(ingredients: [Ingredient]) -> Bool {
@@ -59,11 +61,7 @@ fn release(edit yard: Yard, order_id: Str) {
   }
 }
 
-// The roll that the recipe would make if the mill's estimates were right. It reads only the labels
-// and the mill's own samples, or it would give away what's in the bales.
-pub fn forecast(mill: Mill, order_id: Str) -> Roll {
-  labels = mill.bales_for(order_id).map(held => held.lot.label)
-  roll.make(
-    labels.map(label => bale.press(label.mix, label.brightness, mill.notebook.estimate(label)))
-  )
+// The roll that bales with these labels would make if the mill's estimates were right.
+pub fn forecast(labels: [Label], notebook: Notebook) -> Roll {
+  roll.make(labels.map(label => bale.press(label.mix, label.brightness, notebook.estimate(label))))
 }

@@ -5,7 +5,7 @@ import ./bale { Crowns, Grade, Impurities }
 import ./fiber { Fiber }
 import ./lab { Notebook }
 import ./lot { Dealer, Label }
-import ./mill { Mill, Spending }
+import ./mill { KnownBale, Mill, Spending }
 import ./order { Fault, Order }
 import ./recipe { Ingredient }
 import ./region { Region }
@@ -58,11 +58,12 @@ pub data RecipeView is Json {
   likely_faults: List<Fault>,
 }
 
-pub fn RecipeView.new(own: Mill, order: Order) -> RecipeView {
-  forecast = recipe.forecast(own, order.id)
+pub fn RecipeView.new(yard: [KnownBale], notebook: Notebook, order: Order) -> RecipeView {
+  labels = yard.filter(held => held.order == order.id).map(held => held.label)
+  forecast = recipe.forecast(labels, notebook)
   RecipeView {
     order,
-    blend: recipe.blend_of(own.bales_for(order.id)),
+    blend: recipe.blend_of(labels),
     forecast: RollView(forecast),
     likely_faults: order.limits.faults(forecast),
   }
@@ -83,6 +84,7 @@ pub data MillView is Json {
 }
 
 pub fn MillView.new(region: Region, own: Mill) -> MillView {
+  yard = own.known_bales()
   MillView {
     name: own.name,
     week: region.week,
@@ -90,13 +92,21 @@ pub fn MillView.new(region: Region, own: Mill) -> MillView {
     spent_this_week: own.spent,
     truck_room: mill.wastepaper_bales_a_week - own.hauled,
     yard_room: mill.yard_bales - own.yard.size,
-    yard: own.yard.group_by(held => held.lot.label.id).map((_, bales) => StockView {
-      label: format.Flat(LabelView(bales[0].lot.label, own.notebook)),
-      bales: bales.size,
-      spare: bales.count(held => held.order is none),
-    }),
-    recipes: region.orders
-      .filter(order => own.has_recipe(order.id))
-      .map(order => RecipeView(own, order)),
+    yard: list_stock(yard, own.notebook),
+    recipes: list_recipes(yard, own.notebook, region.orders),
   }
+}
+
+fn list_stock(yard: [KnownBale], notebook: Notebook) -> List<StockView> {
+  yard.group_by(held => held.label.id).map((_, bales) => StockView {
+    label: format.Flat(LabelView(bales[0].label, notebook)),
+    bales: bales.size,
+    spare: bales.count(held => held.order is none),
+  })
+}
+
+fn list_recipes(yard: [KnownBale], notebook: Notebook, orders: [Order]) -> List<RecipeView> {
+  orders
+    .filter(order => yard.any(held => held.order == order.id))
+    .map(order => RecipeView(yard, notebook, order))
 }

@@ -1,0 +1,110 @@
+// Proves that what a player is shown of the open week doesn't depend on what's hidden from them.
+// Nothing calls this code. Each function changes a secret, and compares the replies before and
+// after.
+import ./bale { Bale }
+import ./mill { Mill }
+import ./region { Region }
+import ./replies { MarketView, OrdersView, RegionView }
+import ./state { State }
+import ./views { MillView }
+
+data Shown { mill: MillView?, market: MarketView, orders: OrdersView, region: RegionView }
+
+// Add each new reply here.
+fn shown_to(state: State, viewer: Str) -> Shown {
+  Shown {
+    mill: replies.own_mill(state, viewer),
+    market: replies.market(state, viewer),
+    orders: replies.orders(state),
+    region: replies.region(state),
+  }
+}
+
+// All of a rival's mill is hidden, but for its line in the standings.
+pub fn hides_rival(edit state: State, viewer: Str, rival: Str, other: Mill) -> ProofOnly<Bool>
+    fails nothing {
+  claim result
+
+  mill = state.mills.get(rival) else return proof_only(true)
+  if rival == viewer { return proof_only(true) }
+
+  before = shown_to(state, viewer)
+  replace_mill(edit state, rival, Mill {
+    ..other,
+    name: mill.name,
+    profit: mill.profit,
+    used: mill.used,
+  })
+
+  after = shown_to(state, viewer)
+  proof_only(identical(before, after))
+}
+
+// All of the region is hidden, but for its week, orders and market. That takes in the fiber
+// account.
+pub fn hides_account(edit state: State, viewer: Str, other: Region) -> ProofOnly<Bool>
+    fails nothing {
+  claim result
+
+  before = shown_to(state, viewer)
+  state.region = Region {
+    ..other,
+    week: state.region.week,
+    orders: state.region.orders,
+    market: state.region.market,
+  }
+
+  after = shown_to(state, viewer)
+  proof_only(identical(before, after))
+}
+
+pub fn hides_bale_on_sale(edit state: State, viewer: Str, at: Size, other: Bale) -> ProofOnly<Bool>
+    fails nothing {
+  claim result
+
+  if at >= state.region.market.offers.size { return proof_only(true) }
+
+  before = shown_to(state, viewer)
+  state.region.market.offers[at].lot.bale = other
+  after = shown_to(state, viewer)
+  proof_only(identical(before, after))
+}
+
+pub fn hides_bale_in_own_yard(
+  edit state: State,
+  viewer: Str,
+  at: Size,
+  other: Bale,
+) -> ProofOnly<Bool> fails nothing {
+  claim result
+
+  var mill = state.mills.get(viewer) else return proof_only(true)
+  if at >= mill.yard.size { return proof_only(true) }
+
+  before = shown_to(state, viewer)
+  spec was = mill
+  mill.yard[at].lot.bale = other
+  prove identical(mill.known_bales(), was.known_bales())
+  replace_mill(edit state, viewer, mill)
+  after = shown_to(state, viewer)
+  proof_only(identical(before, after))
+}
+
+fn replace_mill(edit state: State, owner: Str, mill: Mill) {
+  proved require state.mills.row(owner) is some(was)
+    and was.name == mill.name
+    and was.profit == mill.profit
+    and was.used == mill.used
+  claim identical(replies.standings(state), replies.standings(old state))
+
+  spec was = state.mills.entries()
+  state.mills.put(owner, mill)
+  spec now = state.mills.entries()
+  prove now.size == was.size
+  prove every at in 0..now.size { now[at].0 == was[at].0 }
+  prove every at in 0..now.size {
+    now[at].1.name == was[at].1.name
+      and now[at].1.profit == was[at].1.profit
+      and now[at].1.used == was[at].1.used
+  }
+}

@@ -1,0 +1,71 @@
+// What a player is shown of the open week. privacy.stet proves what these don't depend on, so the
+// routes only pass them the stored data and the caller.
+import format
+import json { Json }
+import ./bale { Crowns }
+import ./lab { Notebook }
+import ./lot
+import ./mill { BalesUsed, Mill }
+import ./order { Order }
+import ./state { State }
+import ./views { LabelView, MillView }
+
+pub fn own_mill(state: State, viewer: Str) -> MillView? {
+  MillView(state.region, try state.mills.get(viewer))
+}
+
+// `bales_left` is left out for fresh pulp, which never runs out.
+pub data OfferView { label: format.Flat<LabelView>, price: Crowns, bales_left: Int? }
+pub data MarketView is Json { week: Int, lots: List<OfferView> }
+
+pub fn market(state: State, viewer: Str) -> MarketView {
+  notebook = state.mills.get(viewer)?.notebook else Notebook {}
+  wastepaper = state.region.market.offers.map(offer => OfferView {
+    label: format.Flat(LabelView(offer.lot.label, notebook)),
+    price: offer.price,
+    bales_left: offer.bales,
+  })
+
+  pulp = lot.pulps.map(pulp => OfferView {
+    label: format.Flat(LabelView(pulp.label, notebook)),
+    price: pulp.label.grade.price,
+    bales_left: none,
+  })
+
+  MarketView { week: state.region.week, lots: wastepaper + pulp }
+}
+
+pub data OrdersView is Json { week: Int, orders: List<Order> }
+
+pub fn orders(state: State) -> OrdersView {
+  OrdersView { week: state.region.week, orders: state.region.orders }
+}
+
+// This shows only the weeks that have closed, so it says nothing of a rival's plans.
+pub data Standing { mill: Text, profit: Crowns, bales_used: BalesUsed }
+
+pub data RegionView is Json { week: Int, closes_at: Moment?, standings: List<Standing> }
+
+pub fn region(state: State) -> RegionView {
+  week = state.region.week
+  RegionView {
+    week,
+    closes_at: state.deadlines.get(week)?.closes_at,
+    standings: ranked(standings(state)),
+  }
+}
+
+pub fn standings(state: State) -> List<Standing> {
+  claim result.size == state.mills.entries().size
+  claim every at, (_, mill) in state.mills.entries() {
+    result[at] == Standing { mill: mill.name, profit: mill.profit, bales_used: mill.used }
+  }
+
+  state.mills.all()
+    .values()
+    .map(mill => Standing { mill: mill.name, profit: mill.profit, bales_used: mill.used })
+}
+
+fn ranked(unranked: [Standing]) -> List<Standing> {
+  unranked.sorted_by(standing => (-standing.profit, standing.mill[..]))
+}
