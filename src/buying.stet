@@ -3,6 +3,7 @@ import random { Rng }
 import ./bale { Impurities }
 import ./lab
 import ./lot { Lot }
+import ./market { Offer }
 import ./mill { BaleCount, Mill, YardBale }
 import ./refusal { Refusal }
 import ./region { Region }
@@ -12,11 +13,33 @@ pub fn buy(edit region: Region, edit mill: Mill, lot_id: Str, bales: BaleCount) 
   claim region.balance() - mill.stock_kg() == (old region).balance() - (old mill).stock_kg()
   claim if fails { region == old region and mill == old mill }
 
+  // It's refused for just these reasons, none of which depends on what's in the bales.
+  claim match refusal_for(old region, old mill, lot_id, bales) {
+    none => succeeds
+    some(:no_such_lot) => fails :no_such_lot
+    some(:sold_out) => fails :sold_out
+    some(:trucks_full) => fails :trucks_full
+    some(_) => fails :yard_full
+  }
+
   // The mill gets the bales that it asked for, and is charged what the market showed for them.
   claim if succeeds {
     listing(old region, lot_id) is some((listed, price))
       and mill.yard == (old mill).yard + List.filled(bales, YardBale { lot: listed })
       and mill.spent.bales == (old mill).spent.bales + bales * price
+      and mill.hauled
+        == (old mill).hauled + if listed.label.grade.is_fresh_pulp { 0 } else { bales }
+  }
+
+  // Pulp is new to the region. Wastepaper leaves its lot, so it can't be sold again.
+  claim if succeeds {
+    if is_pulp(lot_id) {
+      region == Region { ..old region, pulp_kg: region.pulp_kg }
+        and region.pulp_kg == (old region).pulp_kg + bales * 450
+    } else {
+      region == Region { ..old region, market: region.market }
+        and is_sale((old region).market.offers, region.market.offers, lot_id, bales)
+    }
   }
 
   if lot.find_pulp(lot_id) is some(pulp) {
@@ -32,10 +55,34 @@ pub fn buy(edit region: Region, edit mill: Mill, lot_id: Str, bales: BaleCount) 
   offer.bales -= bales
 }
 
+spec fn is_pulp(lot_id: Str) -> Bool { lot_id == "kraft" or lot_id == "bleached" }
+
 spec fn listing(region: Region, lot_id: Str) -> (Lot, Int)? {
-  if lot.find_pulp(lot_id) is some(pulp) { return (pulp, pulp.label.grade.price) }
+  if lot_id == "kraft" { return (lot.kraft, lot.kraft.label.grade.price) }
+  if lot_id == "bleached" { return (lot.bleached, lot.bleached.label.grade.price) }
   offer = try region.market.offers.first_where(each => each.lot.label.id == lot_id)
   (offer.lot, offer.price)
+}
+
+spec fn refusal_for(region: Region, mill: Mill, lot_id: Str, bales: Int) -> Refusal? {
+  var hauled = mill.hauled
+  if not is_pulp(lot_id) {
+    offer =
+      region.market.offers.first_where(each => each.lot.label.id == lot_id) else return :no_such_lot
+    if offer.bales < bales { return :sold_out }
+    if not offer.lot.label.grade.is_fresh_pulp { hauled += bales }
+  }
+
+  if hauled > 28 { :trucks_full } else if mill.yard.size + bales > 80 { :yard_full } else { none }
+}
+
+// That lot has that many bales fewer, and nothing else on the market has changed.
+spec fn is_sale(before: [Offer], after: [Offer], lot_id: Str, bales: Int) -> Bool {
+  sold = before.find_where(each => each.lot.label.id == lot_id) else return false
+  after.size == before.size and every at, offer in before {
+    after[at] == Offer { ..offer, bales: after[at].bales }
+      and after[at].bales == offer.bales - if at == sold { bales } else { 0 }
+  }
 }
 
 // Samples a lot that's on the market or in the mill's own yard.

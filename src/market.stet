@@ -58,9 +58,27 @@ pub fn Market.add_town_bales(edit self, paper: TownPaper, week: Int, edit rng: R
 const markdown_percent = 10
 const weeks_on_sale = 4
 
+// Players ask for a lot by its id, so that has to mean the same bales for as long as it's on sale,
+// at no more than any price that they've seen.
+pub fn Market.honors(self, earlier: Market) -> Bool {
+  every at, offer in @offers {
+    @find(offer.lot.label.id) == at and match earlier.find(offer.lot.label.id) {
+      some(was) => offer.lot == earlier.offers[was].lot and offer.price <= earlier.offers[was].price
+      none => true
+    }
+  }
+}
+
 // Gets the market ready for a new week, and returns the kilograms of fiber that have rotted.
 pub fn Market.age(edit self, week: Int) -> Int {
   claim @held_kg() + result == (old self).held_kg()
+
+  // The lots that stay keep their bales, and get no dearer.
+  spec kept = (old @offers).filter(offer => offer.bales > 0 and week < offer.week + 4)
+  claim @offers.size == kept.size and every at, offer in kept {
+    @offers[at] == Offer { ..offer, price: @offers[at].price }
+      and @offers[at].price <= max(offer.price, 0)
+  }
 
   rotted = @offers.filter(offer => not offer.is_on_sale(week))
   @offers.retain(offer => offer.is_on_sale(week))

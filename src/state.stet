@@ -79,6 +79,11 @@ pub State is saved_state.Stored {
 
     tx.guard_rule("profit changes only by what a closing week reports", profit_is_earned)
 
+    tx.guard_rule(
+      "a lot is listed once, and never changes or gets dearer",
+      region.market.honors(before.region.market),
+    )
+
     fiber_adds_up = mills.total_change(before.mills, mill => mill.stock_kg())
       == i128(region.kg_at_mills()) - i128(before.region.kg_at_mills())
     kept_fiber_adds_up = tx.keeps_rule("no fiber appears or vanishes", fiber_adds_up)

@@ -1,18 +1,25 @@
 // These tests break each rule in `State.rules` on purpose. The routes never do, so nothing else
 // would notice if a rule were weakened or removed.
+import random
 import ./lot
+import ./market { Offer }
 import ./production { Costs }
 
-// Returns whether the rules let `user_id` make this edit, in a region where Ann has a mill and
-// the week has `time_left` to run.
-fn is_allowed(user_id: Str, time_left: Duration = 1h, make_edit: fn(edit State)) -> Bool {
-  var before = State {}
+// Returns the rule that stops `user_id` from making this edit, if any does. Ann has the region's
+// one mill, and the week has `time_left` to run.
+fn broken_rule(user_id: Str, time_left: Duration = 1h, make_edit: fn(edit State)) -> Text? {
+  var before = State {}, rng = random.new(1)
   before.mills.insert("ann", Mill { name: "Ann's" })
+  before.region.make_room_for(1, edit rng)
   before.deadlines.insert(1, Deadline { closes_at: Moment.epoch() + time_left })
   var after = copy before, tx = saved_state.fake_tx(user_id, Moment.epoch())
   make_edit(edit after)
   saved_state.run_rules(before, after, edit tx)
-  tx.broken_rule is none
+  tx.broken_rule.map(name => "{name}")
+}
+
+fn is_allowed(user_id: Str, time_left: Duration = 1h, make_edit: fn(edit State)) -> Bool {
+  broken_rule(user_id, time_left, make_edit) is none
 }
 
 test "a player can change only their own mill" {
@@ -33,6 +40,17 @@ test "no fiber appears or vanishes" {
     add_kraft(edit state)
     state.region.pulp_kg += 450
   })
+}
+
+test "a lot is listed once, and never changes or gets dearer" {
+  rule = "a lot is listed once, and never changes or gets dearer"
+  expect is_allowed("ann", state => state.region.market.offers[0].price -= 1)
+  expect broken_rule("ann", state => state.region.market.offers[0].price += 1) == rule
+  expect broken_rule("ann", state => state.region.market.offers[0].lot.bale.brightness -= 1) == rule
+  expect broken_rule("ann", state => {
+    sold_out = Offer { ..state.region.market.offers[0], bales: 0 }
+    state.region.market.offers.push(sold_out)
+  }) == rule
 }
 
 // Closes the week with a report that Ann made 5 crowns, and credits her with `credit`.
