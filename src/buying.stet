@@ -36,6 +36,7 @@ pub fn buy(edit region: Region, edit mill: Mill, lot_id: Str, bales: BaleCount) 
     if is_pulp(lot_id) {
       region == Region { ..old region, pulp_kg: region.pulp_kg }
         and region.pulp_kg == (old region).pulp_kg + bales * 450
+        and mill.pulp_kg() == (old mill).pulp_kg() + bales * 450
     } else {
       region == Region { ..old region, market: region.market }
         and is_sale((old region).market.offers, region.market.offers, lot_id, bales)

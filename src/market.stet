@@ -18,6 +18,8 @@ pub fn Market.fiber_kg(self) -> Int { @offers.sum(offer => offer.fiber_kg()) }
 
 pub spec fn Market.held_kg(self) -> Int { @offers.sum(offer => offer.fiber_kg()) }
 
+pub spec fn Market.bales(self) -> Int { @offers.sum(offer => Int(offer.bales)) }
+
 pub fn Market.find(self, id: Str) -> Size? { @offers.find_where(offer => offer.lot.label.id == id) }
 
 // The wastepaper that a mill's town already has when the mill opens.
@@ -35,6 +37,8 @@ fn percents(by_length: [fiber.Kg; fiber.lengths]) -> Fiber { Fiber { by_length }
 // a lot of that grade from this week, they join it, so the market stays short enough to read.
 pub fn Market.add_town_bales(edit self, paper: TownPaper, week: Int, edit rng: Rng) -> Int {
   claim @held_kg() == (old self).held_kg() + result
+  claim @bales() == (old self).bales() + paper.bales
+  claim if paper.bales >= 0 { 0 <= result <= 500 * paper.bales }
 
   id = lot.id_for(week, paper.stream.grade, :town)
   if @find(id) is some(at) {
@@ -71,7 +75,7 @@ pub fn Market.honors(self, earlier: Market) -> Bool {
 
 // Gets the market ready for a new week, and returns the kilograms of fiber that have rotted.
 pub fn Market.age(edit self, week: Int) -> Int {
-  claim @held_kg() + result == (old self).held_kg()
+  claim @held_kg() + result == (old self).held_kg() and result >= 0
 
   // The lots that stay keep their bales, and get no dearer.
   spec kept = (old @offers).filter(offer => offer.bales > 0 and week < offer.week + 4)

@@ -58,6 +58,10 @@ pub data Mill {
 
 pub fn Mill.stock_kg(self) -> Int { @yard.sum(held => held.lot.bale.fiber.kg()) }
 
+pub fn Mill.pulp_kg(self) -> Int {
+  @yard.sum(held => if held.lot.label.grade.is_fresh_pulp { held.lot.bale.fiber.kg() } else { 0 })
+}
+
 pub fn Mill.known_bales(self) -> List<KnownBale> {
   @yard.map(held => KnownBale { label: held.lot.label, order: held.order })
 }
@@ -72,6 +76,10 @@ pub fn Mill.receive(edit self, lot: Lot, bales: BaleCount, price: Crowns) {
   claim if fails { self == old self }
   claim if succeeds {
     @stock_kg() == (old self).stock_kg() + bales * lot.bale.fiber.kg()
+  }
+
+  claim if succeeds and lot.label.grade.is_fresh_pulp {
+    @pulp_kg() == (old self).pulp_kg() + bales * lot.bale.fiber.kg()
   }
 
   hauled = if lot.label.grade.is_fresh_pulp { @hauled } else { @hauled + bales }

@@ -45,6 +45,7 @@ pub fn Report.bales_used(self) -> BalesUsed {
 // Makes a roll for each of the mill's recipes, and closes its books for the week.
 pub fn run_week(edit region: Region, edit mill: Mill) -> Report {
   claim region.balance() - mill.stock_kg() == (old region).balance() - (old mill).stock_kg()
+  claim region.sludge_kg >= (old region).sludge_kg and region.waste_kg >= (old region).waste_kg
   claim mill.profit - (old mill).profit
     == result.sales
       - result.costs.bales

@@ -39,12 +39,23 @@ pub fn Region.order(self, id: Str) -> Order? { @orders.first_where(order => orde
 // first mill also brings the first orders.
 pub fn Region.make_room_for(edit self, mills: Int, edit rng: Rng) {
   claim @balance() == (old self).balance()
+  claim if mills <= old @towns {
+    self == old self
+  } else {
+    @towns == old @towns + 1
+      and @market.bales() == (old @market).bales() + 40
+      and 0 <= @market.held_kg() - (old @market).held_kg() <= 40 * 500
+      and @in_use.held_kg() == (old @in_use).held_kg() + 24_000
+  }
 
   if mills <= @towns { return }
   if @towns == 0 { @orders = order.draw_week(@week, edit rng) }
   @towns += 1
-  for paper in market.town_paper {
+  for done, paper in market.town_paper {
     invariant @balance() == (old self).balance()
+    invariant @market.bales() - (old @market).bales() == [0, 16, 28, 40][done]
+    invariant 0 <= @market.held_kg() - (old @market).held_kg() <= 500 * [0, 16, 28, 40][done]
+    invariant @in_use.held_kg() - (old @in_use).held_kg() == [0, 8000, 12_000, 24_000][done]
 
     @opening_kg += @market.add_town_bales(paper, @week, edit rng)
 
@@ -63,6 +74,7 @@ const town_kg_a_week = 4000
 pub fn Region.next_week(edit self, edit rng: Rng) {
   claim @balance() == (old self).balance()
   claim @week == old @week + 1
+  claim @waste_kg >= old @waste_kg
 
   @week += 1
   @orders = order.draw_week(@week, edit rng)

@@ -10,6 +10,9 @@ import ./region { Region }
 // A week closes for every mill in one change, which this keeps short.
 pub const max_mills = 200
 
+// A town brings 40 bales of 500 kg, and 24 tonnes of paper in use.
+const most_town_kg = 44_000
+
 pub data MillIndexes { name: store.Index<Text> }
 
 pub MillIndexes is store.Indexes<Text, Mill> {
@@ -88,5 +91,32 @@ pub State is saved_state.Stored {
       == i128(region.kg_at_mills()) - i128(before.region.kg_at_mills())
     kept_fiber_adds_up = tx.keeps_rule("no fiber appears or vanishes", fiber_adds_up)
     proved require kept_fiber_adds_up
+
+    // The balance alone would let any of its terms cover for another, so each has its own rule.
+    losses_are_final =
+      region.sludge_kg >= before.region.sludge_kg and region.waste_kg >= before.region.waste_kg
+    kept_losses_are_final = tx.keeps_rule("sludge and waste never come back", losses_are_final)
+    proved require kept_losses_are_final
+
+    new_pulp_kg = i128(region.pulp_kg) - i128(before.region.pulp_kg)
+    pulp_is_bought = new_pulp_kg == 0
+      or (not is_closing
+        and 0 < new_pulp_kg == mills.total_change(before.mills, mill => mill.pulp_kg()))
+    kept_pulp_is_bought = tx.keeps_rule("fresh pulp enters only as bales in a yard", pulp_is_bought)
+    proved require kept_pulp_is_bought
+
+    new_opening_kg = i128(region.opening_kg) - i128(before.region.opening_kg)
+    opening_is_a_town = if region.towns == before.region.towns {
+      new_opening_kg == 0
+    } else {
+      region.towns - 1 == before.region.towns
+        and before.mills.size() < mills.size()
+        and region.towns <= mills.size()
+        and 0 <= new_opening_kg <= most_town_kg
+    }
+
+    kept_opening_is_a_town =
+      tx.keeps_rule("other fiber enters only with a new mill's town", opening_is_a_town)
+    proved require kept_opening_is_a_town
   }
 }

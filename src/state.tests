@@ -42,6 +42,55 @@ test "no fiber appears or vanishes" {
   })
 }
 
+// Each of the edits in the next three tests keeps the balance.
+test "sludge and waste never come back" {
+  rule = "sludge and waste never come back"
+  expect broken_rule("ann", state => {
+    add_kraft(edit state)
+    state.region.waste_kg -= 450
+  }) == rule
+
+  expect broken_rule("ann", state => {
+    state.region.sludge_kg -= 1
+    state.region.waste_kg += 1
+  }) == rule
+}
+
+test "fresh pulp enters only as bales in a yard" {
+  rule = "fresh pulp enters only as bales in a yard"
+  expect broken_rule("ann", state => state.region.pulp_kg += copy_boxes(edit state)) == rule
+  expect broken_rule("ann", state => {
+    state.region.pulp_kg += 450
+    state.region.waste_kg += 450
+  }) == rule
+}
+
+// Gives Ann a bale that its lot keeps too, and returns the fiber in it.
+fn copy_boxes(edit state: State) -> Int {
+  boxes = state.region.market.offers[0].lot
+  _ = state.mills.update("ann", mill => mill.receive(boxes, 1, 0))
+  boxes.bale.fiber.kg()
+}
+
+fn open_mill(edit state: State, mills: Int) {
+  var rng = random.new(2)
+  state.mills.put("bo", Mill { name: "Bo's" })
+  state.region.make_room_for(mills, edit rng)
+}
+
+test "other fiber enters only with a new mill's town" {
+  rule = "other fiber enters only with a new mill's town"
+  expect is_allowed("bo", state => open_mill(edit state, 2))
+  expect broken_rule("bo", state => for mills in [2, 3] { open_mill(edit state, mills) }) == rule
+  expect broken_rule("ann", state => state.region.opening_kg += copy_boxes(edit state)) == rule
+  expect broken_rule("ann", state => state.region.towns += 1) == rule
+  expect broken_rule("bo", state => {
+    open_mill(edit state, 2)
+    state.region.opening_kg += 5000
+    state.region.waste_kg += 5000
+  }) == rule
+}
+
 test "a lot is listed once, and never changes or gets dearer" {
   rule = "a lot is listed once, and never changes or gets dearer"
   expect is_allowed("ann", state => state.region.market.offers[0].price -= 1)

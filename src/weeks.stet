@@ -55,6 +55,8 @@ const weeks_of_reports = 260
 pub fn close_week(edit state: State, edit rng: Rng) {
   claim state.mills.sum_change((old state).mills, mill => mill.stock_kg())
     == state.region.balance() - (old state).region.balance()
+  claim state.region.sludge_kg >= (old state).region.sludge_kg
+  claim state.region.waste_kg >= (old state).region.waste_kg
 
   week = state.region.week
   var reports = List<Report>()
