@@ -1,5 +1,5 @@
 // Bales of wastepaper and of fresh pulp.
-import ./fiber { Fiber }
+import ./fiber { Fiber, lengths }
 
 // Every bale weighs this much, so its water and dirt are paid for in place of fiber.
 pub const bale_kg = 500
@@ -32,6 +32,24 @@ pub fn Bale.water_kg(self) -> Int { bale_kg - @fiber.kg() - @dirt_kg }
 pub fn press(mix: Fiber, brightness: Brightness, impurities: Impurities) -> Bale {
   require mix.kg() > 0
 
+  // Rounding loses up to 5 kg, and apart from that, the bale has no greater share of long fiber.
+  claim every length in 0..lengths {
+    result.fiber.at_least(length) * mix.kg() <= mix.at_least(length) * (result.fiber.kg() + 5)
+  }
+
   fiber = mix.share(impurities.room_for_fiber(), mix.kg())
+  spec room = impurities.room_for_fiber()
+  prove every i in 0..lengths {
+    mix.by_length[i] * room - mix.kg() < fiber.by_length[i] * mix.kg() <= mix.by_length[i] * room
+  }
+
+  prove fiber.kg() * mix.kg() > (room - 6) * mix.kg()
+  prove room <= fiber.kg() + 5
+  prove every length in 0..lengths {
+    fiber.at_least(length) * mix.kg() <= mix.at_least(length) * room
+  } by {
+    cases length
+  }
+
   Bale { fiber, dirt_kg: impurities.dirt_kg, brightness }
 }

@@ -1,5 +1,3 @@
-import ./fiber { lengths }
-
 const damp = Impurities { water_kg: 80, dirt_kg: 20 }
 
 test "a bale has its mix's proportions, and what's rounded away is water" {

@@ -1,6 +1,7 @@
 // Buying bales, and sampling them before or after.
 import random { Rng }
 import ./bale { Impurities }
+import ./fiber { lengths }
 import ./lab
 import ./lot { Lot }
 import ./market { Offer }
@@ -11,6 +12,14 @@ import ./region { Region }
 // Buys all of the bales at the listed price, or fails and buys none.
 pub fn buy(edit region: Region, edit mill: Mill, lot_id: Str, bales: BaleCount) {
   claim region.balance() - mill.stock_kg() == (old region).balance() - (old mill).stock_kg()
+  claim every length in 0..lengths {
+    region.at_least(length)
+        + mill.at_least(length)
+        - (old region).at_least(length)
+        - (old mill).at_least(length)
+      <= region.pulp_kg - (old region).pulp_kg
+  }
+
   claim if fails { region == old region and mill == old mill }
 
   // It's refused for just these reasons, none of which depends on what's in the bales.

@@ -1,7 +1,7 @@
 // The wastepaper that's for sale, which all of the mills share.
 import random { Rng }
 import ./bale { Brightness, Crowns }
-import ./fiber { Fiber }
+import ./fiber { Fiber, lengths }
 import ./lot { Dealer, Label, Lot }
 import ./recycling { Batch, Stream }
 
@@ -18,12 +18,16 @@ pub fn Market.fiber_kg(self) -> Int { @offers.sum(offer => offer.fiber_kg()) }
 
 pub spec fn Market.held_kg(self) -> Int { @offers.sum(offer => offer.fiber_kg()) }
 
+pub spec fn Market.at_least(self, length: Int) -> Int {
+  @offers.sum(offer => offer.bales * offer.lot.bale.fiber.at_least(length))
+}
+
 pub spec fn Market.bales(self) -> Int { @offers.sum(offer => Int(offer.bales)) }
 
 pub fn Market.find(self, id: Str) -> Size? { @offers.find_where(offer => offer.lot.label.id == id) }
 
 // The wastepaper that a mill's town already has when the mill opens.
-pub data TownPaper { stream: Stream, bales: Int, mix: Fiber, brightness: Brightness }
+pub data TownPaper { stream: Stream, bales: BalesLeft, mix: Fiber, brightness: Brightness }
 
 pub const town_paper: List<TownPaper> = [
   TownPaper { stream: :boxes, bales: 16, mix: percents([10, 35, 30, 15, 7, 3]), brightness: 28 },
@@ -37,8 +41,9 @@ fn percents(by_length: [fiber.Kg; fiber.lengths]) -> Fiber { Fiber { by_length }
 // a lot of that grade from this week, they join it, so the market stays short enough to read.
 pub fn Market.add_town_bales(edit self, paper: TownPaper, week: Int, edit rng: Rng) -> Int {
   claim @held_kg() == (old self).held_kg() + result
+  claim every length in 0..lengths { @at_least(length) <= (old self).at_least(length) + result }
   claim @bales() == (old self).bales() + paper.bales
-  claim if paper.bales >= 0 { 0 <= result <= 500 * paper.bales }
+  claim 0 <= result <= 500 * paper.bales
 
   id = lot.id_for(week, paper.stream.grade, :town)
   if @find(id) is some(at) {
@@ -76,6 +81,7 @@ pub fn Market.honors(self, earlier: Market) -> Bool {
 // Gets the market ready for a new week, and returns the kilograms of fiber that have rotted.
 pub fn Market.age(edit self, week: Int) -> Int {
   claim @held_kg() + result == (old self).held_kg() and result >= 0
+  claim every length in 0..lengths { @at_least(length) <= (old self).at_least(length) }
 
   // The lots that stay keep their bales, and get no dearer.
   spec kept = (old @offers).filter(offer => offer.bales > 0 and week < offer.week + 4)
@@ -100,6 +106,17 @@ fn Offer.is_on_sale(self, week: Int) -> Bool { @bales > 0 and week < @week + wee
 pub fn Market.restock(edit self, stream: Stream, batches: [Batch], week: Int) {
   claim @held_kg()
     == (old self).held_kg() + batches.sum(batch => batch.bales * batch.lot.bale.fiber.kg())
+  claim every length in 0..lengths {
+    @at_least(length) == (old self).at_least(length) + recycling.kg_at_least(batches, length)
+  }
+
+  // The old lots are left alone, and the new ones are just those batches.
+  claim @offers.size == (old @offers).size + batches.size
+  claim every at, offer in old @offers { @offers[at] == offer }
+  claim every at, batch in batches {
+    @offers[(old @offers).size + at].lot == batch.lot
+      and @offers[(old @offers).size + at].bales == batch.bales
+  }
 
   unsold = @offers.sum(offer => if offer.lot.label.grade == stream.grade { offer.bales } else { 0 })
   supply = unsold + batches.sum(batch => batch.bales)

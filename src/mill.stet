@@ -58,6 +58,10 @@ pub data Mill {
 
 pub fn Mill.stock_kg(self) -> Int { @yard.sum(held => held.lot.bale.fiber.kg()) }
 
+pub spec fn Mill.at_least(self, length: Int) -> Int {
+  @yard.sum(held => held.lot.bale.fiber.at_least(length))
+}
+
 pub fn Mill.pulp_kg(self) -> Int {
   @yard.sum(held => if held.lot.label.grade.is_fresh_pulp { held.lot.bale.fiber.kg() } else { 0 })
 }

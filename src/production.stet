@@ -1,8 +1,9 @@
 // What a mill makes, earns and spends when a week closes.
 import ./bale { Crowns }
+import ./fiber { lengths }
 import ./lot
 import ./mill { BalesUsed, Mill, Spending }
-import ./order { Fault, Order }
+import ./order { Fault, Order, meets }
 import ./recipe { Ingredient }
 import ./region { Region }
 import ./roll { Roll }
@@ -46,6 +47,11 @@ pub fn Report.bales_used(self) -> BalesUsed {
 pub fn run_week(edit region: Region, edit mill: Mill) -> Report {
   claim region.balance() - mill.stock_kg() == (old region).balance() - (old mill).stock_kg()
   claim region.sludge_kg >= (old region).sludge_kg and region.waste_kg >= (old region).waste_kg
+  claim every length in 0..lengths {
+    region.at_least(length) + mill.at_least(length)
+      <= (old region).at_least(length) + (old mill).at_least(length)
+  }
+
   claim mill.profit - (old mill).profit
     == result.sales
       - result.costs.bales
@@ -57,6 +63,11 @@ pub fn run_week(edit region: Region, edit mill: Mill) -> Report {
   var deliveries = List<Delivery>()
   for order in copy region.orders {
     invariant region.balance() - mill.stock_kg() == (old region).balance() - (old mill).stock_kg()
+    invariant every length in 0..lengths {
+      region.at_least(length) + mill.at_least(length)
+        <= (old region).at_least(length) + (old mill).at_least(length)
+    }
+
     invariant every each in deliveries { each.paid == due_for(each.roll, each.order) }
 
     if mill.has_recipe(order.id) { deliveries.push(deliver(edit region, edit mill, order)) }
@@ -88,11 +99,31 @@ fn deliver(edit region: Region, edit mill: Mill, order: Order) -> Delivery {
     == roll.make((old mill).yard.filter(held => held.is_for(order.id)).map(held => held.lot.bale))
   claim mill.yard == (old mill).yard.filter(held => not held.is_for(order.id))
 
+  // What goes into use is just the roll's fiber, length for length.
+  claim every length in 0..lengths {
+    region.in_use.at_least(length) - (old region).in_use.at_least(length)
+      == if meets(result.roll, order.limits) { result.roll.fiber.at_least(length) } else { 0 }
+  }
+
+  claim every length in 0..lengths {
+    mill.at_least(length) + result.roll.fiber.at_least(length) <= (old mill).at_least(length)
+  }
+
   used = mill.bales_for(order.id)
   mill.yard.retain(held => not held.is_for(order.id))
   bales = used.map(held => held.lot.bale)
   prove mill.stock_kg() + used.sum(held => held.lot.bale.fiber.kg()) == (old mill).stock_kg()
   prove bales.sum(bale => bale.fiber.kg()) == used.sum(held => held.lot.bale.fiber.kg())
+  prove every length in 0..lengths {
+    mill.at_least(length) + used.sum(held => held.lot.bale.fiber.at_least(length))
+      == (old mill).at_least(length)
+  }
+
+  prove every length in 0..lengths {
+    bales.sum(bale => bale.fiber.at_least(length))
+      == used.sum(held => held.lot.bale.fiber.at_least(length))
+  }
+
   made = roll.make(bales)
   faults = order.limits.faults(made)
 
@@ -116,5 +147,5 @@ fn deliver(edit region: Region, edit mill: Mill, order: Order) -> Delivery {
 }
 
 spec fn due_for(made: Roll, wanted: Order) -> Int {
-  if order.meets(made, wanted.limits) { wanted.price } else { 0 }
+  if meets(made, wanted.limits) { wanted.price } else { 0 }
 }

@@ -1,6 +1,7 @@
 // A recipe sets aside bales in the yard for one of the week's orders. It's kept as a mark on each
 // of those bales, so it can't name a bale that isn't there, or one that another recipe has.
 import ./bale
+import ./fiber { lengths }
 import ./lab { Notebook }
 import ./lot { Label }
 import ./mill { BaleCount, Mill, Yard, YardBale }
@@ -28,6 +29,7 @@ pub fn is_blend(ingredients: [Ingredient]) -> Bool {
 // Replaces the order's recipe, or fails and keeps the one that it had. Returns the order.
 pub fn set(region: Region, edit mill: Mill, order_id: Str, blend: Blend) -> Order {
   claim mill.stock_kg() == (old mill).stock_kg()
+  claim every length in 0..lengths { mill.at_least(length) == (old mill).at_least(length) }
   claim if fails { identical(mill, old mill) }
 
   wanted = region.order(order_id) else fail Refusal.no_such_order
@@ -50,6 +52,7 @@ pub fn set(region: Region, edit mill: Mill, order_id: Str, blend: Blend) -> Orde
 
 pub fn cancel(edit mill: Mill, order_id: Str) {
   claim mill.stock_kg() == (old mill).stock_kg()
+  claim every length in 0..lengths { mill.at_least(length) == (old mill).at_least(length) }
 
   if not mill.has_recipe(order_id) { fail Refusal.no_recipe }
   release(edit mill.yard, order_id)

@@ -27,8 +27,15 @@ pub fn PaperInUse.fiber_kg(self) -> Int { @piles.sum(pile => pile.fiber.kg()) }
 
 pub spec fn PaperInUse.held_kg(self) -> Int { @piles.sum(pile => pile.fiber.kg()) }
 
+pub spec fn PaperInUse.at_least(self, length: Int) -> Int {
+  @piles.sum(pile => pile.fiber.at_least(length))
+}
+
 pub fn PaperInUse.add(edit self, stream: Stream, due: Int, fiber: Fiber, brightness: Brightness) {
   claim @held_kg() == (old self).held_kg() + fiber.kg()
+  claim every length in 0..lengths {
+    @at_least(length) == (old self).at_least(length) + fiber.at_least(length)
+  }
 
   brightness_total = brightness * fiber.kg()
   if @piles.find_where(pile => pile.stream == stream and pile.due == due) is some(at) {
@@ -41,6 +48,12 @@ pub fn PaperInUse.add(edit self, stream: Stream, due: Int, fiber: Fiber, brightn
 
 pub fn PaperInUse.take_due(edit self, week: Int) -> List<Pile> {
   claim @held_kg() + result.sum(pile => pile.fiber.kg()) == (old self).held_kg()
+  claim result == (old @piles).filter(pile => pile.due <= week)
+  claim @piles == (old @piles).filter(pile => pile.due > week)
+  claim every length in 0..lengths {
+    @at_least(length) + result.sum(pile => pile.fiber.at_least(length))
+      == (old self).at_least(length)
+  }
 
   due = @piles.filter(pile => pile.due <= week)
   @piles.retain(pile => pile.due > week)
@@ -68,6 +81,9 @@ pub fn recycle(pile: Pile, edit rng: Rng) -> Recycled {
     kg_at_least(result.batches, length) <= pile.fiber.at_least(length - 1)
   }
 
+  // That's so of each bale too, so the paper that isn't collected leaves no room for longer fiber.
+  claim every batch in result.batches { is_recycled_from(batch.lot.bale.fiber, pile.fiber) }
+
   shortened = pile.fiber.recycled()
   if shortened.kg() == 0 { return Recycled { batches: [], waste_kg: 0 } }
 
@@ -81,6 +97,7 @@ pub fn recycle(pile: Pile, edit rng: Rng) -> Recycled {
 
     invariant loose.kg() + batches.sum(batch => batch.bales * batch.lot.bale.fiber.kg())
       == shortened.kg()
+    invariant every batch in batches { is_recycled_from(batch.lot.bale.fiber, pile.fiber) }
 
     label = Label(lot.id_for(pile.due, grade, dealer), grade, dealer, shortened, brightness)
     pressed = bale.press(shortened, brightness, dealer.draw_impurities(edit rng))
@@ -109,6 +126,14 @@ fn collection(pile: Pile) -> List<(Dealer, Int)> {
   shares
 }
 
-spec fn kg_at_least(batches: [Batch], length: Int) -> Int {
+// The bale's share of each length or longer is at most the pile's share of the next length up,
+// apart from the 5 kg that rounding can take from a bale.
+pub spec fn is_recycled_from(bale: Fiber, pile: Fiber) -> Bool {
+  every length in 0..fines {
+    bale.at_least(length) * pile.kg() <= pile.at_least(length - 1) * (bale.kg() + 5)
+  }
+}
+
+pub spec fn kg_at_least(batches: [Batch], length: Int) -> Int {
   batches.sum(batch => batch.bales * batch.lot.bale.fiber.at_least(length))
 }

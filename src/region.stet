@@ -1,5 +1,7 @@
 // All that the mills share, and the account of where the region's fiber is.
 import random { Rng }
+import ./bale { Bale }
+import ./fiber { lengths }
 import ./market { Market }
 import ./order { Order }
 import ./recycling { PaperInUse }
@@ -32,6 +34,11 @@ pub spec fn Region.balance(self) -> Int {
   @opening_kg + @pulp_kg - @market.held_kg() - @in_use.held_kg() - @sludge_kg - @waste_kg
 }
 
+// The fiber on the market or in use that's this long or longer.
+pub spec fn Region.at_least(self, length: Int) -> Int {
+  @market.at_least(length) + @in_use.at_least(length)
+}
+
 pub fn Region.order(self, id: Str) -> Order? { @orders.first_where(order => order.id == id) }
 
 // Each mill has a town, whose wastepaper joins the supply, so that the supply suits any number of
@@ -39,6 +46,10 @@ pub fn Region.order(self, id: Str) -> Order? { @orders.first_where(order => orde
 // first mill also brings the first orders.
 pub fn Region.make_room_for(edit self, mills: Int, edit rng: Rng) {
   claim @balance() == (old self).balance()
+  claim every length in 0..lengths {
+    @at_least(length) - (old self).at_least(length) <= @opening_kg - old @opening_kg
+  }
+
   claim if mills <= old @towns {
     self == old self
   } else {
@@ -75,6 +86,11 @@ pub fn Region.next_week(edit self, edit rng: Rng) {
   claim @balance() == (old self).balance()
   claim @week == old @week + 1
   claim @waste_kg >= old @waste_kg
+  claim every length in 0..lengths { @at_least(length) <= (old self).at_least(length) }
+
+  // The paper that isn't due is left alone, and each lot is an old one or comes from a due pile.
+  claim @in_use.piles == (old @in_use).piles.filter(pile => pile.due > @week)
+  claim every offer in @market.offers { (old self).is_source_of(offer.lot.bale) }
 
   @week += 1
   @orders = order.draw_week(@week, edit rng)
@@ -82,9 +98,22 @@ pub fn Region.next_week(edit self, edit rng: Rng) {
   due = @in_use.take_due(@week)
   for at, pile in due {
     invariant @balance() == (old self).balance() + due[at..].sum(each => each.fiber.kg())
+    invariant every length in 0..lengths {
+      @at_least(length) + due[at..].sum(each => each.fiber.at_least(length))
+        <= (old self).at_least(length)
+    }
+
+    invariant every offer in @market.offers { (old self).is_source_of(offer.lot.bale) }
 
     recycled = recycling.recycle(pile, edit rng)
     @market.restock(pile.stream, recycled.batches, @week)
     @waste_kg += recycled.waste_kg
+  }
+}
+
+// The bale is of a lot that's on sale, or is recycled from paper that's due by next week.
+spec fn Region.is_source_of(self, bale: Bale) -> Bool {
+  (any offer in @market.offers { offer.lot.bale == bale }) or any pile in @in_use.piles {
+    pile.due <= @week + 1 and recycling.is_recycled_from(bale.fiber, pile.fiber)
   }
 }

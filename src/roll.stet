@@ -23,13 +23,26 @@ pub fn make(bales: [Bale]) -> Roll {
     result.fiber.by_length[i] <= bales.sum(bale => Int(bale.fiber.by_length[i]))
   }
 
-  // Nor is it brighter than the brightest of them.
+  // What it loses to sludge can't hide a change of length, since it keeps the same part of each.
+  claim every i in 0..fines {
+    result.fiber.by_length[i] == bales.sum(bale => Int(bale.fiber.by_length[i])) * 96 / 100
+  }
+
+  claim every length in 0..lengths {
+    result.fiber.at_least(length) <= bales.sum(bale => bale.fiber.at_least(length))
+  }
+
+  // It's no brighter than the brightest of its bales.
   claim result.brightness <= brightest(bales)
 
   var blend = Fiber {}, dirt_kg = 0, brightness_total = 0
   for at, bale in bales {
     invariant every i in 0..lengths {
       blend.by_length[i] == bales[..at].sum(each => Int(each.fiber.by_length[i]))
+    }
+
+    invariant every length in 0..lengths {
+      blend.at_least(length) == bales[..at].sum(each => each.fiber.at_least(length))
     }
 
     invariant brightness_total <= brightest(bales) * blend.kg()

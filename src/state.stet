@@ -2,6 +2,7 @@
 import unicode
 import server/saved_state { Tx }
 import server/store
+import ./fiber { lengths }
 import ./history { WeekSummary }
 import ./mill { Mill }
 import ./production { Report }
@@ -39,6 +40,11 @@ pub type State {
 pub State is store.Tables
 
 pub const database = saved_state.Database<State>.new()
+
+// All of the fiber in stock or in use that's this long or longer.
+pub spec fn State.at_least(self, length: Int) -> Int {
+  @region.at_least(length) + @mills.sum(mill => mill.at_least(length))
+}
 
 // Closes a removed member's mill, whose bales go to waste. The library calls it as that member.
 pub fn State.remove_member(edit self, edit tx: Tx, _member_id: Str) {
@@ -118,5 +124,13 @@ pub State is saved_state.Stored {
     kept_opening_is_a_town =
       tx.keeps_rule("other fiber enters only with a new mill's town", opening_is_a_town)
     proved require kept_opening_is_a_town
+
+    // For each length, the fiber that's that long or longer grows only by what enters the region.
+    // This is only proved, so it costs nothing as the server runs.
+    if not tx.skips_proof {
+      proved require every length in 0..lengths {
+        after.at_least(length) - before.at_least(length) <= new_pulp_kg + new_opening_kg
+      }
+    }
   }
 }

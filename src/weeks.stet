@@ -5,6 +5,7 @@ import server/http
 import server/jobs
 import server/saved_state { Tx }
 import ./buying
+import ./fiber { lengths }
 import ./history { WeekSummary }
 import ./production { Report }
 import ./state { Deadline, State, database }
@@ -57,10 +58,13 @@ pub fn close_week(edit state: State, edit rng: Rng) {
     == state.region.balance() - (old state).region.balance()
   claim state.region.sludge_kg >= (old state).region.sludge_kg
   claim state.region.waste_kg >= (old state).region.waste_kg
+  claim every length in 0..lengths { state.at_least(length) <= (old state).at_least(length) }
 
   week = state.region.week
   var reports = List<Report>()
   for owner in state.mills.all().keys() {
+    invariant every length in 0..lengths { state.at_least(length) <= (old state).at_least(length) }
+
     var mill = state.mills.get(owner) else panic("that key was just listed")
     report = production.run_week(edit state.region, edit mill)
     buying.forget_old_samples(state.region, edit mill)

@@ -1,6 +1,7 @@
-import ./fiber { lengths }
+import ./fiber { Fiber }
 import ./mill { Mill }
 import ./recipe { Ingredient }
+import ./recycling { Stream }
 import ./roll
 
 test "a late close keeps the rhythm, unless that would leave under half a week" {
@@ -84,6 +85,52 @@ fn live_fiber(state: State) -> [Int; lengths] {
   kg
 }
 
+// The kilograms of each length in use, by the name of their stream and the week that they're due.
+type Piles = Map<(Text, Int), [Int; lengths]>
+
+fn add_paper(edit piles: Piles, stream: Stream, due: Int, paper: Fiber) {
+  edit kg = piles.get_or_insert((stream.name, due), [0; lengths])
+  for i in 0..lengths { kg[i] += paper.by_length[i] }
+}
+
+fn piles_in_use(state: State) -> Piles {
+  var piles: Piles = Map()
+  for pile in state.region.in_use.piles { add_paper(edit piles, pile.stream, pile.due, pile.fiber) }
+  piles
+}
+
+// Follows each length from the paid rolls into use, and from there into each new lot. Totals alone
+// would let longer fiber hide behind the sludge and the paper that isn't collected.
+fn expect_exact_recycling(before: State, after: State) {
+  var piles = piles_in_use(before)
+  for owner in before.mills.all().keys() {
+    report = after.reports.get((owner, before.region.week)) else panic("every mill gets a report")
+    for delivery in report.deliveries.filter(each => each.paid > 0) {
+      stream = delivery.order.product.stream
+      weeks = match stream {
+        :news => 2
+        :boxes => 3
+        :office => 4
+      }
+
+      add_paper(edit piles, stream, before.region.week + weeks, delivery.roll.fiber)
+    }
+  }
+
+  for offer in after.region.market.offers {
+    if before.region.market.find(offer.lot.label.id) is not none { continue }
+    [a, b, c, d, e, f] = piles.get((offer.lot.label.grade.name, after.region.week))
+      else panic("a new lot comes from a due pile")
+    (shortened, pressed) = ([0, a, b, c, d, e + f], offer.lot.bale.fiber)
+    expect any kg in pressed.kg()..=pressed.kg() + 5 {
+      every i in 0..lengths { pressed.by_length[i] == shortened[i] * kg / shortened.sum() }
+    }
+  }
+
+  piles.retain(((_, due), _) => due > after.region.week)
+  expect piles_in_use(after) == piles
+}
+
 fn expect_fair_close(before: State, after: State) {
   (was, now) = (live_fiber(before), live_fiber(after))
   for length in 1..=lengths { expect now[..length].sum() <= was[..length].sum() }
@@ -130,6 +177,7 @@ test "in any game, fiber adds up and never lengthens, and every week closes fair
         before = copy state
         close_week(edit state, edit rng)
         expect_fair_close(before, state)
+        expect_exact_recycling(before, state)
       }
     }
 
