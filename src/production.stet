@@ -2,7 +2,7 @@
 import ./bale { Crowns }
 import ./fiber { lengths }
 import ./lot
-import ./mill { BalesUsed, Mill, Spending }
+import ./mill { BalesUsed, Mill, Spending, YardBale }
 import ./order { Fault, Order, meets }
 import ./recipe { Ingredient }
 import ./region { Region }
@@ -59,9 +59,20 @@ pub fn run_week(edit region: Region, edit mill: Mill) -> Report {
       - result.costs.machine
       - result.costs.rent
   claim result.sales == result.deliveries.sum(each => due_for(each.roll, each.order))
+  claim is_week_of(result, (old region).orders, old mill, mill)
+  claim region.orders == (old region).orders and region.week == (old region).week
 
   var deliveries = List<Delivery>()
-  for order in copy region.orders {
+  orders = copy region.orders
+  for done, order in orders {
+    invariant identical(mill.yard, left_after((old mill).yard, orders[..done]))
+    invariant region.sludge_kg >= (old region).sludge_kg
+      and region.waste_kg >= (old region).waste_kg
+    invariant every id: Text {
+      rolls_for(deliveries, id) == rolls_due(old mill, orders[..done], id)
+    }
+
+    invariant every each in deliveries { orders.has(each.order) and is_made_from(each, old mill) }
     invariant region.balance() - mill.stock_kg() == (old region).balance() - (old mill).stock_kg()
     invariant every length in 0..lengths {
       region.at_least(length) + mill.at_least(length)
@@ -70,6 +81,7 @@ pub fn run_week(edit region: Region, edit mill: Mill) -> Report {
 
     invariant every each in deliveries { each.paid == due_for(each.roll, each.order) }
 
+    proof take_next_order((old mill).yard, orders[..done], orders[..done + 1], order.id)
     if mill.has_recipe(order.id) { deliveries.push(deliver(edit region, edit mill, order)) }
   }
 
@@ -92,12 +104,12 @@ pub fn run_week(edit region: Region, edit mill: Mill) -> Report {
 // Makes the order's roll. It goes into use if the customer takes it, and otherwise to waste.
 fn deliver(edit region: Region, edit mill: Mill, order: Order) -> Delivery {
   claim region.balance() - mill.stock_kg() == (old region).balance() - (old mill).stock_kg()
+  claim region.sludge_kg >= (old region).sludge_kg and region.waste_kg >= (old region).waste_kg
   claim result.order == order and result.paid == due_for(result.roll, order)
 
   // The roll is made from exactly the bales that leave the yard, which are the recipe's.
-  claim result.roll
-    == roll.make((old mill).yard.filter(held => held.is_for(order.id)).map(held => held.lot.bale))
-  claim mill.yard == (old mill).yard.filter(held => not held.is_for(order.id))
+  claim is_made_from(result, old mill)
+  claim identical(mill.yard, (old mill).yard.filter(held => held.order != order.id))
 
   // What goes into use is just the roll's fiber, length for length.
   claim every length in 0..lengths {
@@ -110,6 +122,7 @@ fn deliver(edit region: Region, edit mill: Mill, order: Order) -> Delivery {
   }
 
   used = mill.bales_for(order.id)
+  prove identical(used, set_aside(mill.yard, order.id))
   mill.yard.retain(held => not held.is_for(order.id))
   bales = used.map(held => held.lot.bale)
   prove mill.stock_kg() + used.sum(held => held.lot.bale.fiber.kg()) == (old mill).stock_kg()
@@ -148,4 +161,96 @@ fn deliver(edit region: Region, edit mill: Mill, order: Order) -> Delivery {
 
 spec fn due_for(made: Roll, wanted: Order) -> Int {
   if meets(made, wanted.limits) { wanted.price } else { 0 }
+}
+
+// The report is true to the mill's recipes for those orders, and takes it from `before` to `after`.
+pub spec fn is_week_of(report: Report, orders: [Order], before: Mill, after: Mill) -> Bool {
+  Report { deliveries, sales, costs } = report
+  (every id: Text { rolls_for(deliveries, id) == rolls_due(before, orders, id) })
+    and (every each in deliveries {
+      orders.has(each.order)
+        and is_made_from(each, before)
+        and each.paid == due_for(each.roll, each.order)
+    })
+    and after.yard == left_after(before.yard, orders)
+    and sales == deliveries.sum(each => each.paid)
+    and costs.bales == before.spent.bales
+    and costs.samples == before.spent.samples
+    and costs.machine == 300 * deliveries.size
+    and costs.rent == 4 * after.yard.size
+    and after.profit
+      == before.profit + sales - costs.bales - costs.samples - costs.machine - costs.rent
+    and after.spent == Spending {}
+}
+
+spec fn rolls_for(deliveries: [Delivery], order_id: Str) -> Int {
+  deliveries.count(each => each.order.id == order_id)
+}
+
+spec fn rolls_due(mill: Mill, orders: [Order], order_id: Str) -> Int {
+  if mill.yard.any(held => held.order == order_id) and orders.any(each => each.id == order_id) {
+    1
+  } else {
+    0
+  }
+}
+
+pub spec fn is_for_any(held: YardBale, orders: [Order]) -> Bool {
+  orders.any(each => held.order == each.id)
+}
+
+spec fn left_after(yard: [YardBale], orders: [Order]) -> [YardBale] {
+  yard.filter(held => not is_for_any(held, orders))
+}
+
+spec fn set_aside(yard: [YardBale], order_id: Str) -> [YardBale] {
+  yard.filter(held => held.order == order_id)
+}
+
+spec fn is_made_from(delivery: Delivery, mill: Mill) -> Bool {
+  delivery.roll == roll.make(set_aside(mill.yard, delivery.order.id).map(held => held.lot.bale))
+}
+
+// The rolls for the earlier orders leave the next order's bales alone.
+proof fn take_next_order(yard: [YardBale], earlier: [Order], so_far: [Order], id: Str) {
+  require every held in yard {
+    is_for_any(held, so_far) == (is_for_any(held, earlier) or held.order == id)
+  }
+
+  spec left = left_after(yard, earlier)
+  claim identical(left.filter(held => held.order != id), left_after(yard, so_far))
+  claim if left.any(held => held.order == id) {
+    identical(set_aside(left, id), set_aside(yard, id))
+  } else {
+    identical(left, left_after(yard, so_far))
+  }
+
+  filter_twice(
+    yard,
+    held => not is_for_any(held, earlier),
+    held => held.order != id,
+    held => not is_for_any(held, so_far),
+  )
+  if left.any(held => held.order == id) {
+    filter_twice(
+      yard,
+      held => not is_for_any(held, earlier),
+      held => held.order == id,
+      held => held.order == id,
+    )
+  } else {
+    filter_all(left, held => held.order != id)
+  }
+}
+
+proof fn filter_twice<T: Exact>(
+  xs: [T],
+  first: fn(T) -> Bool,
+  second: fn(T) -> Bool,
+  both: fn(T) -> Bool,
+) {
+  require every x in xs { both(x) == (first(x) and second(x)) }
+  claim identical(xs.filter(first).filter(second), xs.filter(both))
+
+  if xs.size > 0 { filter_twice(xs[..xs.size - 1], first, second, both) }
 }
