@@ -114,7 +114,7 @@ pub fn sample(region: Region, edit mill: Mill, lot_id: Str, edit rng: Rng) -> Im
 
 // Forgets the lots that the mill can no longer buy or use, so that its notebook stays small.
 pub fn forget_old_samples(region: Region, edit mill: Mill) {
-  claim mill.yard == (old mill).yard
+  claim identical(mill, Mill { ..old mill, notebook: mill.notebook })
 
   var notebook = mill.notebook
   notebook.samples.retain((lot_id, _) => lot_in_reach(region, mill, lot_id) is not none)

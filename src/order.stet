@@ -42,6 +42,9 @@ pub fn draw(week: Int, product: Product, edit rng: Rng) -> Order {
 }
 
 pub fn draw_week(week: Int, edit rng: Rng) -> List<Order> {
+  claim result.size == 6
+  claim every order in result { order.id == "{week}-{order.product.name}" }
+
   var orders = List<Order>()
   for product in Product.all { orders.push(draw(week, product, edit rng)) }
   orders

@@ -6,6 +6,7 @@ import ./lab { Notebook }
 import ./lot { Label }
 import ./mill { BaleCount, Mill, Yard, YardBale }
 import ./order { Order }
+import ./production
 import ./refusal { Refusal }
 import ./region { Region }
 import ./roll { Roll }
@@ -33,6 +34,7 @@ pub fn set(region: Region, edit mill: Mill, order_id: Str, blend: Blend) -> Orde
   claim if fails { identical(mill, old mill) }
   claim identical(mill, Mill { ..old mill, yard: mill.yard })
   claim differs_only_for(order_id, (old mill).yard, mill.yard)
+  claim if are_for((old mill).yard, region.orders) { are_for(mill.yard, region.orders) }
 
   // The bales that are set aside are just the blend that was asked for.
   claim if succeeds {
@@ -133,6 +135,11 @@ fn release(edit yard: Yard, order_id: Str) {
   for edit held in yard {
     if held.is_for(order_id) { held.order = none }
   }
+}
+
+// Each of the yard's recipes is for one of those orders.
+pub spec fn are_for(yard: [YardBale], orders: [Order]) -> Bool {
+  every held in yard { held.order is none or production.is_for_any(held, orders) }
 }
 
 // The two yards have the same bales, and every other order's recipe has the same ones in both.

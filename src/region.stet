@@ -50,6 +50,7 @@ pub fn Region.make_room_for(edit self, mills: Int, edit rng: Rng) {
     @at_least(length) - (old self).at_least(length) <= @opening_kg - old @opening_kg
   }
 
+  claim if not (old @orders).is_empty() { @orders == old @orders }
   claim if mills <= old @towns {
     self == old self
   } else {
@@ -60,7 +61,7 @@ pub fn Region.make_room_for(edit self, mills: Int, edit rng: Rng) {
   }
 
   if mills <= @towns { return }
-  if @towns == 0 { @orders = order.draw_week(@week, edit rng) }
+  if @orders.is_empty() { @orders = order.draw_week(@week, edit rng) }
   @towns += 1
   for done, paper in market.town_paper {
     invariant @balance() == (old self).balance()
@@ -85,6 +86,7 @@ const town_kg_a_week = 4000
 pub fn Region.next_week(edit self, edit rng: Rng) {
   claim @balance() == (old self).balance()
   claim @week == old @week + 1
+  claim @orders.size == 6 and every each in @orders { each.id == "{@week}-{each.product.name}" }
   claim @waste_kg >= old @waste_kg
   claim every length in 0..lengths { @at_least(length) <= (old self).at_least(length) }
 

@@ -5,7 +5,9 @@ import server/store
 import ./fiber { lengths }
 import ./history { WeekSummary }
 import ./mill { Mill }
+import ./order { Order }
 import ./production { Report }
+import ./recipe
 import ./region { Region }
 
 // A week closes for every mill in one change, which this keeps short.
@@ -46,6 +48,32 @@ pub spec fn State.at_least(self, length: Int) -> Int {
   @region.at_least(length) + @mills.sum(mill => mill.at_least(length))
 }
 
+// Every bale that's set aside is for one of this week's orders, so the close will reach it.
+pub spec fn State.has_current_recipes(self) -> Bool {
+  every owner: Text {
+    if @mills.row(owner) is some(mill) { recipe.are_for(mill.yard, @region.orders) }
+  }
+}
+
+pub proof fn new_state_has_current_recipes() { claim State {}.has_current_recipes() }
+
+// Each mill of `before` has had its week, and the report that's saved is the one of that week.
+pub spec fn State.is_close_of(self, before: State) -> Bool {
+  every owner: Text {
+    has_closed(
+      before.mills.row(owner),
+      @mills.row(owner),
+      @reports.row((owner, before.region.week)),
+      before.region.orders,
+    )
+  }
+}
+
+pub spec fn has_closed(before: Mill?, after: Mill?, saved: Report?, orders: [Order]) -> Bool {
+  was = before else return after is none
+  after is some(now) and saved is some(report) and production.is_week_of(report, orders, was, now)
+}
+
 // Closes a removed member's mill, whose bales go to waste. The library calls it as that member.
 pub fn State.remove_member(edit self, edit tx: Tx, _member_id: Str) {
   // A new table won't compile until it's listed here.
@@ -75,6 +103,19 @@ pub State is saved_state.Stored {
     all_reported =
       not is_closing or mills.all().keys().all(owner => reports.has((owner, before.region.week)))
     tx.guard_rule("a week closes for every mill", all_reported)
+
+    orders_stand =
+      is_closing or before.region.orders.is_empty() or region.orders == before.region.orders
+    kept_orders_stand = tx.keeps_rule("orders stand until their week closes", orders_stand)
+    proved require kept_orders_stand
+
+    reports_stand = reports.all_changes(before.reports, (key, old_report, new_report) => {
+      new_report is none or (old_report is none and is_closing and key.1 == before.region.week)
+    })
+
+    kept_reports_stand =
+      tx.keeps_rule("a report is written as its week closes, and never edited", reports_stand)
+    proved require kept_reports_stand
 
     profit_is_earned = mills.all_changes(before.mills, (owner, old_mill, new_mill) => {
       earned = if is_closing {
@@ -125,12 +166,14 @@ pub State is saved_state.Stored {
       tx.keeps_rule("other fiber enters only with a new mill's town", opening_is_a_town)
     proved require kept_opening_is_a_town
 
-    // For each length, the fiber that's that long or longer grows only by what enters the region.
-    // This is only proved, so it costs nothing as the server runs.
+    // The rest are only proved, so they cost nothing as the server runs.
     if not tx.skips_proof {
+      // For each length, the fiber that's that long or longer grows only by what enters the region.
       proved require every length in 0..lengths {
         after.at_least(length) - before.at_least(length) <= new_pulp_kg + new_opening_kg
       }
+
+      proved require if before.has_current_recipes() { after.has_current_recipes() }
     }
   }
 }

@@ -11,6 +11,7 @@ fn broken_rule(user_id: Str, time_left: Duration = 1h, make_edit: fn(edit State)
   var before = State {}, rng = random.new(1)
   before.mills.insert("ann", Mill { name: "Ann's" })
   before.region.make_room_for(1, edit rng)
+  before.reports.insert(("ann", 0), profit_of_five())
   before.deadlines.insert(1, Deadline { closes_at: Moment.epoch() + time_left })
   var after = copy before, tx = saved_state.fake_tx(user_id, Moment.epoch())
   make_edit(edit after)
@@ -33,9 +34,10 @@ fn add_kraft(edit state: State) {
 }
 
 test "no fiber appears or vanishes" {
-  expect not is_allowed("ann", state => state.region.pulp_kg += 1)
-  expect not is_allowed("ann", state => state.region.waste_kg += 1)
-  expect not is_allowed("ann", state => add_kraft(edit state))
+  rule = "no fiber appears or vanishes"
+  expect broken_rule("ann", state => state.region.pulp_kg += 1) == rule
+  expect broken_rule("ann", state => state.region.waste_kg += 1) == rule
+  expect broken_rule("ann", state => add_kraft(edit state)) == rule
   expect is_allowed("ann", state => {
     add_kraft(edit state)
     state.region.pulp_kg += 450
@@ -102,10 +104,13 @@ test "a lot is listed once, and never changes or gets dearer" {
   }) == rule
 }
 
+fn profit_of_five() -> Report {
+  Report { deliveries: [], sales: 9, costs: Costs { bales: 1, samples: 1, machine: 1, rent: 1 } }
+}
+
 // Closes the week with a report that Ann made 5 crowns, and credits her with `credit`.
 fn close(edit state: State, weeks: Int = 1, credit: Int = 5) {
-  costs = Costs { bales: 1, samples: 1, machine: 1, rent: 1 }
-  state.reports.insert(("ann", 1), Report { deliveries: [], sales: 9, costs })
+  state.reports.insert(("ann", 1), profit_of_five())
   _ = state.mills.update("ann", mill => mill.profit += credit)
   state.region.week += weeks
 }
@@ -115,9 +120,27 @@ test "a week closes for every mill" {
 }
 
 test "profit changes only by what a closing week reports" {
-  expect not is_allowed("", 0s, state => close(edit state, credit: 6))
+  rule = "profit changes only by what a closing week reports"
+  expect broken_rule("", 0s, state => close(edit state, credit: 6)) == rule
+  expect broken_rule("ann", state => _ = state.mills.update("ann", mill => mill.profit += 5))
+    == rule
   expect not is_allowed("ann", state => close(edit state, weeks: 0))
   expect not is_allowed("bo", state => state.mills.put("bo", Mill { name: "Bo's", profit: 1 }))
+}
+
+test "orders stand until their week closes" {
+  rule = "orders stand until their week closes"
+  expect broken_rule("ann", state => state.region.orders[0].price -= 1) == rule
+  expect broken_rule("ann", state => state.region.orders[0].limits.min_kg += 1) == rule
+}
+
+test "a report is written as its week closes, and never edited" {
+  rule = "a report is written as its week closes, and never edited"
+  expect broken_rule("ann", state => close(edit state, weeks: 0, credit: 0)) == rule
+  expect broken_rule("", 0s, state => {
+    close(edit state)
+    _ = state.reports.update(("ann", 0), report => report.sales += 1)
+  }) == rule
 }
 
 test "weeks close one at a time, and never early" {

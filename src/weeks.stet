@@ -8,7 +8,7 @@ import ./buying
 import ./fiber { lengths }
 import ./history { WeekSummary }
 import ./production { Report }
-import ./state { Deadline, State, database }
+import ./state { Deadline, State, database, has_closed }
 
 pub data Schedule { week_length: Duration }
 
@@ -42,6 +42,8 @@ pub fn start_clock(edit state: State, now: Moment, schedule: Schedule) {
 }
 
 fn on_deadline(edit state: State, tx: Tx, week: Int, schedule: Schedule) {
+  claim state.is_close_of(old state)
+
   due = state.deadlines.get(week) else panic("a row that's due is there")
   var rng = new_rng()
   close_week(edit state, edit rng)
@@ -59,11 +61,30 @@ pub fn close_week(edit state: State, edit rng: Rng) {
   claim state.region.sludge_kg >= (old state).region.sludge_kg
   claim state.region.waste_kg >= (old state).region.waste_kg
   claim every length in 0..lengths { state.at_least(length) <= (old state).at_least(length) }
+  claim state.is_close_of(old state)
+  claim state.region.week == (old state).region.week + 1
+  claim keeps_reports(old state, state)
+  claim if (old state).has_current_recipes() { state.has_current_recipes() }
 
   week = state.region.week
   var reports = List<Report>()
-  for owner in state.mills.all().keys() {
+  owners = state.mills.all().keys()
+  for done, owner in owners {
     invariant every length in 0..lengths { state.at_least(length) <= (old state).at_least(length) }
+    invariant state.region.orders == (old state).region.orders
+    invariant keeps_reports(old state, state)
+    invariant every other: Text {
+      if owners[..done].has(other) {
+        has_closed(
+          (old state).mills.row(other),
+          state.mills.row(other),
+          state.reports.row((other, week)),
+          state.region.orders,
+        )
+      } else {
+        identical(state.mills.row(other), (old state).mills.row(other))
+      }
+    }
 
     var mill = state.mills.get(owner) else panic("that key was just listed")
     report = production.run_week(edit state.region, edit mill)
@@ -77,6 +98,15 @@ pub fn close_week(edit state: State, edit rng: Rng) {
   state.region.next_week(edit rng)
   state.history.insert(week, WeekSummary(reports, state.region.market))
   state.history.remove(week - weeks_of_reports)
+}
+
+// No report changes, but for the new ones of the week that was open and those that have expired.
+spec fn keeps_reports(before: State, after: State) -> Bool {
+  every key: (Text, Int) {
+    identical(after.reports.row(key), before.reports.row(key))
+      or (key.1 == before.region.week and before.reports.row(key) is none)
+      or (key.1 == before.region.week - 260 and after.reports.row(key) is none)
+  }
 }
 
 // Players mustn't be able to predict a lot's water and dirt, so each change gets a new seed.
