@@ -89,20 +89,35 @@ pub State is saved_state.Stored {
 
   fn rules(before: State, after: State, edit tx: Tx) {
     // A new table won't compile until it's listed here.
-    State { region, mills, reports, history: _, deadlines: _ } = after
+    State { region, mills, reports, history: _, deadlines } = after
 
     is_closing = region.week != before.region.week
     is_due = before.deadlines.get(before.region.week) is some(due) and due.closes_at <= tx.now
-    on_time = not is_closing or (is_due and region.week == before.region.week + 1)
-    tx.guard_rule("weeks close one at a time, and never early", on_time)
+    tx.guard_rule("a week never closes early", not is_closing or is_due)
+
+    in_turn = not is_closing or region.week - 1 == before.region.week
+    kept_in_turn = tx.keeps_rule("weeks close one at a time", in_turn)
+    proved require kept_in_turn
+
+    deadline_stands = if is_closing {
+      deadlines.has(region.week)
+    } else {
+      deadlines.all_old_rows(before.deadlines, _ => false)
+    }
+
+    kept_deadline_stands =
+      tx.keeps_rule("each week gets a deadline, which never moves", deadline_stands)
+    proved require kept_deadline_stands
 
     only_own_mill =
       is_closing or mills.all_changes(before.mills, (owner, _, _) => owner == tx.user_id)
-    tx.guard_rule("a player can change only their own mill", only_own_mill)
+    kept_only_own_mill = tx.keeps_rule("a player can change only their own mill", only_own_mill)
+    proved require kept_only_own_mill
 
     all_reported =
       not is_closing or mills.all().keys().all(owner => reports.has((owner, before.region.week)))
-    tx.guard_rule("a week closes for every mill", all_reported)
+    kept_all_reported = tx.keeps_rule("a week closes for every mill", all_reported)
+    proved require kept_all_reported
 
     orders_stand =
       is_closing or before.region.orders.is_empty() or region.orders == before.region.orders
@@ -127,7 +142,9 @@ pub State is saved_state.Stored {
       if new_mill is some(mill) { mill.profit == (old_mill?.profit else 0) + earned } else { true }
     })
 
-    tx.guard_rule("profit changes only by what a closing week reports", profit_is_earned)
+    kept_profit_is_earned =
+      tx.keeps_rule("profit changes only by what a closing week reports", profit_is_earned)
+    proved require kept_profit_is_earned
 
     tx.guard_rule(
       "a lot is listed once, and never changes or gets dearer",

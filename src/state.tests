@@ -112,11 +112,27 @@ fn profit_of_five() -> Report {
 fn close(edit state: State, weeks: Int = 1, credit: Int = 5) {
   state.reports.insert(("ann", 1), profit_of_five())
   _ = state.mills.update("ann", mill => mill.profit += credit)
+  advance(edit state, weeks)
+}
+
+fn advance(edit state: State, weeks: Int) {
   state.region.week += weeks
+  state.deadlines.put(state.region.week, Deadline { closes_at: Moment.epoch() + 1h })
+}
+
+test "each week gets a deadline, which never moves" {
+  rule = "each week gets a deadline, which never moves"
+  expect broken_rule("ann", state => state.deadlines.put(1, Deadline { closes_at: Moment.epoch() }))
+    == rule
+  expect broken_rule("ann", state => state.deadlines.remove(1)) == rule
+  expect broken_rule("", 0s, state => {
+    close(edit state)
+    state.deadlines.remove(2)
+  }) == rule
 }
 
 test "a week closes for every mill" {
-  expect not is_allowed("", 0s, state => state.region.week += 1)
+  expect broken_rule("", 0s, state => advance(edit state, 1)) == "a week closes for every mill"
 }
 
 test "profit changes only by what a closing week reports" {
@@ -145,8 +161,8 @@ test "a report is written as its week closes, and never edited" {
 
 test "weeks close one at a time, and never early" {
   expect is_allowed("", 0s, state => close(edit state))
-  expect not is_allowed("", 0s, state => close(edit state, weeks: 2))
-  expect not is_allowed("", 1ms, state => close(edit state))
+  expect broken_rule("", 0s, state => close(edit state, weeks: 2)) == "weeks close one at a time"
+  expect broken_rule("", 1ms, state => close(edit state)) == "a week never closes early"
 }
 
 test "a removed member's mill and reports are deleted, and nobody else's are" {
