@@ -1,6 +1,7 @@
 // These tests run the real server on a simulated network, disk and clock.
 import json
 import tasks
+import time
 import server/access_test { Customer }
 import server/request_search
 import server/scenarios { Reply, TestClient, anonymous, as_user, day, kill, start, wait }
@@ -306,6 +307,13 @@ test "a player comes back to a report of profit and rejected rolls" with scenari
     first = ann.get("/reports?from={newest.text_at("next")}")
     expect first.int_at("reports.size") == 1
     expect first.int_at("reports.0.profit") == profit - 320 - 300
+    expect first.json_at("reports.0.costs") == `{"bales":3520,"samples":0,"machine":600,"rent":0}`
+    expect first.json_at("reports.0.rolls.0").ends_with(
+      `"blend":[{"lot":"kraft","bales":10}],"water_kg":500,"dirt_kg":0,"sludge_kg":180,`
+        + `"roll":{"kg":4320,"strength":100,"brightness":30,"dirt":0,"fiber_mm":3.00},`
+        + `"faults":[],"paid":`
+        + "{profit + 3500}}"
+    )
     expect first.json_at("reports.0.rolls.0.faults") == "[]"
     expect first.json_at("reports.0.rolls.1.faults") == `["too_light","too_dark"]`
     expect first.int_at("reports.0.rolls.1.paid") == 0
@@ -345,6 +353,36 @@ test "whatever fails as a week closes, it closes once for every mill" with scena
     expect rivals[0].get("/region").int_at("week") == 2
     expect rivals.map(rival => rival.get("/mill").int_at("profit")) == profits
     expect_fiber_adds_up()
+  })
+}
+
+test "recipes that race with each other and with the close make just the rolls that were accepted"
+    with scenarios {
+  with_server(() => {
+    ann = new_player("ann")
+    expect buy(ann, "kraft", 10).status() == 201
+    closes_at = time.parse(ann.get("/region").text_at("closes_at")) else panic("that's a time")
+    wait(closes_at - Clock.now() - each(1s, 2ms, 0s))
+
+    // Either recipe needs all of the bales.
+    orders = ["1-fluting", "1-linerboard"]
+    replies =
+      simulate(only: [], () => tasks.map_index(2, i => set_recipe(ann, orders[i], "kraft", 10)))
+    wait(1m)
+
+    report = ann.get("/reports")
+    rolls = replies.count(reply => reply.status() == 200)
+    expect rolls <= 1 and report.int_at("reports.0.rolls.size") == rolls
+    expect ann.get("/mill").int_at("yard_room") == 70 + 10 * rolls
+    for reply in replies {
+      if reply.status() == 200 {
+        expect report.json_at("reports.0.rolls.0.order") == reply.json_at("order")
+        expect report.int_at("reports.0.sales") == reply.int_at("order.price")
+      } else {
+        expect reply.text_at("error") == "no_such_order"
+          or (reply.text_at("error") == "not_in_yard" and rolls == 1)
+      }
+    }
   })
 }
 
