@@ -47,8 +47,6 @@ pub fn press(mix: Fiber, brightness: Brightness, impurities: Impurities) -> Bale
   prove room <= fiber.kg() + 5
   prove every length in 0..lengths {
     fiber.at_least(length) * mix.kg() <= mix.at_least(length) * room
-  } by {
-    cases length
   }
 
   Bale { fiber, dirt_kg: impurities.dirt_kg, brightness }

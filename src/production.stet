@@ -238,8 +238,6 @@ proof fn take_next_order(yard: [YardBale], earlier: [Order], so_far: [Order], id
       held => held.order == id,
       held => held.order == id,
     )
-  } else {
-    filter_all(left, held => held.order != id)
   }
 }
 

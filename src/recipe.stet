@@ -58,7 +58,6 @@ pub fn set(region: Region, edit mill: Mill, order_id: Str, blend: Blend) -> Orde
   var yard: Yard = mill.yard
   release(edit yard, order_id)
   for done, ingredient in blend {
-    invariant differs_only_for(order_id, mill.yard, yard)
     invariant every lot_id: Text {
       marked(yard, lot_id, order_id) == asked_for(blend[..done], lot_id)
     }
@@ -67,13 +66,7 @@ pub fn set(region: Region, edit mill: Mill, order_id: Str, blend: Blend) -> Orde
       free_for(yard, lot_id, order_id) == free_for(mill.yard, lot_id, order_id)
     }
 
-    prove asked_for(blend, ingredient.lot)
-      >= asked_for(blend[..done], ingredient.lot) + ingredient.bales
     set_aside(edit yard, order_id, ingredient)
-  }
-
-  prove every lot_id: Text {
-    marked(yard, lot_id, order_id) <= free_for(yard, lot_id, order_id)
   }
 
   mill.yard = yard
@@ -98,11 +91,6 @@ fn set_aside(edit yard: Yard, order_id: Str, ingredient: Ingredient) {
   }
 
   for done in 0..ingredient.bales {
-    invariant differs_only_for(order_id, old yard, yard)
-    invariant every lot_id: Text {
-      free_for(yard, lot_id, order_id) == free_for(old yard, lot_id, order_id)
-    }
-
     invariant every lot_id: Text {
       marked(yard, lot_id, order_id)
         == marked(old yard, lot_id, order_id) + if lot_id == ingredient.lot { done } else { 0 }

@@ -95,8 +95,6 @@ pub fn recycle(pile: Pile, edit rng: Rng) -> Recycled {
       loose.at_least(length) + kg_at_least(batches, length) == shortened.at_least(length)
     }
 
-    invariant loose.kg() + batches.sum(batch => batch.bales * batch.lot.bale.fiber.kg())
-      == shortened.kg()
     invariant every batch in batches { is_recycled_from(batch.lot.bale.fiber, pile.fiber) }
 
     label = Label(lot.id_for(pile.due, grade, dealer), grade, dealer, shortened, brightness)

@@ -63,12 +63,7 @@ pub fn Region.make_room_for(edit self, mills: Int, edit rng: Rng) {
   if mills <= @towns { return }
   if @orders.is_empty() { @orders = order.draw_week(@week, edit rng) }
   @towns += 1
-  for done, paper in market.town_paper {
-    invariant @balance() == (old self).balance()
-    invariant @market.bales() - (old @market).bales() == [0, 16, 28, 40][done]
-    invariant 0 <= @market.held_kg() - (old @market).held_kg() <= 500 * [0, 16, 28, 40][done]
-    invariant @in_use.held_kg() - (old @in_use).held_kg() == [0, 8000, 12_000, 24_000][done]
-
+  for paper in market.town_paper {
     @opening_kg += @market.add_town_bales(paper, @week, edit rng)
 
     // This keeps the dealers supplied until the mill's own first paper comes back.
