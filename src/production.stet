@@ -1,10 +1,12 @@
 // What a mill makes, earns and spends when a week closes.
+part proofs/production
+
 import ./bale { Crowns }
 import ./fiber { lengths }
 import ./lot
 import ./mill { BalesUsed, Mill, Spending, YardBale }
 import ./order { Fault, Order, meets }
-import ./recipe { Ingredient }
+import ./recipe { Ingredient, is_for_any }
 import ./region { Region }
 import ./roll { Roll }
 
@@ -122,7 +124,7 @@ fn deliver(edit region: Region, edit mill: Mill, order: Order) -> Delivery {
   }
 
   used = mill.bales_for(order.id)
-  prove identical(used, set_aside(mill.yard, order.id))
+  prove identical(used, recipe_bales(mill.yard, order.id))
   mill.yard.retain(held => not held.is_for(order.id))
   bales = used.map(held => held.lot.bale)
   prove mill.stock_kg() + used.sum(held => held.lot.bale.fiber.kg()) == (old mill).stock_kg()
@@ -195,60 +197,14 @@ spec fn rolls_due(mill: Mill, orders: [Order], order_id: Str) -> Int {
   }
 }
 
-pub spec fn is_for_any(held: YardBale, orders: [Order]) -> Bool {
-  orders.any(each => held.order == each.id)
-}
-
 spec fn left_after(yard: [YardBale], orders: [Order]) -> [YardBale] {
   yard.filter(held => not is_for_any(held, orders))
 }
 
-spec fn set_aside(yard: [YardBale], order_id: Str) -> [YardBale] {
+spec fn recipe_bales(yard: [YardBale], order_id: Str) -> [YardBale] {
   yard.filter(held => held.order == order_id)
 }
 
 spec fn is_made_from(delivery: Delivery, mill: Mill) -> Bool {
-  delivery.roll == roll.make(set_aside(mill.yard, delivery.order.id).map(held => held.lot.bale))
-}
-
-// The rolls for the earlier orders leave the next order's bales alone.
-proof fn take_next_order(yard: [YardBale], earlier: [Order], so_far: [Order], id: Str) {
-  require every held in yard {
-    is_for_any(held, so_far) == (is_for_any(held, earlier) or held.order == id)
-  }
-
-  spec left = left_after(yard, earlier)
-  claim identical(left.filter(held => held.order != id), left_after(yard, so_far))
-  claim if left.any(held => held.order == id) {
-    identical(set_aside(left, id), set_aside(yard, id))
-  } else {
-    identical(left, left_after(yard, so_far))
-  }
-
-  filter_twice(
-    yard,
-    held => not is_for_any(held, earlier),
-    held => held.order != id,
-    held => not is_for_any(held, so_far),
-  )
-  if left.any(held => held.order == id) {
-    filter_twice(
-      yard,
-      held => not is_for_any(held, earlier),
-      held => held.order == id,
-      held => held.order == id,
-    )
-  }
-}
-
-proof fn filter_twice<T: Exact>(
-  xs: [T],
-  first: fn(T) -> Bool,
-  second: fn(T) -> Bool,
-  both: fn(T) -> Bool,
-) {
-  require every x in xs { both(x) == (first(x) and second(x)) }
-  claim identical(xs.filter(first).filter(second), xs.filter(both))
-
-  if xs.size > 0 { filter_twice(xs[..xs.size - 1], first, second, both) }
+  delivery.roll == roll.make(recipe_bales(mill.yard, delivery.order.id).map(held => held.lot.bale))
 }

@@ -6,7 +6,6 @@ import ./lab { Notebook }
 import ./lot { Label }
 import ./mill { BaleCount, Mill, Yard, YardBale }
 import ./order { Order }
-import ./production
 import ./refusal { Refusal }
 import ./region { Region }
 import ./roll { Roll }
@@ -127,7 +126,11 @@ fn release(edit yard: Yard, order_id: Str) {
 
 // Each of the yard's recipes is for one of those orders.
 pub spec fn are_for(yard: [YardBale], orders: [Order]) -> Bool {
-  every held in yard { held.order is none or production.is_for_any(held, orders) }
+  every held in yard { held.order is none or is_for_any(held, orders) }
+}
+
+pub spec fn is_for_any(held: YardBale, orders: [Order]) -> Bool {
+  orders.any(each => held.order == each.id)
 }
 
 // The two yards have the same bales, and every other order's recipe has the same ones in both.
