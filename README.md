@@ -78,23 +78,52 @@ grade is scarce. An unsold lot gets 10% cheaper each week, and rots after four.
 
 ## What's proved, and what's tested
 
-Proved, for calls that don't panic:
-- No route or job makes fiber appear or vanish: what has entered the region is what's in stock, in
-  use, sludge or waste. This trusts the store, and is also checked before each change is saved.
-- Recycling a pile of used paper never gives more fiber of a length or longer than the pile had, and
-  it shortens all but the fines.
-- Making a roll takes just the recipe's bales out of the yard, and the roll is worked out from them
-  alone. It has no more fiber of any length than they had, and is no brighter than the brightest.
-- Each roll that's made earns its order's price if it meets every limit, and nothing otherwise. A
-  mill's profit moves by the week's sales less its reported costs.
-- A purchase puts exactly the bales asked for in the yard, and charges the lot's current price for
-  each. One that's refused changes nothing.
+The numbers are those of the rules in NOTES.md. The proofs cover calls that don't panic, and they
+trust the store. A proof about a function doesn't show that its route passes it what the player
+sent, or sends its answer back. That's only tested.
 
-Checked before each change is saved: a week closes once, for every mill, and never early. Profit
-changes only then. At any other time, a player can change only their own mill.
+**1. Fiber adds up.** Proved for every route and job, and checked again before each change is saved:
+what has entered the region is what's in stock, in use, sludge or waste. Sludge and waste never
+fall. Fresh pulp enters only as pulp bales in a yard, and other fiber only with a new mill's town,
+up to 44 tonnes each. Only tested: which losses count as sludge and which as waste.
 
-Only tested: the formulas for strength, brightness and dirt, against a plain model; that every recipe
-gets its roll; how much paper comes back, and when; that fiber is never lengthened over a whole
-game; the costs, which requests are refused, and that a lot's price never rises; what the routes
-show, and that it hides rivals' plans and unsampled water and dirt; and races, crashes, disk faults
-and a full region of 200 mills.
+**2. Fiber never lengthens.** Proved for every route and job: for each length, the fiber in stock or
+in use that's that long or longer grows by no more than the kilograms that enter the region. So that
+losses can't hide anything, the steps are proved too. A roll keeps 96% of each length but the fines,
+and just that fiber goes into use. A lot that's on sale after a close is an old one, or has no
+greater share of long fiber than a due pile has once it's shortened, give or take 5 kg a bale.
+Checked on every call: the dealers press no more than the pile holds. Only tested: which pile a roll
+joins, and how much of a pile comes back.
+
+**3. A roll comes from its bales.** Proved: a recipe sets aside just the blend that was asked for,
+and it's accepted whenever the order is this week's, the machine has room and the yard has the
+bales. Setting or canceling it leaves the other recipes their bales. At the close, each roll is
+worked out from its recipe's bales alone, and just those leave the yard. It's no brighter than the
+brightest of them. Only tested: the formulas for strength, brightness and dirt, against a plain
+model.
+
+**4. A roll is paid for if it meets every limit.** Proved for every route and job: a recipe is
+always for one of the open week's orders, those orders don't change until it closes, and a saved
+report is never edited. Proved of the job that closes a week: each recipe gets exactly one roll,
+which earns its order's price if it meets every limit, and nothing otherwise. The report that's
+saved has those rolls and the mill's real costs, and the profit moves by its sales less those costs.
+Only tested: the blend, water, dirt and faults that a report lists, and how `GET /reports` shows it.
+
+**5. A purchase gets what it pays for.** Proved: it puts exactly the bales asked for in the yard,
+takes as many from their lot, and charges the lot's current price for each. It's refused just when
+there's no such lot, too few bales, or no room in the trucks or the yard, and then it changes
+nothing. Checked before each change is saved: a lot is listed once, and never changes or gets
+dearer. Only tested: races for the last bales, and retries.
+
+**6. Secrets stay secret.** Proved: what `GET /mill`, `/market`, `/orders` and `/region` show
+doesn't depend on what's really in any bale, on the fiber account, or on anything in a rival's mill
+but its line in the standings. Outside a close, no route or job changes any mill but the caller's.
+That proof is about the data as it stands, so it doesn't follow a secret through a write or a close.
+Those are only tested, by playing twice with different secrets and comparing what rivals are sent,
+as are `/reports`, `/history` and who may see `/fiber`. Nothing checks how long a reply takes.
+NOTES.md says what rivals can still work out.
+
+**7. Each week closes once.** Proved for every route and job: weeks close one at a time, with a
+report for every mill and a deadline for the next week, and a deadline never moves. Profit changes
+only then. Checked before each change is saved: a week never closes early. Only tested: that it does
+close when it's due, through crashes and disk faults, and in a full region of 200 mills.
