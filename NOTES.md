@@ -1,13 +1,13 @@
 # Notes
 
 ## Open questions
-- **May players see the fiber account?** The spec says that it's kept, and not who sees it. Its exact
-  figures give away a lot's real fiber and a rival's purchases, even after the week has closed. So
-  rule 6 wins, and only the trainer sees it.
+- **May players see the fiber account?** The spec says that it's kept, and not who sees it. Its
+  exact figures give away a lot's real fiber and a rival's purchases, even after the week has
+  closed. So rule 6 wins, and only the trainer sees it.
 - **How much may rivals work out?** The market is shared, so everyone sees a lot's bales go down,
-  though not who bought them. After a close, the standings show each mill's profit and how many bales
-  it used, and the history counts the rolls. Weeks later, the new lots reflect the paper that was
-  sold. With only two or three mills, that tells much of what a rival bought and made. Hiding it
+  though not who bought them. After a close, the standings show each mill's profit and how many
+  bales it used, and the history counts the rolls. Weeks later, the new lots reflect the paper that
+  was sold. With only two or three mills, that tells much of what a rival bought and made. Hiding it
   would take sealed bids and a secret score, so it's taken to be part of the game.
 - **How long is a week?** The spec says "each week", so it's seven real days unless the operator
   sets another length.

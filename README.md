@@ -120,8 +120,8 @@ doesn't depend on what's really in any bale, on the fiber account, or on anythin
 but its line in the standings. Outside a close, no route or job changes any mill but the caller's.
 That proof is about the data as it stands, so it doesn't follow a secret through a write or a close.
 Those are only tested, by playing twice with different secrets and comparing what rivals are sent,
-as are `/reports`, `/history` and who may see `/fiber`. Nothing checks how long a reply takes.
-NOTES.md says what rivals can still work out.
+as are `/reports` and `/history`. That only the trainer sees `/fiber` is only tested too. Nothing
+checks how long a reply takes. NOTES.md says what rivals can still work out.
 
 **7. Each week closes once.** Proved for every route and job: weeks close one at a time, with a
 report for every mill and a deadline for the next week, and a deadline never moves. Profit changes
