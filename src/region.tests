@@ -35,3 +35,14 @@ test "new lots cost more when their grade has sold out" {
   expect shortage.offer("2-boxes-town").price == 120 and glut.offer("2-boxes-town").price < 80
   expect shortage.offer("2-boxes-curbside").price == 90
 }
+
+test "new lots cost more when less paper comes back" {
+  var shortage = Region {}, rng = random.new(1)
+  shortage.make_room_for(1, edit rng)
+  var glut = copy shortage
+  glut.in_use.add(:boxes, 2, fiber.Fiber { by_length: [40_000, 0, 0, 0, 0, 0] }, 30)
+
+  glut.next_week(edit rng)
+  shortage.next_week(edit rng)
+  expect shortage.offer("2-boxes-town").price > glut.offer("2-boxes-town").price
+}
