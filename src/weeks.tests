@@ -1,4 +1,5 @@
 import ./fiber { Fiber }
+import ./market { Market }
 import ./mill { Mill }
 import ./recipe { Ingredient }
 import ./recycling { Stream }
@@ -54,6 +55,16 @@ type Few = Int where 1 <= it <= 12
 // A roll is planned by buying some wastepaper and some pulp, and putting all of it in the recipe.
 data Plan { player: Player, order: Pick, lot: Pick, wastepaper: Few, pulp: Few, is_bleached: Bool }
 type Move = plan(Plan) | close
+
+fn new_game(edit rng: Rng) -> State {
+  var state = State {}
+  for player in Player.all {
+    state.mills.insert(player.name, Mill { name: player.name })
+    state.region.make_room_for(state.mills.size(), edit rng)
+  }
+
+  state
+}
 
 fn try_plan(edit state: State, plan: Plan) {
   offers = state.region.market.offers
@@ -163,11 +174,7 @@ test "in any game, fiber adds up and never lengthens, and every week closes fair
   seed: u32,
   moves: List<Move>,
 ) {
-  var state = State {}, rng = random.new(seed)
-  for player in Player.all {
-    state.mills.insert(player.name, Mill { name: player.name })
-    state.region.make_room_for(state.mills.size(), edit rng)
-  }
+  var rng = random.new(seed), state = new_game(edit rng)
 
   // The last weeks let all of the paper come back.
   for move in moves + List.filled(5, Move.close) {
@@ -184,5 +191,40 @@ test "in any game, fiber adds up and never lengthens, and every week closes fair
     region = state.region
     expect live_fiber(state).sum() + region.sludge_kg + region.waste_kg
       == region.opening_kg + region.pulp_kg
+  }
+}
+
+// Where a grade's bales come from next week: those left unsold, and the paper that comes back.
+type ReturnedKg = Int where 0 <= it <= 20_000
+data Sources { unsold: Pick, returned_kg: ReturnedKg }
+
+fn market_after_close(take state: State, stream: Stream, sources: Sources) -> Market {
+  for edit offer in state.region.market.offers { offer.bales = sources.unsold }
+  state.region.in_use.piles.clear()
+  state.region.in_use.add(stream, 2, Fiber { by_length: [sources.returned_kg, 0, 0, 0, 0, 0] }, 50)
+
+  var rng = random.new(1)
+  close_week(edit state, edit rng)
+  state.region.market
+}
+
+fn bales_on_sale(market: Market, stream: Stream) -> Int {
+  market.offers.sum(offer => if offer.lot.label.grade == stream.grade { offer.bales } else { 0 })
+}
+
+test "whatever the mills have made, a new lot is never cheaper where its grade is scarcer" (
+  plans: List<Plan>,
+  stream: Stream,
+  sources: (Sources, Sources),
+) {
+  var rng = random.new(1), state = new_game(edit rng)
+  for plan in plans { try_plan(edit state, plan) }
+  markets = [sources.0, sources.1].map(each => market_after_close(copy state, stream, each))
+  [fewer, more] =
+    markets.sorted_by(market => bales_on_sale(market, stream)) else panic("there are two")
+
+  for offer in fewer.offers.filter(each => each.week == 2) {
+    same = more.offers[more.find(offer.lot.label.id) else continue]
+    expect offer.price >= same.price
   }
 }
