@@ -74,7 +74,9 @@ earns nothing, and goes to waste.
 
 **Sold paper** comes back as news after two weeks, boxes after three and office paper after four, a
 little darker. About 90% of boxes are collected, and 80% of the others. New lots cost more when their
-grade is scarce. An unsold lot gets 10% cheaper each week, and rots after four.
+grade is scarce: from half their usual price in a glut, to 150% when there are only 8 bales of that
+grade on sale for each mill that made a roll last week. An unsold lot gets 10% cheaper each week,
+and rots after four.
 
 ## What's proved, and what's tested
 

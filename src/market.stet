@@ -102,8 +102,18 @@ pub fn Market.age(edit self, week: Int) -> Int {
 
 fn Offer.is_on_sale(self, week: Int) -> Bool { @bales > 0 and week < @week + weeks_on_sale }
 
-// Puts a grade's new lots on sale. They cost more the less of that grade the mills left unsold.
-pub fn Market.restock(edit self, stream: Stream, batches: [Batch], week: Int) {
+// A mill that's at work wants about this many bales of each grade in a week.
+const bales_a_mill = 8
+
+// A new lot's price as a percentage of its usual one. It's highest once the bales on sale are no
+// more than the mills want, and falls toward half in a glut.
+fn scarcity_percent(on_sale: Int, mills_at_work: Int) -> Int {
+  wanted = bales_a_mill * max(mills_at_work, 1)
+  50 + 100 * wanted / max(on_sale, wanted)
+}
+
+// Puts a grade's new lots on sale. They cost more the fewer bales of that grade there then are.
+pub fn Market.restock(edit self, stream: Stream, batches: [Batch], week: Int, mills_at_work: Int) {
   claim @held_kg()
     == (old self).held_kg() + batches.sum(batch => batch.bales * batch.lot.bale.fiber.kg())
   claim every length in 0..lengths {
@@ -119,10 +129,9 @@ pub fn Market.restock(edit self, stream: Stream, batches: [Batch], week: Int) {
   }
 
   unsold = @offers.sum(offer => if offer.lot.label.grade == stream.grade { offer.bales } else { 0 })
-  supply = unsold + batches.sum(batch => batch.bales)
+  percent = scarcity_percent(unsold + batches.sum(batch => batch.bales), mills_at_work)
   for batch in batches {
-    scarcity_percent = 150 - 100 * unsold / supply
-    price = stream.grade.price * batch.lot.label.dealer.markup * scarcity_percent / 10_000
+    price = stream.grade.price * batch.lot.label.dealer.markup * percent / 10_000
     @offers.push(Offer { lot: batch.lot, bales: batch.bales, price, week })
   }
 }

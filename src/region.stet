@@ -77,8 +77,9 @@ pub fn Region.make_room_for(edit self, mills: Int, edit rng: Rng) {
 
 const town_kg_a_week = 4000
 
-// Starts the next week, with new orders, and with the paper that's due back on the market.
-pub fn Region.next_week(edit self, edit rng: Rng) {
+// Starts the next week, with new orders, and with the paper that's due back on the market. Its
+// price depends on how many mills made a roll in the week that ends.
+pub fn Region.next_week(edit self, mills_at_work: Int, edit rng: Rng) {
   claim @balance() == (old self).balance()
   claim @week == old @week + 1
   claim @orders.size == 6 and every each in @orders { each.id == "{@week}-{each.product.name}" }
@@ -103,7 +104,7 @@ pub fn Region.next_week(edit self, edit rng: Rng) {
     invariant every offer in @market.offers { (old self).is_source_of(offer.lot.bale) }
 
     recycled = recycling.recycle(pile, edit rng)
-    @market.restock(pile.stream, recycled.batches, @week)
+    @market.restock(pile.stream, recycled.batches, @week, mills_at_work)
     @waste_kg += recycled.waste_kg
   }
 }

@@ -15,11 +15,11 @@ test "an unsold lot gets cheaper and then rots, and with no mills at work it all
   region.make_room_for(1, edit rng)
   for price in [80, 72, 65, 59] {
     expect region.offer("1-boxes-town").price == price
-    region.next_week(edit rng)
+    region.next_week(1, edit rng)
   }
 
   expect region.market.find("1-boxes-town") is none and region.order("5-fluting") is not none
-  for _ in 0..3 { region.next_week(edit rng) }
+  for _ in 0..3 { region.next_week(1, edit rng) }
   expect region.market.offers.is_empty() and region.waste_kg == region.opening_kg
 }
 
@@ -29,8 +29,8 @@ test "new lots cost more when their grade has sold out" {
   var shortage = copy glut
   shortage.market.offers[0].bales = 0
 
-  glut.next_week(edit rng)
-  shortage.next_week(edit rng)
+  glut.next_week(1, edit rng)
+  shortage.next_week(1, edit rng)
   expect shortage.market.find("1-boxes-town") is none
   expect shortage.offer("2-boxes-town").price == 120 and glut.offer("2-boxes-town").price < 80
   expect shortage.offer("2-boxes-curbside").price == 90
@@ -42,7 +42,7 @@ test "new lots cost more when less paper comes back" {
   var glut = copy shortage
   glut.in_use.add(:boxes, 2, fiber.Fiber { by_length: [40_000, 0, 0, 0, 0, 0] }, 30)
 
-  glut.next_week(edit rng)
-  shortage.next_week(edit rng)
+  glut.next_week(1, edit rng)
+  shortage.next_week(1, edit rng)
   expect shortage.offer("2-boxes-town").price > glut.offer("2-boxes-town").price
 }

@@ -95,7 +95,8 @@ pub fn close_week(edit state: State, edit rng: Rng) {
     reports.push(report)
   }
 
-  state.region.next_week(edit rng)
+  mills_at_work = reports.count(report => not report.deliveries.is_empty())
+  state.region.next_week(mills_at_work, edit rng)
   state.history.insert(week, WeekSummary(reports, state.region.market))
   state.history.remove(week - weeks_of_reports)
 }

@@ -228,3 +228,17 @@ test "whatever the mills have made, a new lot is never cheaper where its grade i
     expect offer.price >= same.price
   }
 }
+
+test "each mill that makes a roll drives new lots' prices up, and an idle one doesn't" {
+  (players, price) = each((0, 56), (1, 56), (2, 72))
+  var rng = random.new(1), state = new_game(edit rng)
+  for player in Player.all[..players] {
+    plan = Plan { player, order: 0, lot: 0, wastepaper: 1, pulp: 1, is_bleached: false }
+    try_plan(edit state, plan)
+  }
+
+  // That makes 40 bales of boxes, of which each mill at work wants 8.
+  market = market_after_close(state, :boxes, Sources { unsold: 18, returned_kg: 10_000 })
+  expect bales_on_sale(market, :boxes) == 40
+  expect market.offers.first_where(offer => offer.lot.label.id == "2-boxes-town")?.price == price
+}
