@@ -51,6 +51,13 @@ test "a player has one mill, with a name of its own, and it survives a crash" wi
   })
 }
 
+test "a mill can't have a blank name, or pose as a rival, by a zero-width space" with scenarios {
+  with_server(() => {
+    (_, bo) = (new_player("ann"), sign_up("bo"))
+    for name in ["ann\u{200b}", "\u{200b}"] { expect open_mill(bo, name).status() == 400 }
+  })
+}
+
 test "an old session needs the password to delete the account, which frees the mill's name"
     with scenarios {
   with_server(() => {
