@@ -2,6 +2,7 @@
 import json
 import tasks
 import time
+import unicode
 import server/access_test { Customer }
 import server/request_search
 import server/scenarios { Reply, TestClient, anonymous, as_user, day, kill, start, wait }
@@ -55,6 +56,35 @@ test "a mill can't have a blank name, or pose as a rival, by a zero-width space"
   with_server(() => {
     (_, bo) = (new_player("ann"), sign_up("bo"))
     for name in ["ann\u{200b}", "\u{200b}"] { expect open_mill(bo, name).status() == 400 }
+  })
+}
+
+// All of Unicode's first plane that's blank or invisible, and one of the tags beyond it.
+fn unseen_chars() -> List<Char> {
+  var chars: List<Char> = ['\u{2800}', '\u{e0041}']
+  for code in 0..0x10000 {
+    char = Char.of(u32(code)) else continue
+    if char.is_space() or unicode.is_default_ignorable(char) { chars.push(char) }
+  }
+
+  chars
+}
+
+test "no character that can't be seen makes a name, or tells one from a rival's" with scenarios {
+  // Persian and Hindi words may have joiners in them, which don't always show.
+  (head, tail) = each(("Mill", "race"), ("د", "ر"), ("काग", "ज"))
+  with_server(() => {
+    (ann, bo) = (sign_up("ann"), sign_up("bo"))
+    expect open_mill(ann, "{head}{tail} 2").status() == 201
+    for char in unseen_chars() {
+      var names: List<Text> = ["{char}", "{char}{head}{tail} 2", "{head}{tail} 2{char}"]
+      names.push(if char.is_space() { "{head}{tail}{char}2" } else { "{head}{char}{tail} 2" })
+      for name in names {
+        expect open_mill(bo, name).text_at("error") is "bad_request" | "name_taken"
+      }
+    }
+
+    expect open_mill(bo, "{head}{tail} 3").status() == 201
   })
 }
 
