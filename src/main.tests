@@ -59,6 +59,14 @@ test "a mill can't have a blank name, or pose as a rival, by a zero-width space"
   })
 }
 
+test "a mill's name may be in any script" with scenarios {
+  name =
+    each("Müller & Söhne", "山田製紙", "می\u{200c}سازیم", "📦 Mill", " Spaced ", "é".repeat(40))
+  with_server(() => {
+    expect open_mill(sign_up("ann"), name).text_at("name") == name
+  })
+}
+
 // All of Unicode's first plane that's blank or invisible, and one of the tags beyond it.
 fn unseen_chars() -> List<Char> {
   var chars: List<Char> = ['\u{2800}', '\u{e0041}']

@@ -13,6 +13,12 @@ pub fn is_mill_name(name: Str) -> Bool {
     and not name.chars.any(char => char.is_unsafe_to_print())
 }
 
+// Names that look the same have the same key, unless they mix up scripts, as with a Cyrillic "a".
+pub fn name_key(name: Str) -> Text {
+  seen = unicode.split_where(name, char => unicode.is_default_ignorable(char))
+  unicode.name_key(seen.join(""))
+}
+
 pub const yard_bales = 80
 
 // This keeps whoever is first in a week from emptying the market.

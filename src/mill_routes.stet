@@ -1,12 +1,14 @@
 // The routes by which a player runs their own mill.
 import json { Json }
 import settings
+import unicode
+import server/account
 import server/http { Created, Reply, Request, Response, SignedIn }
 import server/verbs { Verbs }
 import ./bale { Crowns, Impurities }
 import ./buying
 import ./lab
-import ./mill { BaleCount, Mill, MillName }
+import ./mill { BaleCount, Mill }
 import ./recipe { Blend }
 import ./refusal { Refusal }
 import ./replies
@@ -23,7 +25,13 @@ pub fn add_routes(edit router: http.Router<Text>) {
   router.write("DELETE /recipes/:order", cancel_recipe)
 }
 
-data NewMill is Json { name: MillName }
+// This is stricter than MillName, as `is_name_taken` is than the table's index. Those two have to
+// take every name that's been saved, or the server wouldn't start.
+type NewName = Text
+  where mill.is_mill_name(it) and account.is_visible_name(unicode.trim(it)),
+    "must be 1 to 40 visible characters"
+
+data NewMill is Json { name: NewName }
 
 fn open_mill(caller: SignedIn<Text>, request: Request, new: NewMill) -> Response {
   schedule = settings.Given<Schedule>.get()
@@ -31,7 +39,7 @@ fn open_mill(caller: SignedIn<Text>, request: Request, new: NewMill) -> Response
     mill = Mill { name: new.name }
     if state.mills.has(tx.user_id) { fail Refusal.has_mill.error() }
     if state.mills.size() >= max_mills { fail Refusal.region_full.error() }
-    if state.mills.has_conflict(tx.user_id, mill) { fail Refusal.name_taken.error() }
+    if is_name_taken(state, new.name) { fail Refusal.name_taken.error() }
 
     var rng = weeks.new_rng()
     state.mills.insert(tx.user_id, mill)
@@ -39,6 +47,15 @@ fn open_mill(caller: SignedIn<Text>, request: Request, new: NewMill) -> Response
     weeks.start_clock(edit state, tx.now, schedule)
     Created(MillView(state.region, mill)).respond()
   })
+}
+
+fn is_name_taken(state: State, name: Str) -> Bool {
+  key = mill.name_key(name)
+  for row in state.mills.all() {
+    if mill.name_key(row.value().name) == key { return true }
+  }
+
+  false
 }
 
 fn show_mill(caller: SignedIn<Text>, request: Request) -> MillView {
