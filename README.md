@@ -114,8 +114,10 @@ Only tested: the blend, water, dirt and faults that a report lists, and how `GET
 **5. A purchase gets what it pays for.** Proved: it puts exactly the bales asked for in the yard,
 takes as many from their lot, and charges the lot's current price for each. It's refused just when
 there's no such lot, too few bales, or no room in the trucks or the yard, and then it changes
-nothing. Checked before each change is saved: a lot is listed once, and never changes or gets
-dearer. Only tested: races for the last bales, and retries.
+nothing. Proved for every route and job: until the close, a mill's bill for bales changes only when
+its yard gains some, and its bill for samples and what it has hauled never fall. Checked before each
+change is saved: a lot is listed once, its label and what's in its bales never change, and it never
+gets dearer. Only tested: the prices of new lots, races for the last bales, and retries.
 
 **6. Secrets stay secret.** Proved: what `GET /mill`, `/market`, `/orders` and `/region` show
 doesn't depend on what's really in any bale, on the fiber account, or on anything in a rival's mill

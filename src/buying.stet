@@ -21,6 +21,7 @@ pub fn buy(edit region: Region, edit mill: Mill, lot_id: Str, bales: BaleCount) 
   }
 
   claim if fails { region == old region and mill == old mill }
+  claim mill.spent.samples == (old mill).spent.samples
 
   // It's refused for just these reasons, none of which depends on what's in the bales.
   claim match refusal_for(old region, old mill, lot_id, bales) {

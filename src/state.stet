@@ -132,6 +132,18 @@ pub State is saved_state.Stored {
       tx.keeps_rule("a report is written as its week closes, and never edited", reports_stand)
     proved require kept_reports_stand
 
+    bills_stand = is_closing or mills.all_changes(before.mills, (_, old_mill, new_mill) => {
+      was = old_mill else return true
+      now = new_mill else return true
+      now.spent.samples >= was.spent.samples
+        and now.hauled >= was.hauled
+        and (now.spent.bales == was.spent.bales or now.yard.size > was.yard.size)
+    })
+
+    kept_bills_stand =
+      tx.keeps_rule("a mill's bills and hauling stand until the close", bills_stand)
+    proved require kept_bills_stand
+
     profit_is_earned = mills.all_changes(before.mills, (owner, old_mill, new_mill) => {
       earned = if is_closing {
         reports.get((owner, before.region.week))?.profit() else 0

@@ -144,6 +144,19 @@ test "profit changes only by what a closing week reports" {
   expect not is_allowed("bo", state => state.mills.put("bo", Mill { name: "Bo's", profit: 1 }))
 }
 
+test "a mill's bills and hauling stand until the close" {
+  rule = "a mill's bills and hauling stand until the close"
+  expect broken_rule("ann", state => _ = state.mills.update("ann", mill => mill.spent.bales -= 1))
+    == rule
+  expect broken_rule("ann", state => _ = state.mills.update("ann", mill => mill.spent.bales += 1))
+    == rule
+  expect broken_rule("ann", state => _ = state.mills.update("ann", mill => mill.spent.samples -= 1))
+    == rule
+  expect broken_rule("ann", state => _ = state.mills.update("ann", mill => mill.hauled -= 1))
+    == rule
+  expect is_allowed("ann", state => _ = state.mills.update("ann", mill => mill.spent.samples += 15))
+}
+
 test "orders stand until their week closes" {
   rule = "orders stand until their week closes"
   expect broken_rule("ann", state => state.region.orders[0].price -= 1) == rule
