@@ -106,10 +106,11 @@ model.
 
 **4. A roll is paid for if it meets every limit.** Proved for every route and job: a recipe is
 always for one of the open week's orders, those orders don't change until it closes, and a saved
-report is never edited. Proved of the job that closes a week: each recipe gets exactly one roll,
-which earns its order's price if it meets every limit, and nothing otherwise. The report that's
-saved has those rolls and the mill's real costs, and the profit moves by its sales less those costs.
-Only tested: the blend, water, dirt and faults that a report lists, and how `GET /reports` shows it.
+report is never edited, and is kept until it expires or its owner leaves. Proved of the job that
+closes a week: each recipe gets exactly one roll, which earns its order's price if it meets every
+limit, and nothing otherwise. The report that's saved has those rolls and the mill's real costs, and
+the profit moves by its sales less those costs. Only tested: the blend, water, dirt and faults that
+a report lists, and how `GET /reports` shows it.
 
 **5. A purchase gets what it pays for.** Proved: it puts exactly the bales asked for in the yard,
 takes as many from their lot, and charges the lot's current price for each. It's refused just when

@@ -13,6 +13,8 @@ import ./region { Region }
 // A week closes for every mill in one change, which this keeps short.
 pub const max_mills = 200
 
+pub const weeks_of_reports = 260
+
 // A town brings 40 bales of 500 kg, and 24 tonnes of paper in use.
 const most_town_kg = 44_000
 
@@ -131,6 +133,16 @@ pub State is saved_state.Stored {
     kept_reports_stand =
       tx.keeps_rule("a report is written as its week closes, and never edited", reports_stand)
     proved require kept_reports_stand
+
+    reports_last = reports.all_changes(before.reports, ((owner, week), _, new_report) => {
+      has_expired = is_closing and week <= before.region.week - weeks_of_reports
+      has_left = owner == tx.user_id and not mills.has(owner)
+      new_report is not none or has_expired or has_left
+    })
+
+    kept_reports_last =
+      tx.keeps_rule("a report is kept until it expires or its owner leaves", reports_last)
+    proved require kept_reports_last
 
     bills_stand = is_closing or mills.all_changes(before.mills, (_, old_mill, new_mill) => {
       was = old_mill else return true

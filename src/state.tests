@@ -172,6 +172,20 @@ test "a report is written as its week closes, and never edited" {
   }) == rule
 }
 
+test "a report is kept until it expires or its owner leaves" {
+  rule = "a report is kept until it expires or its owner leaves"
+  expect broken_rule(each("ann", "bo"), state => state.reports.remove(("ann", 0))) == rule
+  expect broken_rule("", 0s, state => {
+    close(edit state)
+    state.reports.remove(("ann", 0))
+  }) == rule
+
+  expect is_allowed("ann", state => {
+    state.mills.remove("ann")
+    state.reports.remove(("ann", 0))
+  })
+}
+
 test "weeks close one at a time, and never early" {
   expect is_allowed("", 0s, state => close(edit state))
   expect broken_rule("", 0s, state => close(edit state, weeks: 2)) == "weeks close one at a time"

@@ -8,7 +8,7 @@ import ./buying
 import ./fiber { lengths }
 import ./history { WeekSummary }
 import ./production { Report }
-import ./state { Deadline, State, database, has_closed }
+import ./state { Deadline, State, database, has_closed, weeks_of_reports }
 
 pub data Schedule { week_length: Duration }
 
@@ -52,8 +52,6 @@ fn on_deadline(edit state: State, tx: Tx, week: Int, schedule: Schedule) {
   closes_at = schedule.next_close(due.closes_at, tx.now)
   state.deadlines.insert(state.region.week, Deadline { closes_at })
 }
-
-const weeks_of_reports = 260
 
 pub fn close_week(edit state: State, edit rng: Rng) {
   claim state.mills.sum_change((old state).mills, mill => mill.stock_kg())
