@@ -12,7 +12,8 @@ your rivals' wastepaper next month.
 It listens on `HOST` and `PORT` (127.0.0.1 and 8080), and keeps one region in the folder `DATA`
 (data). `WEEK` is how long a week lasts, from 1s to 8760h, and is seven days if it isn't set. The
 first week begins when the first mill opens. Set `TRAINER_NAME` and `TRAINER_PASSWORD` to add an
-account for whoever runs the class, who logs in as a player does and can see the fiber account.
+account for whoever runs the class, who logs in as a player does and can see the fiber account. That
+takes a name that no account has ever had, so to replace a lost trainer or password, set a new name.
 
 ## A first week
 
@@ -35,7 +36,7 @@ until you like it. Once the week has closed, `api /reports` shows what really ha
 | Route | What it does |
 |-|-|
 | `POST /join`, `POST /login` | Take a `name` and a `password`, and return a token. The rest need it |
-| `POST /logout`, `DELETE /me` | End a session, or delete the account and its mill. Deleting takes the `password` too |
+| `POST /logout`, `DELETE /me` | End a session, or delete the account and its mill. Ten minutes after logging in, deleting takes the `password` too |
 | `POST /mill`, `GET /mill` | Open your mill, or see its profit, yard and recipes |
 | `GET /orders` | This week's six orders. Every mill may fill each of them once |
 | `GET /market` | The lots for sale, with your own estimate of their water and dirt |
@@ -130,5 +131,6 @@ checks how long a reply takes. NOTES.md says what rivals can still work out.
 
 **7. Each week closes once.** Proved for every route and job: weeks close one at a time, with a
 report for every mill and a deadline for the next week, and a deadline never moves. Profit changes
-only then. Checked before each change is saved: a week never closes early. Only tested: that it does
-close when it's due, through crashes and disk faults, and in a full region of 200 mills.
+only then. Checked before each change is saved: a week never closes before its deadline. Only
+tested: how far off the next deadline is, and that a week does close when it's due, through crashes
+and disk faults, and in a full region of 200 mills.
