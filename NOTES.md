@@ -1,9 +1,23 @@
 # Notes
 
 ## Open questions
+- **Who may play?** The spec doesn't say, so anyone who can reach the server may sign up and open a
+  mill, and the trainer can't remove them. One person can take all 200 places, or delete their
+  account to be rid of a loss. By joining, buying and leaving over and over, they can also get round
+  the limit on hauling and send the whole market to waste, with no trace in the standings. A code
+  for the class would keep strangers out, and one invitation each would stop the rest.
+- **Should an idle region run dry?** Towns bring paper only once, so after seven weeks in which
+  nothing is sold there's no wastepaper at all. That's 35 minutes at `WEEK=5m`. Only rolls of pure
+  pulp bring it back, and they barely pay. The clock could wait while no mill has a recipe, or towns
+  could keep up a small supply.
+- **May a returned lot be stronger than the paper it came from?** Each fiber comes back shorter and
+  weaker, but the weakest become fines and wash out. So a roll of three bales of kraft and six of
+  0.9 mm fiber, at strength 54, comes back as a lot of strength 80 that's 65% fines. It makes strong
+  paper, though very little. Keeping some fines in a roll would narrow that.
 - **May players see the fiber account?** The spec says that it's kept, and not who sees it. Its
   exact figures give away a lot's real fiber and a rival's purchases, even after the week has
-  closed. So rule 6 wins, and only the trainer sees it.
+  closed. So rule 6 wins, and only the trainer sees it. Nothing stops the trainer from running a
+  mill too.
 - **How much may rivals work out?** The market is shared, so everyone sees a lot's bales go down,
   though not who bought them. After a close, the standings show each mill's profit and how many
   bales it used, and the history counts the rolls. Weeks later, the new lots reflect the paper that
@@ -11,9 +25,6 @@
   would take sealed bids and a secret score, so it's taken to be part of the game.
 - **How long is a week?** The spec says "each week", so it's seven real days unless the operator
   sets another length.
-- **Who may play?** The spec doesn't say, so anyone who can reach the server may sign up and open a
-  mill. Nothing stops one person from taking several of the 200 places, or from deleting their
-  account to be rid of a loss.
 - **Does the game end?** The spec gives no ending, so the one region runs for as long as its data
   is kept. A new class needs a new data folder.
 - **Should early buyers have an edge?** Bales go to whoever asks first. The weekly limit on hauling
@@ -51,5 +62,6 @@
   and dirt: dealers count out even shares at their usual water and dirt. A wet lot leaves more of
   the pile as waste.
 - The history's supply counts each lot at its dealer's usual water and dirt.
+- A lot that sells out is listed until the week closes, and a sample of it still costs the fee.
 - Samples of a lot are forgotten once it's neither on the market nor in the yard.
 - Reports and history are kept for 260 weeks.
