@@ -10,25 +10,6 @@
   nothing is sold there's no wastepaper at all. That's 35 minutes at `WEEK=5m`. Only rolls of pure
   pulp bring it back, and they barely pay. The clock could wait while no mill has a recipe, or towns
   could keep up a small supply.
-- **May a returned lot be stronger than the paper it came from?** Each fiber comes back shorter and
-  weaker, but the weakest become fines and wash out. So a roll of three bales of kraft and six of
-  0.9 mm fiber, at strength 54, comes back as a lot of strength 80 that's 65% fines. It makes strong
-  paper, though very little. Keeping some fines in a roll would narrow that.
-- **May players see the fiber account?** The spec says that it's kept, and not who sees it. Its
-  exact figures give away a lot's real fiber and a rival's purchases, even after the week has
-  closed. So rule 6 wins, and only the trainer sees it. Nothing stops the trainer from running a
-  mill too.
-- **How much may rivals work out?** The market is shared, so everyone sees a lot's bales go down,
-  though not who bought them. After a close, the standings show each mill's profit and how many
-  bales it used, and the history counts the rolls. Weeks later, the new lots reflect the paper that
-  was sold. With only two or three mills, that tells much of what a rival bought and made. Hiding it
-  would take sealed bids and a secret score, so it's taken to be part of the game.
-- **How long is a week?** The spec says "each week", so it's seven real days unless the operator
-  sets another length.
-- **Does the game end?** The spec gives no ending, so the one region runs for as long as its data
-  is kept. A new class needs a new data folder.
-- **Should early buyers have an edge?** Bales go to whoever asks first. The weekly limit on hauling
-  softens that, and sealed bids would remove it.
 
 ## Rules that must always hold
 1. No fiber appears or vanishes. Every kilogram that entered the region is stock, paper in use,
@@ -42,6 +23,18 @@
 7. Each week closes once, for every mill together, even if the server crashes.
 
 ## Other rules
+- A week is seven days, unless `WEEK` is set.
+- The game has no end. The region runs for as long as its data is kept, so a new class needs a new
+  data folder.
+- Only the trainer sees the fiber account, since its figures give away a lot's real fiber and a
+  rival's purchases.
+- The trainer is trusted, and may run a mill.
+- What rivals can work out from the market, the standings and the history is part of the game. They
+  see a lot's bales go down, each mill's profit and bales used after a close, the count of rolls,
+  and weeks later the paper that was sold. With two or three mills, that tells much of what a rival
+  bought and made.
+- Bales go to whoever asks first.
+- A returned lot may list a higher strength than its paper had.
 - Profit starts at 0 and may go below it. There's no cash to run out of, so nobody is put out of
   the game.
 - A mill's name has 1 to 40 characters, and is unique whatever its case. It can't have an invisible

@@ -79,6 +79,10 @@ grade is scarce: from half their usual price in a glut, to 150% when there are o
 grade on sale for each mill that made a roll last week. An unsold lot gets 10% cheaper each week,
 and rots after four.
 
+A returned lot may list a higher strength than its paper had, because its weakest fibers have become
+fines, which a lot's strength leaves out. No fiber has grown. Fines wash out, so such a lot makes
+strong paper, but little of it.
+
 ## What's proved, and what's tested
 
 The numbers are those of the rules in NOTES.md. The proofs cover calls that don't panic, and they
