@@ -1,5 +1,4 @@
 // These tests run the real server on a simulated network, disk and clock.
-import json
 import tasks
 import time
 import unicode
@@ -7,35 +6,8 @@ import server/access_test { Customer }
 import server/request_search
 import server/scenarios { Reply, TestClient, anonymous, as_user, day, kill, start, wait }
 import server/two_worlds
-
-const week = 24h
-
-fn with_server(scene: fn()) {
-  scenarios.run(
-    main,
-    settings: ["WEEK=24h", "TRAINER_NAME=trainer", "TRAINER_PASSWORD=trainer password"],
-    scene,
-  )
-}
-
-fn sign_up(name: Str) -> TestClient {
-  as_user(name).with_login(anonymous().post("/join", "name={name}&password={name}+password", :form))
-}
-
-fn log_in(name: Str) -> TestClient {
-  as_user(name)
-    .with_login(anonymous().post("/login", "name={name}&password={name}+password", :form))
-}
-
-fn open_mill(player: TestClient, name: Str) -> Reply {
-  player.post("/mill", json.object().put("name", name).finish())
-}
-
-// Signs up a player, whose mill has their name.
-fn new_player(name: Str) -> TestClient {
-  player = sign_up(name)
-  expect open_mill(player, name).status() == 201
-  player
+import ./scenes {
+  buy, log_in, new_player, open_mill, sample, set_recipe, sign_up, week, with_server,
 }
 
 test "a player has one mill, with a name of its own, and it survives a crash" with scenarios {
@@ -131,10 +103,6 @@ test "rivals see the same orders, each with just the limits that it sets" with s
   })
 }
 
-fn buy(player: TestClient, lot: Str, bales: Int) -> Reply {
-  player.post("/purchases", json.object().put("lot", lot).put("bales", bales).finish())
-}
-
 fn expect_fiber_adds_up() {
   account = log_in("trainer").get("/fiber")
   expect ["opening", "fresh_pulp"].sum(part => account.int_at(part))
@@ -198,10 +166,6 @@ test "the bales of a player who leaves go to waste" with scenarios {
   })
 }
 
-fn sample(player: TestClient, lot: Str) -> Reply {
-  player.post("/samples", json.object().put("lot", lot).finish())
-}
-
 test "a sample changes its buyer's estimate, and rivals can't tell that it was taken"
     with scenarios {
   two_worlds.run(with_server, worlds => {
@@ -216,13 +180,6 @@ test "a sample changes its buyer's estimate, and rivals can't tell that it was t
     expect buy(bo, "1-news-town", 9).status() == 201
     expect set_recipe(bo, "1-newsprint", "1-news-town", 9).status() == 200
   })
-}
-
-fn set_recipe(player: TestClient, order: Str, lot: Str, bales: Int) -> Reply {
-  player.put(
-    "/recipes/{order}",
-    "\{\"blend\":[{json.object().put("lot", lot).put("bales", bales).finish()}]}",
-  )
 }
 
 test "rivals can't tell that a mill has bought pulp, or set a recipe" with scenarios {

@@ -1,0 +1,49 @@
+// The steps that scenario tests share.
+import json
+import server/scenarios { Reply, TestClient, anonymous, as_user }
+import ./main
+
+pub const week = 24h
+
+pub fn with_server(scene: fn()) {
+  scenarios.run(
+    main.main,
+    settings: ["WEEK=24h", "TRAINER_NAME=trainer", "TRAINER_PASSWORD=trainer password"],
+    scene,
+  )
+}
+
+pub fn sign_up(name: Str) -> TestClient {
+  as_user(name).with_login(anonymous().post("/join", "name={name}&password={name}+password", :form))
+}
+
+pub fn log_in(name: Str) -> TestClient {
+  as_user(name)
+    .with_login(anonymous().post("/login", "name={name}&password={name}+password", :form))
+}
+
+pub fn open_mill(player: TestClient, name: Str) -> Reply {
+  player.post("/mill", json.object().put("name", name).finish())
+}
+
+// Signs up a player, whose mill has their name.
+pub fn new_player(name: Str) -> TestClient {
+  player = sign_up(name)
+  expect open_mill(player, name).status() == 201
+  player
+}
+
+pub fn buy(player: TestClient, lot: Str, bales: Int) -> Reply {
+  player.post("/purchases", json.object().put("lot", lot).put("bales", bales).finish())
+}
+
+pub fn sample(player: TestClient, lot: Str) -> Reply {
+  player.post("/samples", json.object().put("lot", lot).finish())
+}
+
+pub fn set_recipe(player: TestClient, order: Str, lot: Str, bales: Int) -> Reply {
+  player.put(
+    "/recipes/{order}",
+    "\{\"blend\":[{json.object().put("lot", lot).put("bales", bales).finish()}]}",
+  )
+}
