@@ -1,6 +1,6 @@
 // The steps that scenario tests share.
 import json
-import server/scenarios { Reply, TestClient, anonymous, as_user }
+import server/scenarios { Reply, TestClient, anonymous, as_user, start }
 import ./main
 
 pub const week = 24h
@@ -11,6 +11,12 @@ pub fn with_server(scene: fn()) {
     settings: ["WEEK=24h", "TRAINER_NAME=trainer", "TRAINER_PASSWORD=trainer password"],
     scene,
   )
+}
+
+pub fn with_no_trainer(scene: fn()) { scenarios.run(main.main, settings: ["WEEK=2s"], scene) }
+
+pub fn start_with_trainer(name: Str) {
+  start(["TRAINER_NAME={name}", "TRAINER_PASSWORD={name} password"])
 }
 
 pub fn sign_up(name: Str) -> TestClient {
