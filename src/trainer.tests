@@ -1,5 +1,5 @@
-import server/scenarios { start }
-import ./scenes { log_in, sign_up, start_with_trainer, with_no_trainer }
+import server/scenarios { TestClient, move_clock, start }
+import ./scenes { log_in, sign_up, start_with_trainer, try_log_in, with_no_trainer }
 
 with scenarios
 
@@ -14,5 +14,54 @@ test "a new trainer takes the fiber account from the former one" {
     start_with_trainer("theo")
     expect log_in("theo").get("/fiber").status() == 200
     for former in [tess, log_in("tess")] { expect former.get("/fiber").status() == 403 }
+  })
+}
+
+type Person = tess | theo | ann
+
+type Step =
+  | start_as(Person)
+  | start_with_bad_password(Person)
+  | start_unnamed
+  | join(Person)
+  | leave(Person)
+  | set_clock_back
+
+fn has_trainer_rights(client: TestClient) -> Bool {
+  status = client.get("/fiber").status()
+  expect status is 200 | 403
+  status == 200
+}
+
+test "whatever the starts, only the trainer who was added last has a trainer's rights" (
+  steps: [Step; 8],
+) {
+  with_no_trainer(() => {
+    // Everyone keeps the session that they began with.
+    var sessions = Map.of_pairs([("bo", sign_up("bo"))]), trainer: Text? = none
+    for step in steps {
+      match step {
+        :start_as(person) => {
+          start_with_trainer(person.name)
+          if not sessions.has(person.name) and try_log_in(person.name).status() == 200 {
+            sessions[person.name] = log_in(person.name)
+            trainer = person.name
+          }
+        }
+        :start_with_bad_password(person) => start(["TRAINER_NAME={person}", "TRAINER_PASSWORD=x"])
+        :start_unnamed => start(["TRAINER_NAME="])
+        :join(person) => if not sessions.has(person.name) {
+          sessions[person.name] = sign_up(person.name)
+        }
+        :leave(person) => if sessions.swap_remove(person.name) is some(client) {
+          expect client.call("DELETE", "/me", "\{\"password\":\"{person} password\"}").status()
+            == 204
+          if trainer == person.name { trainer = none }
+        }
+        :set_clock_back => move_clock(-1h)
+      }
+
+      for name, client in sessions { expect has_trainer_rights(client) == (trainer == name) }
+    }
   })
 }
