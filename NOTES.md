@@ -21,6 +21,7 @@
 6. Rivals can't see my yard, samples or recipes, or change my mill. Nobody is shown a lot's real
    water and dirt before they've sampled or used it.
 7. Each week closes once, for every mill together, even if the server crashes.
+8. Only the present trainer can see the fiber account.
 
 ## Other rules
 - A week is seven days, unless `WEEK` is set.
@@ -29,6 +30,9 @@
 - Only the trainer sees the fiber account, since its figures give away a lot's real fiber and a
   rival's purchases.
 - The trainer is trusted, and may run a mill.
+- The present trainer is the one who was added last. A start with no `TRAINER_NAME`, or with one that
+  can't be used, leaves the trainer as is. If the trainer deletes their account, nobody has the role
+  until a new one is added.
 - What rivals can work out from the market, the standings and the history is part of the game. They
   see a lot's bales go down, each mill's profit and bales used after a close, the count of rolls,
   and weeks later the paper that was sold. With two or three mills, that tells much of what a rival

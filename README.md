@@ -14,6 +14,7 @@ It listens on `HOST` and `PORT` (127.0.0.1 and 8080), and keeps one region in th
 first week begins when the first mill opens. Set `TRAINER_NAME` and `TRAINER_PASSWORD` to add an
 account for whoever runs the class, who logs in as a player does and can see the fiber account. That
 takes a name that no account has ever had, so to replace a lost trainer or password, set a new name.
+The former trainer is then just a player, even in a session that's already open.
 
 ## A first week
 
@@ -130,11 +131,14 @@ doesn't depend on what's really in any bale, on the fiber account, or on anythin
 but its line in the standings. Outside a close, no route or job changes any mill but the caller's.
 That proof is about the data as it stands, so it doesn't follow a secret through a write or a close.
 Those are only tested, by playing twice with different secrets and comparing what rivals are sent,
-as are `/reports` and `/history`. That only the trainer sees `/fiber` is only tested too. Nothing
-checks how long a reply takes. NOTES.md says what rivals can still work out.
+as are `/reports` and `/history`. Nothing checks how long a reply takes. NOTES.md says what rivals
+can still work out.
 
 **7. Each week closes once.** Proved for every route and job: weeks close one at a time, with a
 report for every mill and a deadline for the next week, and a deadline never moves. Profit changes
 only then. Checked before each change is saved: a week never closes before its deadline. Only
 tested: how far off the next deadline is, and that a week does close when it's due, through crashes
 and disk faults, and in a full region of 200 mills.
+
+**8. There's one trainer.** Only tested: through any run of starts, just the trainer who was added
+last sees `/fiber`.

@@ -14,6 +14,7 @@ import ./privacy
 import ./region_routes
 import ./report_routes
 import ./state { database }
+import ./trainer
 import ./weeks { Schedule }
 
 fn add_routes(edit router: http.Router<Text>) {
@@ -29,19 +30,17 @@ fn sign_in(request: http.SignInRequest) -> auth.SignIn<Text> {
   members.identify_caller(request, database.members())
 }
 
-const trainer_role = 1
-
 fn main() {
   system.private_file_modes()  // so that this machine's other users can't read what it saves
   host = settings.host("HOST") else "127.0.0.1"
   port = settings.port("PORT") else 8080
   schedule = Schedule.from_settings()
-  http_config = http.Config { max_body: 65_536, staff_role: trainer_role }
+  http_config = http.Config { max_body: 65_536, staff_role: trainer.role }
 
   // Check the settings first, since opening the data may upgrade it, and that can't be undone.
   http_config.validate(host)
   with settings.Given = settings.give(schedule), saved_state.Store = database.open() {
-    members.add_admin_from_env("TRAINER_NAME", "TRAINER_PASSWORD", database, trainer_role)
+    trainer.set_up()
     cores.each(config.core_count(port), _ => {
       http.serve(
         host,
