@@ -21,7 +21,7 @@
 6. Rivals can't see my yard, samples or recipes, or change my mill. Nobody is shown a lot's real
    water and dirt before they've sampled or used it.
 7. Each week closes once, for every mill together, even if the server crashes.
-8. Only the present trainer can see the fiber account.
+8. Only the present trainer can invite, or see the fiber account.
 
 ## Other rules
 - A week is seven days, unless `WEEK` is set.
@@ -33,6 +33,8 @@
 - The present trainer is the one who was added last. A start with no `TRAINER_NAME`, or with one that
   can't be used, leaves the trainer as is. If the trainer deletes their account, nobody has the role
   until a new one is added.
+- A code is shown once. A retry of `POST /invitations` with the same `Idempotency-Key` gets 409
+  `already_done`, so a trainer who loses the reply makes more.
 - What rivals can work out from the market, the standings and the history is part of the game. They
   see a lot's bales go down, each mill's profit and bales used after a close, the count of rolls,
   and weeks later the paper that was sold. With two or three mills, that tells much of what a rival

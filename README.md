@@ -38,6 +38,7 @@ until you like it. Once the week has closed, `api /reports` shows what really ha
 |-|-|
 | `POST /join`, `POST /login` | Take a `name` and a `password`, and return a token. The rest need it |
 | `POST /logout`, `DELETE /me` | End a session, or delete the account and its mill. Ten minutes after logging in, deleting takes the `password` too |
+| `POST /invitations` | Takes a `count` from 1 to 200, and returns that many new `codes`. Only the trainer may call this |
 | `POST /mill`, `GET /mill` | Open your mill, or see its profit, yard and recipes |
 | `GET /orders` | This week's six orders. Every mill may fill each of them once |
 | `GET /market` | The lots for sale, with your own estimate of their water and dirt |
@@ -140,5 +141,6 @@ only then. Checked before each change is saved: a week never closes before its d
 tested: how far off the next deadline is, and that a week does close when it's due, through crashes
 and disk faults, and in a full region of 200 mills.
 
-**8. There's one trainer.** Only tested: through any run of starts, just the trainer who was added
-last sees `/fiber`.
+**8. There's one trainer.** Proved for every route and job: only a caller with the trainer's role
+makes an invitation. Only tested: that `/fiber` needs that role too, and that through any run of
+starts, just the trainer who was added last has it.

@@ -9,6 +9,7 @@ import server/http
 import server/members
 import server/saved_state
 import ./accounts
+import ./invitations
 import ./mill_routes
 import ./privacy
 import ./region_routes
@@ -19,6 +20,7 @@ import ./weeks { Schedule }
 
 fn add_routes(edit router: http.Router<Text>) {
   accounts.add_routes(edit router)
+  invitations.add_routes(edit router)
   mill_routes.add_routes(edit router)
   region_routes.add_routes(edit router)
   report_routes.add_routes(edit router)

@@ -414,7 +414,7 @@ fn set_up_customer(name: Str) -> Customer {
   Customer {
     people: [owner],
     staff: [log_in("trainer")],
-    staff_only: ["/fiber"],
+    staff_only: ["/fiber", "/invitations"],
     leavers: [(spare, spare.new_request("POST", "/logout", ""))],
   }
 }

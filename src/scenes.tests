@@ -29,6 +29,16 @@ pub fn try_log_in(name: Str) -> Reply {
 
 pub fn log_in(name: Str) -> TestClient { as_user(name).with_login(try_log_in(name)) }
 
+pub fn invite(client: TestClient, count: Int) -> Reply {
+  client.post("/invitations", json.object().put("count", count).finish())
+}
+
+pub fn new_codes(trainer: TestClient, count: Int) -> List<Text> {
+  reply = invite(trainer, count)
+  expect reply.status() == 201 and reply.int_at("codes.size") == count
+  List.filled_by(count, i => reply.text_at("codes.{i}"))
+}
+
 pub fn open_mill(player: TestClient, name: Str) -> Reply {
   player.post("/mill", json.object().put("name", name).finish())
 }

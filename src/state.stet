@@ -9,6 +9,7 @@ import ./order { Order }
 import ./production { Report }
 import ./recipe
 import ./region { Region }
+import ./trainer
 
 // A week closes for every mill in one change, which this keeps short.
 pub const max_mills = 200
@@ -31,6 +32,8 @@ pub DeadlineIndexes is store.Indexes<Int, Deadline> {
   fn add_keys(edit self, _week: Int, deadline: Deadline) { @closes.add(deadline.closes_at) }
 }
 
+pub data Invitation { is_used: Bool = false }
+
 pub type State {
   pub region: Region = Region {},
   pub mills: store.Table<Text, Mill, store.InMemory, MillIndexes> = store.Table(),  // by owner
@@ -39,6 +42,8 @@ pub type State {
 
   // Once the game has begun, this has one row, for the week that's open.
   pub deadlines: store.Table<Int, Deadline, store.InMemory, DeadlineIndexes> = store.Table(),
+
+  pub invitations: store.Table<[u8; 32], Invitation> = store.Table(),  // by the hash of its code
 }
 
 pub State is store.Tables
@@ -79,7 +84,7 @@ pub spec fn has_closed(before: Mill?, after: Mill?, saved: Report?, orders: [Ord
 // Closes a removed member's mill, whose bales go to waste. The library calls it as that member.
 pub fn State.remove_member(edit self, edit tx: Tx, _member_id: Str) {
   // A new table won't compile until it's listed here.
-  State { region: _, mills: _, reports: _, history: _, deadlines: _ } = self
+  State { region: _, mills: _, reports: _, history: _, deadlines: _, invitations: _ } = self
   mill = @mills.get(tx.user_id) else return
   @region.waste_kg += mill.stock_kg()
   @mills.remove(tx.user_id)
@@ -91,7 +96,7 @@ pub State is saved_state.Stored {
 
   fn rules(before: State, after: State, edit tx: Tx) {
     // A new table won't compile until it's listed here.
-    State { region, mills, reports, history: _, deadlines } = after
+    State { region, mills, reports, history: _, deadlines, invitations } = after
 
     is_closing = region.week != before.region.week
     is_due = before.deadlines.get(before.region.week) is some(due) and due.closes_at <= tx.now
@@ -110,6 +115,13 @@ pub State is saved_state.Stored {
     kept_deadline_stands =
       tx.keeps_rule("each week gets a deadline, which never moves", deadline_stands)
     proved require kept_deadline_stands
+
+    trainer_invites = invitations.all_changes(before.invitations, (_, old_row, _) => {
+      old_row is not none or tx.role >= trainer.role
+    })
+
+    kept_trainer_invites = tx.keeps_rule("only the trainer invites", trainer_invites)
+    proved require kept_trainer_invites
 
     only_own_mill =
       is_closing or mills.all_changes(before.mills, (owner, _, _) => owner == tx.user_id)

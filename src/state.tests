@@ -6,14 +6,15 @@ import ./market { Offer }
 import ./production { Costs }
 
 // Returns the rule that stops `user_id` from making this edit, if any does. Ann has the region's
-// one mill, and the week has `time_left` to run.
+// one mill, Tess is the trainer, and the week has `time_left` to run.
 fn broken_rule(user_id: Str, time_left: Duration = 1h, make_edit: fn(edit State)) -> Text? {
   var before = State {}, rng = random.new(1)
   before.mills.insert("ann", Mill { name: "Ann's" })
   before.region.make_room_for(1, edit rng)
   before.reports.insert(("ann", 0), profit_of_five())
   before.deadlines.insert(1, Deadline { closes_at: Moment.epoch() + time_left })
-  var after = copy before, tx = saved_state.fake_tx(user_id, Moment.epoch())
+  role = if user_id == "tess" { trainer.role } else { 0 }
+  var after = copy before, tx = saved_state.fake_tx(user_id, Moment.epoch(), role)
   make_edit(edit after)
   saved_state.run_rules(before, after, edit tx)
   tx.broken_rule.map(name => "{name}")
@@ -27,6 +28,12 @@ test "a player can change only their own mill" {
   expect is_allowed("ann", state => state.mills.remove("ann"))
   expect not is_allowed("bo", state => state.mills.remove("ann"))
   expect not is_allowed("bo", state => state.mills.put("cy", Mill { name: "Cy's" }))
+}
+
+test "only the trainer invites" {
+  expect is_allowed("tess", state => state.invitations.insert([2; 32], Invitation {}))
+  expect broken_rule(each("ann", ""), state => state.invitations.insert([2; 32], Invitation {}))
+    == "only the trainer invites"
 }
 
 fn add_kraft(edit state: State) {

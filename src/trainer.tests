@@ -1,6 +1,6 @@
 import server/scenarios { TestClient, move_clock, run_command, start }
 import ./main
-import ./scenes { log_in, sign_up, start_with_trainer, try_log_in, with_no_trainer }
+import ./scenes { invite, log_in, sign_up, start_with_trainer, try_log_in, with_no_trainer }
 
 with scenarios
 
@@ -29,9 +29,9 @@ type Step =
   | set_clock_back
 
 fn has_trainer_rights(client: TestClient) -> Bool {
-  status = client.get("/fiber").status()
-  expect status is 200 | 403
-  status == 200
+  statuses = (client.get("/fiber").status(), invite(client, 1).status())
+  expect statuses is (200, 201) | (403, 403)
+  statuses.0 == 200
 }
 
 test "whatever the starts, only the trainer who was added last has a trainer's rights" (
