@@ -43,6 +43,8 @@ pub type State {
   // Once the game has begun, this has one row, for the week that's open.
   pub deadlines: store.Table<Int, Deadline, store.InMemory, DeadlineIndexes> = store.Table(),
 
+  // From then on, each new mill needs an invitation.
+  pub has_had_trainer: Bool = false,
   pub invitations: store.Table<[u8; 32], Invitation> = store.Table(),  // by the hash of its code
 }
 
@@ -84,7 +86,16 @@ pub spec fn has_closed(before: Mill?, after: Mill?, saved: Report?, orders: [Ord
 // Closes a removed member's mill, whose bales go to waste. The library calls it as that member.
 pub fn State.remove_member(edit self, edit tx: Tx, _member_id: Str) {
   // A new table won't compile until it's listed here.
-  State { region: _, mills: _, reports: _, history: _, deadlines: _, invitations: _ } = self
+  State {
+    region: _,
+    mills: _,
+    reports: _,
+    history: _,
+    deadlines: _,
+    has_had_trainer: _,
+    invitations: _,
+  } = self
+
   mill = @mills.get(tx.user_id) else return
   @region.waste_kg += mill.stock_kg()
   @mills.remove(tx.user_id)
@@ -96,7 +107,7 @@ pub State is saved_state.Stored {
 
   fn rules(before: State, after: State, edit tx: Tx) {
     // A new table won't compile until it's listed here.
-    State { region, mills, reports, history: _, deadlines, invitations } = after
+    State { region, mills, reports, history: _, deadlines, has_had_trainer, invitations } = after
 
     is_closing = region.week != before.region.week
     is_due = before.deadlines.get(before.region.week) is some(due) and due.closes_at <= tx.now
@@ -122,6 +133,35 @@ pub State is saved_state.Stored {
 
     kept_trainer_invites = tx.keeps_rule("only the trainer invites", trainer_invites)
     proved require kept_trainer_invites
+
+    stays_private = has_had_trainer or not before.has_had_trainer
+    kept_stays_private =
+      tx.keeps_rule("a region that has had a trainer never opens to all", stays_private)
+    proved require kept_stays_private
+
+    invitations_last = invitations.all_changes(before.invitations, (_, old_row, new_row) => {
+      new_row is some(now) and (now.is_used or old_row?.is_used != true)
+    })
+
+    kept_invitations_last =
+      tx.keeps_rule("an invitation is kept, and once used stays used", invitations_last)
+    proved require kept_invitations_last
+
+    // Only the caller's mill can be new, so a change opens one at most.
+    opens_own_mill = mills.all_changes(
+      before.mills,
+      (owner, old_mill, _) => old_mill is not none or owner == tx.user_id,
+    )
+    needs_invitation =
+      before.has_had_trainer and mills.has(tx.user_id) and not before.mills.has(tx.user_id)
+    newly_used =
+      invitations.total_change(before.invitations, row => if row.is_used { 1 } else { 0 })
+    mills_are_invited = opens_own_mill and newly_used == if needs_invitation { 1 } else { 0 }
+    kept_mills_are_invited = tx.keeps_rule(
+      "each new mill uses one invitation, and nothing else uses any",
+      mills_are_invited,
+    )
+    proved require kept_mills_are_invited
 
     only_own_mill =
       is_closing or mills.all_changes(before.mills, (owner, _, _) => owner == tx.user_id)

@@ -5,6 +5,9 @@ import ./lot
 import ./market { Offer }
 import ./production { Costs }
 
+const used_code: [u8; 32] = [0; 32]
+const unused_codes: List<[u8; 32]> = [[1; 32], [2; 32]]
+
 // Returns the rule that stops `user_id` from making this edit, if any does. Ann has the region's
 // one mill, Tess is the trainer, and the week has `time_left` to run.
 fn broken_rule(user_id: Str, time_left: Duration = 1h, make_edit: fn(edit State)) -> Text? {
@@ -12,6 +15,9 @@ fn broken_rule(user_id: Str, time_left: Duration = 1h, make_edit: fn(edit State)
   before.mills.insert("ann", Mill { name: "Ann's" })
   before.region.make_room_for(1, edit rng)
   before.reports.insert(("ann", 0), profit_of_five())
+  before.has_had_trainer = true
+  before.invitations.insert(used_code, Invitation { is_used: true })
+  for code in unused_codes { before.invitations.insert(code, Invitation {}) }
   before.deadlines.insert(1, Deadline { closes_at: Moment.epoch() + time_left })
   role = if user_id == "tess" { trainer.role } else { 0 }
   var after = copy before, tx = saved_state.fake_tx(user_id, Moment.epoch(), role)
@@ -31,9 +37,45 @@ test "a player can change only their own mill" {
 }
 
 test "only the trainer invites" {
-  expect is_allowed("tess", state => state.invitations.insert([2; 32], Invitation {}))
-  expect broken_rule(each("ann", ""), state => state.invitations.insert([2; 32], Invitation {}))
+  expect is_allowed("tess", state => state.invitations.insert([3; 32], Invitation {}))
+  expect broken_rule(each("ann", ""), state => state.invitations.insert([3; 32], Invitation {}))
     == "only the trainer invites"
+}
+
+test "a region that has had a trainer never opens to all" {
+  expect broken_rule("tess", state => state.has_had_trainer = false)
+    == "a region that has had a trainer never opens to all"
+}
+
+test "an invitation is kept, and once used stays used" {
+  rule = "an invitation is kept, and once used stays used"
+  expect broken_rule("tess", state => state.invitations.put(used_code, Invitation {})) == rule
+  expect broken_rule("tess", state => state.invitations.remove(each(used_code, unused_codes[0])))
+    == rule
+}
+
+fn use_up(edit state: State, code: [u8; 32]) {
+  state.invitations.put(code, Invitation { is_used: true })
+}
+
+// Opens a mill for `owner`, and marks those codes as used.
+fn admit(edit state: State, owner: Str, codes: [[u8; 32]]) {
+  state.mills.insert(owner, Mill { name: owner })
+  for code in codes { use_up(edit state, code) }
+}
+
+test "each new mill uses one invitation, and nothing else uses any" {
+  rule = "each new mill uses one invitation, and nothing else uses any"
+  expect is_allowed("bo", state => admit(edit state, "bo", unused_codes[..1]))
+  expect broken_rule("bo", state => admit(edit state, "bo", [])) == rule
+  expect broken_rule("tess", state => admit(edit state, "tess", [])) == rule
+  expect broken_rule("bo", state => admit(edit state, "bo", [used_code])) == rule
+  expect broken_rule("bo", state => admit(edit state, "bo", unused_codes)) == rule
+  expect broken_rule("bo", state => use_up(edit state, unused_codes[0])) == rule
+  expect broken_rule("", 0s, state => {
+    close(edit state)
+    admit(edit state, "bo", [])
+  }) == rule
 }
 
 fn add_kraft(edit state: State) {
@@ -84,6 +126,7 @@ fn copy_boxes(edit state: State) -> Int {
 fn open_mill(edit state: State, mills: Int) {
   var rng = random.new(2)
   state.mills.put("bo", Mill { name: "Bo's" })
+  use_up(edit state, unused_codes[0])
   state.region.make_room_for(mills, edit rng)
 }
 
@@ -148,7 +191,10 @@ test "profit changes only by what a closing week reports" {
   expect broken_rule("ann", state => _ = state.mills.update("ann", mill => mill.profit += 5))
     == rule
   expect not is_allowed("ann", state => close(edit state, weeks: 0))
-  expect not is_allowed("bo", state => state.mills.put("bo", Mill { name: "Bo's", profit: 1 }))
+  expect broken_rule("bo", state => {
+    open_mill(edit state, 2)
+    _ = state.mills.update("bo", mill => mill.profit = 1)
+  }) == rule
 }
 
 test "a mill's bills and hauling stand until the close" {

@@ -2,7 +2,7 @@
 import server/members
 import server/rules
 import server/saved_state { Draft, Tx }
-import ./state { database }
+import ./state { State, database }
 
 pub const role = 1
 
@@ -13,18 +13,20 @@ pub fn set_up() {
     "TRAINER_PASSWORD",
     database,
     role,
-    (Draft { tx, .. }, added) => { dismiss_all_but(edit tx, added.id) },
+    (Draft { state, tx }, added) => appoint(edit state, edit tx, added.id),
   )
 
-  // An older release let former trainers keep the role.
-  trainers = database.members().list().items.filter(member => member.role >= role)
-  if trainers.size > 1 and trainers.last() is some(newest) {
-    database.change(rules.no_caller(), (_, tx) => dismiss_all_but(edit tx, newest.id))
-  }
+  // An older release didn't record that it had added a trainer, and let former ones keep the role.
+  if database.state().has_had_trainer { return }
+  everyone = database.members().list().items
+  newest = everyone.last_where(member => member.role >= role) else return
+  database.change(rules.no_caller(), (state, tx) => appoint(edit state, edit tx, newest.id))
 }
 
-fn dismiss_all_but(edit tx: Tx, trainer_id: Str) {
+// Leaves that member as the only one with the role.
+fn appoint(edit state: State, edit tx: Tx, trainer_id: Str) {
   tx.allow_when_full()
+  state.has_had_trainer = true
   for member in tx.members.list().items {
     if member.role >= role and member.id != trainer_id {
       members.set_role(edit tx, member.id, 0, members.allowed_by_app(), database)
