@@ -1,11 +1,9 @@
 # Notes
 
 ## Open questions
-- **Who may play?** The spec doesn't say, so anyone who can reach the server may sign up and open a
-  mill, and the trainer can't remove them. One person can take all 200 places, or delete their
-  account to be rid of a loss. By joining, buying and leaving over and over, they can also get round
-  the limit on hauling and send the whole market to waste, with no trace in the standings. A code
-  for the class would keep strangers out, and one invitation each would stop the rest.
+- **Did a trainer delete their account before there were invitations?** Data from then doesn't show
+  it. So on such data the present trainer is the newest who still has an account, and if there's
+  none, the region is open to all. A start with a new `TRAINER_NAME` puts either right.
 - **Should an idle region run dry?** Towns bring paper only once, so after seven weeks in which
   nothing is sold there's no wastepaper at all. That's 35 minutes at `WEEK=5m`. Only rolls of pure
   pulp bring it back, and they barely pay. The clock could wait while no mill has a recipe, or towns
@@ -22,6 +20,7 @@
    water and dirt before they've sampled or used it.
 7. Each week closes once, for every mill together, even if the server crashes.
 8. Only the present trainer can invite, or see the fiber account.
+9. An invitation opens one mill at most, ever, through races and crashes.
 
 ## Other rules
 - A week is seven days, unless `WEEK` is set.
@@ -29,10 +28,13 @@
   data folder.
 - Only the trainer sees the fiber account, since its figures give away a lot's real fiber and a
   rival's purchases.
-- The trainer is trusted, and may run a mill.
+- The trainer is trusted, and may run a mill, with a code like anyone else.
 - The present trainer is the one who was added last. A start with no `TRAINER_NAME`, or with one that
   can't be used, leaves the trainer as is. If the trainer deletes their account, nobody has the role
   until a new one is added.
+- Once a region has had a trainer, a missing, unknown or used code gets 403 `not_invited`, before any
+  other refusal of a well-formed request. A refused opening doesn't use its code. An `invitation`
+  that isn't text or null gets 400, even in a practice region.
 - A code is shown once. A retry of `POST /invitations` with the same `Idempotency-Key` gets 409
   `already_done`, so a trainer who loses the reply makes more.
 - What rivals can work out from the market, the standings and the history is part of the game. They

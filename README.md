@@ -11,12 +11,34 @@ your rivals' wastepaper next month.
 
 It listens on `HOST` and `PORT` (127.0.0.1 and 8080), and keeps one region in the folder `DATA`
 (data). `WEEK` is how long a week lasts, from 1s to 8760h, and is seven days if it isn't set. The
-first week begins when the first mill opens. Set `TRAINER_NAME` and `TRAINER_PASSWORD` to add an
-account for whoever runs the class, who logs in as a player does and can see the fiber account. That
-takes a name that no account has ever had, so to replace a lost trainer or password, set a new name.
-The former trainer is then just a player, even in a session that's already open.
+first week begins when the first mill opens.
+
+A region that has never had a trainer is for practice. Anyone who can reach it may open a mill, and
+it ignores `invitation`.
+
+## Starting a class
+
+Start on a new data folder, with a trainer. They log in as a player does, and make a code for each
+trainee:
+
+    DATA=class WEEK=5m TRAINER_NAME=tess TRAINER_PASSWORD='a long password' tmp/main &
+
+    TOKEN=$(curl -s 127.0.0.1:8080/login --json '{"name": "tess", "password": "a long password"}' |
+      sed 's/.*"token":"\([^"]*\)".*/\1/')
+    curl -s 127.0.0.1:8080/invitations -H "Authorization: Bearer $TOKEN" --json '{"count": 20}'
+
+Keep that reply, since the codes are shown only once. Each trainee joins, and sends one with their
+mill's name, as in `{"name": "Millrace", "invitation": "…"}`. A code opens one mill, even if its
+owner later leaves, and doesn't expire. From now on every new mill needs one, even after a start
+without `TRAINER_NAME`, while mills that were already open play on.
+
+`TRAINER_NAME` takes a name that no account has ever had, so to replace a lost trainer or password,
+set a new name. The former trainer is then just a player, even in a session that's already open.
+Their unused codes stay good.
 
 ## A first week
+
+This is in a practice region. In a class, add your `invitation` to the first call of `/mill`.
 
     TOKEN=$(curl -s 127.0.0.1:8080/join --json '{"name": "ann", "password": "a long password"}' |
       sed 's/.*"token":"\([^"]*\)".*/\1/')
@@ -39,7 +61,7 @@ until you like it. Once the week has closed, `api /reports` shows what really ha
 | `POST /join`, `POST /login` | Take a `name` and a `password`, and return a token. The rest need it |
 | `POST /logout`, `DELETE /me` | End a session, or delete the account and its mill. Ten minutes after logging in, deleting takes the `password` too |
 | `POST /invitations` | Takes a `count` from 1 to 200, and returns that many new `codes`. Only the trainer may call this |
-| `POST /mill`, `GET /mill` | Open your mill, or see its profit, yard and recipes |
+| `POST /mill`, `GET /mill` | Open your mill, with a `name` and in a class an `invitation`, or see its profit, yard and recipes |
 | `GET /orders` | This week's six orders. Every mill may fill each of them once |
 | `GET /market` | The lots for sale, with your own estimate of their water and dirt |
 | `POST /samples` | Sample a `lot` that's on the market or in your yard |
@@ -144,3 +166,8 @@ and disk faults, and in a full region of 200 mills.
 **8. There's one trainer.** Proved for every route and job: only a caller with the trainer's role
 makes an invitation. Only tested: that `/fiber` needs that role too, and that through any run of
 starts, just the trainer who was added last has it.
+
+**9. An invitation opens one mill.** Proved for every route and job: once a trainer is on record,
+that's for good, and each new mill uses up exactly one invitation. Nothing else uses one, and a used
+one is never removed or made good again. Only tested: that a start puts the trainer on record, that
+the invitation is the one whose code was sent, that a good code is accepted, and races and crashes.

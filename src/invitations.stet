@@ -4,7 +4,8 @@ import json { Json }
 import sha256
 import server/http { Created, Reply, Request, Response, Staff }
 import server/verbs { Verbs }
-import ./state { Invitation, database }
+import ./refusal { Refusal }
+import ./state { Invitation, State, database }
 
 pub fn add_routes(edit router: http.Router<Text>) {
   router.write("POST /invitations", add_invitations)
@@ -22,4 +23,12 @@ fn add_invitations(trainer: Staff<Text>, request: Request, new: NewInvitations) 
     tx.mark_response_secret()
     Created(CodesView { codes }).respond()
   })
+}
+
+// Uses up the code that a new mill came with. A region that has never had a trainer needs none.
+pub fn admit(edit state: State, code: Text?) {
+  if not state.has_had_trainer { return }
+  key = sha256.sha256(code else fail Refusal.not_invited)
+  if state.invitations.get(key)?.is_used != false { fail Refusal.not_invited }
+  state.invitations.put(key, Invitation { is_used: true })
 }

@@ -1,5 +1,11 @@
-import server/scenarios { anonymous, checkpoint, count_writes_containing, stored_rows, wait }
-import ./scenes { buy, invite, log_in, new_codes, new_player, sign_up, with_server }
+import tasks
+import server/scenarios {
+  day, kill, move_clock, start, anonymous, checkpoint, count_writes_containing, stored_rows, wait,
+}
+import ./scenes {
+  buy, invite, log_in, new_codes, new_player, open_mill_uninvited, open_mill_with, sign_up,
+  start_with_trainer, with_no_trainer, with_server,
+}
 
 with scenarios
 
@@ -9,7 +15,7 @@ test "a stranger can't waste the market by joining, buying and leaving" {
     market = ann.get("/market").body
     for lot in ["1-boxes-town", "1-news-town", "1-office-town"] {
       stranger = sign_up("stranger")
-      _ = stranger.post("/mill", `{"name":"Stranger's"}`)
+      _ = open_mill_uninvited(stranger, "Stranger's")
       _ = buy(stranger, lot, 24)
       expect stranger.delete("/me").status() == 204
       wait(1s)
@@ -37,5 +43,100 @@ test "a code isn't saved or logged, even for a retry" {
     expect invite(trainer, 1).text_at("error") == "already_done"
     expect stored_rows("invitations").size == 1
     expect count_writes_containing(code) == 0 and since.places_reached(code).is_empty()
+  })
+}
+
+fn is_not_invited(reply: scenarios.Reply) -> Bool {
+  reply.status() == 403 and reply.text_at("error") == "not_invited"
+}
+
+test "a mill needs a code, before any other refusal of a well-formed request" {
+  with_server(() => {
+    ann = sign_up("ann")
+    expect is_not_invited(open_mill_uninvited(ann, "Millrace"))
+    for code in ["made-up", ""] { expect is_not_invited(open_mill_with(ann, "Millrace", code)) }
+    expect ann.get("/region").json_at("standings") == "[]"
+    expect open_mill_uninvited(ann, "").status() == 400
+
+    expect is_not_invited(open_mill_uninvited(new_player("bo"), "Second"))
+    expect is_not_invited(open_mill_uninvited(ann, "bo"))
+  })
+}
+
+test "the trainer may run a mill, with a code like anyone else" {
+  with_server(() => {
+    trainer = log_in("trainer")
+    expect is_not_invited(open_mill_uninvited(trainer, "Model"))
+    expect open_mill_with(trainer, "Model", new_codes(trainer, 1)[0]).status() == 201
+  })
+}
+
+test "a code is used up for good by the mill that it opens, and not by a refusal or by time" {
+  with_server(() => {
+    codes = new_codes(log_in("trainer"), 2)
+    move_clock(day * 3650)
+    (ann, bo) = (sign_up("ann"), sign_up("bo"))
+    expect open_mill_with(ann, "Millrace", codes[0]).status() == 201
+    expect is_not_invited(open_mill_with(bo, "Millrace", codes[0]))
+    expect open_mill_with(bo, "Millrace", codes[1]).text_at("error") == "name_taken"
+    expect open_mill_with(ann, "Second", codes[1]).text_at("error") == "has_mill"
+    expect open_mill_with(bo, "Weir", codes[1]).status() == 201
+
+    expect ann.delete("/me").status() == 204
+    kill()
+    start([])
+    expect is_not_invited(open_mill_with(sign_up("ann"), "Millrace", codes[0]))
+  })
+}
+
+test "of twenty players who send one code at once, one gets a mill" {
+  with_server(() => {
+    code = new_codes(log_in("trainer"), 1)[0]
+    players = List.filled_by(20, i => sign_up("player{i}"))
+    replies = simulate(
+      only: [],
+      () => tasks.map_index(20, i => open_mill_with(players[i], "Mill {i}", code)),
+    )
+    expect replies.count(reply => reply.status() == 201) == 1
+    expect replies.count(reply => is_not_invited(reply)) == 19
+    market = players[0].get("/market")
+    expect [0, 1, 2].sum(i => market.int_at("lots.{i}.bales_left")) == 40
+  })
+}
+
+test "whatever fails as rivals race with one code, it opens exactly one mill in the end" {
+  with_server(() => {
+    code = new_codes(log_in("trainer"), 1)[0]
+    (rivals, late) = ([sign_up("ann"), sign_up("bo")], sign_up("cy"))
+    replies = simulate(() => tasks.map_index(2, i => open_mill_with(rivals[i], "Mill {i}", code)))
+    for i, reply in replies {
+      if reply.end is :status(201) { expect rivals[i].get("/mill").status() == 200 }
+    }
+
+    _ = open_mill_with(late, "Late", code)
+    expect late.get("/region").int_at("standings.size") == 1
+  })
+}
+
+test "a region is open to all until it has had a trainer, and never again" {
+  with_no_trainer(() => {
+    (ann, bo, cy) = (sign_up("ann"), sign_up("bo"), sign_up("cy"))
+    expect open_mill_uninvited(ann, "Millrace").status() == 201
+    start_with_trainer("ann")  // That name is taken, so it adds no trainer.
+    expect open_mill_with(cy, "Sluice", "made-up").status() == 201
+
+    start_with_trainer("tess")
+    expect buy(ann, "kraft", 1).status() == 201
+    expect is_not_invited(open_mill_uninvited(bo, "Weir"))
+
+    start(["TRAINER_NAME="])
+    expect is_not_invited(open_mill_uninvited(bo, "Weir"))
+    tess = log_in("tess")
+    code = new_codes(tess, 1)[0]
+
+    expect tess.delete("/me").status() == 204
+    start([])
+    expect is_not_invited(open_mill_uninvited(bo, "Weir"))
+    expect open_mill_with(bo, "Weir", code).status() == 201
   })
 }

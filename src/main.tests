@@ -7,7 +7,8 @@ import server/request_search
 import server/scenarios { Reply, TestClient, anonymous, as_user, day, kill, start, wait }
 import server/two_worlds
 import ./scenes {
-  buy, log_in, new_player, open_mill, sample, set_recipe, sign_up, week, with_server,
+  buy, log_in, new_codes, new_player, open_mill, open_mill_with, sample, set_recipe, sign_up, week,
+  with_server,
 }
 
 test "a player has one mill, with a name of its own, and it survives a crash" with scenarios {
@@ -56,15 +57,16 @@ test "no character that can't be seen makes a name, or tells one from a rival's"
   with_server(() => {
     (ann, bo) = (sign_up("ann"), sign_up("bo"))
     expect open_mill(ann, "{head}{tail} 2").status() == 201
+    code = new_codes(log_in("trainer"), 1)[0]
     for char in unseen_chars() {
       var names: List<Text> = ["{char}", "{char}{head}{tail} 2", "{head}{tail} 2{char}"]
       names.push(if char.is_space() { "{head}{tail}{char}2" } else { "{head}{char}{tail} 2" })
       for name in names {
-        expect open_mill(bo, name).text_at("error") is "bad_request" | "name_taken"
+        expect open_mill_with(bo, name, code).text_at("error") is "bad_request" | "name_taken"
       }
     }
 
-    expect open_mill(bo, "{head}{tail} 3").status() == 201
+    expect open_mill_with(bo, "{head}{tail} 3", code).status() == 201
   })
 }
 

@@ -7,6 +7,7 @@ import server/http { Created, Reply, Request, Response, SignedIn }
 import server/verbs { Verbs }
 import ./bale { Crowns, Impurities }
 import ./buying
+import ./invitations
 import ./lab
 import ./mill { BaleCount, Mill }
 import ./recipe { Blend }
@@ -31,11 +32,13 @@ type NewName = Text
   where mill.is_mill_name(it) and account.is_visible_name(unicode.trim(it)),
     "must be 1 to 40 visible characters"
 
-data NewMill is Json { name: NewName }
+data NewMill is Json { name: NewName, invitation: Text? }
 
 fn open_mill(caller: SignedIn<Text>, request: Request, new: NewMill) -> Response {
   schedule = settings.Given<Schedule>.get()
   database.write(request, caller, (state, tx) => {
+    // A refusal below undoes the whole change, so it leaves the code unused.
+    invitations.admit(edit state, new.invitation) catch e { fail e.error() }
     mill = Mill { name: new.name }
     if state.mills.has(tx.user_id) { fail Refusal.has_mill.error() }
     if state.mills.size() >= max_mills { fail Refusal.region_full.error() }

@@ -3,6 +3,7 @@ import error
 
 pub table Refusal | status: u16 | message: error.Sentence {
   no_mill         | 404         | "You haven't opened a mill."
+  not_invited     | 403         | "You need an unused invitation from the trainer to open a mill."
   has_mill        | 409         | "You already have a mill."
   name_taken      | 409         | "Another mill has that name."
   region_full     | 409         | "The region has no room for another mill."

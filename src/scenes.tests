@@ -39,8 +39,17 @@ pub fn new_codes(trainer: TestClient, count: Int) -> List<Text> {
   List.filled_by(count, i => reply.text_at("codes.{i}"))
 }
 
-pub fn open_mill(player: TestClient, name: Str) -> Reply {
+pub fn open_mill_with(player: TestClient, name: Str, code: Str) -> Reply {
+  player.post("/mill", json.object().put("name", name).put("invitation", code).finish())
+}
+
+pub fn open_mill_uninvited(player: TestClient, name: Str) -> Reply {
   player.post("/mill", json.object().put("name", name).finish())
+}
+
+// This and `new_player` get a code from the trainer of `with_server`.
+pub fn open_mill(player: TestClient, name: Str) -> Reply {
+  open_mill_with(player, name, new_codes(log_in("trainer"), 1)[0])
 }
 
 // Signs up a player, whose mill has their name.

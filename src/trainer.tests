@@ -1,6 +1,9 @@
 import server/scenarios { TestClient, move_clock, run_command, start }
 import ./main
-import ./scenes { invite, log_in, sign_up, start_with_trainer, try_log_in, with_no_trainer }
+import ./scenes {
+  invite, log_in, new_codes, open_mill_uninvited, open_mill_with, sign_up, start_with_trainer,
+  try_log_in, with_no_trainer,
+}
 
 with scenarios
 
@@ -8,13 +11,15 @@ test "a new trainer takes the fiber account from the former one" {
   with_no_trainer(() => {
     start_with_trainer("tess")
     (tess, ann) = (log_in("tess"), sign_up("ann"))
+    code = new_codes(tess, 1)[0]
 
     start_with_trainer("ann")
     expect tess.get("/fiber").status() == 200 and ann.get("/fiber").status() == 403
 
     start_with_trainer("theo")
     expect log_in("theo").get("/fiber").status() == 200
-    for former in [tess, log_in("tess")] { expect former.get("/fiber").status() == 403 }
+    for former in [tess, log_in("tess")] { expect not has_trainer_rights(former) }
+    expect open_mill_with(ann, "Millrace", code).status() == 201
   })
 }
 
@@ -88,5 +93,6 @@ test "of the trainers that an older release added, only the last keeps the role"
     start_with_trainer(each("", "tess", "tam"))
     expect ["tess", "theo", "tam"].map(name => has_trainer_rights(log_in(name)))
       == [false, false, true]
+    expect open_mill_uninvited(sign_up("ann"), "Millrace").text_at("error") == "not_invited"
   })
 }

@@ -28,7 +28,9 @@ fn start() -> exec.Child {
 
 data Login is Json { name: Text, password: Text }
 data Joined is Json { token: Text }
-data NewMill is Json { name: Text }
+data NewInvitations is Json { count: Int }
+data Invitations is Json { codes: List<Text> }
+data NewMill is Json { name: Text, invitation: Text }
 data Sample is Json { lot: Text }
 data Bales is Json { lot: Text, bales: Int }
 data Recipe is Json { blend: List<Bales> }
@@ -47,8 +49,12 @@ fn send<T: Json>(api: web.Client, method: Str, path: Url, body: T) {
   _ = api.request(path, web.Request { method, body: :json(json.encode(body)) })
 }
 
-fn play_week(api: web.Client, name: Str) {
-  send(api, "POST", "/mill", NewMill { name })
+fn invite(trainer: web.Client, count: Int) -> List<Text> {
+  trainer.post_json<Invitations>("/invitations", json.encode(NewInvitations { count })).codes
+}
+
+fn play_week(api: web.Client, name: Str, invitation: Str) {
+  send(api, "POST", "/mill", NewMill { name, invitation })
   for _ in 0..5 {
     send(api, "POST", "/samples", Sample { lot: "1-boxes-town" })
   }
@@ -74,8 +80,11 @@ fn main() {
   url = settings.url("URL") else panic("URL isn't set")
   var server = start()
   tokens = tasks.map_index(mills + 1, 4, i => get_token(url, "/join", "player{i}"))
-  _ = tasks.map_index(mills, 32, i => play_week(client(url, tokens[i]), "Mill {i}"))
-  late = web.Request { method: "POST", body: :json(json.encode(NewMill { name: "Late" })) }
+  trainer = client(url, get_token(url, "/login", "trainer"))
+  codes = invite(trainer, mills) + invite(trainer, 1)
+  _ = tasks.map_index(mills, 32, i => play_week(client(url, tokens[i]), "Mill {i}", codes[i]))
+  late_mill = NewMill { name: "Late", invitation: codes[mills] }
+  late = web.Request { method: "POST", body: :json(json.encode(late_mill)) }
   if client(url, tokens[mills]).send("/mill", late).status() != 409 { panic("the region grew") }
 
   _ = exec.stop(server, :kill, 0s)
@@ -93,7 +102,7 @@ fn main() {
     panic("some rolls are missing, or were misjudged")
   }
 
-  kg = read(client(url, get_token(url, "/login", "trainer")), "/fiber")
+  kg = read(trainer, "/fiber")
   entered = kg.at("opening").int() + kg.at("fresh_pulp").int()
   found =
     kg.at("stock").int() + kg.at("in_use").int() + kg.at("sludge").int() + kg.at("waste").int()
