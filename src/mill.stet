@@ -78,6 +78,11 @@ pub fn Mill.known_bales(self) -> List<KnownBale> {
 
 pub fn Mill.has_recipe(self, order_id: Str) -> Bool { @yard.any(held => held.is_for(order_id)) }
 
+// Whether it has bought or sampled this week.
+pub fn Mill.has_spent(self) -> Bool { @spent.bales > 0 or @spent.samples > 0 }
+
+pub fn Mill.has_played(self) -> Bool { @has_spent() or @yard.any(held => held.order is not none) }
+
 pub fn Mill.bales_for(self, order_id: Str) -> List<YardBale> {
   @yard.filter(held => held.is_for(order_id))
 }

@@ -43,6 +43,9 @@ pub type State {
   // Once the game has begun, this has one row, for the week that's open.
   pub deadlines: store.Table<Int, Deadline, store.InMemory, DeadlineIndexes> = store.Table(),
 
+  // The last week in which a mill bought or sampled, and then its owner left.
+  pub leaver_spent_in: Int? = none,
+
   // From then on, each new mill needs an invitation.
   pub has_had_trainer: Bool = false,
   pub invitations: store.Table<[u8; 32], Invitation> = store.Table(),  // by the hash of its code
@@ -51,6 +54,11 @@ pub type State {
 pub State is store.Tables
 
 pub const database = saved_state.Database<State>.new()
+
+// A mill has a recipe, or one has bought or sampled in the open week, even if it has since closed.
+pub fn State.is_week_played(self) -> Bool {
+  @leaver_spent_in == @region.week or @mills.all().values().any(mill => mill.has_played())
+}
 
 // All of the fiber in stock or in use that's this long or longer.
 pub spec fn State.at_least(self, length: Int) -> Int {
@@ -92,12 +100,14 @@ pub fn State.remove_member(edit self, edit tx: Tx, _member_id: Str) {
     reports: _,
     history: _,
     deadlines: _,
+    leaver_spent_in: _,
     has_had_trainer: _,
     invitations: _,
   } = self
 
   mill = @mills.get(tx.user_id) else return
   @region.waste_kg += mill.stock_kg()
+  if mill.has_spent() { @leaver_spent_in = @region.week }
   @mills.remove(tx.user_id)
   _ = @reports.remove_range(:under(tx.user_id))
 }
@@ -107,11 +117,24 @@ pub State is saved_state.Stored {
 
   fn rules(before: State, after: State, edit tx: Tx) {
     // A new table won't compile until it's listed here.
-    State { region, mills, reports, history: _, deadlines, has_had_trainer, invitations } = after
+    State {
+      region,
+      mills,
+      reports,
+      history: _,
+      deadlines,
+      leaver_spent_in: _,
+      has_had_trainer,
+      invitations,
+    } = after
 
     is_closing = region.week != before.region.week
     is_due = before.deadlines.get(before.region.week) is some(due) and due.closes_at <= tx.now
     tx.guard_rule("a week never closes early", not is_closing or is_due)
+
+    was_played = not is_closing or before.is_week_played()
+    kept_was_played = tx.keeps_rule("a week in which nobody played never closes", was_played)
+    proved require kept_was_played
 
     in_turn = not is_closing or region.week - 1 == before.region.week
     kept_in_turn = tx.keeps_rule("weeks close one at a time", in_turn)

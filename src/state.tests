@@ -3,16 +3,27 @@
 import random
 import ./lot
 import ./market { Offer }
+import ./mill { Spending }
 import ./production { Costs }
 
 const used_code: [u8; 32] = [0; 32]
 const unused_codes: List<[u8; 32]> = [[1; 32], [2; 32]]
 
 // Returns the rule that stops `user_id` from making this edit, if any does. Ann has the region's
-// one mill, Tess is the trainer, and the week has `time_left` to run.
-fn broken_rule(user_id: Str, time_left: Duration = 1h, make_edit: fn(edit State)) -> Text? {
+// one mill, Tess is the trainer, and the week has `time_left` to run. If it `is_played`, she has
+// taken a sample.
+fn broken_rule(
+  user_id: Str,
+  time_left: Duration = 1h,
+  is_played: Bool = true,
+  make_edit: fn(edit State),
+) -> Text? {
   var before = State {}, rng = random.new(1)
-  before.mills.insert("ann", Mill { name: "Ann's" })
+  before.mills.insert("ann", Mill {
+    name: "Ann's",
+    spent: Spending { samples: if is_played { 15 } else { 0 } },
+  })
+
   before.region.make_room_for(1, edit rng)
   before.reports.insert(("ann", 0), profit_of_five())
   before.has_had_trainer = true
@@ -27,7 +38,7 @@ fn broken_rule(user_id: Str, time_left: Duration = 1h, make_edit: fn(edit State)
 }
 
 fn is_allowed(user_id: Str, time_left: Duration = 1h, make_edit: fn(edit State)) -> Bool {
-  broken_rule(user_id, time_left, make_edit) is none
+  broken_rule(user_id, time_left, true, make_edit) is none
 }
 
 test "a player can change only their own mill" {
@@ -179,6 +190,11 @@ test "each week gets a deadline, which never moves" {
     close(edit state)
     state.deadlines.remove(2)
   }) == rule
+}
+
+test "a week in which nobody played never closes" {
+  expect broken_rule("", 0s, is_played: false, state => close(edit state))
+    == "a week in which nobody played never closes"
 }
 
 test "a week closes for every mill" {
