@@ -4,10 +4,6 @@
 - **Did a trainer delete their account before there were invitations?** Data from then doesn't show
   it. So on such data the present trainer is the newest who still has an account, and if there's
   none, the region is open to all. A start with a new `TRAINER_NAME` puts either right.
-- **Should an idle region run dry?** Towns bring paper only once, so after seven weeks in which
-  nothing is sold there's no wastepaper at all. That's 35 minutes at `WEEK=5m`. Only rolls of pure
-  pulp bring it back, and they barely pay. The clock could wait while no mill has a recipe, or towns
-  could keep up a small supply.
 
 ## Rules that must always hold
 1. No fiber appears or vanishes. Every kilogram that entered the region is stock, paper in use,
@@ -18,7 +14,8 @@
 5. I get the bales that I pay for, at no more than the price that I saw, and no bale is sold twice.
 6. Rivals can't see my yard, samples or recipes, or change my mill. Nobody is shown a lot's real
    water and dirt before they've sampled or used it.
-7. Each week closes once, for every mill together, even if the server crashes.
+7. A week in which nobody played never closes. Any other closes once, for every mill together, and
+   never before the deadline last shown, even if the server crashes.
 8. Only the present trainer can invite, or see the fiber account.
 9. An invitation opens one mill at most, ever, through races and crashes.
 
@@ -54,10 +51,16 @@
 - A roll that ties with a limit meets it. A roll that's over the weight is delivered whole, and
   earns no more.
 - A recipe lasts for one week. It isn't refused for a bad forecast.
-- A request counts for the week that's open when it's saved, even just after `closes_at`.
-- A week that comes due while the server is down closes when it starts, and no other weeks are made
-  up. If that's over half a week late, the next week is a whole one from then.
-- A new `WEEK` applies from the next week on.
+- A request counts for the week that's open when it's saved, even just after `closes_at`. But a
+  move that comes after an idle week's deadline always gets a whole week.
+- A purchase or a sample makes its week a played one even if the mill's owner then leaves. A recipe
+  does so only while it stands, and opening a mill doesn't.
+- A refused request, a repeat under an `Idempotency-Key` or a restart doesn't start the clock. Rivals
+  may see that it has started, but not who started it.
+- A played week that comes due while the server is down closes when it starts, and no other weeks are
+  made up. If that's over half a week late, the next week is a whole one from then. An idle one
+  stops the clock.
+- A new `WEEK` applies from the next week on, or from when a stopped clock starts.
 - Fiber that's too little to fill a bale is waste, and so is the yard of a mill whose owner leaves.
 - The bales of a lot are all alike. How many there are, and their price, say nothing of their water
   and dirt: dealers count out even shares at their usual water and dirt. A wet lot leaves more of

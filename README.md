@@ -11,7 +11,7 @@ your rivals' wastepaper next month.
 
 It listens on `HOST` and `PORT` (127.0.0.1 and 8080), and keeps one region in the folder `DATA`
 (data). `WEEK` is how long a week lasts, from 1s to 8760h, and is seven days if it isn't set. The
-first week begins when the first mill opens.
+first week begins when the first mill opens, and the clock waits whenever nobody is playing.
 
 A region that has never had a trainer is for practice. Anyone who can reach it may open a mill, and
 it ignores `invitation`.
@@ -68,7 +68,7 @@ until you like it. Once the week has closed, `api /reports` shows what really ha
 | `POST /purchases` | Buy `bales` of a `lot`, which arrive at once. Send an `Idempotency-Key` to retry safely |
 | `PUT`, `DELETE /recipes/:order` | Set aside a `blend` of your bales for an order, or free them |
 | `GET /reports` | Your closed weeks: rolls, faults, sales and costs |
-| `GET /region` | When the week closes, and the standings |
+| `GET /region` | When the week closes, unless the clock is stopped, and the standings |
 | `GET /history` | Each week's use of fresh pulp, beside the wastepaper that was on sale after it |
 | `GET /fiber` | Where all of the fiber is, in kilograms. Only the trainer may see this |
 
@@ -76,6 +76,10 @@ The last week comes first in `/reports` and `/history`. They take a `limit`, and
 previous page's `next`. A refusal has a code and a message, as in `{"error": "sold_out", …}`.
 
 ## How the game works
+
+**The clock** waits for the class. If at a week's deadline no mill has a recipe, and none has bought
+or sampled in that week, the week stays open, nothing changes, and `/region` has no `closes_at`. The
+next purchase, sample, recipe or new mill starts the clock, with a whole `WEEK` from that moment.
 
 **Bales** all weigh 500 kg, so water and dirt come in place of fiber. Curbside dealers are cheap, wet
 and dirty, sorters are dear and clean, and the town's dealer is in between. A sample costs 15 crowns
@@ -157,11 +161,16 @@ Those are only tested, by playing twice with different secrets and comparing wha
 as are `/reports` and `/history`. Nothing checks how long a reply takes. NOTES.md says what rivals
 can still work out.
 
-**7. Each week closes once.** Proved for every route and job: weeks close one at a time, with a
-report for every mill and a deadline for the next week, and a deadline never moves. Profit changes
-only then. Checked before each change is saved: a week never closes before its deadline. Only
-tested: how far off the next deadline is, and that a week does close when it's due, through crashes
-and disk faults, and in a full region of 200 mills.
+**7. A week closes once, if anyone played.** Proved for every route and job: a week closes only if a
+mill has a recipe or a bill for bales or samples, or one that left is on record as having had such a
+bill. Weeks close one at a time, with a report for every mill and a deadline for the next week, and
+profit changes only then. A deadline stands unless it has passed in an idle week, and the first move
+of a week always leaves a deadline that's still to come. Proved of the job: it closes a week that
+was played, and otherwise changes nothing but the deadline, which it removes. Checked before each
+change is saved: a week never closes before its deadline. Only tested, against a plain model: that
+each purchase and sample counts as play, that nothing else starts the clock, and how far off a new
+deadline is. Also only tested: that a week does close when it's due, through crashes and disk
+faults, and in a full region of 200 mills.
 
 **8. There's one trainer.** Proved for every route and job: only a caller with the trainer's role
 makes an invitation. Only tested: that `/fiber` needs that role too, and that through any run of

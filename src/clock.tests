@@ -1,8 +1,12 @@
 // Scenes about when the clock runs.
+import tasks
 import time
-import server/scenarios { TestClient, kill, start, wait }
+import server/scenarios { Reply, TestClient, kill, move_clock, start, wait }
+import server/two_worlds
 import ./main
-import ./scenes { buy, open_mill_uninvited, sample, set_recipe, sign_up, with_no_trainer }
+import ./scenes {
+  buy, open_mill_uninvited, sample, set_recipe, sign_up, with_no_trainer, with_server,
+}
 
 with scenarios
 
@@ -26,6 +30,152 @@ fn closes_at(viewer: TestClient) -> Moment? {
   region = viewer.get("/region")
   if not region.contains("closes_at") { return none }
   time.parse(region.text_at("closes_at")) else panic("that's a time")
+}
+
+fn all_that_is_shown(viewer: TestClient) -> List<Text> {
+  ["/mill", "/market", "/orders", "/reports", "/history"].map(path => viewer.get(path).body)
+}
+
+// Makes a move, and expects a whole week from some moment during it. Returns that deadline.
+fn expect_to_start_clock(player: TestClient, move: fn() -> Reply) -> Moment {
+  before = Clock.now()
+  expect move().status() < 300
+  after = Clock.now()
+  deadline = closes_at(player) else panic("the clock didn't start")
+  expect before - 1ms + 2s <= deadline <= after + 2s
+  deadline
+}
+
+fn expect_close_at(viewer: TestClient, deadline: Moment, week: Int) {
+  wait(deadline - Clock.now() - 50ms)
+  expect viewer.get("/region").int_at("week") == week
+  wait(100ms)
+  expect viewer.get("/region").int_at("week") == week + 1
+}
+
+test "an idle week stays open and as it was, through a refusal and a restart, until someone plays" {
+  with_no_trainer(() => {
+    ann = new_player("ann")
+    shown = all_that_is_shown(ann)
+    wait(7s)
+    expect closes_at(ann) is none and all_that_is_shown(ann) == shown
+    market = ann.get("/market")
+    expect [0, 1, 2].map(
+      i => (market.int_at("lots.{i}.bales_left"), market.int_at("lots.{i}.price"))
+    ) == [(16, 80), (12, 70), (12, 130)]
+    expect buy(ann, "1-boxes-town", 17).text_at("error") == "sold_out"
+    start([])
+    expect closes_at(ann) is none and all_that_is_shown(ann) == shown
+
+    expect_close_at(ann, expect_to_start_clock(ann, () => buy(ann, "1-boxes-town", 10)), week: 1)
+    expect ann.get("/mill").int_at("profit") == -840
+    shown_in_week_2 = all_that_is_shown(ann)
+    wait(7s)
+    expect closes_at(ann) is none and all_that_is_shown(ann) == shown_in_week_2
+    expect ann.get("/reports").int_at("reports.size") == 1
+    expect ann.get("/market").json_at("lots.0").ends_with(`"price":72,"bales_left":6}`)
+
+    deadline = expect_to_start_clock(ann, () => set_recipe(ann, "2-fluting", "1-boxes-town", 10))
+    expect_close_at(ann, deadline, week: 2)
+    expect ann.get("/reports").text_at("reports.0.rolls.0.order.id") == "2-fluting"
+  })
+}
+
+test "one sample closes the week on time, for every mill" {
+  with_no_trainer(() => {
+    (ann, bo) = (new_player("ann"), new_player("bo"))
+    deadline = closes_at(ann) else panic("the first mill starts the clock")
+    wait(1s)
+    expect sample(ann, "1-boxes-town").status() == 201
+    expect_close_at(bo, deadline, week: 1)
+    expect [ann, bo].map(player => player.get("/reports").int_at("reports.0.profit")) == [-15, 0]
+  })
+}
+
+test "a purchase closes its week even if the buyer leaves, and a canceled recipe doesn't" {
+  with_no_trainer(() => {
+    (ann, bo) = (new_player("ann"), new_player("bo"))
+    expect buy(bo, "kraft", 1).status() == 201
+    wait(3s)
+    expect set_recipe(bo, "2-fluting", "kraft", 1).status() == 200
+    expect bo.delete("/recipes/2-fluting").status() == 204
+    wait(7s)
+    expect ann.get("/region").int_at("week") == 2 and closes_at(ann) is none
+
+    expect buy(bo, "kraft", 1).status() == 201 and bo.delete("/me").status() == 204
+    wait(7s)
+    expect ann.get("/region").int_at("week") == 3 and closes_at(ann) is none
+  })
+}
+
+test "a retry of a purchase that was already made doesn't start the clock" {
+  with_no_trainer(() => {
+    ann = new_player("ann").with_header("idempotency-key", "key-1")
+    for _ in 0..2 {
+      expect buy(ann, "kraft", 1).status() == 201
+      wait(7s)
+    }
+
+    expect ann.get("/region").int_at("week") == 2 and closes_at(ann) is none
+  })
+}
+
+test "a purchase that comes after an idle deadline, but before the job, gets a whole week" {
+  with_no_trainer(() => {
+    ann = new_player("ann")
+    move_clock(1h)  // The job takes a while to notice this.
+    expect closes_at(ann) is some(missed) and missed < Clock.now() + 1h
+    expect buy(ann, "kraft", 1).status() == 201
+    wait(1900ms)
+    expect ann.get("/region").int_at("week") == 1
+    wait(1s)
+    expect ann.get("/region").int_at("week") == 2
+  })
+}
+
+test "rivals who race with an idle deadline close that week once" {
+  with_no_trainer(() => {
+    rivals = [new_player("ann"), new_player("bo")]
+    deadline = closes_at(rivals[0]) else panic("the first mill starts the clock")
+    wait(deadline - Clock.now() - each(1s, 2ms, 0s))
+    _ = simulate(only: [], () => tasks.map_index(2, i => buy(rivals[i], "kraft", 1)))
+
+    // A purchase may miss the close that the other's brings, and so make a second week.
+    wait(1m)
+    reports = rivals.map(rival => rival.get("/reports"))
+    weeks = reports[0].int_at("reports.size")
+    expect rivals[0].get("/region").int_at("week") == weeks + 1 and closes_at(rivals[0]) is none
+    bills = reports.map(each => List.filled_by(weeks, i => each.int_at("reports.{i}.costs.bales")))
+    expect bills.map(bill => bill.sum()) == [320, 320]
+    expect every i in 0..weeks { bills[0][i] + bills[1][i] > 0 }
+  })
+}
+
+test "whatever fails at an idle deadline, the clock stops and nothing else changes" {
+  with_server(() => {
+    ann = scenes.new_player("ann")
+    shown = all_that_is_shown(ann)
+    wait(scenes.week - 1m)
+    simulate(() => wait(2m))
+    wait(10m)
+    expect closes_at(ann) is none and all_that_is_shown(ann) == shown
+  })
+}
+
+test "rivals see the clock start, but not who started it" {
+  two_worlds.run(with_server, worlds => {
+    (ann, bo, cy) = (scenes.new_player("ann"), scenes.new_player("bo"), scenes.new_player("cy"))
+    wait(scenes.week + 1m)
+    expect closes_at(bo) is none
+    _ = worlds.secretly_either(
+      owner: ann,
+      outsiders: [bo],
+      () => buy(ann, "kraft", 1),
+      () => sample(cy, "1-news-town"),
+    )
+    expect closes_at(bo) is not none
+    expect set_recipe(bo, "1-fluting", "kraft", 1).text_at("error") == "not_in_yard"
+  })
 }
 
 // README.md's rules for the clock, worked out from just which requests were accepted.

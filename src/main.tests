@@ -281,6 +281,12 @@ fn plan_linerboard(player: TestClient) -> Int {
   set_recipe(player, "1-linerboard", "kraft", 10).int_at("order.price") - 3200 - 300
 }
 
+// A week closes only if someone has played in it.
+fn sample_and_wait(player: TestClient, pause: Duration) {
+  expect sample(player, "1-office-town").status() == 201
+  wait(pause)
+}
+
 test "what a mill sells comes back weeks later, shorter, for its rivals to buy" with scenarios {
   with_server(() => {
     (ann, bo) = (new_player("ann"), new_player("bo"))
@@ -292,7 +298,7 @@ test "what a mill sells comes back weeks later, shorter, for its rivals to buy" 
     expect ann.get("/mill").int_at("profit") == profit and ann.get("/mill").int_at("yard.size") == 0
     expect set_recipe(ann, "1-linerboard", "kraft", 1).text_at("error") == "no_such_order"
 
-    wait(week * 2)
+    for _ in 0..2 { sample_and_wait(bo, week) }
     expect buy(bo, "4-boxes-sorters", 1).text_at("yard.0.fiber_mm") == "2.40"
     expect_fiber_adds_up()
   })
@@ -304,7 +310,8 @@ test "a player comes back to a report of profit and rejected rolls" with scenari
     profit = plan_linerboard(ann)
     expect buy(ann, "kraft", 1).status() == 201
     expect set_recipe(ann, "1-copy_paper", "kraft", 1).status() == 200
-    wait(week * 2 + 1m)
+    wait(week + 1m)
+    sample_and_wait(bo, week)
 
     newest = ann.get("/reports?limit=1")
     expect newest.int_at("reports.0.week") == 2
@@ -395,11 +402,13 @@ test "the clock waits for the first mill, and an outage costs no weeks" with sce
     ann = sign_up("ann")
     wait(week * 3)
     expect open_mill(ann, "ann").int_at("week") == 1
+    expect buy(ann, "kraft", 1).status() == 201
 
     kill()
     wait(week * 5)
     start([])
-    wait(week - 1m)
+    wait(1m)
+    sample_and_wait(ann, week - 2m)
     expect ann.get("/region").int_at("week") == 2
     wait(2m)
     expect ann.get("/region").int_at("week") == 3

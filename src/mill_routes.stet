@@ -1,4 +1,5 @@
-// The routes by which a player runs their own mill.
+// The routes by which a player runs their own mill. A refusal undoes its whole change, so it
+// neither uses up an invitation nor starts the clock.
 import json { Json }
 import settings
 import unicode
@@ -37,7 +38,6 @@ data NewMill is Json { name: NewName, invitation: Text? }
 fn open_mill(caller: SignedIn<Text>, request: Request, new: NewMill) -> Response {
   schedule = settings.Given<Schedule>.get()
   database.write(request, caller, (state, tx) => {
-    // A refusal below undoes the whole change, so it leaves the code unused.
     invitations.admit(edit state, new.invitation) catch e { fail e.error() }
     mill = Mill { name: new.name }
     if state.mills.has(tx.user_id) { fail Refusal.has_mill.error() }
@@ -45,9 +45,9 @@ fn open_mill(caller: SignedIn<Text>, request: Request, new: NewMill) -> Response
     if is_name_taken(state, new.name) { fail Refusal.name_taken.error() }
 
     var rng = weeks.new_rng()
+    weeks.start_clock(edit state, tx.now, schedule)
     state.mills.insert(tx.user_id, mill)
     state.region.make_room_for(state.mills.size(), edit rng)
-    weeks.start_clock(edit state, tx.now, schedule)
     Created(MillView(state.region, mill)).respond()
   })
 }
@@ -69,7 +69,9 @@ fn show_mill(caller: SignedIn<Text>, request: Request) -> MillView {
 data Purchase is Json { lot: Text, bales: BaleCount }
 
 fn buy(caller: SignedIn<Text>, request: Request, purchase: Purchase) -> Response {
+  schedule = settings.Given<Schedule>.get()
   database.write(request, caller, (state, tx) => {
+    weeks.start_clock(edit state, tx.now, schedule)
     var mill = mill_of(state, tx.user_id)
     buying.buy(edit state.region, edit mill, purchase.lot, purchase.bales) catch e {
       fail e.error()
@@ -84,7 +86,9 @@ data NewSample is Json { lot: Text }
 data SampleView is Json { water_kg: Int, dirt_kg: Int, fee: Crowns }
 
 fn sample(caller: SignedIn<Text>, request: Request, new: NewSample) -> Response {
+  schedule = settings.Given<Schedule>.get()
   database.write(request, caller, (state, tx) => {
+    weeks.start_clock(edit state, tx.now, schedule)
     var mill = mill_of(state, tx.user_id), rng = weeks.new_rng()
     Impurities { water_kg, dirt_kg } = buying.sample(
       state.region,
@@ -103,7 +107,9 @@ fn sample(caller: SignedIn<Text>, request: Request, new: NewSample) -> Response 
 data NewRecipe is Json { blend: Blend }
 
 fn set_recipe(caller: SignedIn<Text>, request: Request, order: Str, new: NewRecipe) -> Response {
+  schedule = settings.Given<Schedule>.get()
   database.write(request, caller, (state, tx) => {
+    weeks.start_clock(edit state, tx.now, schedule)
     var mill = mill_of(state, tx.user_id)
     wanted = recipe.set(state.region, edit mill, order, new.blend) catch e { fail e.error() }
     state.mills.put(tx.user_id, mill)

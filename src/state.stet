@@ -40,7 +40,7 @@ pub type State {
   pub reports: store.Table<(Text, Int), Report> = store.Table(),  // by owner and week
   pub history: store.Table<Int, WeekSummary> = store.Table(),  // by week
 
-  // Once the game has begun, this has one row, for the week that's open.
+  // While the clock runs, this has one row, for the week that's open.
   pub deadlines: store.Table<Int, Deadline, store.InMemory, DeadlineIndexes> = store.Table(),
 
   // The last week in which a mill bought or sampled, and then its owner left.
@@ -57,7 +57,19 @@ pub const database = saved_state.Database<State>.new()
 
 // A mill has a recipe, or one has bought or sampled in the open week, even if it has since closed.
 pub fn State.is_week_played(self) -> Bool {
+  claim result == @has_play()
+
   @leaver_spent_in == @region.week or @mills.all().values().any(mill => mill.has_played())
+}
+
+// The same for claims.
+pub spec fn State.has_play(self) -> Bool {
+  @leaver_spent_in == @region.week or any owner: Text {
+    @mills.row(owner) is some(mill)
+      and (mill.spent.bales > 0
+        or mill.spent.samples > 0
+        or any held in mill.yard { held.order is not none })
+  }
 }
 
 // All of the fiber in stock or in use that's this long or longer.
@@ -143,11 +155,16 @@ pub State is saved_state.Stored {
     deadline_stands = if is_closing {
       deadlines.has(region.week)
     } else {
-      deadlines.all_old_rows(before.deadlines, _ => false)
+      deadlines.all_old_rows(
+        before.deadlines,
+        due => due.closes_at <= tx.now and not before.is_week_played(),
+      )
     }
 
-    kept_deadline_stands =
-      tx.keeps_rule("each week gets a deadline, which never moves", deadline_stands)
+    kept_deadline_stands = tx.keeps_rule(
+      "each week gets a deadline, which stands unless it passes idle",
+      deadline_stands,
+    )
     proved require kept_deadline_stands
 
     trainer_invites = invitations.all_changes(before.invitations, (_, old_row, _) => {
@@ -287,6 +304,12 @@ pub State is saved_state.Stored {
       // For each length, the fiber that's that long or longer grows only by what enters the region.
       proved require every length in 0..lengths {
         after.at_least(length) - before.at_least(length) <= new_pulp_kg + new_opening_kg
+      }
+
+      // So a week that anyone has played in has a deadline, which nobody can have missed by
+      // playing.
+      proved require if not is_closing and after.has_play() and not before.has_play() {
+        deadlines.row(region.week) is some(due) and tx.now < due.closes_at
       }
 
       proved require if before.has_current_recipes() { after.has_current_recipes() }

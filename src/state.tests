@@ -181,11 +181,14 @@ fn advance(edit state: State, weeks: Int) {
   state.deadlines.put(state.region.week, Deadline { closes_at: Moment.epoch() + 1h })
 }
 
-test "each week gets a deadline, which never moves" {
-  rule = "each week gets a deadline, which never moves"
+test "each week gets a deadline, which stands unless it passes idle" {
+  rule = "each week gets a deadline, which stands unless it passes idle"
   expect broken_rule("ann", state => state.deadlines.put(1, Deadline { closes_at: Moment.epoch() }))
     == rule
   expect broken_rule("ann", state => state.deadlines.remove(1)) == rule
+  expect broken_rule("", 0s, state => state.deadlines.remove(1)) == rule
+  expect broken_rule("", 1ms, is_played: false, state => state.deadlines.remove(1)) == rule
+  expect broken_rule("", 0s, is_played: false, state => state.deadlines.remove(1)) is none
   expect broken_rule("", 0s, state => {
     close(edit state)
     state.deadlines.remove(2)

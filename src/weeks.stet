@@ -10,7 +10,7 @@ import ./history { WeekSummary }
 import ./production { Report }
 import ./state { Deadline, State, database, has_closed, weeks_of_reports }
 
-pub data Schedule { week_length: Duration }
+pub data Schedule { week_length: Duration } where week_length >= 1s
 
 pub fn Schedule.from_settings() -> Schedule {
   week_length = settings.duration("WEEK") else 168h
@@ -35,20 +35,34 @@ pub fn add_clock(edit router: http.Router<Text>) {
   })
 }
 
-// The first week begins when the first mill opens.
+// Gives the open week a whole week from now, if the clock is stopped. So it is once an idle week's
+// deadline has passed, even if the job hasn't seen that yet. Call this before the move that starts
+// the clock, or that move would count as having come in time.
 pub fn start_clock(edit state: State, now: Moment, schedule: Schedule) {
-  if state.deadlines.has(state.region.week) { return }
-  state.deadlines.insert(state.region.week, Deadline { closes_at: now + schedule.week_length })
+  week = state.region.week
+  if state.deadlines.get(week) is some(due) and (now < due.closes_at or state.is_week_played()) {
+    return
+  }
+
+  state.deadlines.put(week, Deadline { closes_at: now + schedule.week_length })
 }
 
+// Closes the week if anyone has played in it, and otherwise stops the clock.
 fn on_deadline(edit state: State, tx: Tx, week: Int, schedule: Schedule) {
-  claim state.is_close_of(old state)
+  claim if (old state).has_play() {
+    state.is_close_of(old state) and state.region.week == (old state).region.week + 1
+  } else {
+    identical(state, State { ..old state, deadlines: state.deadlines })
+      and state.deadlines.row(week) is none
+  }
 
   due = state.deadlines.get(week) else panic("a row that's due is there")
+  if tx.now < due.closes_at { panic("the job runs only when it's due") }
+  state.deadlines.remove(week)
+  if not state.is_week_played() { return }
+
   var rng = new_rng()
   close_week(edit state, edit rng)
-
-  state.deadlines.remove(week)
   closes_at = schedule.next_close(due.closes_at, tx.now)
   state.deadlines.insert(state.region.week, Deadline { closes_at })
 }
