@@ -26,12 +26,12 @@
 - Only the trainer sees the fiber account, since its figures give away a lot's real fiber and a
   rival's purchases.
 - The trainer is trusted, and may run a mill, with a code like anyone else.
-- The present trainer is the one who was added last. A start with no `TRAINER_NAME`, or with one that
-  can't be used, leaves the trainer as is. If the trainer deletes their account, nobody has the role
-  until a new one is added.
-- Once a region has had a trainer, a missing, unknown or used code gets 403 `not_invited`, before any
-  other refusal of a well-formed request. A refused opening doesn't use its code. An `invitation`
-  that isn't text or null gets 400, even in a practice region.
+- The present trainer is the one who was added last. A start with no `TRAINER_NAME`, or with one
+  that can't be used, leaves the trainer as is. If the trainer deletes their account, nobody has the
+  role until a new one is added.
+- Once a region has had a trainer, a missing, unknown or used code gets 403 `not_invited`, before
+  any other refusal of a well-formed request. A refused opening doesn't use its code. An
+  `invitation` that isn't text or null gets 400, even in a practice region.
 - A code is shown once. A retry of `POST /invitations` with the same `Idempotency-Key` gets 409
   `already_done`, so a trainer who loses the reply makes more.
 - What rivals can work out from the market, the standings and the history is part of the game. They
@@ -52,13 +52,15 @@
   earns no more.
 - A recipe lasts for one week. It isn't refused for a bad forecast.
 - A request counts for the week that's open when it's saved, even just after `closes_at`. But a
-  move that comes after an idle week's deadline always gets a whole week.
+  purchase, sample, recipe or new mill that comes after an idle week's deadline always gets a whole
+  week. `GET /region` may show a passed deadline for the few milliseconds that it takes to act on
+  it.
 - A purchase or a sample makes its week a played one even if the mill's owner then leaves. A recipe
   does so only while it stands, and opening a mill doesn't.
-- A refused request, a repeat under an `Idempotency-Key` or a restart doesn't start the clock. Rivals
-  may see that it has started, but not who started it.
-- A played week that comes due while the server is down closes when it starts, and no other weeks are
-  made up. If that's over half a week late, the next week is a whole one from then. An idle one
+- A refused request, a repeat under an `Idempotency-Key` or a restart doesn't start the clock.
+  Rivals may see that it has started, but not who started it.
+- A played week that comes due while the server is down closes when it starts, and no other weeks
+  are made up. If that's over half a week late, the next week is a whole one from then. An idle one
   stops the clock.
 - A new `WEEK` applies from the next week on, or from when a stopped clock starts.
 - Fiber that's too little to fill a bale is waste, and so is the yard of a mill whose owner leaves.

@@ -18,8 +18,8 @@ it ignores `invitation`.
 
 ## Starting a class
 
-Start on a new data folder, with a trainer. They log in as a player does, and make a code for each
-trainee:
+Start on a new data folder, with a trainer. They log in as a player does, can see the fiber account,
+and make a code for each trainee:
 
     DATA=class WEEK=5m TRAINER_NAME=tess TRAINER_PASSWORD='a long password' tmp/main &
 
@@ -29,7 +29,7 @@ trainee:
 
 Keep that reply, since the codes are shown only once. Each trainee joins, and sends one with their
 mill's name, as in `{"name": "Millrace", "invitation": "…"}`. A code opens one mill, even if its
-owner later leaves, and doesn't expire. From now on every new mill needs one, even after a start
+owner later leaves, and doesn't expire. From then on every new mill needs one, even after a start
 without `TRAINER_NAME`, while mills that were already open play on.
 
 `TRAINER_NAME` takes a name that no account has ever had, so to replace a lost trainer or password,
@@ -164,13 +164,13 @@ can still work out.
 **7. A week closes once, if anyone played.** Proved for every route and job: a week closes only if a
 mill has a recipe or a bill for bales or samples, or one that left is on record as having had such a
 bill. Weeks close one at a time, with a report for every mill and a deadline for the next week, and
-profit changes only then. A deadline stands unless it has passed in an idle week, and the first move
-of a week always leaves a deadline that's still to come. Proved of the job: it closes a week that
-was played, and otherwise changes nothing but the deadline, which it removes. Checked before each
-change is saved: a week never closes before its deadline. Only tested, against a plain model: that
-each purchase and sample counts as play, that nothing else starts the clock, and how far off a new
-deadline is. Also only tested: that a week does close when it's due, through crashes and disk
-faults, and in a full region of 200 mills.
+profit changes only then. A deadline stands unless it has passed in an idle week, and the change
+that makes a week a played one leaves it a deadline that's still to come. Proved of the job: it
+closes a week that was played, and otherwise changes nothing but the deadline, which it removes.
+Checked before each change is saved: a week never closes before its deadline. Only tested, against a
+plain model: that each purchase and sample counts as play, that nothing else starts the clock, and
+how far off a new deadline is. Also only tested: that a week does close when it's due, through
+crashes and disk faults, and in a full region of 200 mills.
 
 **8. There's one trainer.** Proved for every route and job: only a caller with the trainer's role
 makes an invitation. Only tested: that `/fiber` needs that role too, and that through any run of

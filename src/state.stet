@@ -46,7 +46,7 @@ pub type State {
   // The last week in which a mill bought or sampled, and then its owner left.
   pub leaver_spent_in: Int? = none,
 
-  // From then on, each new mill needs an invitation.
+  // Once this is set, each new mill needs an invitation.
   pub has_had_trainer: Bool = false,
   pub invitations: store.Table<[u8; 32], Invitation> = store.Table(),  // by the hash of its code
 }
@@ -55,7 +55,7 @@ pub State is store.Tables
 
 pub const database = saved_state.Database<State>.new()
 
-// A mill has a recipe, or one has bought or sampled in the open week, even if it has since closed.
+// A mill has a recipe, or one has bought or sampled in the open week, even if its owner has left.
 pub fn State.is_week_played(self) -> Bool {
   claim result == @has_play()
 
@@ -306,8 +306,7 @@ pub State is saved_state.Stored {
         after.at_least(length) - before.at_least(length) <= new_pulp_kg + new_opening_kg
       }
 
-      // So a week that anyone has played in has a deadline, which nobody can have missed by
-      // playing.
+      // Whoever first plays in a week leaves it with a deadline, and one that's still to come.
       proved require if not is_closing and after.has_play() and not before.has_play() {
         deadlines.row(region.week) is some(due) and tx.now < due.closes_at
       }

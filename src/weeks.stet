@@ -35,9 +35,9 @@ pub fn add_clock(edit router: http.Router<Text>) {
   })
 }
 
-// Gives the open week a whole week from now, if the clock is stopped. So it is once an idle week's
-// deadline has passed, even if the job hasn't seen that yet. Call this before the move that starts
-// the clock, or that move would count as having come in time.
+// If the clock is stopped, starts it with a whole week from now. It counts as stopped as soon as an
+// idle week's deadline has passed, even if the job hasn't run yet. So call this before making the
+// player's move, after which the week would no longer look idle.
 pub fn start_clock(edit state: State, now: Moment, schedule: Schedule) {
   week = state.region.week
   if state.deadlines.get(week) is some(due) and (now < due.closes_at or state.is_week_played()) {
