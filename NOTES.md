@@ -1,9 +1,7 @@
 # Notes
 
 ## Open questions
-- **Did a trainer delete their account before there were invitations?** Data from then doesn't show
-  it. So on such data the present trainer is the newest who still has an account, and if there's
-  none, the region is open to all. A start with a new `TRAINER_NAME` puts either right.
+None.
 
 ## Rules that must always hold
 1. No fiber appears or vanishes. Every kilogram that entered the region is stock, paper in use,
@@ -11,13 +9,18 @@
 2. Recycling never lengthens fiber.
 3. My roll's quality comes from the bales that went into it, and no bale is used twice.
 4. I'm paid for an order when my roll meets every limit that it sets, and only then.
-5. I get the bales that I pay for, at no more than the price that I saw, and no bale is sold twice.
+5. I get the bales that I pay for, at no more than the price that I saw or bid, and no bale is sold
+   twice.
 6. Rivals can't see my yard, samples or recipes, or change my mill. Nobody is shown a lot's real
    water and dirt before they've sampled or used it.
 7. A week in which nobody played never closes. Any other closes once, for every mill together, and
    never before the deadline last shown, even if the server crashes.
 8. Only the present trainer can invite, or see the fiber account.
 9. An invitation opens one mill at most, ever, through races and crashes.
+10. No bid loses a bale to a lower one, and when it was made never matters.
+11. I pay just my price for each bale that I win, get no more than I bid for, and always have room
+    for them, even through a crash.
+12. Rivals learn nothing of my bids before the close, except that the clock has started.
 
 ## Other rules
 - A week is seven days, unless `WEEK` is set.
@@ -29,6 +32,9 @@
 - The present trainer is the one who was added last. A start with no `TRAINER_NAME`, or with one
   that can't be used, leaves the trainer as is. If the trainer deletes their account, nobody has the
   role until a new one is added.
+- Data from before there were invitations doesn't show a trainer who deleted their account. On such
+  data the present trainer is the newest who still has an account, and if there's none, the region
+  is open to all. A start with a new `TRAINER_NAME` puts either right.
 - Once a region has had a trainer, a missing, unknown or used code gets 403 `not_invited`, before
   any other refusal of a well-formed request. A refused opening doesn't use its code. An
   `invitation` that isn't text or null gets 400, even in a practice region.
@@ -36,9 +42,24 @@
   `already_done`, so a trainer who loses the reply makes more.
 - What rivals can work out from the market, the standings and the history is part of the game. They
   see a lot's bales go down, each mill's profit and bales used after a close, the count of rolls,
-  and weeks later the paper that was sold. With two or three mills, that tells much of what a rival
-  bought and made.
-- Bales go to whoever asks first.
+  what each tender sold and its lowest winning price, and weeks later the paper that was sold. With
+  two or three mills, that tells much of what a rival bought, bid and made.
+- Bales that aren't on tender go to whoever asks first.
+- A purchase of a lot that's on tender gets 409 `on_tender`, ahead of `sold_out`.
+- A well-formed bid's refusals, in order, are 404 `no_mill` and `no_such_lot`, and 409
+  `not_on_tender`, `below_reserve`, `sold_out`, `trucks_full` and `yard_full`. The bid that it would
+  replace doesn't count toward the last two, and stands if it's refused.
+- A withdrawal gets 404 `no_bid` if there's no such bid, or `no_mill` if the caller has no mill. A
+  leaver's bids go with their mill.
+- Mills with the same profit are in the standings by name, so of those, the last name takes the
+  first turn in a tie.
+- Won bales keep their samples, and pay no rent for the week in which they were won.
+- Won bales are off the market before new lots are priced and the history's supply is counted.
+- Lists of bids and tenders are in the alphabetical order of their lots' ids, which isn't the
+  market's order.
+- A region that was saved before there were tenders has them at once, for what's left of the open
+  week's new lots. Its `next_orders` is empty until its next close, and its earlier reports and
+  weeks have empty lists of bids and tenders.
 - A returned lot may list a higher strength than its paper had.
 - Profit starts at 0 and may go below it. There's no cash to run out of, so nobody is put out of
   the game.
@@ -47,16 +68,17 @@
   ordinary one. Joiners in Persian and Indic words are allowed, but don't make a name different.
 - Each mill that takes the region to a new size brings 40 bales to the market, and some paper in
   use. That's the account's `opening` fiber. The bales join the town dealer's lots of that week, if
-  there are any, and are then the same as those.
+  there are any, and are then the same as those. From week 2 on, they're on tender either way.
 - A roll that ties with a limit meets it. A roll that's over the weight is delivered whole, and
   earns no more.
 - A recipe lasts for one week. It isn't refused for a bad forecast.
 - A request counts for the week that's open when it's saved, even just after `closes_at`. But a
-  purchase, sample, recipe or new mill that comes after an idle week's deadline always gets a whole
-  week. `GET /region` may show a passed deadline for the few milliseconds that it takes to act on
-  it.
+  purchase, sample, recipe, bid or new mill that comes after an idle week's deadline always gets a
+  whole week. `GET /region` may show a passed deadline for the few milliseconds that it takes to act
+  on it.
 - A purchase or a sample makes its week a played one even if the mill's owner then leaves. A recipe
-  does so only while it stands, and opening a mill doesn't.
+  or a bid does so only while it stands. Opening a mill doesn't, and nor does the arrival of won
+  bales.
 - A refused request, a repeat under an `Idempotency-Key` or a restart doesn't start the clock.
   Rivals may see that it has started, but not who started it.
 - A played week that comes due while the server is down closes when it starts, and no other weeks
