@@ -105,6 +105,26 @@ test "rivals see the same orders, each with just the limits that it sets" with s
   })
 }
 
+test "the next orders are shown a week ahead, and take no recipe until then" with scenarios {
+  with_server(() => {
+    ann = new_player("ann")
+    shown_in_week_1 = ann.get("/orders").json_at("next_orders")
+    sample_and_wait(ann, week + 1m)
+    book = ann.get("/orders")
+    expect book.json_at("orders") == shown_in_week_1
+    expect book.int_at("next_orders.size") == 6 and book.text_at("next_orders.0.id") == "3-fluting"
+    start([])
+    expect ann.get("/orders").body == book.body
+
+    expect buy(ann, "kraft", 8).status() == 201
+    early = set_recipe(ann, "3-fluting", "kraft", 8)
+    expect early.status() == 404 and early.text_at("error") == "no_such_order"
+    wait(week)
+    expect ann.get("/orders").json_at("orders") == book.json_at("next_orders")
+    expect set_recipe(ann, "3-fluting", "kraft", 8).status() == 200
+  })
+}
+
 fn expect_fiber_adds_up() {
   account = log_in("trainer").get("/fiber")
   expect ["opening", "fresh_pulp"].sum(part => account.int_at(part))

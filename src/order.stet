@@ -42,12 +42,15 @@ pub fn draw(week: Int, product: Product, edit rng: Rng) -> Order {
 }
 
 pub fn draw_week(week: Int, edit rng: Rng) -> List<Order> {
-  claim result.size == 6
-  claim every order in result { order.id == "{week}-{order.product.name}" }
+  claim are_of_week(result, week)
 
   var orders = List<Order>()
   for product in Product.all { orders.push(draw(week, product, edit rng)) }
   orders
+}
+
+pub spec fn are_of_week(orders: [Order], week: Int) -> Bool {
+  orders.size == 6 and every order in orders { order.id == "{week}-{order.product.name}" }
 }
 
 pub type Fault = too_light | too_weak | too_dark | too_dirty

@@ -51,6 +51,7 @@ pub fn hides_account(edit state: State, viewer: Str, other: Region) -> ProofOnly
     ..other,
     week: state.region.week,
     orders: state.region.orders,
+    next_orders: state.region.next_orders,
     market: state.region.market,
   }
 

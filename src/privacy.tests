@@ -72,7 +72,9 @@ test "no game gives away the water and dirt of lots that nobody has sampled or u
   for move in Player.all.map(player => Move.reopen(player)) + moves + List.filled(5, Move.close) {
     expect play(edit one, move, edit one_rng) == play(edit other, move, edit other_rng)
 
-    other.region.orders = one.region.orders  // These are drawn too, but they're no secret.
+    // These are drawn too, but they're no secret.
+    other.region.orders = one.region.orders
+    other.region.next_orders = one.region.next_orders
     for player in Player.all {
       expect as_sent(one, player.name) == as_sent(other, player.name)
     }

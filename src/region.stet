@@ -11,6 +11,7 @@ pub data Region {
   market: Market = Market {},
   in_use: PaperInUse = PaperInUse {},
   orders: List<Order> = [],
+  next_orders: List<Order> = [],
   towns: Int = 0,
 
   // The kilograms of fiber that have ever entered the region,
@@ -41,6 +42,11 @@ pub spec fn Region.at_least(self, length: Int) -> Int {
 
 pub fn Region.order(self, id: Str) -> Order? { @orders.first_where(order => order.id == id) }
 
+// A region that was saved before it had next orders has none until its next close.
+pub spec fn Region.has_valid_next_orders(self) -> Bool {
+  @next_orders.is_empty() or order.are_of_week(@next_orders, @week + 1)
+}
+
 // Each mill has a town, whose wastepaper joins the supply, so that the supply suits any number of
 // players. A mill that replaces one that closed gets its town, so reopening adds no fiber. The
 // first mill also brings the first orders.
@@ -50,7 +56,11 @@ pub fn Region.make_room_for(edit self, mills: Int, edit rng: Rng) {
     @at_least(length) - (old self).at_least(length) <= @opening_kg - old @opening_kg
   }
 
-  claim if not (old @orders).is_empty() { @orders == old @orders }
+  claim if not (old @orders).is_empty() {
+    @orders == old @orders and @next_orders == old @next_orders
+  }
+
+  claim if (old self).has_valid_next_orders() { @has_valid_next_orders() }
   claim if mills <= old @towns {
     self == old self
   } else {
@@ -61,7 +71,11 @@ pub fn Region.make_room_for(edit self, mills: Int, edit rng: Rng) {
   }
 
   if mills <= @towns { return }
-  if @orders.is_empty() { @orders = order.draw_week(@week, edit rng) }
+  if @orders.is_empty() {
+    @orders = order.draw_week(@week, edit rng)
+    @next_orders = order.draw_week(@week + 1, edit rng)
+  }
+
   @towns += 1
   for paper in market.town_paper {
     @opening_kg += @market.add_town_bales(paper, @week, edit rng)
@@ -77,12 +91,14 @@ pub fn Region.make_room_for(edit self, mills: Int, edit rng: Rng) {
 
 const town_kg_a_week = 4000
 
-// Starts the next week, with new orders, and with the paper that's due back on the market. Its
-// price depends on how many mills made a roll in the week that ends.
+// Starts the next week, with the orders that were shown for it, and with the paper that's due back
+// on the market. Its price depends on how many mills made a roll in the week that ends.
 pub fn Region.next_week(edit self, mills_at_work: Int, edit rng: Rng) {
   claim @balance() == (old self).balance()
   claim @week == old @week + 1
-  claim @orders.size == 6 and every each in @orders { each.id == "{@week}-{each.product.name}" }
+  claim if (old self).has_valid_next_orders() { order.are_of_week(@orders, @week) }
+  claim (old @next_orders).is_empty() or @orders == old @next_orders
+  claim order.are_of_week(@next_orders, @week + 1)
   claim @waste_kg >= old @waste_kg
   claim every length in 0..lengths { @at_least(length) <= (old self).at_least(length) }
 
@@ -91,7 +107,8 @@ pub fn Region.next_week(edit self, mills_at_work: Int, edit rng: Rng) {
   claim every offer in @market.offers { (old self).is_source_of(offer.lot.bale) }
 
   @week += 1
-  @orders = order.draw_week(@week, edit rng)
+  @orders = if @next_orders.is_empty() { order.draw_week(@week, edit rng) } else { @next_orders }
+  @next_orders = order.draw_week(@week + 1, edit rng)
   @waste_kg += @market.age(@week)
   due = @in_use.take_due(@week)
   for at, pile in due {

@@ -46,3 +46,12 @@ test "new lots cost more when less paper comes back" {
   shortage.next_week(1, edit rng)
   expect shortage.offer("2-boxes-town").price > glut.offer("2-boxes-town").price
 }
+
+test "a region that was saved with no next orders gets both lists at its next close" {
+  var region = Region {}, rng = random.new(1)
+  region.make_room_for(1, edit rng)
+  region.next_orders.clear()
+  region.next_week(1, edit rng)
+  expect region.orders.size == 6 and region.orders[0].id == "2-fluting"
+  expect region.next_orders.size == 6 and region.next_orders[0].id == "3-fluting"
+}

@@ -35,10 +35,14 @@ pub fn market(state: State, viewer: Str) -> MarketView {
   MarketView { week: state.region.week, lots: wastepaper + pulp }
 }
 
-pub data OrdersView is Json { week: Int, orders: List<Order> }
+pub data OrdersView is Json { week: Int, orders: List<Order>, next_orders: List<Order> }
 
 pub fn orders(state: State) -> OrdersView {
-  OrdersView { week: state.region.week, orders: state.region.orders }
+  OrdersView {
+    week: state.region.week,
+    orders: state.region.orders,
+    next_orders: state.region.next_orders,
+  }
 }
 
 // This shows only the weeks that have closed, so it says nothing of a rival's plans.

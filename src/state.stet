@@ -218,6 +218,14 @@ pub State is saved_state.Stored {
     kept_orders_stand = tx.keeps_rule("orders stand until their week closes", orders_stand)
     proved require kept_orders_stand
 
+    promised = before.region.next_orders
+    next_orders_stand = promised.is_empty()
+      or before.region.orders.is_empty()
+      or promised == if is_closing { region.orders } else { region.next_orders }
+    kept_next_orders_stand =
+      tx.keeps_rule("the next orders become next week's, unchanged", next_orders_stand)
+    proved require kept_next_orders_stand
+
     reports_stand = reports.all_changes(before.reports, (key, old_report, new_report) => {
       new_report is none or (old_report is none and is_closing and key.1 == before.region.week)
     })
@@ -312,6 +320,7 @@ pub State is saved_state.Stored {
       }
 
       proved require if before.has_current_recipes() { after.has_current_recipes() }
+      proved require if before.region.has_valid_next_orders() { region.has_valid_next_orders() }
     }
   }
 }

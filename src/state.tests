@@ -178,6 +178,7 @@ fn close(edit state: State, weeks: Int = 1, credit: Int = 5) {
 
 fn advance(edit state: State, weeks: Int) {
   state.region.week += weeks
+  if weeks > 0 { state.region.orders = state.region.next_orders }
   state.deadlines.put(state.region.week, Deadline { closes_at: Moment.epoch() + 1h })
 }
 
@@ -233,6 +234,15 @@ test "orders stand until their week closes" {
   rule = "orders stand until their week closes"
   expect broken_rule("ann", state => state.region.orders[0].price -= 1) == rule
   expect broken_rule("ann", state => state.region.orders[0].limits.min_kg += 1) == rule
+}
+
+test "the next orders become next week's, unchanged" {
+  rule = "the next orders become next week's, unchanged"
+  expect broken_rule("ann", state => state.region.next_orders[0].price -= 1) == rule
+  expect broken_rule("", 0s, state => {
+    close(edit state)
+    state.region.orders[0].limits.min_kg += 1
+  }) == rule
 }
 
 test "a report is written as its week closes, and never edited" {
