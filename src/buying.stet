@@ -84,7 +84,8 @@ spec fn refusal_for(region: Region, mill: Mill, lot_id: Str, bales: Int) -> Refu
     if not offer.lot.label.grade.is_fresh_pulp { hauled += bales }
   }
 
-  if hauled > 28 { :trucks_full } else if mill.yard.size + bales > 80 { :yard_full } else { none }
+  held = mill.yard.size + mill.bids.sum(bid => Int(bid.bales))
+  if hauled > 28 { :trucks_full } else if held + bales > 80 { :yard_full } else { none }
 }
 
 // That lot has that many bales fewer, and nothing else on the market has changed.

@@ -5,7 +5,8 @@ import server/scenarios { Reply, TestClient, kill, move_clock, start, wait }
 import server/two_worlds
 import ./main
 import ./scenes {
-  buy, open_mill_uninvited, sample, set_recipe, sign_up, with_no_trainer, with_server,
+  bid, buy, open_mill_uninvited, sample, set_recipe, sign_up, with_no_trainer, with_server,
+  with_server_in_week_2,
 }
 
 with scenarios
@@ -73,7 +74,9 @@ test "an idle week stays open and as it was, through a refusal and a restart, un
     wait(7s)
     expect closes_at(ann) is none and all_that_is_shown(ann) == shown_in_week_2
     expect ann.get("/reports").int_at("reports.size") == 1
-    expect ann.get("/market").json_at("lots.0").ends_with(`"price":72,"bales_left":6}`)
+    expect ann.get("/market")
+      .json_at("lots.0")
+      .ends_with(`"price":72,"on_tender":false,"bales_left":6}`)
 
     deadline = expect_to_start_clock(ann, () => set_recipe(ann, "2-fluting", "1-boxes-town", 10))
     expect_close_at(ann, deadline, week: 2)
@@ -163,7 +166,7 @@ test "whatever fails at an idle deadline, the clock stops and nothing else chang
 }
 
 test "rivals see the clock start, but not who started it" {
-  two_worlds.run(with_server, worlds => {
+  two_worlds.run(with_server_in_week_2, worlds => {
     (ann, bo, cy) = (scenes.new_player("ann"), scenes.new_player("bo"), scenes.new_player("cy"))
     wait(scenes.week + 1m)
     expect closes_at(bo) is none
@@ -174,7 +177,8 @@ test "rivals see the clock start, but not who started it" {
       () => sample(cy, "1-news-town"),
     )
     expect closes_at(bo) is not none
-    expect set_recipe(bo, "1-fluting", "kraft", 1).text_at("error") == "not_in_yard"
+    expect set_recipe(bo, "2-fluting", "kraft", 1).text_at("error") == "not_in_yard"
+    expect bid(bo, "2-boxes-town", 1, 200).status() == 200
   })
 }
 
@@ -184,6 +188,7 @@ data Model {
   deadline: Moment? = none,
   has_spent: Bool = false,
   recipes: Set<Text> = Set(),
+  bidders: Set<Text> = Set(),
 }
 
 const model_week = 10s
@@ -194,7 +199,7 @@ fn Model.start_clock(edit self) {
 
 fn Model.catch_up(edit self, was_down: Bool = false) {
   while @deadline is some(deadline) and deadline <= Clock.now() {
-    if @has_spent or not @recipes.is_empty() {
+    if @has_spent or not @recipes.is_empty() or not @bidders.is_empty() {
       self = Model {
         week: @week + 1,
         deadline: (if was_down { Clock.now() } else { deadline }) + model_week,
@@ -217,7 +222,7 @@ fn Model.wait(edit self, pause: Duration) {
 }
 
 type Player = ann | bo
-type Act = open | buy | buy_too_many | sample | plan | cancel | leave
+type Act = open | buy | buy_too_many | sample | plan | cancel | bid | withdraw | leave
 type Step = act(Player, Act) | short_pause | long_pause | restart | outage
 
 fn Model.act(edit self, edit client: TestClient, name: Str, what: Act) {
@@ -229,14 +234,18 @@ fn Model.act(edit self, edit client: TestClient, name: Str, what: Act) {
     :sample => sample(client, "1-boxes-town")
     :plan => set_recipe(client, order, "kraft", 1)
     :cancel => client.delete("/recipes/{order}")
+    :bid => bid(client, "{@week}-boxes-town", 1, 1000)
+    :withdraw => client.delete("/bids/{@week}-boxes-town")
     :leave => client.call("DELETE", "/me", "\{\"password\":\"{name} password\"}")
   }
 
   if reply.status() >= 400 { return }
-  if what is :open | :buy | :sample | :plan { @start_clock() }
+  if what is :open | :buy | :sample | :plan | :bid { @start_clock() }
   if what is :buy | :sample { @has_spent = true }
   if what is :plan { @recipes.add(name) }
   if what is :cancel | :leave { _ = @recipes.swap_remove(name) }
+  if what is :bid { @bidders.add(name) }
+  if what is :withdraw | :leave { _ = @bidders.swap_remove(name) }
   if what is :leave { client = sign_up(name) }
 }
 

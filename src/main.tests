@@ -7,8 +7,8 @@ import server/request_search
 import server/scenarios { Reply, TestClient, anonymous, as_user, day, kill, start, wait }
 import server/two_worlds
 import ./scenes {
-  buy, log_in, new_codes, new_player, open_mill, open_mill_with, sample, set_recipe, sign_up, week,
-  with_server,
+  bid, buy, log_in, new_codes, new_player, open_mill, open_mill_with, sample, set_recipe, sign_up,
+  week, with_server, with_server_in_week_2,
 }
 
 test "a player has one mill, with a name of its own, and it survives a crash" with scenarios {
@@ -89,7 +89,7 @@ test "the market shows a lot's label, and not its water or dirt" with scenarios 
     expect market.json_at("lots.0")
       == `{"lot":"1-boxes-town","grade":"boxes","dealer":"town","fiber_mm":1.95,"fines_percent":3,`
         + `"strength":67,"brightness":28,"estimate":{"water_kg":77,"dirt_kg":21,"samples":0},`
-        + `"price":80,"bales_left":16}`
+        + `"price":80,"on_tender":false,"bales_left":16}`
     expect market.int_at("lots.size") == 5 and market.text_at("lots.3.lot") == "kraft"
     expect_fiber_adds_up()
   })
@@ -190,7 +190,7 @@ test "the bales of a player who leaves go to waste" with scenarios {
 
 test "a sample changes its buyer's estimate, and rivals can't tell that it was taken"
     with scenarios {
-  two_worlds.run(with_server, worlds => {
+  two_worlds.run(with_server_in_week_2, worlds => {
     (ann, bo) = (new_player("ann"), new_player("bo"))
     _ = worlds.secretly(owner: ann, outsiders: [bo, anonymous()], () => {
       reading = sample(ann, "1-news-town")
@@ -200,23 +200,26 @@ test "a sample changes its buyer's estimate, and rivals can't tell that it was t
     })
 
     expect buy(bo, "1-news-town", 9).status() == 201
-    expect set_recipe(bo, "1-newsprint", "1-news-town", 9).status() == 200
+    expect set_recipe(bo, "2-newsprint", "1-news-town", 9).status() == 200
+    expect bid(bo, "2-boxes-town", 1, 200).status() == 200
   })
 }
 
 test "rivals can't tell that a mill has bought pulp, or set a recipe" with scenarios {
-  two_worlds.run(with_server, worlds => {
+  two_worlds.run(with_server_in_week_2, worlds => {
     (ann, bo) = (new_player("ann"), new_player("bo"))
     expect buy(ann, "1-boxes-town", 9).status() == 201
     _ = worlds.secretly(owner: ann, outsiders: [bo, anonymous()], () => {
       expect buy(ann, "kraft", 7).status() == 201
-      set_recipe(ann, "1-fluting", "1-boxes-town", 9)
+      set_recipe(ann, "2-fluting", "1-boxes-town", 9)
     })
+
+    expect bid(bo, "2-boxes-town", 1, 200).status() == 200
   })
 }
 
 test "rivals see wastepaper leave the market, but not who bought it" with scenarios {
-  two_worlds.run(with_server, worlds => {
+  two_worlds.run(with_server_in_week_2, worlds => {
     (ann, bo, cy) = (new_player("ann"), new_player("bo"), new_player("cy"))
     _ = worlds.secretly_either(
       owner: ann,
@@ -225,29 +228,32 @@ test "rivals see wastepaper leave the market, but not who bought it" with scenar
       () => buy(cy, "1-news-town", 7),
     )
 
-    expect set_recipe(bo, "1-newsprint", "1-news-town", 7).text_at("error") == "not_in_yard"
+    expect set_recipe(bo, "2-newsprint", "1-news-town", 7).text_at("error") == "not_in_yard"
+    expect bid(bo, "2-boxes-town", 1, 200).status() == 200
   })
 }
 
 // The standings show what Ann spent and how many bales she used, so those are the same in both
 // worlds. The two lots hold different amounts of fiber.
 test "a closed week doesn't tell rivals which bales a mill used, or which it kept" with scenarios {
-  two_worlds.run(with_server, worlds => {
+  two_worlds.run(with_server_in_week_2, worlds => {
     (ann, bo) = (new_player("ann"), new_player("bo"))
     for lot in ["1-boxes-town", "1-news-town"] { expect buy(ann, lot, 2).status() == 201 }
     _ = worlds.secretly_either(
       owner: ann,
       outsiders: [bo],
-      () => set_recipe(ann, "1-fluting", "1-boxes-town", 2),
-      () => set_recipe(ann, "1-magazine", "1-news-town", 2),
+      () => set_recipe(ann, "2-fluting", "1-boxes-town", 2),
+      () => set_recipe(ann, "2-magazine", "1-news-town", 2),
     )
 
     wait(week + 1m)
+    expect set_recipe(bo, "3-fluting", "1-boxes-town", 2).text_at("error") == "not_in_yard"
+    expect bid(bo, "3-boxes-town", 1, 200).status() == 200
   })
 }
 
 test "a player who leaves gives away nothing about the bales in their yard" with scenarios {
-  two_worlds.run(with_server, worlds => {
+  two_worlds.run(with_server_in_week_2, worlds => {
     (ann, bo, cy) = (new_player("ann"), new_player("bo"), new_player("cy"))
 
     // Either Ann or Cy has the bale, and only Cy's goes to waste.
@@ -260,6 +266,7 @@ test "a player who leaves gives away nothing about the bales in their yard" with
 
     expect cy.delete("/me").status() == 204
     wait(1m)
+    expect bid(bo, "2-boxes-town", 1, 200).status() == 200
   })
 }
 
@@ -441,7 +448,8 @@ fn set_up_customer(name: Str) -> Customer {
   (owner, spare) = (new_player(name), log_in(name))
   expect buy(owner, "1-boxes-town", 2).status() == 201
   expect sample(owner, "1-boxes-town").status() == 201
-  expect set_recipe(owner, "1-fluting", "1-boxes-town", 1).status() == 200
+  expect set_recipe(owner, "2-fluting", "1-boxes-town", 1).status() == 200
+  expect bid(owner, "2-boxes-town", 2, 200).status() == 200
   Customer {
     people: [owner],
     staff: [log_in("trainer")],
@@ -452,7 +460,7 @@ fn set_up_customer(name: Str) -> Customer {
 
 test "each route keeps rivals apart" with scenarios {
   set_time_limit(5m)
-  access_test.run(with_server, set_up_customer, [
+  access_test.run(with_server_in_week_2, set_up_customer, [
     :shared("/market"),
     :shared("/orders"),
     :shared("/region"),
@@ -460,9 +468,12 @@ test "each route keeps rivals apart" with scenarios {
     // Every mill may fill each order, with a recipe of its own.
     :shared_input("PUT /recipes/:order", "order"),
     :shared_input("DELETE /recipes/:order", "order"),
+    // And each may have its own bid on a lot.
+    :shared_input("PUT /bids/:lot", "lot"),
+    :shared_input("DELETE /bids/:lot", "lot"),
   ])
 }
 
 test "no sequence of requests breaks a rule" (seed: request_search.Seed) with scenarios {
-  request_search.run(with_server, seed, set_up_customer)
+  request_search.run(with_server_in_week_2, seed, set_up_customer)
 }

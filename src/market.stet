@@ -12,6 +12,9 @@ pub data Offer { lot: Lot, bales: BalesLeft, price: Crowns, week: Int }
 
 pub fn Offer.fiber_kg(self) -> Int { @bales * @lot.bale.fiber.kg() }
 
+// Week 1's lots aren't tendered, so that the mills have something to start on.
+pub fn Offer.is_on_tender(self, open_week: Int) -> Bool { open_week >= 2 and @week == open_week }
+
 pub data Market { offers: List<Offer> = [] }
 
 pub fn Market.fiber_kg(self) -> Int { @offers.sum(offer => offer.fiber_kg()) }

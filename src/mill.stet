@@ -40,6 +40,17 @@ pub data KnownBale { label: Label, order: Text? }
 
 pub type Yard = List<YardBale> where it.size <= yard_bales
 
+pub type BidPrice = Int where 1 <= it <= 1000
+
+// `price` is for one bale.
+pub data Bid { lot: Text, bales: BaleCount, price: BidPrice }
+
+// One for a lot at most, in order of lot. So nothing records when a bid was made.
+pub type Bids = List<Bid>
+  where every later in 0..it.size {
+    every earlier in 0..later { it[earlier].lot < it[later].lot }
+  }
+
 pub data Spending { bales: Crowns = 0, samples: Crowns = 0 }
 
 // The bales that have gone into rolls.
@@ -50,12 +61,13 @@ pub fn BalesUsed.add(edit self, more: BalesUsed) {
   @wastepaper += more.wastepaper
 }
 
-// `hauled` and `spent` are for this week, and `profit` and `used` for all of those that have
-// closed.
+// `bids`, `hauled` and `spent` are for this week, and `profit` and `used` for all of those that
+// have closed.
 pub data Mill {
   name: MillName,
   yard: Yard = [],
   notebook: Notebook = Notebook {},
+  bids: Bids = [],
   hauled: Int = 0,
   spent: Spending = Spending {},
   profit: Crowns = 0,
@@ -72,6 +84,11 @@ pub fn Mill.pulp_kg(self) -> Int {
   @yard.sum(held => if held.lot.label.grade.is_fresh_pulp { held.lot.bale.fiber.kg() } else { 0 })
 }
 
+pub fn Mill.bales_bid_for(self) -> Int { @bids.sum(bid => Int(bid.bales)) }
+
+// Each bid holds room for all of its bales.
+pub fn Mill.yard_room(self) -> Int { yard_bales - @yard.size - @bales_bid_for() }
+
 pub fn Mill.known_bales(self) -> List<KnownBale> {
   @yard.map(held => KnownBale { label: held.lot.label, order: held.order })
 }
@@ -81,7 +98,9 @@ pub fn Mill.has_recipe(self, order_id: Str) -> Bool { @yard.any(held => held.is_
 // Whether it has bought or sampled this week.
 pub fn Mill.has_spent(self) -> Bool { @spent.bales > 0 or @spent.samples > 0 }
 
-pub fn Mill.has_played(self) -> Bool { @has_spent() or @yard.any(held => held.order is not none) }
+pub fn Mill.has_played(self) -> Bool {
+  @has_spent() or not @bids.is_empty() or @yard.any(held => held.order is not none)
+}
 
 pub fn Mill.bales_for(self, order_id: Str) -> List<YardBale> {
   @yard.filter(held => held.is_for(order_id))
@@ -99,7 +118,7 @@ pub fn Mill.receive(edit self, lot: Lot, bales: BaleCount, price: Crowns) {
 
   hauled = if lot.label.grade.is_fresh_pulp { @hauled } else { @hauled + bales }
   if hauled > wastepaper_bales_a_week { fail Refusal.trucks_full }
-  if @yard.size + bales > yard_bales { fail Refusal.yard_full }
+  if bales > @yard_room() { fail Refusal.yard_full }
 
   @yard.grow_by(bales, YardBale { lot })
   @hauled = hauled

@@ -7,15 +7,16 @@ import server/account
 import server/http { Created, Reply, Request, Response, SignedIn }
 import server/verbs { Verbs }
 import ./bale { Crowns, Impurities }
+import ./bidding
 import ./buying
 import ./invitations
 import ./lab
-import ./mill { BaleCount, Mill }
+import ./mill { BaleCount, Bid, BidPrice, Mill }
 import ./recipe { Blend }
 import ./refusal { Refusal }
 import ./replies
 import ./state { State, database, max_mills }
-import ./views { MillView, RecipeView }
+import ./views { BidView, MillView, RecipeView }
 import ./weeks { Schedule }
 
 pub fn add_routes(edit router: http.Router<Text>) {
@@ -25,6 +26,8 @@ pub fn add_routes(edit router: http.Router<Text>) {
   router.write("POST /samples", sample)
   router.write("PUT /recipes/:order", set_recipe)
   router.write("DELETE /recipes/:order", cancel_recipe)
+  router.write("PUT /bids/:lot", set_bid)
+  router.write("DELETE /bids/:lot", withdraw_bid)
 }
 
 // This is stricter than MillName, as `is_name_taken` is than the table's index. Those two have to
@@ -121,6 +124,29 @@ fn cancel_recipe(caller: SignedIn<Text>, request: Request, order: Str) -> Respon
   database.write(request, caller, (state, tx) => {
     var mill = mill_of(state, tx.user_id)
     recipe.cancel(edit mill, order) catch e { fail e.error() }
+    state.mills.put(tx.user_id, mill)
+    http.empty(204)
+  })
+}
+
+data NewBid is Json { bales: BaleCount, price: BidPrice }
+
+fn set_bid(caller: SignedIn<Text>, request: Request, lot: Str, new: NewBid) -> Response {
+  schedule = settings.Given<Schedule>.get()
+  database.write(request, caller, (state, tx) => {
+    weeks.start_clock(edit state, tx.now, schedule)
+    var mill = mill_of(state, tx.user_id)
+    bid = Bid { lot, bales: new.bales, price: new.price }
+    bidding.set(state.region, edit mill, bid) catch e { fail e.error() }
+    state.mills.put(tx.user_id, mill)
+    http.json_of(200, BidView(bid))
+  })
+}
+
+fn withdraw_bid(caller: SignedIn<Text>, request: Request, lot: Str) -> Response {
+  database.write(request, caller, (state, tx) => {
+    var mill = mill_of(state, tx.user_id)
+    bidding.withdraw(edit mill, lot) catch e { fail e.error() }
     state.mills.put(tx.user_id, mill)
     http.empty(204)
   })

@@ -100,6 +100,7 @@ pub fn run_week(edit region: Region, edit mill: Mill) -> Report {
   mill.used.add(report.bales_used())
   mill.spent = Spending {}
   mill.hauled = 0
+  mill.bids = []
   report
 }
 

@@ -9,6 +9,9 @@ pub table Refusal | status: u16 | message: error.Sentence {
   region_full     | 409         | "The region has no room for another mill."
   no_such_lot     | 404         | "There's no such lot."
   sold_out        | 409         | "The lot doesn't have that many bales left."
+  not_on_tender   | 409         | "That lot isn't on tender, so buy it at its listed price."
+  below_reserve   | 409         | "Your price is below the lot's reserve."
+  no_bid          | 404         | "You have no bid on that lot."
   yard_full       | 409         | "Your yard has no room for that many bales."
   trucks_full     | 409         | "Your trucks can't haul that much more wastepaper this week."
   fresh_pulp      | 409         | "Fresh pulp is always as listed, so there's no need to sample it."

@@ -14,8 +14,15 @@ pub fn own_mill(state: State, viewer: Str) -> MillView? {
   MillView(state.region, try state.mills.get(viewer))
 }
 
-// `bales_left` is left out for fresh pulp, which never runs out.
-pub data OfferView { label: format.Flat<LabelView>, price: Crowns, bales_left: Int? }
+// A tendered lot's `price` is its reserve. `bales_left` is left out for fresh pulp, which never
+// runs out.
+pub data OfferView {
+  label: format.Flat<LabelView>,
+  price: Crowns,
+  on_tender: Bool,
+  bales_left: Int?,
+}
+
 pub data MarketView is Json { week: Int, lots: List<OfferView> }
 
 pub fn market(state: State, viewer: Str) -> MarketView {
@@ -23,12 +30,14 @@ pub fn market(state: State, viewer: Str) -> MarketView {
   wastepaper = state.region.market.offers.map(offer => OfferView {
     label: format.Flat(LabelView(offer.lot.label, notebook)),
     price: offer.price,
+    on_tender: offer.is_on_tender(state.region.week),
     bales_left: offer.bales,
   })
 
   pulp = lot.pulps.map(pulp => OfferView {
     label: format.Flat(LabelView(pulp.label, notebook)),
     price: pulp.label.grade.price,
+    on_tender: false,
     bales_left: none,
   })
 

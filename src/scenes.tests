@@ -1,6 +1,7 @@
 // The steps that scenario tests share.
 import json
-import server/scenarios { Reply, TestClient, anonymous, as_user, start }
+import time
+import server/scenarios { Reply, TestClient, anonymous, as_user, start, wait }
 import ./main
 
 pub const week = 24h
@@ -11,6 +12,15 @@ pub fn with_server(scene: fn()) {
     settings: ["WEEK=24h", "TRAINER_NAME=trainer", "TRAINER_PASSWORD=trainer password"],
     scene,
   )
+}
+
+// A week with tenders, which comes after another mill has played week 1.
+pub fn with_server_in_week_2(scene: fn()) {
+  with_server(() => {
+    expect sample(new_player("founder"), "1-office-town").status() == 201
+    wait(week + 1m)
+    scene()
+  })
 }
 
 pub fn with_no_trainer(scene: fn()) { scenarios.run(main.main, settings: ["WEEK=2s"], scene) }
@@ -72,4 +82,39 @@ pub fn set_recipe(player: TestClient, order: Str, lot: Str, bales: Int) -> Reply
     "/recipes/{order}",
     "\{\"blend\":[{json.object().put("lot", lot).put("bales", bales).finish()}]}",
   )
+}
+
+// Runs a practice region up to week 2, and passes the scene Ann, Bo and Cy. The standings are then
+// Ann's Alder with 0, Cy's Cedar with 0 and Bo's Birch with -15.
+pub fn in_week_2(scene: fn(TestClient, TestClient, TestClient)) {
+  with_no_trainer(() => {
+    (ann, bo, cy) = (sign_up("ann"), sign_up("bo"), sign_up("cy"))
+    for (player, name) in [(ann, "Alder"), (bo, "Birch"), (cy, "Cedar")] {
+      expect open_mill_uninvited(player, name).status() == 201
+    }
+
+    expect sample(bo, "1-boxes-town").status() == 201
+    wait_for_week(ann, 2)
+    scene(ann, bo, cy)
+  })
+}
+
+pub fn wait_for_week(viewer: TestClient, wanted: Int) {
+  closes_at = time.parse(viewer.get("/region").text_at("closes_at")) else panic("that's a time")
+  wait(closes_at - Clock.now() + 100ms)
+  expect viewer.get("/region").int_at("week") == wanted
+}
+
+pub fn bid(player: TestClient, lot: Str, bales: Int, price: Int) -> Reply {
+  player.put("/bids/{lot}", json.object().put("bales", bales).put("price", price).finish())
+}
+
+// The market's JSON for that lot, or "" if it isn't listed.
+pub fn listing(viewer: TestClient, lot: Str) -> Text {
+  market = viewer.get("/market")
+  for i in 0..market.int_at("lots.size") {
+    if market.text_at("lots.{i}.lot") == lot { return market.json_at("lots.{i}") }
+  }
+
+  ""
 }

@@ -55,7 +55,8 @@ pub State is store.Tables
 
 pub const database = saved_state.Database<State>.new()
 
-// A mill has a recipe, or one has bought or sampled in the open week, even if its owner has left.
+// A mill has a recipe or a bid, or one has bought or sampled in the open week, even if its owner
+// has left.
 pub fn State.is_week_played(self) -> Bool {
   claim result == @has_play()
 
@@ -68,6 +69,7 @@ pub spec fn State.has_play(self) -> Bool {
     @mills.row(owner) is some(mill)
       and (mill.spent.bales > 0
         or mill.spent.samples > 0
+        or mill.bids.size > 0
         or any held in mill.yard { held.order is not none })
   }
 }
@@ -101,6 +103,11 @@ pub spec fn State.is_close_of(self, before: State) -> Bool {
 pub spec fn has_closed(before: Mill?, after: Mill?, saved: Report?, orders: [Order]) -> Bool {
   was = before else return after is none
   after is some(now) and saved is some(report) and production.is_week_of(report, orders, was, now)
+}
+
+fn has_room_for_bids(mill: Mill) -> Bool {
+  bales = mill.bids.sum(bid => Int(bid.bales))
+  bales <= 28 and mill.yard.size + bales <= 80
 }
 
 // Closes a removed member's mill, whose bales go to waste. The library calls it as that member.
@@ -255,6 +262,14 @@ pub State is saved_state.Stored {
     kept_bills_stand =
       tx.keeps_rule("a mill's bills and hauling stand until the close", bills_stand)
     proved require kept_bills_stand
+
+    bids_fit = mills.all_changes(before.mills, (_, old_mill, new_mill) => {
+      now = new_mill else return true
+      has_room_for_bids(now) or (old_mill is some(was) and not has_room_for_bids(was))
+    })
+
+    kept_bids_fit = tx.keeps_rule("a mill has room for all that it bids for", bids_fit)
+    proved require kept_bids_fit
 
     profit_is_earned = mills.all_changes(before.mills, (owner, old_mill, new_mill) => {
       earned = if is_closing {

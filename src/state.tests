@@ -3,7 +3,7 @@
 import random
 import ./lot
 import ./market { Offer }
-import ./mill { Spending }
+import ./mill { Bid, Spending, YardBale }
 import ./production { Costs }
 
 const used_code: [u8; 32] = [0; 32]
@@ -228,6 +228,22 @@ test "a mill's bills and hauling stand until the close" {
   expect broken_rule("ann", state => _ = state.mills.update("ann", mill => mill.hauled -= 1))
     == rule
   expect is_allowed("ann", state => _ = state.mills.update("ann", mill => mill.spent.samples += 15))
+}
+
+fn bid_for(edit state: State, bales: mill.BaleCount, in_yard: Size) {
+  _ = state.mills.update("ann", mill => {
+    mill.bids = [Bid { lot: "1-boxes-town", bales, price: 80 }]
+    mill.yard.grow_by(in_yard, YardBale { lot: lot.kraft })
+  })
+
+  state.region.pulp_kg += 450 * in_yard
+}
+
+test "a mill has room for all that it bids for" {
+  rule = "a mill has room for all that it bids for"
+  expect is_allowed("ann", state => bid_for(edit state, 28, in_yard: 52))
+  expect broken_rule("ann", state => bid_for(edit state, 28, in_yard: 53)) == rule
+  expect broken_rule("ann", state => bid_for(edit state, 29, in_yard: 0)) == rule
 }
 
 test "orders stand until their week closes" {

@@ -5,7 +5,7 @@ import ./bale { Crowns, Grade, Impurities }
 import ./fiber { Fiber }
 import ./lab { Notebook }
 import ./lot { Dealer, Label }
-import ./mill { KnownBale, Mill, Spending }
+import ./mill { Bid, KnownBale, Mill, Spending }
 import ./order { Fault, Order }
 import ./recipe { Ingredient }
 import ./region { Region }
@@ -72,6 +72,12 @@ pub fn RecipeView.new(yard: [KnownBale], notebook: Notebook, order: Order) -> Re
 // `spare` is how many of the bales no recipe has set aside.
 pub data StockView { label: format.Flat<LabelView>, bales: Int, spare: Int }
 
+pub data BidView is Json { lot: Text, bales: Int, price: Crowns }
+
+pub fn BidView.new(bid: Bid) -> BidView {
+  BidView { lot: bid.lot, bales: bid.bales, price: bid.price }
+}
+
 pub data MillView is Json {
   name: Text,
   week: Int,
@@ -81,6 +87,7 @@ pub data MillView is Json {
   yard_room: Int,
   yard: List<StockView>,
   recipes: List<RecipeView>,
+  bids: List<BidView>,
 }
 
 pub fn MillView.new(region: Region, own: Mill) -> MillView {
@@ -91,9 +98,10 @@ pub fn MillView.new(region: Region, own: Mill) -> MillView {
     profit: own.profit,
     spent_this_week: own.spent,
     truck_room: mill.wastepaper_bales_a_week - own.hauled,
-    yard_room: mill.yard_bales - own.yard.size,
+    yard_room: own.yard_room(),
     yard: list_stock(yard, own.notebook),
     recipes: list_recipes(yard, own.notebook, region.orders),
+    bids: own.bids.map(bid => BidView(bid)),
   }
 }
 
