@@ -16,7 +16,7 @@ fn lots_on_tender(viewer: TestClient) -> List<Text> {
     .map(lot => market.text_at("{lot}.lot"))
 }
 
-test "the week's new lots are on tender, and only those take bids" {
+test "the week's new lots are on tender, so they take bids and not purchases" {
   in_week_2((ann, _, _) => {
     tendered = lots_on_tender(ann)
     expect tendered.size == 9 and tendered.all(lot => lot.starts_with("2-"))
@@ -24,6 +24,11 @@ test "the week's new lots are on tender, and only those take bids" {
       .ends_with(`"price":48,"on_tender":true,"bales_left":9}`)
     expect scenes.listing(ann, "1-boxes-town")
       .ends_with(`"price":72,"on_tender":false,"bales_left":48}`)
+    for bales in [1, 10] {
+      purchase = buy(ann, "2-boxes-town", bales)
+      expect purchase.status() == 409 and purchase.text_at("error") == "on_tender"
+    }
+
     expect sample(ann, "2-boxes-town").status() == 201
 
     // Each of these would also get the refusals that come after its own.

@@ -27,6 +27,7 @@ pub fn buy(edit region: Region, edit mill: Mill, lot_id: Str, bales: BaleCount) 
   claim match refusal_for(old region, old mill, lot_id, bales) {
     none => succeeds
     some(:no_such_lot) => fails :no_such_lot
+    some(:on_tender) => fails :on_tender
     some(:sold_out) => fails :sold_out
     some(:trucks_full) => fails :trucks_full
     some(_) => fails :yard_full
@@ -60,6 +61,7 @@ pub fn buy(edit region: Region, edit mill: Mill, lot_id: Str, bales: BaleCount) 
   }
 
   at = region.market.find(lot_id) else fail Refusal.no_such_lot
+  if region.market.offers[at].is_on_tender(region.week) { fail Refusal.on_tender }
   edit offer = region.market.offers[at]
   if offer.bales < bales { fail Refusal.sold_out }
   mill.receive(offer.lot, bales, offer.price)
@@ -80,6 +82,7 @@ spec fn refusal_for(region: Region, mill: Mill, lot_id: Str, bales: Int) -> Refu
   if not is_pulp(lot_id) {
     offer =
       region.market.offers.first_where(each => each.lot.label.id == lot_id) else return :no_such_lot
+    if region.week >= 2 and offer.week == region.week { return :on_tender }
     if offer.bales < bales { return :sold_out }
     if not offer.lot.label.grade.is_fresh_pulp { hauled += bales }
   }

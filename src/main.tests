@@ -266,6 +266,7 @@ test "a player who leaves gives away nothing about the bales in their yard" with
 
     expect cy.delete("/me").status() == 204
     wait(1m)
+    expect set_recipe(bo, "2-fluting", "1-boxes-town", 1).text_at("error") == "not_in_yard"
     expect bid(bo, "2-boxes-town", 1, 200).status() == 200
   })
 }
@@ -326,7 +327,9 @@ test "what a mill sells comes back weeks later, shorter, for its rivals to buy" 
     expect set_recipe(ann, "1-linerboard", "kraft", 1).text_at("error") == "no_such_order"
 
     for _ in 0..2 { sample_and_wait(bo, week) }
-    expect buy(bo, "4-boxes-sorters", 1).text_at("yard.0.fiber_mm") == "2.40"
+    expect bid(bo, "4-boxes-sorters", 1, 200).status() == 200
+    wait(week)
+    expect bo.get("/mill").text_at("yard.0.fiber_mm") == "2.40"
     expect_fiber_adds_up()
   })
 }

@@ -29,6 +29,10 @@ pub spec fn Market.bales(self) -> Int { @offers.sum(offer => Int(offer.bales)) }
 
 pub fn Market.find(self, id: Str) -> Size? { @offers.find_where(offer => offer.lot.label.id == id) }
 
+pub fn Market.tendered(self, open_week: Int) -> List<Offer> {
+  @offers.filter(offer => offer.is_on_tender(open_week))
+}
+
 // The wastepaper that a mill's town already has when the mill opens.
 pub data TownPaper { stream: Stream, bales: BalesLeft, mix: Fiber, brightness: Brightness }
 

@@ -19,6 +19,9 @@ pub fn name_key(name: Str) -> Text {
   unicode.name_key(seen.join(""))
 }
 
+// The standings are in the order of this key, so the greatest is at the bottom.
+pub fn place(profit: Crowns, name: Str) -> (Int, Str) { (-profit, name) }
+
 pub const yard_bales = 80
 
 // This keeps whoever is first in a week from emptying the market.

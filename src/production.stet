@@ -9,6 +9,7 @@ import ./order { Fault, Order, meets }
 import ./recipe { Ingredient, is_for_any }
 import ./region { Region }
 import ./roll { Roll }
+import ./tender { Outcome }
 
 const machine_cost_a_roll: Crowns = 300
 const rent_a_bale: Crowns = 4
@@ -25,7 +26,13 @@ pub data Delivery {
 }
 
 pub data Costs { bales: Crowns, samples: Crowns, machine: Crowns, rent: Crowns }
-pub data Report { deliveries: List<Delivery>, sales: Crowns, costs: Costs }
+
+pub data Report {
+  deliveries: List<Delivery>,
+  sales: Crowns,
+  costs: Costs,
+  bids: List<Outcome> = [],
+}
 
 pub fn Report.profit(self) -> Crowns {
   Costs { bales, samples, machine, rent } = @costs
@@ -45,8 +52,9 @@ pub fn Report.bales_used(self) -> BalesUsed {
   used
 }
 
-// Makes a roll for each of the mill's recipes, and closes its books for the week.
-pub fn run_week(edit region: Region, edit mill: Mill) -> Report {
+// Makes a roll for each of the mill's recipes, and closes its books for the week. `bids` are the
+// outcomes of its bids, whose bales arrive last, so they pay no rent.
+pub fn run_week(edit region: Region, edit mill: Mill, bids: [Outcome]) -> Report {
   claim region.balance() - mill.stock_kg() == (old region).balance() - (old mill).stock_kg()
   claim region.sludge_kg >= (old region).sludge_kg and region.waste_kg >= (old region).waste_kg
   claim every length in 0..lengths {
@@ -88,19 +96,19 @@ pub fn run_week(edit region: Region, edit mill: Mill) -> Report {
   }
 
   costs = Costs {
-    bales: mill.spent.bales,
+    bales: mill.spent.bales + bids.sum(outcome => outcome.cost()),
     samples: mill.spent.samples,
     machine: deliveries.size * machine_cost_a_roll,
     rent: mill.yard.size * rent_a_bale,
   }
 
   sales = deliveries.sum(delivery => delivery.paid)
-  report = Report { deliveries, sales, costs }
+  report = Report { deliveries, sales, costs, bids }
   mill.profit += report.profit()
   mill.used.add(report.bales_used())
   mill.spent = Spending {}
   mill.hauled = 0
-  mill.bids = []
+  tender.collect(edit region.market, edit mill, bids)
   report
 }
 
@@ -168,7 +176,7 @@ spec fn due_for(made: Roll, wanted: Order) -> Int {
 
 // The report is true to the mill's recipes for those orders, and takes it from `before` to `after`.
 pub spec fn is_week_of(report: Report, orders: [Order], before: Mill, after: Mill) -> Bool {
-  Report { deliveries, sales, costs } = report
+  Report { deliveries, sales, costs, bids: _ } = report
   (every id: Text { rolls_for(deliveries, id) == rolls_due(before, orders, id) })
     and (every each in deliveries {
       orders.has(each.order)

@@ -20,7 +20,7 @@ test "a good roll is paid for and goes into use, and a rejected one goes to wast
   plan(edit region, edit mill, "1-newsprint", "kraft", 11)
   buying.buy(edit region, edit mill, "1-news-town", 5)
 
-  report = run_week(edit region, edit mill)
+  report = run_week(edit region, edit mill, [])
   price = region.orders[1].price
   expect report.deliveries.map(each => each.paid) == [price, 0]
   expect report.deliveries[1].faults == [:too_dark] and report.deliveries[1].water_kg == 550
@@ -34,10 +34,10 @@ test "the next week starts with the spare bales, fresh trucks and no bills" {
   var (region, mill) = new_game()
   plan(edit region, edit mill, "1-fluting", "1-boxes-town", 16)
   buying.buy(edit region, edit mill, "1-news-town", 12)
-  _ = run_week(edit region, edit mill)
+  _ = run_week(edit region, edit mill, [])
 
   buying.buy(edit region, edit mill, "1-office-town", 1)
-  expect run_week(edit region, edit mill) == Report {
+  expect run_week(edit region, edit mill, []) == Report {
     deliveries: [],
     sales: 0,
     costs: Costs { bales: 130, samples: 0, machine: 0, rent: 13 * 4 },
@@ -54,5 +54,5 @@ test "bales that are wetter than their samples make a roll that's too light" {
 
   forecast = recipe.forecast(mill.yard.map(held => held.lot.label), mill.notebook)
   expect region.orders[0].limits.faults(forecast).is_empty()
-  expect run_week(edit region, edit mill).deliveries[0].faults == [:too_light]
+  expect run_week(edit region, edit mill, []).deliveries[0].faults == [:too_light]
 }

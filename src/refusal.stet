@@ -8,6 +8,7 @@ pub table Refusal | status: u16 | message: error.Sentence {
   name_taken      | 409         | "Another mill has that name."
   region_full     | 409         | "The region has no room for another mill."
   no_such_lot     | 404         | "There's no such lot."
+  on_tender       | 409         | "That lot is on tender this week, so it takes bids."
   sold_out        | 409         | "The lot doesn't have that many bales left."
   not_on_tender   | 409         | "That lot isn't on tender, so buy it at its listed price."
   below_reserve   | 409         | "Your price is below the lot's reserve."

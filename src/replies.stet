@@ -80,5 +80,5 @@ pub fn standings(state: State) -> List<Standing> {
 }
 
 fn ranked(unranked: [Standing]) -> List<Standing> {
-  unranked.sorted_by(standing => (-standing.profit, standing.mill[..]))
+  unranked.sorted_by(standing => mill.place(standing.profit, standing.mill))
 }

@@ -1,4 +1,5 @@
 // The routes that look back over the weeks that have closed, newest first.
+import format
 import json { Json }
 import server/http { Request, SignedIn }
 import server/verbs { Verbs }
@@ -8,7 +9,7 @@ import ./order { Fault, Order }
 import ./production { Costs, Delivery }
 import ./recipe { Ingredient }
 import ./state { database }
-import ./views { Millimeters, RollView }
+import ./views { BidView, Millimeters, RollView }
 
 pub fn add_routes(edit router: http.Router<Text>) {
   router.read("GET /reports", list_reports)
@@ -43,12 +44,15 @@ fn DeliveryView.new(delivery: Delivery) -> DeliveryView {
   }
 }
 
+data OutcomeView { bid: format.Flat<BidView>, won: Int }
+
 data ReportView {
   week: Int,
   profit: Crowns,
   sales: Crowns,
   costs: Costs,
   rolls: List<DeliveryView>,
+  bids: List<OutcomeView>,
 }
 
 data ReportsView is Json { reports: List<ReportView>, next: Text? }
@@ -62,6 +66,10 @@ fn list_reports(caller: SignedIn<Text>, request: Request, wanted: Wanted) -> Rep
       sales: report.sales,
       costs: report.costs,
       rolls: report.deliveries.map(delivery => DeliveryView(delivery)),
+      bids: report.bids.map(each => OutcomeView {
+        bid: format.Flat(BidView(each.bid)),
+        won: each.won,
+      }),
     })
 
     ReportsView { reports: page.items, next: page.next }

@@ -9,6 +9,7 @@ import ./fiber { lengths }
 import ./history { WeekSummary }
 import ./production { Report }
 import ./state { Deadline, State, database, has_closed, weeks_of_reports }
+import ./tender
 
 pub data Schedule { week_length: Duration } where week_length >= 1s
 
@@ -79,6 +80,8 @@ pub fn close_week(edit state: State, edit rng: Rng) {
   claim if (old state).has_current_recipes() { state.has_current_recipes() }
 
   week = state.region.week
+  tendered = state.region.market.tendered(week)
+  outcomes = tender.award(tendered, state.mills.all().values())
   var reports = List<Report>()
   owners = state.mills.all().keys()
   for done, owner in owners {
@@ -99,7 +102,7 @@ pub fn close_week(edit state: State, edit rng: Rng) {
     }
 
     var mill = state.mills.get(owner) else panic("that key was just listed")
-    report = production.run_week(edit state.region, edit mill)
+    report = production.run_week(edit state.region, edit mill, outcomes[done])
     buying.forget_old_samples(state.region, edit mill)
     state.mills.put(owner, mill)
     state.reports.insert((owner, week), report)
