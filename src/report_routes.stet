@@ -4,6 +4,7 @@ import json { Json }
 import server/http { Request, SignedIn }
 import server/verbs { Verbs }
 import ./bale { Crowns }
+import ./history { Tender }
 import ./mill { BalesUsed }
 import ./order { Fault, Order }
 import ./production { Costs, Delivery }
@@ -77,7 +78,16 @@ fn list_reports(caller: SignedIn<Text>, request: Request, wanted: Wanted) -> Rep
 }
 
 data SupplyView { bales: Int, fiber_mm: Millimeters, strength: Int }
-data WeekView { week: Int, rolls: Int, rejected: Int, bales_used: BalesUsed, supply: SupplyView }
+
+data WeekView {
+  week: Int,
+  rolls: Int,
+  rejected: Int,
+  bales_used: BalesUsed,
+  supply: SupplyView,
+  tenders: List<Tender>,
+}
+
 data HistoryView is Json { weeks: List<WeekView>, next: Text? }
 
 fn list_weeks(_: SignedIn<Text>, request: Request, wanted: Wanted) -> HistoryView {
@@ -94,6 +104,7 @@ fn list_weeks(_: SignedIn<Text>, request: Request, wanted: Wanted) -> HistoryVie
           fiber_mm: views.mean_length(summary.supply.fiber),
           strength: summary.supply.fiber.without_fines().strength(),
         },
+        tenders: summary.tenders,
       })
 
     HistoryView { weeks: page.items, next: page.next }

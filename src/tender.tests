@@ -1,6 +1,8 @@
 import server/scenarios { TestClient, kill, start, wait }
+import server/two_worlds
 import ./scenes {
-  bid, buy, in_week_2, listing, open_mill_uninvited, sample, sign_up, wait_for_week,
+  bid, buy, in_week_2, listing, new_player, week, with_server_in_week_2, open_mill_uninvited,
+  sample, sign_up, wait_for_week,
 }
 
 fn bales_won(player: TestClient) -> Int { player.get("/reports").int_at("reports.0.bids.0.won") }
@@ -25,6 +27,11 @@ test "the highest prices win, and each winner pays their own" with scenarios {
     expect ann.get("/reports").json_at("reports.0.bids")
       == `[{"lot":"2-boxes-town","bales":5,"price":50,"won":3}]`
     expect listing(ann, "2-boxes-town") == ""
+    history = cy.get("/history")
+    expect history.int_at("weeks.0.tenders.size") == 9
+      and history.json_at("weeks.1.tenders") == "[]"
+    expect history.json_at("weeks.0.tenders.2")
+      == `{"lot":"2-boxes-town","bales":9,"sold":9,"lowest_price":50}`
 
     // The bales' arrival isn't play.
     wait(7s)
@@ -92,6 +99,8 @@ test "only the bids that stand are awarded, and the unsold bales stay on sale" w
     expect bo.get("/reports").json_at("reports.0.bids") == "[]"
     expect listing(bo, lot).ends_with(`"price":73,"on_tender":false,"bales_left":6}`)
     expect buy(bo, lot, 6).status() == 201
+    expect bo.get("/history").json_at("weeks.0.tenders.5")
+      == `{"lot":"2-news-town","bales":8,"sold":0}`
   })
 }
 
@@ -131,6 +140,7 @@ test "a new mill's town adds its bales to the tender" with scenarios {
     wait_for_week(ann, 3)
     expect [di, ann].map(player => (bales_won(player), player.get("/mill").int_at("profit")))
       == [(20, -980), (5, -240)]
+    expect ann.get("/history").int_at("weeks.0.tenders.2.bales") == 25
   })
 }
 
@@ -138,11 +148,28 @@ test "won bales keep their samples, long after their lot has gone" with scenario
   in_week_2((ann, bo, _) => {
     dirt_kg = sample(ann, "2-boxes-town").int_at("dirt_kg")
     expect bid(ann, "2-boxes-town", 9, 48).status() == 200
-    for week in 3..=4 {
+    for next in 3..=4 {
       expect sample(bo, "1-boxes-town").status() == 201
-      wait_for_week(ann, week)
+      wait_for_week(ann, next)
       expect ann.get("/mill").int_at("yard.0.estimate.samples") == 1
       expect ann.get("/mill").int_at("yard.0.estimate.dirt_kg") == dirt_kg
     }
+  })
+}
+
+test "a closed week doesn't tell rivals what a bid that won nothing offered" with scenarios {
+  two_worlds.run(with_server_in_week_2, worlds => {
+    (ann, bo) = (new_player("ann"), new_player("bo"))
+    expect bid(bo, "2-boxes-sorters", 2, 900).status() == 200
+    _ = worlds.secretly(owner: ann, outsiders: [bo], () => {
+      made = bid(ann, "2-boxes-sorters", 1, 899)
+      expect made.status() == 200
+      made
+    })
+
+    wait(week + 1m)
+    expect bales_won(bo) == 2
+    expect bid(bo, "3-boxes-town", 1, 200).status() == 200
+    expect scenes.set_recipe(bo, "3-fluting", "2-boxes-sorters", 2).status() == 200
   })
 }

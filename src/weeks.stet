@@ -112,7 +112,7 @@ pub fn close_week(edit state: State, edit rng: Rng) {
 
   mills_at_work = reports.count(report => not report.deliveries.is_empty())
   state.region.next_week(mills_at_work, edit rng)
-  state.history.insert(week, WeekSummary(reports, state.region.market))
+  state.history.insert(week, WeekSummary(reports, tendered, state.region.market))
   state.history.remove(week - weeks_of_reports)
 }
 
