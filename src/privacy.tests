@@ -3,7 +3,9 @@
 import json
 import random { Rng }
 import server/saved_state
+import ./bidding
 import ./buying
+import ./mill { Bid }
 import ./recipe { Ingredient }
 import ./weeks
 
@@ -12,7 +14,12 @@ type Pick = Int where 0 <= it <= 40
 type Few = Int where 1 <= it <= 16
 
 // Nobody samples wastepaper or makes a roll from it, since that's meant to tell.
-type Move = buy(Player, Pick, Few) | make_from_pulp(Player, Pick, Few) | reopen(Player) | close
+type Move =
+  | buy(Player, Pick, Few)
+  | bid(Player, Pick, Few)
+  | make_from_pulp(Player, Pick, Few)
+  | reopen(Player)
+  | close
 
 fn open_mill(edit state: State, owner: Str, edit rng: Rng) {
   state.mills.insert(owner, Mill { name: owner })
@@ -27,6 +34,16 @@ fn play(edit state: State, move: Move, edit rng: Rng) -> Text? {
       _ = state.mills.update(player.name, mill => {
         buying.buy(edit state.region, edit mill, lots[pick % lots.size].label.value.lot, bales)
       }) catch e {
+        return "{e}"
+      }
+    }
+    :bid(player, pick, bales) => {
+      lots = replies.market(state, player.name).lots
+      bid = Bid { lot: lots[pick % lots.size].label.value.lot, bales, price: 300 }
+      _ = state.mills.update(
+        player.name,
+        mill => bidding.set(state.region, edit mill, bid),
+      ) catch e {
         return "{e}"
       }
     }

@@ -1,3 +1,5 @@
+import tasks
+import time
 import server/scenarios { TestClient, kill, start, wait }
 import server/two_worlds
 import ./scenes {
@@ -171,5 +173,44 @@ test "a closed week doesn't tell rivals what a bid that won nothing offered" wit
     expect bales_won(bo) == 2
     expect bid(bo, "3-boxes-town", 1, 200).status() == 200
     expect scenes.set_recipe(bo, "3-fluting", "2-boxes-sorters", 2).status() == 200
+  })
+}
+
+test "whatever fails as a week closes, each winner gets their bales and pays for them once"
+    with scenarios {
+  with_server_in_week_2(() => {
+    rivals = [new_player("ann"), new_player("bo")]
+    for i, rival in rivals {
+      expect bid(rival, "2-boxes-town", 20, 200 + i).status() == 200
+    }
+
+    wait(week - 2m)
+    simulate(() => wait(2m))
+
+    wait(10m)
+    mills = rivals.map(rival => rival.get("/mill"))
+    expect mills.map(own => (own.int_at("yard.0.bales"), own.int_at("profit")))
+      == [(15, -3000), (20, -4020)]
+    expect mills.all(own => own.int_at("week") == 3 and own.json_at("bids") == "[]")
+  })
+}
+
+test "of bids that race with the close, just those that were accepted are awarded" with scenarios {
+  in_week_2((ann, bo, cy) => {
+    expect sample(cy, "2-news-town").status() == 201
+    closes_at = time.parse(ann.get("/region").text_at("closes_at")) else panic("that's a time")
+    wait(closes_at - Clock.now() - each(1s, 2ms, 0s))
+    rivals = [ann, bo]
+    replies =
+      simulate(only: [], () => tasks.map_index(2, i => bid(rivals[i], "2-news-town", 4, 50)))
+    wait(1m)
+
+    for i, rival in rivals {
+      expect replies[i].status() == 200 or replies[i].text_at("error") == "not_on_tender"
+      bales = if replies[i].status() == 200 { 4 } else { 0 }
+      own = rival.get("/mill")
+      expect own.int_at("yard_room") == 80 - bales and own.json_at("bids") == "[]"
+      expect rival.get("/reports").int_at("reports.0.costs.bales") == 50 * bales
+    }
   })
 }

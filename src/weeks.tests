@@ -1,9 +1,12 @@
+import ./bidding
 import ./fiber { Fiber }
+import ./history { Tender }
 import ./market { Market }
-import ./mill { Mill }
+import ./mill { Bid, Mill, YardBale }
 import ./recipe { Ingredient }
 import ./recycling { Stream }
 import ./roll
+import ./tender { Outcome }
 
 test "a late close keeps the rhythm, unless that would leave under half a week" {
   (schedule, due) = (Schedule { week_length: 10h }, Moment.epoch())
@@ -54,7 +57,11 @@ type Few = Int where 1 <= it <= 12
 
 // A roll is planned by buying some wastepaper and some pulp, and putting all of it in the recipe.
 data Plan { player: Player, order: Pick, lot: Pick, wastepaper: Few, pulp: Few, is_bleached: Bool }
-type Move = plan(Plan) | close
+
+// A bid is for a lot that's on tender, at so little over its reserve that there are many ties.
+type Premium = Int where 0 <= it <= 2
+data Offered { player: Player, lot: Pick, bales: Few, premium: Premium }
+type Move = plan(Plan) | bid(Offered) | close
 
 fn new_game(edit rng: Rng) -> State {
   var state = State {}
@@ -67,7 +74,7 @@ fn new_game(edit rng: Rng) -> State {
 }
 
 fn try_plan(edit state: State, plan: Plan) {
-  offers = state.region.market.offers
+  offers = state.region.market.offers.filter(offer => not offer.is_on_tender(state.region.week))
   pulp = Ingredient { lot: if plan.is_bleached { "bleached" } else { "kraft" }, bales: plan.pulp }
   var blend: List<Ingredient> = [pulp]
   if not offers.is_empty() and plan.pulp + plan.wastepaper <= recipe.bales_a_roll {
@@ -85,6 +92,112 @@ fn try_plan(edit state: State, plan: Plan) {
 
   _ = recipe.set(state.region, edit mill, state.region.orders[plan.order % 6].id, blend) catch _ {}
   state.mills.put(plan.player.name, mill)
+}
+
+fn try_bid(edit state: State, owner: Str, lot: Pick, bales: Few, premium: Premium) {
+  offers = state.region.market.offers.filter(offer => offer.week == state.region.week)
+  if offers.is_empty() { return }
+  offer = offers[lot % offers.size]
+  bid = Bid { lot: offer.lot.label.id, bales, price: offer.price + premium }
+  var mill = state.mills.get(owner) else panic("every player has a mill")
+  bidding.set(state.region, edit mill, bid) catch _ {}
+  state.mills.put(owner, mill)
+}
+
+// README.md's rule for one lot, a price and a round of turns at a time. Returns each mill's bales
+// by its name.
+fn plain_award(mills: [Mill], lot: Str, bales: Int) -> Map<Text, Int> {
+  turns = mills.sorted_by(mill => mill.name[..]).sorted_by(mill => -mill.profit).reversed()
+  bids =
+    turns.flat_map(mill => mill.bids.filter(bid => bid.lot == lot).map(bid => (mill.name, bid)))
+  var left = bales, won = Map<Text, Int>()
+  for price in Set.of(bids.map(((_, bid)) => Int(bid.price))).keys().sorted().reversed() {
+    for round in 0..28 {
+      for (name, bid) in bids {
+        if left > 0 and bid.price == price and round < bid.bales {
+          won.get_or_insert(name, 0) += 1
+          left -= 1
+        }
+      }
+    }
+  }
+
+  won
+}
+
+// Returns the bales that each owner should have won, having checked all else about the award.
+fn expect_plain_award(before: State, after: State) -> Map<Text, List<YardBale>> {
+  week = before.region.week
+  var arrivals = Map<Text, List<YardBale>>(), tenders = List<Tender>()
+  var outcomes = Map<Text, List<Outcome>>()
+  for offer in before.region.market.offers.sorted_by(each => each.lot.label.id[..]) {
+    if week == 1 or offer.week != week { continue }
+    lot = offer.lot.label.id
+    won = plain_award(before.mills.all().values(), lot, offer.bales)
+    var prices = List<Int>()
+    for (owner, mill) in before.mills.all().to_list() {
+      bid = mill.bids.first_where(each => each.lot == lot) else continue
+      bales = won.get(mill.name) else 0
+      outcomes.get_or_insert(owner, []).push(Outcome { bid, won: bales })
+      arrivals.get_or_insert(owner, []).grow_by(bales, YardBale { lot: offer.lot })
+      prices.grow_by(bales, bid.price)
+    }
+
+    tenders.push(Tender { lot, bales: offer.bales, sold: prices.size, lowest_price: prices.min() })
+    left = after.region.market.offers.first_where(each => each.lot.label.id == lot)?.bales
+    expect left == if prices.size < offer.bales { some(offer.bales - prices.size) } else { none }
+  }
+
+  expect after.history.get(week)?.tenders == tenders
+  for (owner, mill) in before.mills.all().to_list() {
+    report = after.reports.get((owner, week)) else panic("every mill gets a report")
+    now = after.mills.get(owner) else panic("no mill closes")
+    expect report.bids == (outcomes.get(owner) else []) and report.bids.size == mill.bids.size
+    expect report.costs.bales
+      == mill.spent.bales + report.bids.sum(each => each.won * each.bid.price)
+    expect now.hauled == report.bids.sum(each => each.won) and not now.has_played()
+  }
+
+  arrivals
+}
+
+type Profit = Int where -1 <= it <= 1
+type FewLots = Int where 0 <= it <= 3
+type Rival = Int where 0 <= it <= 5
+
+test "in any crowded week, the award is that of a plain model" (
+  profits: [Profit; 6],
+  bids: [(Rival, FewLots, Few, Premium); 24],
+) {
+  var state = State {}, rng = random.new(1)
+
+  // The names are in another order than the owners, or than the mills' opening.
+  for i, name in ["Dale", "alder", "Fir", "Birch", "Elm", "Cedar"] {
+    state.mills.insert("{i}", Mill { name, profit: profits[i] })
+    state.region.make_room_for(min(i + 1, 4), edit rng)
+  }
+
+  close_week(edit state, edit rng)
+  for (rival, lot, bales, premium) in bids { try_bid(edit state, "{rival}", lot, bales, premium) }
+  before = copy state
+  close_week(edit state, edit rng)
+  expect_fair_close(before, state)
+}
+
+test "won bales count as gone when the new lots are priced, and in the history's supply" {
+  var rng = random.new(1), idle = new_game(edit rng)
+  close_week(edit idle, edit rng)
+  var busy = copy idle, same_rng = copy rng
+  try_bid(edit busy, "ann", lot: 0, bales: 5, premium: 0)
+  close_week(edit idle, edit rng)
+  close_week(edit busy, edit same_rng)
+
+  [without, with_bid] = [idle, busy].map(state => {
+    offer = state.region.market.offers.first_where(each => each.lot.label.id == "3-boxes-sorters")
+    (offer?.price else 0, state.history.get(2)?.supply.bales else 0)
+  }) else panic("there are two")
+
+  expect with_bid.0 > without.0 and with_bid.1 == without.1 - 5
 }
 
 // Counts all of the fiber that's in stock or in use, a bale at a time.
@@ -151,11 +264,14 @@ fn expect_fair_close(before: State, after: State) {
     expect same.size <= 1 and same.all(each => each.lot == offer.lot and each.price <= offer.price)
   }
 
+  arrivals = expect_plain_award(before, after)
   for (owner, mill) in before.mills.all().to_list() {
     report = after.reports.get((owner, before.region.week)) else panic("every mill gets a report")
     planned = before.region.orders.filter(order => mill.yard.any(held => held.order == order.id))
     expect report.deliveries.map(each => each.order) == planned and planned.size <= 3
-    expect after.mills.get(owner)?.yard == mill.yard.filter(held => held.order is none)
+    spare = mill.yard.filter(held => held.order is none)
+    expect after.mills.get(owner)?.yard == spare + (arrivals.get(owner) else [])
+    expect report.costs.rent == 4 * spare.size
 
     for delivery in report.deliveries {
       (made, limits) = (delivery.roll, delivery.order.limits)
@@ -180,6 +296,8 @@ test "in any game, fiber adds up and never lengthens, and every week closes fair
   for move in moves + List.filled(5, Move.close) {
     match move {
       :plan(plan) => try_plan(edit state, plan)
+      :bid(Offered { player, lot, bales, premium }) =>
+        try_bid(edit state, player.name, lot, bales, premium)
       :close => {
         before = copy state
         close_week(edit state, edit rng)
