@@ -1,5 +1,6 @@
 // Plays the largest week on the built server: 200 mills, each with a full yard and three rolls of
 // 16 bales. The server is killed before the week closes, and has to close it after it restarts.
+// Then it plays the largest tender, in which every mill bids on every lot, and all of them tie.
 import exec
 import json { Json }
 import settings
@@ -9,12 +10,12 @@ import web
 
 const mills = 200
 
-fn start() -> exec.Child {
+fn start(week: Setting) -> exec.Child {
   program = settings.program("PROGRAM") else panic("PROGRAM isn't set")
   options = exec.Start {
     output: :pipe,
     settings: [
-      exec.EnvVar { name: "WEEK", value: "30s" },
+      exec.EnvVar { name: "WEEK", value: week },
       exec.EnvVar { name: "TRAINER_NAME", value: "trainer" },
       exec.EnvVar { name: "TRAINER_PASSWORD", value: "a long password" },
     ],
@@ -34,6 +35,7 @@ data NewMill is Json { name: Text, invitation: Text }
 data Sample is Json { lot: Text }
 data Bales is Json { lot: Text, bales: Int }
 data Recipe is Json { blend: List<Bales> }
+data Bid is Json { bales: Int, price: Int }
 
 fn get_token(url: Url, path: Url, name: Str) -> Text {
   login = Login { name, password: "a long password" }
@@ -76,9 +78,47 @@ fn play_week(api: web.Client, name: Str, invitation: Str) {
 
 fn read(api: web.Client, path: Url) -> json.Doc { json.parse(api.get(path).body) }
 
+fn wait_for_close(api: web.Client, week: Int) {
+  give_up_at = Clock.monotonic() + 45s
+  while read(api, "/region").at("week").int() == week {
+    if Clock.monotonic() > give_up_at { panic("the week didn't close") }
+    _ = tasks.sleep(250ms)
+  }
+}
+
+// These fill the trucks, and ask for more of some lots than there is.
+fn bid_on_every_lot(api: web.Client) {
+  for grade in ["boxes", "news", "office"] {
+    for dealer in ["curbside", "town", "sorters"] {
+      bales = if grade == "boxes" and dealer == "town" { 4 } else { 3 }
+      send(api, "PUT", "/bids/2-{grade}-{dealer}", Bid { bales, price: 1000 })
+    }
+  }
+}
+
+fn check_tenders(url: Url, tokens: [Text]) {
+  var sold = 0
+  history = read(client(url, tokens[0]), "/history")
+  for tender in history.at("weeks").item(0).at("tenders").items() {
+    wanted = mills * if tender.at("lot").text() == "2-boxes-town" { 4 } else { 3 }
+    if tender.at("sold").int() != min(tender.at("bales").int(), wanted) {
+      panic("bales went unsold")
+    }
+
+    sold += tender.at("sold").int()
+  }
+
+  hauled = tasks.map_index(
+    mills,
+    32,
+    i => 28 - read(client(url, tokens[i]), "/mill").at("truck_room").int(),
+  )
+  if sold == 0 or hauled.sum() != sold { panic("the winners didn't get what was sold") }
+}
+
 fn main() {
   url = settings.url("URL") else panic("URL isn't set")
-  var server = start()
+  var server = start("30s")
   tokens = tasks.map_index(mills + 1, 4, i => get_token(url, "/join", "player{i}"))
   trainer = client(url, get_token(url, "/login", "trainer"))
   codes = invite(trainer, mills) + invite(trainer, 1)
@@ -88,19 +128,19 @@ fn main() {
   if client(url, tokens[mills]).send("/mill", late).status() != 409 { panic("the region grew") }
 
   _ = exec.stop(server, :kill, 0s)
-  server = start()
+  server = start("15s")
   api = client(url, tokens[0])
-  give_up_at = Clock.monotonic() + 45s
-  while read(api, "/region").at("week").int() == 1 {
-    if Clock.monotonic() > give_up_at { panic("the week didn't close") }
-    _ = tasks.sleep(250ms)
-  }
+  wait_for_close(api, 1)
 
   history = read(api, "/history")
   week = history.at("weeks").item(0)
   if week.at("rolls").int() != 3 * mills or week.at("rejected").int() != mills {
     panic("some rolls are missing, or were misjudged")
   }
+
+  _ = tasks.map_index(mills, 32, i => bid_on_every_lot(client(url, tokens[i])))
+  wait_for_close(api, 2)
+  check_tenders(url, tokens)
 
   kg = read(trainer, "/fiber")
   entered = kg.at("opening").int() + kg.at("fresh_pulp").int()
