@@ -33,6 +33,10 @@ pub fn Market.tendered(self, open_week: Int) -> List<Offer> {
   @offers.filter(offer => offer.is_on_tender(open_week))
 }
 
+pub spec fn Market.has_tender(self, id: Str, open_week: Int) -> Bool {
+  any offer in @offers { offer.lot.label.id == id and offer.is_on_tender(open_week) }
+}
+
 // The wastepaper that a mill's town already has when the mill opens.
 pub data TownPaper { stream: Stream, bales: BalesLeft, mix: Fiber, brightness: Brightness }
 

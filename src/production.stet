@@ -69,7 +69,7 @@ pub fn run_week(edit region: Region, edit mill: Mill, bids: [Outcome]) -> Report
       - result.costs.machine
       - result.costs.rent
   claim result.sales == result.deliveries.sum(each => due_for(each.roll, each.order))
-  claim is_week_of(result, (old region).orders, old mill, mill)
+  claim is_week_of(result, (old region).orders, old mill, mill) and result.bids == bids
   claim region.orders == (old region).orders and region.week == (old region).week
 
   var deliveries = List<Delivery>()
@@ -174,21 +174,25 @@ spec fn due_for(made: Roll, wanted: Order) -> Int {
   if meets(made, wanted.limits) { wanted.price } else { 0 }
 }
 
-// The report is true to the mill's recipes for those orders, and takes it from `before` to `after`.
+// The report is true to the mill's recipes for those orders, and to the bales that it says were
+// won, and takes the mill from `before` to `after`.
 pub spec fn is_week_of(report: Report, orders: [Order], before: Mill, after: Mill) -> Bool {
-  Report { deliveries, sales, costs, bids: _ } = report
+  Report { deliveries, sales, costs, bids } = report
+  left = left_after(before.yard, orders)
   (every id: Text { rolls_for(deliveries, id) == rolls_due(before, orders, id) })
     and (every each in deliveries {
       orders.has(each.order)
         and is_made_from(each, before)
         and each.paid == due_for(each.roll, each.order)
     })
-    and after.yard == left_after(before.yard, orders)
+    and tender.has_arrivals(left, after.yard, bids)
+    and after.hauled == bids.sum(each => each.won)
+    and after.bids.is_empty()
     and sales == deliveries.sum(each => each.paid)
-    and costs.bales == before.spent.bales
+    and costs.bales == before.spent.bales + bids.sum(each => each.won * each.bid.price)
     and costs.samples == before.spent.samples
     and costs.machine == 300 * deliveries.size
-    and costs.rent == 4 * after.yard.size
+    and costs.rent == 4 * left.size
     and after.profit
       == before.profit + sales - costs.bales - costs.samples - costs.machine - costs.rent
     and after.spent == Spending {}

@@ -9,6 +9,7 @@ import ./order { Order }
 import ./production { Report }
 import ./recipe
 import ./region { Region }
+import ./tender
 import ./trainer
 
 // A week closes for every mill in one change, which this keeps short.
@@ -88,6 +89,17 @@ pub spec fn State.has_current_recipes(self) -> Bool {
 
 pub proof fn new_state_has_current_recipes() { claim State {}.has_current_recipes() }
 
+// Every bid is on a lot that's on tender, so the close will award it.
+pub spec fn State.has_current_bids(self) -> Bool {
+  every owner: Text {
+    if @mills.row(owner) is some(mill) {
+      every bid in mill.bids { @region.market.has_tender(bid.lot, @region.week) }
+    }
+  }
+}
+
+pub proof fn new_state_has_current_bids() { claim State {}.has_current_bids() }
+
 // Each mill of `before` has had its week, and the report that's saved is the one of that week.
 pub spec fn State.is_close_of(self, before: State) -> Bool {
   every owner: Text {
@@ -102,7 +114,25 @@ pub spec fn State.is_close_of(self, before: State) -> Bool {
 
 pub spec fn has_closed(before: Mill?, after: Mill?, saved: Report?, orders: [Order]) -> Bool {
   was = before else return after is none
-  after is some(now) and saved is some(report) and production.is_week_of(report, orders, was, now)
+  after is some(now)
+    and saved is some(report)
+    and production.is_week_of(report, orders, was, now)
+    and tender.are_outcomes_of(report.bids, was)
+}
+
+// By the reports of the week that was open, no mill lost a bale to a lower bid, or out of turn.
+pub spec fn State.is_fair_award_of(self, before: State) -> Bool {
+  week = before.region.week
+  every owner: Text {
+    every rival: Text {
+      if before.mills.row(owner) is some(one)
+          and before.mills.row(rival) is some(other)
+          and @reports.row((owner, week)) is some(mine)
+          and @reports.row((rival, week)) is some(theirs) {
+        tender.is_fair_to(one, mine.bids, other, theirs.bids)
+      }
+    }
+  }
 }
 
 fn has_room_for_bids(mill: Mill) -> Bool {
@@ -335,6 +365,7 @@ pub State is saved_state.Stored {
       }
 
       proved require if before.has_current_recipes() { after.has_current_recipes() }
+      proved require if before.has_current_bids() { after.has_current_bids() }
       proved require if before.region.has_valid_next_orders() { region.has_valid_next_orders() }
     }
   }

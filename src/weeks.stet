@@ -7,9 +7,11 @@ import server/saved_state { Tx }
 import ./buying
 import ./fiber { lengths }
 import ./history { WeekSummary }
+import ./market { Offer }
+import ./mill { Mill }
 import ./production { Report }
 import ./state { Deadline, State, database, has_closed, weeks_of_reports }
-import ./tender
+import ./tender { Outcome }
 
 pub data Schedule { week_length: Duration } where week_length >= 1s
 
@@ -51,7 +53,9 @@ pub fn start_clock(edit state: State, now: Moment, schedule: Schedule) {
 // Closes the week if anyone has played in it, and otherwise stops the clock.
 fn on_deadline(edit state: State, tx: Tx, week: Int, schedule: Schedule) {
   claim if (old state).has_play() {
-    state.is_close_of(old state) and state.region.week == (old state).region.week + 1
+    state.is_close_of(old state)
+      and state.is_fair_award_of(old state)
+      and state.region.week == (old state).region.week + 1
   } else {
     identical(state, State { ..old state, deadlines: state.deadlines })
       and state.deadlines.row(week) is none
@@ -75,19 +79,24 @@ pub fn close_week(edit state: State, edit rng: Rng) {
   claim state.region.waste_kg >= (old state).region.waste_kg
   claim every length in 0..lengths { state.at_least(length) <= (old state).at_least(length) }
   claim state.is_close_of(old state)
+  claim state.is_fair_award_of(old state)
   claim state.region.week == (old state).region.week + 1
   claim keeps_reports(old state, state)
   claim if (old state).has_current_recipes() { state.has_current_recipes() }
 
   week = state.region.week
   tendered = state.region.market.tendered(week)
-  outcomes = tender.award(tendered, state.mills.all().values())
-  var reports = List<Report>()
   owners = state.mills.all().keys()
+  outcomes = award_to(state, owners, tendered)
+  var reports = List<Report>()
   for done, owner in owners {
     invariant every length in 0..lengths { state.at_least(length) <= (old state).at_least(length) }
     invariant state.region.orders == (old state).region.orders
     invariant keeps_reports(old state, state)
+    invariant every at in 0..done {
+      state.reports.row((owners[at], week)) is some(saved) and saved.bids == outcomes[at]
+    }
+
     invariant every other: Text {
       if owners[..done].has(other) {
         has_closed(
@@ -110,10 +119,48 @@ pub fn close_week(edit state: State, edit rng: Rng) {
     reports.push(report)
   }
 
+  prove every owner: Text {
+    if (old state).mills.row(owner) is not none { owners.has(owner) }
+  }
+
+  prove state.is_fair_award_of(old state)
+  prove if (old state).has_current_recipes() {
+    every owner: Text {
+      if state.mills.row(owner) is some(now) {
+        every held in now.yard { held.order is none }
+      }
+    }
+  }
+
   mills_at_work = reports.count(report => not report.deliveries.is_empty())
   state.region.next_week(mills_at_work, edit rng)
   state.history.insert(week, WeekSummary(reports, tendered, state.region.market))
   state.history.remove(week - weeks_of_reports)
+}
+
+// The outcomes of each of those owners' bids.
+fn award_to(state: State, owners: [Text], tendered: [Offer]) -> List<List<Outcome>> {
+  claim result.size == owners.size and every i, owner in owners {
+    state.mills.row(owner) is some(one) and tender.are_outcomes_of(result[i], one)
+  }
+
+  claim every i, owner in owners {
+    every j, rival in owners {
+      if state.mills.row(owner) is some(one) and state.mills.row(rival) is some(other) {
+        tender.is_fair_to(one, result[i], other, result[j])
+      }
+    }
+  }
+
+  var mills = List<Mill>()
+  for done, owner in owners {
+    invariant mills.size == done
+      and every i in 0..done { identical(state.mills.row(owners[i]), some(mills[i])) }
+
+    mills.push(state.mills.get(owner) else panic("that key was just listed"))
+  }
+
+  tender.award(tendered, mills)
 }
 
 // No report changes, but for the new ones of the week that was open and those that have expired.
