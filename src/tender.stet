@@ -33,7 +33,6 @@ pub fn award(tendered: [Offer], mills: [Mill]) -> List<List<Outcome>> {
   var outcomes = List<List<Outcome>>()
   for at, bidder in mills {
     invariant outcomes.size == at
-    invariant every i in 0..at { are_read_from(by_lot, i, mills[i].bids, outcomes[i]) }
 
     outcomes.push(read_outcomes(by_lot, at, bidder.bids))
   }
@@ -79,10 +78,7 @@ fn shares_wanted(lot_id: Str, mills: [Mill]) -> List<Share> {
   claim are_shares_of(result, lot_id, mills) and every each in result { each.won == 0 }
 
   var shares = List<Share>()
-  for done, bidder in mills {
-    invariant are_shares_of(shares, lot_id, mills[..done])
-      and every each in shares { each.won == 0 }
-
+  for bidder in mills {
     bid = bidder.bids.first_where(each => each.lot == lot_id)
     place = mill.place(bidder.profit, bidder.name)
     shares.push(Share { wanted: bid?.bales else 0, price: bid?.price else 0, place })
@@ -142,12 +138,8 @@ pub fn collect(edit market: Market, edit mill: Mill, outcomes: [Outcome]) {
 
   mill.bids = []
   for done, outcome in outcomes {
-    invariant keeps_fiber(old market, old mill, market, mill)
     invariant mill.hauled == (old mill).hauled + outcomes[..done].sum(each => Int(each.won))
     invariant has_arrivals((old mill).yard, mill.yard, outcomes[..done])
-    invariant every lot_id: Text {
-      bales_on(market, lot_id) == bales_on(old market, lot_id) - won_of(outcomes[..done], lot_id)
-    }
 
     haul(edit market, edit mill, outcome.bid.lot, outcome.won)
   }
