@@ -56,20 +56,45 @@ This is in a practice region. In a class, add your `invitation` to the first cal
 The last reply forecasts the roll, and lists the limits that it's likely to miss. Change the recipe
 until you like it. Once the week has closed, `api /reports` shows what really happened.
 
+## A first bid
+
+From week 2 on, the week's new wastepaper is sold by sealed bids. What you win arrives as the week
+closes, so bid for what next week's orders need, which are the `next_orders`:
+
+    api /orders
+    api /market
+    api /samples --json '{"lot": "2-boxes-town"}'
+    api /bids/2-boxes-town -X PUT --json '{"bales": 3, "price": 95}'
+    api /mill
+
+The market shows that lot with `"on_tender": true`, and its `price` is the reserve, the least that
+you may bid for a bale. Higher bids are filled first, but you pay what you bid, so name what a bale
+is worth to you. Your mill now lists the bid, and has 3 bales less `yard_room`. Send it again to
+change it, or withdraw it with `api /bids/2-boxes-town -X DELETE`. Once the week has closed:
+
+    api /reports
+    api /history
+
+Your report shows how many bales the bid `won`, and they're in your yard. The history's `tenders`
+show the `lowest_price` that won any of each lot, which is a guide to your next bid.
+
+## Routes
+
 | Route | What it does |
 |-|-|
 | `POST /join`, `POST /login` | Take a `name` and a `password`, and return a token. The rest need it |
 | `POST /logout`, `DELETE /me` | End a session, or delete the account and its mill. Ten minutes after logging in, deleting takes the `password` too |
 | `POST /invitations` | Takes a `count` from 1 to 200, and returns that many new `codes`. Only the trainer may call this |
-| `POST /mill`, `GET /mill` | Open your mill, with a `name` and in a class an `invitation`, or see its profit, yard and recipes |
-| `GET /orders` | This week's six orders. Every mill may fill each of them once |
-| `GET /market` | The lots for sale, with your own estimate of their water and dirt |
+| `POST /mill`, `GET /mill` | Open your mill, with a `name` and in a class an `invitation`, or see its profit, yard, recipes and bids |
+| `GET /orders` | This week's six `orders`, which every mill may fill once each, and the six `next_orders`, which take recipes from next week |
+| `GET /market` | The lots for sale, whether each is `on_tender`, and your own estimate of their water and dirt |
 | `POST /samples` | Sample a `lot` that's on the market or in your yard |
-| `POST /purchases` | Buy `bales` of a `lot`, which arrive at once. Send an `Idempotency-Key` to retry safely |
+| `POST /purchases` | Buy `bales` of a `lot` that isn't on tender, which arrive at once. Send an `Idempotency-Key` to retry safely |
+| `PUT`, `DELETE /bids/:lot` | Set or replace your one bid on a tendered lot, for `bales` (1 to 80) at a `price` each (1 to 1,000 whole crowns), or withdraw it |
 | `PUT`, `DELETE /recipes/:order` | Set aside a `blend` of your bales for an order, or free them |
-| `GET /reports` | Your closed weeks: rolls, faults, sales and costs |
+| `GET /reports` | Your closed weeks: rolls, faults, bids, sales and costs |
 | `GET /region` | When the week closes, unless the clock is stopped, and the standings |
-| `GET /history` | Each week's use of fresh pulp, beside the wastepaper that was on sale after it |
+| `GET /history` | Each week's tenders, and its use of fresh pulp, beside the wastepaper that was on sale after it |
 | `GET /fiber` | Where all of the fiber is, in kilograms. Only the trainer may see this |
 
 The last week comes first in `/reports` and `/history`. They take a `limit`, and `from` set to the
@@ -77,9 +102,10 @@ previous page's `next`. A refusal has a code and a message, as in `{"error": "so
 
 ## How the game works
 
-**The clock** waits for the class. If at a week's deadline no mill has a recipe, and none has bought
-or sampled in that week, the week stays open, nothing changes, and `/region` has no `closes_at`. The
-next purchase, sample, recipe or new mill starts the clock, with a whole `WEEK` from that moment.
+**The clock** waits for the class. If at a week's deadline no mill has a recipe or a bid, and none
+has bought or sampled in that week, the week stays open, nothing changes, and `/region` has no
+`closes_at`. The next purchase, sample, recipe, bid or new mill starts the clock, with a whole
+`WEEK` from that moment.
 
 **Bales** all weigh 500 kg, so water and dirt come in place of fiber. Curbside dealers are cheap, wet
 and dirty, sorters are dear and clean, and the town's dealer is in between. A sample costs 15 crowns
@@ -88,6 +114,17 @@ is the strongest, and `bleached` the brightest.
 
 **A mill** can haul 28 bales of wastepaper a week, keep 80 bales at 4 crowns a week each, and make
 three rolls a week of up to 16 bales, at 300 crowns a roll. Its profit is the score.
+
+**A tender** lasts for the week in which a wastepaper lot is listed, from week 2 on. Pulp, week 1's
+lots and older lots are bought outright. Bidding is free. A bid can't be for more than the lot has,
+and yours may total 28 bales. They hold their room in your yard, but take none of this week's
+`truck_room`.
+
+**The award** is part of the close, and ends every bid. Each lot goes to the highest prices first,
+so a bid may be partly filled, and winners pay their own price. Bids that tie take one bale each in
+turn, going up from the bottom of the standings as they were before the close. Won bales are charged
+to the closing week, arrive after its rolls and rent, and use up the new week's `truck_room`. Unsold
+bales stay on sale.
 
 **Fiber** has six lengths, and each trip through recycling moves it down one.
 
@@ -138,20 +175,21 @@ brightest of them. Only tested: the formulas for strength, brightness and dirt, 
 model.
 
 **4. A roll is paid for if it meets every limit.** Proved for every route and job: a recipe is
-always for one of the open week's orders, those orders don't change until it closes, and a saved
-report is never edited, and is kept until it expires or its owner leaves. Proved of the job that
-closes a week: each recipe gets exactly one roll, which earns its order's price if it meets every
-limit, and nothing otherwise. The report that's saved has those rolls and the mill's real costs, and
-the profit moves by its sales less those costs. Only tested: the blend, water, dirt and faults that
-a report lists, and how `GET /reports` shows it.
+always for one of the open week's orders, those orders don't change until it closes, the next orders
+then take their place unchanged, and a saved report is never edited, and is kept until it expires or
+its owner leaves. Proved of the job that closes a week: each recipe gets exactly one roll, which
+earns its order's price if it meets every limit, and nothing otherwise. The report that's saved has
+those rolls and the mill's real costs, and the profit moves by its sales less those costs. Only
+tested: the blend, water, dirt and faults that a report lists, and how `GET /reports` shows it.
 
 **5. A purchase gets what it pays for.** Proved: it puts exactly the bales asked for in the yard,
 takes as many from their lot, and charges the lot's current price for each. It's refused just when
-there's no such lot, too few bales, or no room in the trucks or the yard, and then it changes
-nothing. Proved for every route and job: until the close, a mill's bill for bales changes only when
-its yard gains some, and its bill for samples and what it has hauled never fall. Checked before each
-change is saved: a lot is listed once, its label and what's in its bales never change, and it never
-gets dearer. Only tested: the prices of new lots, races for the last bales, and retries.
+there's no such lot, it's on tender or has too few bales, or there's no room in the trucks or beside
+the mill's bids in the yard, and then it changes nothing. Proved for every route and job: until the
+close, a mill's bill for bales changes only when its yard gains some, and its bill for samples and
+what it has hauled never fall. Checked before each change is saved: a lot is listed once, its label
+and what's in its bales never change, and it never gets dearer. Only tested: the prices of new lots,
+races for the last bales, and retries. Won bales are under 11.
 
 **6. Secrets stay secret.** Proved: what `GET /mill`, `/market`, `/orders` and `/region` show
 doesn't depend on what's really in any bale, on the fiber account, or on anything in a rival's mill
@@ -162,13 +200,13 @@ as are `/reports` and `/history`. Nothing checks how long a reply takes. NOTES.m
 can still work out.
 
 **7. A week closes once, if anyone played.** Proved for every route and job: a week closes only if a
-mill has a recipe or a bill for bales or samples, or one that left is on record as having had such a
-bill. Weeks close one at a time, with a report for every mill and a deadline for the next week, and
-profit changes only then. A deadline stands unless it has passed in an idle week, and the change
-that makes a week a played one leaves it a deadline that's still to come. Proved of the job: it
-closes a week that was played, and otherwise changes nothing but the deadline, which it removes.
+mill has a recipe, a bid or a bill for bales or samples, or one that left is on record as having had
+such a bill. Weeks close one at a time, with a report for every mill and a deadline for the next
+week, and profit changes only then. A deadline stands unless it has passed in an idle week, and the
+change that makes a week a played one leaves it a deadline that's still to come. Proved of the job:
+it closes a week that was played, and otherwise changes nothing but the deadline, which it removes.
 Checked before each change is saved: a week never closes before its deadline. Only tested, against a
-plain model: that each purchase and sample counts as play, that nothing else starts the clock, and
+plain model: that each purchase and sample counts as play, just which requests start the clock, and
 how far off a new deadline is. Also only tested: that a week does close when it's due, through
 crashes and disk faults, and in a full region of 200 mills.
 
@@ -180,3 +218,25 @@ starts, just the trainer who was added last has it.
 that's for good, and each new mill uses up exactly one invitation. Nothing else uses one, and a used
 one is never removed or made good again. Only tested: that a start puts the trainer on record, that
 the invitation is the one whose code was sent, that a good code is accepted, and races and crashes.
+
+**10. No bid loses a bale to a lower one.** Proved of the job that closes a week, by the reports
+that it saves: if a bid isn't filled, no lower bid on that lot won anything. One at the same price
+won no more than it did, but for one bale if that mill was lower in the standings. Proved of the
+step that shares out a lot: it gives out no more bales than it's told there are, and keeps none back
+from a bid that wants one. Checked on every change to a mill's bids: they're kept in order of lot,
+with no record of when they were made. Only tested, against a plain model: that each lot's tender is
+for all of its bales, and what the history says of it.
+
+**11. A winner gets what they pay for.** Proved: a bid replaces just the mill's own on that lot.
+It's refused for just the reasons in NOTES.md, and then changes nothing. Proved for every route and
+job: every bid is on a lot that's on tender, and a mill's bids total 28 bales at most, and fit in
+its yard beside what's there. Proved of the job that closes a week: the report has each of the
+mill's bids, and none wins more than it asked for. The mill is charged its own price for each bale
+that it won, its yard gains just that many of each lot, they count as hauled, and its bids end.
+Proved of the step that hauls them: they're that lot's bales, and it loses as many. Only tested:
+that they keep their samples, and races and crashes.
+
+**12. Bids are sealed.** A bid is part of its mill, so the proof under 6 covers it. Proved: whether
+a bid is accepted depends only on the week, the market and the bidder's own mill. Only tested, by
+playing twice: that no other reply gives a bid away, and that one which wins nothing stays secret
+after the close.
