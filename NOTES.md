@@ -21,6 +21,8 @@ None.
 11. I pay just my price for each bale that I win, get no more than I bid for, and always have room
     for them, even through a crash.
 12. Rivals learn nothing of my bids before the close, except that the clock has started.
+13. A trial is free and changes nothing. It isn't play, and doesn't start the clock.
+14. A trial works out a roll, its faults and its pay by the same rules as the close.
 
 ## Other rules
 - A week is seven days, unless `WEEK` is set.
@@ -72,6 +74,14 @@ None.
 - A roll that ties with a limit meets it. A roll that's over the weight is delivered whole, and
   earns no more.
 - A recipe lasts for one week. It isn't refused for a bad forecast.
+- A trial takes each lot at my own estimate of its water and dirt, as a forecast does, even if I own
+  it or have used it. The real figures would break rule 6, so the real roll and its pay may differ.
+- A trial's `water_kg` is all of the weight that isn't fiber or dirt, as a report's is. Fiber is
+  rounded down, so that may be up to 5 kg a bale over my estimate.
+- A well-formed trial's refusals, in order, are 404 `no_mill`, `no_such_order` and `no_such_lot`,
+  and 409 `sold_out`. A lot that's in my yard but no longer on the market has no bales left to buy.
+- A trial for one of next week's orders uses today's market and yard. It doesn't allow for
+  markdowns, rot or rent, or count bales that I've only bid for.
 - A request counts for the week that's open when it's saved, even just after `closes_at`. But a
   purchase, sample, recipe, bid or new mill that comes after an idle week's deadline always gets a
   whole week. `GET /region` may show a passed deadline for the few milliseconds that it takes to act
