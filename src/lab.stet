@@ -31,3 +31,8 @@ pub fn Notebook.estimate(self, label: Label) -> Impurities {
     dirt_kg: samples.sum(sample => Int(sample.dirt_kg)) / samples.size,
   }
 }
+
+// What a bale of the lot would hold if the estimate were right.
+pub fn Notebook.expected_bale(self, label: Label) -> Bale {
+  bale.press(label.mix, label.brightness, @estimate(label))
+}

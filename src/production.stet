@@ -1,9 +1,9 @@
 // What a mill makes, earns and spends when a week closes.
 part proofs/production
 
-import ./bale { Crowns }
+import ./bale { Bale, Crowns }
 import ./fiber { lengths }
-import ./lot
+import ./lot { Label }
 import ./mill { BalesUsed, Mill, Spending, YardBale }
 import ./order { Fault, Order, meets }
 import ./recipe { Ingredient, is_for_any }
@@ -23,6 +23,21 @@ pub data Delivery {
   roll: Roll,
   faults: List<Fault>,
   paid: Crowns,
+}
+
+// What those bales make and earn for the order. `labels` has the label of each bale.
+pub fn Delivery.new(order: Order, labels: [Label], bales: [Bale]) -> Delivery {
+  made = roll.make(bales)
+  faults = order.limits.faults(made)
+  Delivery {
+    order,
+    blend: recipe.blend_of(labels),
+    water_kg: bales.sum(bale => bale.water_kg()),
+    dirt_kg: bales.sum(bale => Int(bale.dirt_kg)),
+    roll: made,
+    paid: if faults.is_empty() { order.price } else { 0 },
+    faults,
+  }
 }
 
 pub data Costs { bales: Crowns, samples: Crowns, machine: Crowns, rent: Crowns }
@@ -148,26 +163,18 @@ fn deliver(edit region: Region, edit mill: Mill, order: Order) -> Delivery {
       == used.sum(held => held.lot.bale.fiber.at_least(length))
   }
 
-  made = roll.make(bales)
-  faults = order.limits.faults(made)
+  delivery = Delivery(order, used.map(held => held.lot.label), bales)
+  made = delivery.roll
 
   region.sludge_kg += made.sludge_kg
-  if faults.is_empty() {
+  if delivery.faults.is_empty() {
     stream = order.product.stream
     region.in_use.add(stream, region.week + stream.weeks_in_use, made.fiber, made.brightness)
   } else {
     region.waste_kg += made.fiber.kg()
   }
 
-  Delivery {
-    order,
-    blend: recipe.blend_of(used.map(held => held.lot.label)),
-    water_kg: bales.sum(bale => bale.water_kg()),
-    dirt_kg: bales.sum(bale => Int(bale.dirt_kg)),
-    roll: made,
-    paid: if faults.is_empty() { order.price } else { 0 },
-    faults,
-  }
+  delivery
 }
 
 spec fn due_for(made: Roll, wanted: Order) -> Int {

@@ -1,6 +1,5 @@
 // A recipe sets aside bales in the yard for one of the week's orders. It's kept as a mark on each
 // of those bales, so it can't name a bale that isn't there, or one that another recipe has.
-import ./bale
 import ./fiber { lengths }
 import ./lab { Notebook }
 import ./lot { Label }
@@ -161,5 +160,5 @@ spec fn free_for(yard: [YardBale], lot_id: Str, order_id: Str) -> Int {
 
 // The roll that bales with these labels would make if the mill's estimates were right.
 pub fn forecast(labels: [Label], notebook: Notebook) -> Roll {
-  roll.make(labels.map(label => bale.press(label.mix, label.brightness, notebook.estimate(label))))
+  roll.make(labels.map(label => notebook.expected_bale(label)))
 }

@@ -6,11 +6,9 @@ import server/verbs { Verbs }
 import ./bale { Crowns }
 import ./history { Tender }
 import ./mill { BalesUsed }
-import ./order { Fault, Order }
-import ./production { Costs, Delivery }
-import ./recipe { Ingredient }
+import ./production { Costs }
 import ./state { database }
-import ./views { BidView, Millimeters, RollView }
+import ./views { BidView, DeliveryView, Millimeters }
 
 pub fn add_routes(edit router: http.Router<Text>) {
   router.read("GET /reports", list_reports)
@@ -19,31 +17,6 @@ pub fn add_routes(edit router: http.Router<Text>) {
 
 type PageSize = Int where 1 <= it <= 100
 data Wanted is http.Query { from: Text = "", limit: PageSize = 10 }
-
-data DeliveryView {
-  order: Order,
-  blend: List<Ingredient>,
-  water_kg: Int,
-  dirt_kg: Int,
-  sludge_kg: Int,
-  roll: RollView,
-  faults: List<Fault>,
-  paid: Crowns,
-}
-
-fn DeliveryView.new(delivery: Delivery) -> DeliveryView {
-  Delivery { order, blend, water_kg, dirt_kg, roll, faults, paid } = delivery
-  DeliveryView {
-    order,
-    blend,
-    water_kg,
-    dirt_kg,
-    sludge_kg: roll.sludge_kg,
-    roll: RollView(roll),
-    faults,
-    paid,
-  }
-}
 
 data OutcomeView { bid: format.Flat<BidView>, won: Int }
 

@@ -7,6 +7,7 @@ import ./lab { Notebook }
 import ./lot { Dealer, Label }
 import ./mill { Bid, KnownBale, Mill, Spending }
 import ./order { Fault, Order }
+import ./production { Delivery }
 import ./recipe { Ingredient }
 import ./region { Region }
 import ./roll { Roll }
@@ -49,6 +50,31 @@ pub data RollView { kg: Int, strength: Int, brightness: Int, dirt: Int, fiber_mm
 pub fn RollView.new(roll: Roll) -> RollView {
   Roll { fiber, strength, brightness, dirt, .. } = roll
   RollView { kg: fiber.kg(), strength, brightness, dirt, fiber_mm: mean_length(fiber) }
+}
+
+pub data DeliveryView {
+  order: Order,
+  blend: List<Ingredient>,
+  water_kg: Int,
+  dirt_kg: Int,
+  sludge_kg: Int,
+  roll: RollView,
+  faults: List<Fault>,
+  paid: Crowns,
+}
+
+pub fn DeliveryView.new(delivery: Delivery) -> DeliveryView {
+  Delivery { order, blend, water_kg, dirt_kg, roll, faults, paid } = delivery
+  DeliveryView {
+    order,
+    blend,
+    water_kg,
+    dirt_kg,
+    sludge_kg: roll.sludge_kg,
+    roll: RollView(roll),
+    faults,
+    paid,
+  }
 }
 
 pub data RecipeView is Json {
