@@ -33,6 +33,28 @@ pub fn Market.tendered(self, open_week: Int) -> List<Offer> {
   @offers.filter(offer => offer.is_on_tender(open_week))
 }
 
+// A lot as players know it, without what's really in its bales. A tendered lot's `price` is its
+// reserve. Fresh pulp never runs out, so it has no `bales_left`.
+pub data Listing { label: Label, price: Crowns, is_on_tender: Bool, bales_left: Int? }
+
+pub fn Market.listings(self, open_week: Int) -> List<Listing> {
+  wastepaper = @offers.map(offer => Listing {
+    label: offer.lot.label,
+    price: offer.price,
+    is_on_tender: offer.is_on_tender(open_week),
+    bales_left: offer.bales,
+  })
+
+  pulp = lot.pulps.map(pulp => Listing {
+    label: pulp.label,
+    price: pulp.label.grade.price,
+    is_on_tender: false,
+    bales_left: none,
+  })
+
+  wastepaper + pulp
+}
+
 pub spec fn Market.has_tender(self, id: Str, open_week: Int) -> Bool {
   any offer in @offers { offer.lot.label.id == id and offer.is_on_tender(open_week) }
 }

@@ -4,7 +4,6 @@ import format
 import json { Json }
 import ./bale { Crowns }
 import ./lab { Notebook }
-import ./lot
 import ./mill { BalesUsed, Mill }
 import ./order { Order }
 import ./state { State }
@@ -27,21 +26,14 @@ pub data MarketView is Json { week: Int, lots: List<OfferView> }
 
 pub fn market(state: State, viewer: Str) -> MarketView {
   notebook = state.mills.get(viewer)?.notebook else Notebook {}
-  wastepaper = state.region.market.offers.map(offer => OfferView {
-    label: format.Flat(LabelView(offer.lot.label, notebook)),
-    price: offer.price,
-    on_tender: offer.is_on_tender(state.region.week),
-    bales_left: offer.bales,
+  lots = state.region.market.listings(state.region.week).map(listing => OfferView {
+    label: format.Flat(LabelView(listing.label, notebook)),
+    price: listing.price,
+    on_tender: listing.is_on_tender,
+    bales_left: listing.bales_left,
   })
 
-  pulp = lot.pulps.map(pulp => OfferView {
-    label: format.Flat(LabelView(pulp.label, notebook)),
-    price: pulp.label.grade.price,
-    on_tender: false,
-    bales_left: none,
-  })
-
-  MarketView { week: state.region.week, lots: wastepaper + pulp }
+  MarketView { week: state.region.week, lots }
 }
 
 pub data OrdersView is Json { week: Int, orders: List<Order>, next_orders: List<Order> }
