@@ -8,7 +8,7 @@ import server/scenarios { Reply, TestClient, anonymous, as_user, day, kill, star
 import server/two_worlds
 import ./scenes {
   bid, buy, log_in, new_codes, new_player, open_mill, open_mill_with, sample, set_recipe, sign_up,
-  week, with_server, with_server_in_week_2,
+  try_blend, week, with_server, with_server_in_week_2,
 }
 
 test "a player has one mill, with a name of its own, and it survives a crash" with scenarios {
@@ -453,6 +453,7 @@ fn set_up_customer(name: Str) -> Customer {
   expect sample(owner, "1-boxes-town").status() == 201
   expect set_recipe(owner, "2-fluting", "1-boxes-town", 1).status() == 200
   expect bid(owner, "2-boxes-town", 2, 200).status() == 200
+  expect try_blend(owner, "3-fluting", [("1-boxes-town", 3)]).status() == 200
   Customer {
     people: [owner],
     staff: [log_in("trainer")],

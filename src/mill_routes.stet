@@ -5,6 +5,7 @@ import settings
 import unicode
 import server/account
 import server/http { Created, Reply, Request, Response, SignedIn }
+import server/saved_state
 import server/verbs { Verbs }
 import ./bale { Crowns, Impurities }
 import ./bidding
@@ -14,7 +15,7 @@ import ./lab
 import ./mill { BaleCount, Bid, BidPrice, Mill }
 import ./recipe { Blend }
 import ./refusal { Refusal }
-import ./replies
+import ./replies { TrialView }
 import ./state { State, database, max_mills }
 import ./views { BidView, MillView, RecipeView }
 import ./weeks { Schedule }
@@ -26,6 +27,7 @@ pub fn add_routes(edit router: http.Router<Text>) {
   router.write("POST /samples", sample)
   router.write("PUT /recipes/:order", set_recipe)
   router.write("DELETE /recipes/:order", cancel_recipe)
+  router.write("POST /trials", try_blend)
   router.write("PUT /bids/:lot", set_bid)
   router.write("DELETE /bids/:lot", withdraw_bid)
 }
@@ -126,6 +128,18 @@ fn cancel_recipe(caller: SignedIn<Text>, request: Request, order: Str) -> Respon
     recipe.cancel(edit mill, order) catch e { fail e.error() }
     state.mills.put(tx.user_id, mill)
     http.empty(204)
+  })
+}
+
+data NewTrial is Json { order: Text, blend: Blend }
+
+// This only reads, but it's added as a write. `two_worlds` sends a read every id in every input,
+// and for this body that's more than a test may hold.
+fn try_blend(caller: SignedIn<Text>, request: Request, new: NewTrial) -> TrialView {
+  claim never uses saved_state.Store except [saved_state.Database.read]
+
+  database.read(request, state => {
+    replies.try_blend(state, caller.id, new.order, new.blend) catch e { fail e.error() }
   })
 }
 

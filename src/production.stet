@@ -11,7 +11,7 @@ import ./region { Region }
 import ./roll { Roll }
 import ./tender { Outcome }
 
-const machine_cost_a_roll: Crowns = 300
+pub const machine_cost_a_roll: Crowns = 300
 const rent_a_bale: Crowns = 4
 
 // `water_kg` and `dirt_kg` are what the bales turned out to hold.

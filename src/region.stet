@@ -42,6 +42,10 @@ pub spec fn Region.at_least(self, length: Int) -> Int {
 
 pub fn Region.order(self, id: Str) -> Order? { @orders.first_where(order => order.id == id) }
 
+pub fn Region.next_order(self, id: Str) -> Order? {
+  @next_orders.first_where(order => order.id == id)
+}
+
 // A region that was saved before it had next orders has none until its next close.
 pub spec fn Region.has_valid_next_orders(self) -> Bool {
   @next_orders.is_empty() or order.are_of_week(@next_orders, @week + 1)

@@ -6,8 +6,11 @@ import ./bale { Crowns }
 import ./lab { Notebook }
 import ./mill { BalesUsed, Mill }
 import ./order { Order }
+import ./recipe { Blend }
+import ./refusal { Refusal }
 import ./state { State }
-import ./views { LabelView, MillView }
+import ./trial
+import ./views { DeliveryView, LabelView, MillView }
 
 pub fn own_mill(state: State, viewer: Str) -> MillView? {
   MillView(state.region, try state.mills.get(viewer))
@@ -34,6 +37,23 @@ pub fn market(state: State, viewer: Str) -> MarketView {
   })
 
   MarketView { week: state.region.week, lots }
+}
+
+pub data TrialView is Json { delivery: format.Flat<DeliveryView>, to_buy: Crowns, margin: Crowns }
+
+pub fn try_blend(state: State, viewer: Str, order_id: Str, blend: Blend) -> TrialView {
+  own = state.mills.get(viewer) else fail Refusal.no_mill
+  order = state.region.order(order_id)
+    else state.region.next_order(order_id)
+    else fail Refusal.no_such_order
+
+  listings = state.region.market.listings(state.region.week)
+  tried = trial.run(order, blend, listings, own.known_bales(), own.notebook)
+  TrialView {
+    delivery: format.Flat(DeliveryView(tried.delivery)),
+    to_buy: tried.to_buy,
+    margin: tried.margin(),
+  }
 }
 
 pub data OrdersView is Json { week: Int, orders: List<Order>, next_orders: List<Order> }

@@ -84,6 +84,15 @@ pub fn set_recipe(player: TestClient, order: Str, lot: Str, bales: Int) -> Reply
   )
 }
 
+fn blend_json(blend: [(Str, Int)]) -> Text {
+  parts = blend.map(((lot, bales)) => json.object().put("lot", lot).put("bales", bales).finish())
+  "[{parts.join(",")}]"
+}
+
+pub fn try_blend(player: TestClient, order: Str, blend: [(Str, Int)]) -> Reply {
+  player.post("/trials", "\{\"order\":{json.quote(order)},\"blend\":{blend_json(blend)}}")
+}
+
 // Runs a practice region up to week 2, and passes the scene Ann, Bo and Cy. The standings are then
 // Ann's Alder with 0, Cy's Cedar with 0 and Bo's Birch with -15.
 pub fn in_week_2(scene: fn(TestClient, TestClient, TestClient)) {

@@ -1,0 +1,51 @@
+// A trial shows what a blend should make and cost, before its bales are bought. It's free, so it's
+// given only what the player already knows, and never what's really in a bale.
+import ./bale { Crowns }
+import ./lab { Notebook }
+import ./lot { Label }
+import ./market { Listing }
+import ./mill { KnownBale }
+import ./order { Order }
+import ./production { Delivery }
+import ./recipe { Blend, Ingredient }
+import ./refusal { Refusal }
+
+// `to_buy` is the cost of the bales that the mill still lacks.
+pub data Trial { delivery: Delivery, to_buy: Crowns }
+
+pub fn Trial.margin(self) -> Crowns { @delivery.paid - @to_buy - production.machine_cost_a_roll }
+
+pub fn run(
+  order: Order,
+  blend: Blend,
+  listings: [Listing],
+  yard: [KnownBale],
+  notebook: Notebook,
+) -> Trial {
+  var labels = List<Label>()
+  for part in blend {
+    labels.grow_by(part.bales, find_label(part.lot, listings, yard) else fail Refusal.no_such_lot)
+  }
+
+  delivery = Delivery(order, labels, labels.map(label => notebook.expected_bale(label)))
+
+  // The delivery's blend has each lot once, so no bale is counted twice.
+  to_buy = delivery.blend.sum(part => cost_to_buy(part, order.id, listings, yard))
+  Trial { delivery, to_buy }
+}
+
+fn find_label(lot_id: Str, listings: [Listing], yard: [KnownBale]) -> Label? {
+  listings.first_where(listing => listing.label.id == lot_id)?.label
+    else yard.first_where(held => held.label.id == lot_id)?.label
+}
+
+fn cost_to_buy(part: Ingredient, order_id: Str, listings: [Listing], yard: [KnownBale]) -> Crowns {
+  owned =
+    yard.count(held => held.label.id == part.lot and (held.order is none or held.order == order_id))
+  lacking = part.bales - owned
+  if lacking <= 0 { return 0 }
+
+  listing = listings.first_where(each => each.label.id == part.lot) else fail Refusal.sold_out
+  if listing.bales_left is some(left) and left < lacking { fail Refusal.sold_out }
+  lacking * listing.price
+}
