@@ -5,8 +5,8 @@ import server/scenarios { Reply, TestClient, kill, move_clock, start, wait }
 import server/two_worlds
 import ./main
 import ./scenes {
-  bid, buy, open_mill_uninvited, sample, set_recipe, sign_up, with_no_trainer, with_server,
-  with_server_in_week_2,
+  bid, buy, open_mill_uninvited, sample, set_recipe, sign_up, try_blend, with_no_trainer,
+  with_server, with_server_in_week_2,
 }
 
 with scenarios
@@ -222,7 +222,7 @@ fn Model.wait(edit self, pause: Duration) {
 }
 
 type Player = ann | bo
-type Act = open | buy | buy_too_many | sample | plan | cancel | bid | withdraw | leave
+type Act = open | buy | buy_too_many | sample | plan | cancel | bid | withdraw | try_blend | leave
 type Step = act(Player, Act) | short_pause | long_pause | restart | outage
 
 fn Model.act(edit self, edit client: TestClient, name: Str, what: Act) {
@@ -236,6 +236,7 @@ fn Model.act(edit self, edit client: TestClient, name: Str, what: Act) {
     :cancel => client.delete("/recipes/{order}")
     :bid => bid(client, "{@week}-boxes-town", 1, 1000)
     :withdraw => client.delete("/bids/{@week}-boxes-town")
+    :try_blend => try_blend(client, order, [("kraft", 1)])
     :leave => client.call("DELETE", "/me", "\{\"password\":\"{name} password\"}")
   }
 

@@ -1,5 +1,16 @@
-import server/scenarios { Reply, anonymous, wait }
-import ./scenes { bid, buy, in_week_2, listing, set_recipe, sign_up, try_blend, wait_for_week }
+import random
+import tasks
+import time
+import server/scenarios { Reply, anonymous, set_disk_fault, wait }
+import ./buying
+import ./mill { Mill }
+import ./replies
+import ./scenes {
+  bid, buy, in_week_2, listing, sample, set_recipe, sign_up, try_blend, wait_for_week,
+}
+import ./state { State }
+import ./views { DeliveryView }
+import ./weeks
 
 fn refusal(reply: Reply) -> (Int, Text) { (reply.status(), reply.text_at("error")) }
 
@@ -95,4 +106,173 @@ test "a trial isn't play, and doesn't start the clock" with scenarios {
     expect try_blend(ann, "3-fluting", [("kraft", 10)]).status() == 200
     expect ann.get("/region").body == stopped.body
   })
+}
+
+test "a trial follows my own samples, and matches a recipe's forecast" with scenarios {
+  in_week_2((ann, bo, _) => {
+    blend = [("1-news-town", 9)]
+    unsampled = try_blend(ann, "2-newsprint", blend)
+    expect unsampled.int_at("dirt_kg") == 9 * 21
+    reading = sample(ann, "1-news-town")
+    sampled = try_blend(ann, "2-newsprint", blend)
+    expect sampled.int_at("dirt_kg") == 9 * reading.int_at("dirt_kg")
+    expect 0 <= sampled.int_at("water_kg") - 9 * reading.int_at("water_kg") <= 9 * 5
+    expect try_blend(bo, "2-newsprint", blend).body == unsampled.body
+
+    expect buy(ann, "1-news-town", 9).status() == 201
+    planned = set_recipe(ann, "2-newsprint", "1-news-town", 9)
+    expect planned.json_at("forecast") == sampled.json_at("roll")
+    expect planned.json_at("likely_faults") == sampled.json_at("faults")
+  })
+}
+
+test "a trial needs no room in the trucks, yard or machine, or on the disk" with scenarios {
+  in_week_2((ann, _, _) => {
+    expect buy(ann, "1-boxes-town", 28).status() == 201 and buy(ann, "kraft", 52).status() == 201
+    for order in ["2-fluting", "2-linerboard", "2-envelopes"] {
+      expect set_recipe(ann, order, "kraft", 16).status() == 200
+    }
+
+    set_disk_fault(:full, optional: true)  // A trial should never run into this.
+    retrying = ann.with_header("idempotency-key", "key-1")
+    expect try_blend(retrying, "2-newsprint", [("1-news-town", 16)]).int_at("to_buy") == 16 * 63
+    expect try_blend(retrying, "2-newsprint", [("kraft", 16)]).int_at("to_buy") == 12 * 320
+    set_disk_fault(:ok)
+  })
+}
+
+test "trials that race with the close see one week or the other" with scenarios {
+  in_week_2((ann, bo, _) => {
+    expect bid(ann, "2-boxes-town", 5, 48).status() == 200
+    closes_at = time.parse(ann.get("/region").text_at("closes_at")) else panic("that's a time")
+    wait(closes_at - Clock.now() - each(1s, 2ms, 0s))
+    rivals = [ann, bo]
+    trials = simulate(only: [], () => {
+      tasks.map_index(2, i => try_blend(rivals[i], "3-fluting", [("2-boxes-town", 6)]))
+    })
+
+    // The close gives Ann five bales, and leaves four at 44.
+    expect trials[0].int_at("to_buy") is 288 | 44
+    expect trials[1].end is :status(409) or trials[1].int_at("to_buy") == 288
+  })
+}
+
+type Pick = Int where 0 <= it <= 40
+type Few = Int where 1 <= it <= 5
+type Step = buy(Pick, Few) | sample(Pick) | plan(Pick, Pick, Few) | close
+
+// Few enough that a game often names one twice. Some of them come and go as the weeks pass.
+const lot_ids: List<Text> = [
+  "kraft", "bleached", "1-boxes-town", "1-news-town", "2-boxes-sorters", "2-news-curbside",
+]
+
+fn pick_lot(pick: Pick) -> Str { lot_ids[pick % lot_ids.size] }
+
+// Plays the steps for Ann, who has the region's one mill. Many of them are refused.
+fn play(seed: u32, steps: [Step]) -> State {
+  var state = State {}, rng = random.new(seed)
+  state.mills.insert("ann", Mill { name: "Ann's" })
+  state.region.make_room_for(1, edit rng)
+  for step in steps {
+    var own = state.mills.get("ann") else panic("she has a mill")
+    {
+      match step {
+        :buy(lot, bales) => buying.buy(edit state.region, edit own, pick_lot(lot), 2 * bales)
+        :sample(lot) => _ = buying.sample(state.region, edit own, pick_lot(lot), edit rng)
+        :plan(order, lot, bales) => {
+          blend = [Ingredient { lot: pick_lot(lot), bales }]
+          _ = recipe.set(state.region, edit own, state.region.orders[order % 3].id, blend)
+        }
+        :close => {}
+      }
+    } catch _ {}
+
+    state.mills.put("ann", own)
+    if step is :close { weeks.close_week(edit state, edit rng) }
+  }
+
+  state
+}
+
+// README.md's rule for `to_buy`, followed a bale at a time.
+fn shop_for(state: State, order_id: Str, blend: [Ingredient]) -> Int {
+  var yard = copy (state.mills.get("ann") else panic("she has a mill")).yard
+  var offers = copy state.region.market.offers
+  known: List<Text> = ["kraft", "bleached"]
+  known_ids = known + offers.map(it => it.lot.label.id) + yard.map(it => it.lot.label.id)
+  if not blend.all(part => known_ids.has(part.lot)) { fail Refusal.no_such_lot }
+
+  yard.retain(held => (held.order else order_id) == order_id)
+  var cost = 0
+  for lot in blend.flat_map(part => List.filled(part.bales, part.lot)) {
+    if yard.find_where(held => held.lot.label.id == lot) is some(at) {
+      _ = yard.remove(at)
+      continue
+    }
+
+    cost += match lot {
+      "kraft" => 320
+      "bleached" => 380
+      else => {
+        at = offers.find_where(it => it.lot.label.id == lot and it.bales > 0)
+          else fail Refusal.sold_out
+        offers[at].bales -= 1
+        offers[at].price
+      }
+    }
+  }
+
+  cost
+}
+
+test "in any game, a trial's cost, blend and refusals are those of a plain model" (
+  seed: u32,
+  steps: [Step; 12],
+  parts: [(Pick, Few); 3],
+) {
+  state = play(seed, steps)
+  blend = parts[..].map(((lot, bales)) => Ingredient { lot: pick_lot(lot), bales })
+  for order in state.region.orders + state.region.next_orders {
+    cost = shop_for(state, order.id, blend) catch expected {
+      _ = replies.try_blend(state, "ann", order.id, blend) catch refused {
+        expect refused == expected
+        continue
+      }
+
+      panic("the trial should have been refused")
+    }
+
+    tried = replies.try_blend(state, "ann", order.id, blend)
+    expect tried.to_buy == cost and tried.margin == tried.delivery.value.paid - cost - 300
+
+    var merged = Map<Text, Int>()
+    for part in blend { merged.get_or_insert(part.lot, 0) += part.bales }
+    expect tried.delivery.value.blend == merged.map((lot, bales) => Ingredient { lot, bales })
+  }
+}
+
+test "if my estimates are right, the close makes the trial's roll, and I earn its margin" (
+  seed: u32,
+  order: Pick,
+  parts: [(Pick, Few); 3],
+) {
+  var state = play(seed, [:sample(2), :sample(2), :close])
+  var own = state.mills.get("ann") else panic("she has a mill")
+  for edit offer in state.region.market.offers {
+    offer.lot = lot.Lot(offer.lot.label, own.notebook.estimate(offer.lot.label))
+  }
+
+  order_id = state.region.orders[order % 6].id
+
+  // The first three lots are sold outright, and have enough bales for any of these blends.
+  blend = parts[..].map(((lot, bales)) => Ingredient { lot: pick_lot(lot % 3), bales })
+  tried = replies.try_blend(state, "ann", order_id, blend)
+  for part in blend {
+    buying.buy(edit state.region, edit own, part.lot, part.bales)
+  }
+
+  _ = recipe.set(state.region, edit own, order_id, blend)
+  report = production.run_week(edit state.region, edit own, [])
+  expect DeliveryView(report.deliveries[0]) == tried.delivery.value
+  expect report.profit() == tried.margin
 }
