@@ -110,5 +110,6 @@ test "rivals can't tell that a mill has bid, even by bidding on the same lot" {
 
     expect bo.delete("/bids/2-boxes-town").text_at("error") == "no_bid"
     expect bid(bo, "2-boxes-town", 6, 100).status() == 200
+    expect scenes.try_blend(bo, "3-fluting", [("2-boxes-town", 16)]).status() == 200
   })
 }

@@ -201,6 +201,7 @@ test "a sample changes its buyer's estimate, and rivals can't tell that it was t
 
     expect buy(bo, "1-news-town", 9).status() == 201
     expect set_recipe(bo, "2-newsprint", "1-news-town", 9).status() == 200
+    expect try_blend(bo, "2-newsprint", [("1-news-town", 9)]).status() == 200
     expect bid(bo, "2-boxes-town", 1, 200).status() == 200
   })
 }

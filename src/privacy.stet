@@ -3,32 +3,56 @@
 // after.
 import ./bale { Bale }
 import ./mill { Mill }
+import ./recipe { Blend }
+import ./refusal { Refusal }
 import ./region { Region }
-import ./replies { MarketView, OrdersView, RegionView }
+import ./replies { MarketView, OrdersView, RegionView, TrialView }
 import ./state { State }
 import ./views { MillView }
 
-data Shown { mill: MillView?, market: MarketView, orders: OrdersView, region: RegionView }
+// The trial that the viewer asks for. A refusal could tell them as much as a reply.
+pub data Question { order: Text, blend: Blend }
+type Answer = replied(TrialView) | refused(Refusal)
+
+data Shown {
+  mill: MillView?,
+  market: MarketView,
+  orders: OrdersView,
+  region: RegionView,
+  trial: Answer,
+}
 
 // Add each new reply here.
-fn shown_to(state: State, viewer: Str) -> Shown {
+fn shown_to(state: State, viewer: Str, asked: Question) -> Shown {
   Shown {
     mill: replies.own_mill(state, viewer),
     market: replies.market(state, viewer),
     orders: replies.orders(state),
     region: replies.region(state),
+    trial: answer(state, viewer, asked),
   }
 }
 
+fn answer(state: State, viewer: Str, asked: Question) -> Answer {
+  :replied(replies.try_blend(state, viewer, asked.order, asked.blend) catch e {
+    return :refused(e)
+  })
+}
+
 // All of a rival's mill is hidden, but for its line in the standings.
-pub fn hides_rival(edit state: State, viewer: Str, rival: Str, other: Mill) -> ProofOnly<Bool>
-    fails nothing {
+pub fn hides_rival(
+  edit state: State,
+  viewer: Str,
+  asked: Question,
+  rival: Str,
+  other: Mill,
+) -> ProofOnly<Bool> fails nothing {
   claim result
 
   mill = state.mills.get(rival) else return proof_only(true)
   if rival == viewer { return proof_only(true) }
 
-  before = shown_to(state, viewer)
+  before = shown_to(state, viewer, asked)
   replace_mill(edit state, rival, Mill {
     ..other,
     name: mill.name,
@@ -36,17 +60,21 @@ pub fn hides_rival(edit state: State, viewer: Str, rival: Str, other: Mill) -> P
     used: mill.used,
   })
 
-  after = shown_to(state, viewer)
+  after = shown_to(state, viewer, asked)
   proof_only(identical(before, after))
 }
 
 // All of the region is hidden, but for its week, orders and market. That takes in the fiber
 // account.
-pub fn hides_account(edit state: State, viewer: Str, other: Region) -> ProofOnly<Bool>
-    fails nothing {
+pub fn hides_account(
+  edit state: State,
+  viewer: Str,
+  asked: Question,
+  other: Region,
+) -> ProofOnly<Bool> fails nothing {
   claim result
 
-  before = shown_to(state, viewer)
+  before = shown_to(state, viewer, asked)
   state.region = Region {
     ..other,
     week: state.region.week,
@@ -55,25 +83,31 @@ pub fn hides_account(edit state: State, viewer: Str, other: Region) -> ProofOnly
     market: state.region.market,
   }
 
-  after = shown_to(state, viewer)
+  after = shown_to(state, viewer, asked)
   proof_only(identical(before, after))
 }
 
-pub fn hides_bale_on_sale(edit state: State, viewer: Str, at: Size, other: Bale) -> ProofOnly<Bool>
-    fails nothing {
+pub fn hides_bale_on_sale(
+  edit state: State,
+  viewer: Str,
+  asked: Question,
+  at: Size,
+  other: Bale,
+) -> ProofOnly<Bool> fails nothing {
   claim result
 
   if at >= state.region.market.offers.size { return proof_only(true) }
 
-  before = shown_to(state, viewer)
+  before = shown_to(state, viewer, asked)
   state.region.market.offers[at].lot.bale = other
-  after = shown_to(state, viewer)
+  after = shown_to(state, viewer, asked)
   proof_only(identical(before, after))
 }
 
 pub fn hides_bale_in_own_yard(
   edit state: State,
   viewer: Str,
+  asked: Question,
   at: Size,
   other: Bale,
 ) -> ProofOnly<Bool> fails nothing {
@@ -82,12 +116,12 @@ pub fn hides_bale_in_own_yard(
   var mill = state.mills.get(viewer) else return proof_only(true)
   if at >= mill.yard.size { return proof_only(true) }
 
-  before = shown_to(state, viewer)
+  before = shown_to(state, viewer, asked)
   spec was = mill
   mill.yard[at].lot.bale = other
   prove identical(mill.known_bales(), was.known_bales())
   replace_mill(edit state, viewer, mill)
-  after = shown_to(state, viewer)
+  after = shown_to(state, viewer, asked)
   proof_only(identical(before, after))
 }
 

@@ -68,8 +68,21 @@ fn play(edit state: State, move: Move, edit rng: Rng) -> Text? {
 }
 
 fn as_sent(state: State, viewer: Str) -> List<Text> {
-  Shown { mill, market, orders, region } = shown_to(state, viewer)
-  [json.encode(mill), json.encode(market), json.encode(orders), json.encode(region)]
+  // The trial has a bale of each of the newest lots.
+  lots =
+    replies.market(state, viewer).lots.last_items(recipe.bales_a_roll).map(it => it.label.value.lot)
+  asked = Question {
+    order: "{state.region.week}-fluting",
+    blend: lots.map(lot => Ingredient { lot, bales: 1 }),
+  }
+
+  Shown { mill, market, orders, region, trial } = shown_to(state, viewer, asked)
+  tried = match trial {
+    :replied(view) => json.encode(view)
+    :refused(why) => "{why}"
+  }
+
+  [json.encode(mill), json.encode(market), json.encode(orders), json.encode(region), tried]
 }
 
 test "no game gives away the water and dirt of lots that nobody has sampled or used" (
