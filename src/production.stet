@@ -177,7 +177,7 @@ fn deliver(edit region: Region, edit mill: Mill, order: Order) -> Delivery {
   delivery
 }
 
-spec fn due_for(made: Roll, wanted: Order) -> Int {
+pub spec fn due_for(made: Roll, wanted: Order) -> Int {
   if meets(made, wanted.limits) { wanted.price } else { 0 }
 }
 

@@ -22,6 +22,16 @@ pub fn run(
   yard: [KnownBale],
   notebook: Notebook,
 ) -> Trial {
+  claim if succeeds {
+    result.delivery.order == order
+      and result.delivery.paid == production.due_for(result.delivery.roll, order)
+  }
+
+  claim (fails :no_such_lot) == any part in blend {
+    not listings.any(listing => listing.label.id == part.lot)
+      and not yard.any(held => held.label.id == part.lot)
+  }
+
   var labels = List<Label>()
   for part in blend {
     labels.grow_by(part.bales, find_label(part.lot, listings, yard) else fail Refusal.no_such_lot)
