@@ -1,6 +1,7 @@
 // Plays the largest week on the built server: 200 mills, each with a full yard and three rolls of
 // 16 bales. The server is killed before the week closes, and has to close it after it restarts.
 // Then it plays the largest tender, in which every mill bids on every lot, and all of them tie.
+// Before it bids, each mill tries the longest blend.
 import exec
 import json { Json }
 import settings
@@ -35,6 +36,8 @@ data NewMill is Json { name: Text, invitation: Text }
 data Sample is Json { lot: Text }
 data Bales is Json { lot: Text, bales: Int }
 data Recipe is Json { blend: List<Bales> }
+data Trial is Json { order: Text, blend: List<Bales> }
+data Tried is Json { to_buy: Int }
 data Bid is Json { bales: Int, price: Int }
 
 fn get_token(url: Url, path: Url, name: Str) -> Text {
@@ -83,6 +86,22 @@ fn wait_for_close(api: web.Client, week: Int) {
   while read(api, "/region").at("week").int() == week {
     if Clock.monotonic() > give_up_at { panic("the week didn't close") }
     _ = tasks.sleep(250ms)
+  }
+}
+
+// This has a bale of every listed lot, and is filled up with kraft. The yard has just the pulp.
+fn try_every_lot(api: web.Client) {
+  var blend = List<Bales>(), cost = 0
+  market = read(api, "/market")
+  for offer in market.at("lots").items() {
+    blend.push(Bales { lot: offer.at("lot").text(), bales: 1 })
+    if offer.at("dealer").text() != "pulp_mill" { cost += offer.at("price").int() }
+  }
+
+  blend.grow_to(16, Bales { lot: "kraft", bales: 1 })
+  tried = api.post_json<Tried>("/trials", json.encode(Trial { order: "3-fluting", blend }))
+  if tried.to_buy != cost {
+    panic("a trial should cost just the wastepaper's listed prices")
   }
 }
 
@@ -138,6 +157,7 @@ fn main() {
     panic("some rolls are missing, or were misjudged")
   }
 
+  _ = tasks.map_index(mills, 32, i => try_every_lot(client(url, tokens[i])))
   _ = tasks.map_index(mills, 32, i => bid_on_every_lot(client(url, tokens[i])))
   wait_for_close(api, 2)
   check_tenders(url, tokens)
