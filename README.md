@@ -64,13 +64,20 @@ closes, so bid for what next week's orders need, which are the `next_orders`:
     api /orders
     api /market
     api /samples --json '{"lot": "2-boxes-town"}'
+    api /trials --json '{"order": "3-fluting",
+      "blend": [{"lot": "2-boxes-town", "bales": 3}, {"lot": "1-boxes-town", "bales": 7}]}'
+
+The market shows that lot with `"on_tender": true`, and its `price` is the reserve, the least that
+you may bid for a bale. The trial shows the roll that you can expect from that blend, and its
+`margin` is how much you could bid over the reserves, in all, before the roll lost money. Trials are
+free, so change the blend until it has no `faults`, and then bid:
+
     api /bids/2-boxes-town -X PUT --json '{"bales": 3, "price": 95}'
     api /mill
 
-The market shows that lot with `"on_tender": true`, and its `price` is the reserve, the least that
-you may bid for a bale. Higher bids are filled first, but you pay what you bid, so name what a bale
-is worth to you. Your mill now lists the bid, and has 3 bales less `yard_room`. Send it again to
-change it, or withdraw it with `api /bids/2-boxes-town -X DELETE`. Once the week has closed:
+Higher bids are filled first, but you pay what you bid, so name what a bale is worth to you. Your
+mill now lists the bid, and has 3 bales less `yard_room`. Send it again to change it, or withdraw it
+with `api /bids/2-boxes-town -X DELETE`. Once the week has closed:
 
     api /reports
     api /history
@@ -92,6 +99,7 @@ show the `lowest_price` that won any of each lot, which is a guide to your next 
 | `POST /purchases` | Buy `bales` of a `lot` that isn't on tender, which arrive at once. Send an `Idempotency-Key` to retry safely |
 | `PUT`, `DELETE /bids/:lot` | Set or replace your one bid on a tendered lot, for `bales` (1 to 80) at a `price` each (1 to 1,000 whole crowns), or withdraw it |
 | `PUT`, `DELETE /recipes/:order` | Set aside a `blend` of your bales for an order, or free them |
+| `POST /trials` | Try a `blend` for an `order` of this week or next, without owning its bales. Returns the roll as a report would, with `to_buy` and `margin` |
 | `GET /reports` | Your closed weeks: rolls, faults, bids, sales and costs |
 | `GET /region` | When the week closes, unless the clock is stopped, and the standings |
 | `GET /history` | Each week's tenders, and its use of fresh pulp, beside the wastepaper that was on sale after it |
@@ -125,6 +133,13 @@ so a bid may be partly filled, and winners pay their own price. Bids that tie ta
 turn, going up from the bottom of the standings as they were before the close. Won bales are charged
 to the closing week, arrive after its rolls and rent, and use up the new week's `truck_room`. Unsold
 bales stay on sale.
+
+**A trial** is free, changes nothing and isn't play. Its blend may name pulp, and any lot that's on
+the market or in your yard. It makes the roll as the close would, but from your own estimates of
+water and dirt, so the real one may differ. `to_buy` is the listed price, or the reserve, of the
+bales that you lack. Those in your yard count unless they're set aside for another order. `margin`
+is `paid`, less `to_buy` and the machine's 300 crowns. A trial is refused if you lack more of a lot
+than the market has left, but room in your trucks, yard and machine isn't checked.
 
 **Fiber** has six lengths, and each trip through recycling moves it down one.
 
@@ -191,13 +206,13 @@ what it has hauled never fall. Checked before each change is saved: a lot is lis
 and what's in its bales never change, and it never gets dearer. Only tested: the prices of new lots,
 races for the last bales, and retries. Won bales are under 11.
 
-**6. Secrets stay secret.** Proved: what `GET /mill`, `/market`, `/orders` and `/region` show
-doesn't depend on what's really in any bale, on the fiber account, or on anything in a rival's mill
-but its line in the standings. Outside a close, no route or job changes any mill but the caller's.
-That proof is about the data as it stands, so it doesn't follow a secret through a write or a close.
-Those are only tested, by playing twice with different secrets and comparing what rivals are sent,
-as are `/reports` and `/history`. Nothing checks how long a reply takes. NOTES.md says what rivals
-can still work out.
+**6. Secrets stay secret.** Proved: what `GET /mill`, `/market`, `/orders` and `/region` show,
+and how any trial is answered or refused, doesn't depend on what's really in any bale, on the fiber
+account, or on anything in a rival's mill but its line in the standings. Outside a close, no route
+or job changes any mill but the caller's. That proof is about the data as it stands, so it doesn't
+follow a secret through a write or a close. Those are only tested, by playing twice with different
+secrets and comparing what rivals are sent, as are `/reports` and `/history`. Nothing checks how
+long a reply takes. NOTES.md says what rivals can still work out.
 
 **7. A week closes once, if anyone played.** Proved for every route and job: a week closes only if a
 mill has a recipe, a bid or a bill for bales or samples, or one that left is on record as having had
@@ -240,3 +255,12 @@ that they keep their samples, and races and crashes.
 a bid is accepted depends only on the week, the market and the bidder's own mill. Only tested, by
 playing twice: that no other reply gives a bid away, and that one which wins nothing stays secret
 after the close.
+
+**13. A trial changes nothing.** Checked by the compiler: its route only reads the stored data,
+which includes the clock's deadline.
+
+**14. A trial follows the close's rules.** One function works out the roll, faults and pay for both.
+Proved: a trial pays its order's price if its roll meets every limit, and nothing otherwise. Once
+its mill and order are found, it's refused as `no_such_lot` just when a lot is neither listed nor in
+the yard. Only tested: that its roll is the one that the close makes when the estimates are right,
+its other refusals, and, against a plain model, its `blend`, `to_buy` and `margin`.
