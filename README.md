@@ -165,22 +165,26 @@ strong paper, but little of it.
 
 ## What's proved, and what's tested
 
-The numbers are those of the rules in NOTES.md. The proofs cover calls that don't panic, and they
-trust the store. A proof about a function doesn't show that its route passes it what the player
-sent, or sends its answer back. That's only tested.
+The numbers are those of the rules in NOTES.md. "Always" means that no request or background job can
+break the rule. These gaps apply to all of the rules:
 
-**1. Fiber adds up.** Proved for every route and job, and checked again before each change is saved:
-what has entered the region is what's in stock, in use, sludge or waste. Sludge and waste never
-fall. Fresh pulp enters only as pulp bales in a yard, and other fiber only with a new mill's town,
-up to 44 tonnes each. Only tested: which losses count as sludge and which as waste.
+- The proofs cover calls that don't panic, and they trust the store.
+- It's only tested that a route acts on what the player sent, and that its reply shows the true
+  figures, such as a lot's price and fiber length, a report or the order of the standings.
+- The proofs count a mill until it's removed, which is a moment after its owner has left. If the
+  week closes in between, its bids and recipes still count. REVIEWS.md lists that as a bug.
 
-**2. Fiber never lengthens.** Proved for every route and job: for each length, the fiber in stock or
-in use that's that long or longer grows by no more than the kilograms that enter the region. So that
-losses can't hide anything, the steps are proved too. A roll keeps 96% of each length but the fines,
-and just that fiber goes into use. A lot that's on sale after a close is an old one, or has no
-greater share of long fiber than a due pile has once it's shortened, give or take 5 kg a bale.
-Checked on every call: the dealers press no more than the pile holds. Only tested: which pile a roll
-joins, and how much of a pile comes back.
+**1. Fiber adds up.** Proved always, and checked again before each change is saved: the fiber that
+has entered the region equals what's in stock, in use, sludge or waste. Sludge and waste never fall.
+Fresh pulp enters only as pulp bales in a yard, and other fiber only with a new mill's town, up to
+44 tonnes each. Only tested: which losses count as sludge and which as waste.
+
+**2. Fiber never lengthens.** Proved always: pick any length, and the fiber in stock or in use
+that's at least that long grows by no more than what enters the region. Proved of papermaking: a
+roll keeps 96% of each length but the fines, and if it's sold, just that fiber goes into use. Proved
+of recycling: a returned bale has no greater share of long fiber than the used paper would have if
+every fiber were one length shorter, give or take 5 kg. Checked on every call: the dealers bale no
+more fiber than there is. Only tested: when and as what grade a roll comes back, and how much of it.
 
 **3. A roll comes from its bales.** Proved: a recipe sets aside just the blend that was asked for,
 and it's accepted whenever the order is this week's, the machine has room and the yard has the
@@ -189,78 +193,80 @@ worked out from its recipe's bales alone, and just those leave the yard. It's no
 brightest of them. Only tested: the formulas for strength, brightness and dirt, against a plain
 model.
 
-**4. A roll is paid for if it meets every limit.** Proved for every route and job: a recipe is
-always for one of the open week's orders, those orders don't change until it closes, the next orders
-then take their place unchanged, and a saved report is never edited, and is kept until it expires or
-its owner leaves. Proved of the job that closes a week: each recipe gets exactly one roll, which
-earns its order's price if it meets every limit, and nothing otherwise. The report that's saved has
-those rolls and the mill's real costs, and the profit moves by its sales less those costs. Only
-tested: the blend, water, dirt and faults that a report lists, and how `GET /reports` shows it.
+**4. A roll is paid for if it meets every limit.** Proved always: a recipe is for one of the open
+week's orders. Those don't change until the week closes, and then the next orders take their place
+unchanged. A saved report is never edited, and is kept until it expires or its owner leaves. Proved
+of the close: each recipe gets exactly one roll, which earns its order's price if it meets every
+limit, and nothing otherwise. The saved report has those rolls and the mill's real costs, and the
+profit moves by its sales less those costs. Only tested: the blend, water, dirt and faults that a
+report lists.
 
 **5. A purchase gets what it pays for.** Proved: it puts exactly the bales asked for in the yard,
 takes as many from their lot, and charges the lot's current price for each. It's refused just when
-there's no such lot, it's on tender or has too few bales, or there's no room in the trucks or beside
-the mill's bids in the yard, and then it changes nothing. Proved for every route and job: until the
-close, a mill's bill for bales changes only when its yard gains some, and its bill for samples and
-what it has hauled never fall. Checked before each change is saved: a lot is listed once, its label
-and what's in its bales never change, and it never gets dearer. Only tested: the prices of new lots,
-races for the last bales, and retries. Won bales are under 11.
+there's no such lot, the lot is on tender or has too few bales, or the trucks or yard have no room.
+Then it changes nothing. Proved always: until the close, a mill's bill for bales changes only when
+its yard gains some, and its bill for samples and what it has hauled never fall. Checked before each
+change is saved: a lot is listed once, its description and what's in its bales never change, and it
+never gets dearer. Only tested: the prices of new lots, races for the last bales, and retries. Won
+bales are under 11.
 
-**6. Secrets stay secret.** Proved: what `GET /mill`, `/market`, `/orders` and `/region` show,
-and how any trial is answered or refused, doesn't depend on what's really in any bale, on the fiber
-account, or on anything in a rival's mill but its line in the standings. Outside a close, no route
-or job changes any mill but the caller's. That proof is about the data as it stands, so it doesn't
-follow a secret through a write or a close. Those are only tested, by playing twice with different
-secrets and comparing what rivals are sent, as are `/reports` and `/history`. Nothing checks how
-long a reply takes. NOTES.md says what rivals can still work out.
+**6. Secrets stay secret.** Proved always: outside a close, nobody changes any mill but their own.
+Proved: the answers to `GET /mill`, `/market`, `/orders` and `/region`, and to any trial, would be
+the same whatever was really in any bale or in the fiber account, and whatever a rival's yard,
+samples, recipes and bids were. That proof doesn't cover a rival's reports, any other route, or a
+secret that a move or a close has copied into something public. Those are only tested, by playing
+twice with different secrets and comparing what rivals are sent. Nothing checks how long a reply
+takes. NOTES.md says what rivals can still work out.
 
-**7. A week closes once, if anyone played.** Proved for every route and job: a week closes only if a
-mill has a recipe, a bid or a bill for bales or samples, or one that left is on record as having had
-such a bill. Weeks close one at a time, with a report for every mill and a deadline for the next
-week, and profit changes only then. A deadline stands unless it has passed in an idle week, and the
-change that makes a week a played one leaves it a deadline that's still to come. Proved of the job:
-it closes a week that was played, and otherwise changes nothing but the deadline, which it removes.
-Checked before each change is saved: a week never closes before its deadline. Only tested, against a
-plain model: that each purchase and sample counts as play, just which requests start the clock, and
-how far off a new deadline is. Also only tested: that a week does close when it's due, through
-crashes and disk faults, and in a full region of 200 mills.
+**7. A week closes once, if anyone played.** Proved always: a week closes only if a mill has a
+recipe, a bid or a bill for bales or samples, or a mill that left is on record as having had such a
+bill. Weeks close one at a time, with a report for every mill and a deadline for the next week, and
+profit changes only then. A deadline stands unless it has passed in an idle week, and a week's first
+move leaves it a deadline that's still to come. Proved of the job that runs at a deadline: it closes
+a week that was played, and otherwise just stops the clock. Checked before each change is saved: a
+week never closes before its deadline. Only tested, against a plain model: that each purchase and
+sample counts as play, which requests start the clock, and how far off a new deadline is. Also only
+tested: that a week does close when it's due, through crashes and disk faults, and in a full region
+of 200 mills.
 
-**8. There's one trainer.** Proved for every route and job: only a caller with the trainer's role
-makes an invitation. Only tested: that `/fiber` needs that role too, and that through any run of
-starts, just the trainer who was added last has it.
+**8. There's one trainer.** Proved always: only a caller with the trainer's role makes an
+invitation. Only tested: that `/fiber` needs that role too, and that however often the server is
+restarted, just the trainer who was added last has it.
 
-**9. An invitation opens one mill.** Proved for every route and job: once a trainer is on record,
-that's for good, and each new mill uses up exactly one invitation. Nothing else uses one, and a used
-one is never removed or made good again. Only tested: that a start puts the trainer on record, that
-the invitation is the one whose code was sent, that a good code is accepted, and races and crashes.
+**9. An invitation opens one mill.** Proved always: once a region has a trainer on record, every new
+mill from then on uses up exactly one invitation. Nothing else uses one, and a used one is never
+removed or made good again. Only tested: that a start puts the trainer on record, that the
+invitation is the one whose code was sent, that a good code is accepted, and races and crashes.
 
-**10. No bid loses a bale to a lower one.** Proved of the job that closes a week, by the reports
-that it saves: if a bid isn't filled, no lower bid on that lot won anything. One at the same price
-won no more than it did, but for one bale if that mill was lower in the standings. Proved of the
-step that shares out a lot: it gives out no more bales than it's told there are, and keeps none back
-from a bid that wants one. Checked on every change to a mill's bids: they're kept in order of lot,
-with no record of when they were made. Only tested, against a plain model: that each lot's tender is
-for all of its bales, and what the history says of it.
+**10. No bid loses a bale to a lower one.** Proved of the reports that a close saves: if my bid
+isn't filled, no lower bid on that lot won anything. An equal bid won no more than mine, or one bale
+more if its mill was lower in the standings. Checked on every change to a mill's bids: they're kept
+in order of lot, with no record of when they were made. Proved of the step that shares out a lot: it
+gives out no more bales than it's handed, and keeps none back from a bid that wants one. Only
+tested, against a plain model: that the close hands it the whole lot and awards all that it gives
+out, and what the history says of a tender.
 
 **11. A winner gets what they pay for.** Proved: a bid replaces just the mill's own on that lot.
-It's refused for just the reasons in NOTES.md, and then changes nothing. Proved for every route and
-job: every bid is on a lot that's on tender, and a mill's bids total 28 bales at most, and fit in
-its yard beside what's there. Proved of the job that closes a week: the report has each of the
-mill's bids, and none wins more than it asked for. The mill is charged its own price for each bale
-that it won, its yard gains just that many of each lot, they count as hauled, and its bids end.
-Proved of the step that hauls them: they're that lot's bales, and it loses as many. Only tested:
-that they keep their samples, and races and crashes.
+It's refused for just the reasons in NOTES.md, and then changes nothing. Proved always: every bid is
+on a lot that's on tender, and a mill's bids total 28 bales at most, and fit in its yard beside
+what's there. Proved of the close: the report has each of the mill's bids, and none wins more than
+it asked for. The mill is charged its own price for each bale that it won, its yard gains just that
+many of each lot, they count as hauled, and its bids end. Proved of the step that hauls them:
+they're that lot's bales, and it loses as many. Only tested: that they keep their samples, and races
+and crashes.
 
-**12. Bids are sealed.** A bid is part of its mill, so the proof under 6 covers it. Proved: whether
-a bid is accepted depends only on the week, the market and the bidder's own mill. Only tested, by
-playing twice: that no other reply gives a bid away, and that one which wins nothing stays secret
-after the close.
+**12. Bids are sealed.** Proved: the answers named under 6 don't depend on a rival's bids, though a
+bid may start the clock. Whether a bid is accepted depends only on the week, the market and the
+bidder's own mill. Only tested, by playing twice: that no other reply gives a bid away, and that one
+which wins nothing stays secret after the close.
 
-**13. A trial changes nothing.** Checked by the compiler: its route only reads the stored data,
-which includes the clock's deadline.
+**13. A trial changes nothing.** Checked by the compiler: its route can only read the stored data,
+so it can't charge a mill or start the clock.
 
 **14. A trial follows the close's rules.** One function works out the roll, faults and pay for both.
-Proved: a trial pays its order's price if its roll meets every limit, and nothing otherwise. Once
-its mill and order are found, it's refused as `no_such_lot` just when a lot is neither listed nor in
-the yard. Only tested: that its roll is the one that the close makes when the estimates are right,
-its other refusals, and, against a plain model, its `blend`, `to_buy` and `margin`.
+Proved: a trial shows its order's price as `paid` if its estimated roll meets every limit, and 0
+otherwise. It's refused as `no_such_lot` just when a lot is in neither the market's list nor the
+yard's. Only tested: finding the order and making those two lists, its other refusals, its `blend`,
+`to_buy` and `margin`, and that the close makes the same roll from bales like the ones it assumed.
+Real bales differ, so the real roll may earn nothing. And even with exact estimates, rounding can
+make a trial's roll a few kilograms a bale lighter than the real one.
