@@ -71,3 +71,62 @@ The documents allow each of these, but it could hurt a player.
   half (it starts on what's left, and logs that).
 
 I didn't try data from an older release, a full disk, or leaks by timing.
+
+## 2027-01-09, a second review, of 712ad64
+
+One more bug, a very small one. I looked where the review above didn't, on the built server. The
+code hasn't changed since then, so its two bugs are still open.
+
+### Bug
+
+**A Turkish name can be taken again in capitals.**
+
+- Input: on new data, one player opens "Aydın", with a dotless ı. Another sends `POST /mill` with
+  `{"name": "AYDIN"}`, which is that name in capitals.
+- Right answer: 409 `name_taken`, as "ALDER" gets after "Alder". NOTES.md says that a name "is
+  unique whatever its case".
+- What it did: 201, and the standings listed both. "IŞIK" opened beside "Işık" too, and "ipek"
+  beside "İpek". So did the Greek "ΟΔΟΣ" beside "Οδός", though those differ by an accent as well.
+  "STRASSE" and "CAFÉ" were rightly refused after "Straße" and "Café".
+
+### For the owner to decide
+
+The documents allow each of these, but it could hurt a class or a player.
+
+- **Should the trainer be able to shorten an open week?** I restarted a `WEEK=2s` region and left
+  `WEEK` out. The played week closed, and the next deadline was seven days off. A restart with
+  `WEEK=2s` and a purchase didn't move it, and no route does. So one slip costs a class a week of
+  waiting, or its game.
+- **Should `margin` be offered as what's safe to bid?** README.md calls it "how much you could bid
+  over the reserves, in all, before the roll lost money", but it counts the yard's bales as free. In
+  week 2, with three mills, 3 of `2-boxes-town` and 9 of `1-boxes-town` for `3-fluting` had a
+  `margin` of 604. Once I'd bought the 9, it was 1,252. I bid 1,251 over the reserves and won. The
+  roll was paid in full, and the mill lost 683.
+- **Should a trial warn that a lot is about to rot?** In week 4, 12 of `1-boxes-town` for
+  `5-fluting` showed no faults and full pay, with 32 bales left. In week 5, buying them got
+  `no_such_lot`. The market doesn't mark a lot's last week either.
+
+### Tried, with no fault found
+
+- A class of nine mills for 275 weeks, against a separate model that follows each length of fiber.
+  It recomputed the weight, strength, brightness, dirt and sludge of 4,677 rolls, and the week,
+  grade, label and price of 2,226 returned lots. On average 87% of boxes came back, 78% of news and
+  76% of office paper.
+- After those weeks and a kill, reports and history paged through just the last 260. A cursor to an
+  expired week gave an empty page.
+- Data from four older releases (c94f21f, 1ef6567, 8312414 and 2a30635), killed in mid-week. Mills,
+  reports and history were kept, tenders began at once, and a replaced trainer had no rights. Names
+  that are now refused still loaded. Each older release then refused the upgraded data, unharmed.
+- No room to save, across a deadline. I limited the server's file size, and didn't fill a real disk.
+  Writes got 507, and reads and trials went on. Once there was room, the week closed once, with its
+  roll and its award.
+- A full region for 12 weeks, with 600 rolls and up to 5,400 bales won in a week. Every close came
+  within 0.1 s of its deadline. Also 99,200 idempotency keys from one player, in 128 MB of memory.
+- The time that four kinds of request took, with and without a rival's nine bids. Over 40 rounds
+  it didn't give the bids away.
+- A request that's held open while its sender logs out or leaves, and 150 races between opening a
+  mill and leaving. None left a mill behind. Leaving after ten minutes, with and without a password.
+- Odd values of `WEEK`, `TRAINER_NAME` and `TRAINER_PASSWORD`, a player who takes a deleted
+  trainer's name, and README.md's first week and first bid, as they're written.
+
+I didn't try a machine whose clock is set back, a retry after a day, or restoring a backup.
