@@ -1,12 +1,14 @@
 // Scenes about when the clock runs.
 import tasks
 import time
-import server/scenarios { Reply, TestClient, kill, move_clock, start, wait }
+import server/scenarios {
+  Reply, TestClient, kill, move_clock, run_command, start, start_command, wait,
+}
 import server/two_worlds
 import ./main
 import ./scenes {
-  bid, buy, open_mill_uninvited, sample, set_recipe, sign_up, try_blend, with_no_trainer,
-  with_server, with_server_in_week_2,
+  bid, buy, log_in, open_mill_uninvited, sample, set_recipe, sign_up, try_blend, wait_for_week,
+  with_no_trainer, with_server, with_server_in_week_2,
 }
 
 with scenarios
@@ -38,12 +40,12 @@ fn all_that_is_shown(viewer: TestClient) -> List<Text> {
 }
 
 // Makes a move, and expects a whole week from some moment during it. Returns that deadline.
-fn expect_to_start_clock(player: TestClient, move: fn() -> Reply) -> Moment {
+fn expect_to_start_clock(player: TestClient, week: Duration = 2s, move: fn() -> Reply) -> Moment {
   before = Clock.now()
   expect move().status() < 300
   after = Clock.now()
   deadline = closes_at(player) else panic("the clock didn't start")
-  expect before - 1ms + 2s <= deadline <= after + 2s
+  expect before - 1ms + week <= deadline <= after + week
   deadline
 }
 
@@ -179,6 +181,52 @@ test "rivals see the clock start, but not who started it" {
     expect closes_at(bo) is not none
     expect set_recipe(bo, "2-fluting", "kraft", 1).text_at("error") == "not_in_yard"
     expect bid(bo, "2-boxes-town", 1, 200).status() == 200
+  })
+}
+
+// A scene's `start` can't unset a variable, so this server is given `WEEK` as a command is.
+fn with_one_start(week: Str, scene: fn()) {
+  server = start_command("WEEK={week} PORT={scenarios.port} DATA=data")
+  wait(500ms)
+  scene()
+  server.signal(:kill)
+  expect server.wait_for_exit(1s) == 137
+}
+
+test "a start with no WEEK, or an empty one, keeps the week's length" {
+  scenarios.run(main.main, autostart: false, () => {
+    with_one_start("2s", () => expect buy(new_player("ann"), "kraft", 1).status() == 201)
+    start([])
+    ann = log_in("ann")
+    wait_for_week(ann, 2)
+    expect closes_at(ann) is some(deadline) and deadline <= Clock.now() + 2s
+    wait(3s)
+    expect closes_at(ann) is none
+
+    start(["WEEK="])
+    _ = expect_to_start_clock(ann, () => buy(ann, "kraft", 1))
+  })
+}
+
+test "the last good WEEK is kept, even before there's a mill" {
+  scenarios.run(main.main, autostart: false, () => {
+    for week in ["1h", "3s"] {
+      with_one_start(week, () => {})
+    }
+
+    expect run_command("WEEK=0s DATA=data").exit_code == 2
+    start([])
+    ann = sign_up("ann")
+    _ = expect_to_start_clock(ann, week: 3s, () => open_mill_uninvited(ann, "Alder"))
+  })
+}
+
+test "a region that has kept no WEEK has seven days, and a new one doesn't shorten an open week" {
+  scenarios.run(main.main, () => {
+    ann = sign_up("ann")
+    deadline = expect_to_start_clock(ann, week: 168h, () => open_mill_uninvited(ann, "Alder"))
+    start(["WEEK=3s"])
+    expect buy(ann, "kraft", 1).status() == 201 and closes_at(ann) == deadline
   })
 }
 
