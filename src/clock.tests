@@ -2,7 +2,7 @@
 import tasks
 import time
 import server/scenarios {
-  Reply, TestClient, kill, move_clock, run_command, start, start_command, wait,
+  Reply, TestClient, kill, move_clock, power_loss, run_command, start, start_command, wait,
 }
 import server/two_worlds
 import ./main
@@ -232,6 +232,7 @@ test "a region that has kept no WEEK has seven days, and a new one doesn't short
 
 // README.md's rules for the clock, worked out from just which requests were accepted.
 data Model {
+  week_length: Duration = model_week,
   week: Int = 1,
   deadline: Moment? = none,
   has_spent: Bool = false,
@@ -242,15 +243,16 @@ data Model {
 const model_week = 10s
 
 fn Model.start_clock(edit self) {
-  if @deadline is none { @deadline = Clock.now() + model_week }
+  if @deadline is none { @deadline = Clock.now() + @week_length }
 }
 
 fn Model.catch_up(edit self, was_down: Bool = false) {
   while @deadline is some(deadline) and deadline <= Clock.now() {
     if @has_spent or not @recipes.is_empty() or not @bidders.is_empty() {
       self = Model {
+        week_length: @week_length,
         week: @week + 1,
-        deadline: (if was_down { Clock.now() } else { deadline }) + model_week,
+        deadline: (if was_down { Clock.now() } else { deadline }) + @week_length,
       }
     } else {
       @deadline = none
@@ -271,7 +273,21 @@ fn Model.wait(edit self, pause: Duration) {
 
 type Player = ann | bo
 type Act = open | buy | buy_too_many | sample | plan | cancel | bid | withdraw | try_blend | leave
-type Step = act(Player, Act) | short_pause | long_pause | restart | outage
+type WeekSetting = empty | usual | shorter
+
+type Step =
+  | act(Player, Act)
+  | short_pause
+  | long_pause
+  | restart(WeekSetting)
+  | outage(WeekSetting)
+  | bad_start
+
+fn Model.start_server(edit self, setting: WeekSetting) {
+  if setting is :empty { return start(["WEEK="]) }
+  @week_length = if setting is :usual { model_week } else { 7s }
+  start(["WEEK={@week_length}"])
+}
 
 fn Model.act(edit self, edit client: TestClient, name: Str, what: Act) {
   order = "{@week}-fluting"
@@ -311,12 +327,17 @@ test "in any game, the week and its deadline are those of a plain model" (steps:
         :act(player, what) => model.act(edit clients[Int(player)], player.name, what)
         :short_pause => model.wait(model_week / 3)
         :long_pause => model.wait(model_week)
-        :restart => start([])
-        :outage => {
-          kill()
+        :restart(setting) => model.start_server(setting)
+        :outage(setting) => {
+          power_loss()
           wait(model_week * 2)
-          start([])
+          model.start_server(setting)
           model.catch_up(was_down: true)
+        }
+        :bad_start => {
+          kill()
+          expect run_command("WEEK=500ms").exit_code == 2
+          model.start_server(:empty)
         }
       }
 
