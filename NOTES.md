@@ -23,9 +23,9 @@ None.
 12. Rivals learn nothing of my bids before the close, except that the clock has started.
 13. A trial is free and changes nothing. It isn't play, and doesn't start the clock.
 14. A trial works out a roll, its faults and its pay by the same rules as the close.
+15. A week's length changes only when someone sets `WEEK`, even through a crash.
 
 ## Other rules
-- A week is seven days, unless `WEEK` is set.
 - The game has no end. The region runs for as long as its data is kept, so a new class needs a new
   data folder.
 - Only the trainer sees the fiber account, since its figures give away a lot's real fiber and a

@@ -10,8 +10,13 @@ your rivals' wastepaper next month.
     WEEK=5m tmp/main
 
 It listens on `HOST` and `PORT` (127.0.0.1 and 8080), and keeps one region in the folder `DATA`
-(data). `WEEK` is how long a week lasts, from 1s to 8760h, and is seven days if it isn't set. The
-first week begins when the first mill opens, and the clock waits whenever nobody is playing.
+(data). The first week begins when the first mill opens, and the clock waits whenever nobody is
+playing.
+
+`WEEK` is how long a week lasts, from 1s to 8760h, and any other value stops the start. The region
+keeps the last one that it was started with, and uses that if `WEEK` is missing or empty. If it has
+kept none, as on data from an older release, a week is seven days. **An open week can't be
+shortened,** even by a start with a new `WEEK`, so set it before anyone plays.
 
 A region that has never had a trainer is for practice. Anyone who can reach it may open a mill, and
 it ignores `invitation`.
@@ -270,3 +275,7 @@ yard's. Only tested: finding the order and making those two lists, its other ref
 `to_buy` and `margin`, and that the close makes the same roll from bales like the ones it assumed.
 Real bales differ, so the real roll may earn nothing. And even with exact estimates, rounding can
 make a trial's roll a few kilograms a bale lighter than the real one.
+
+**15. A week's length stays as it was set.** Proved always: no change that's made for a player, and
+no close, alters the length that the region keeps. Only tested, against a plain model: that a start
+keeps a good `WEEK` and nothing else, through power failures, and that new deadlines follow it.

@@ -41,8 +41,9 @@ fn main() {
 
   // Check the settings first, since opening the data may upgrade it, and that can't be undone.
   http_config.validate(host)
-  with settings.Given = settings.give(schedule), saved_state.Store = database.open() {
+  with saved_state.Store = database.open() {
     trainer.set_up()
+    if schedule is some(given) { weeks.keep_schedule(given) }
     cores.each(config.core_count(port), _ => {
       http.serve(
         host,

@@ -1,7 +1,6 @@
 // The routes by which a player runs their own mill. A refusal undoes its whole change, so it
 // neither uses up an invitation nor starts the clock.
 import json { Json }
-import settings
 import unicode
 import server/account
 import server/http { Created, Reply, Request, Response, SignedIn }
@@ -18,7 +17,7 @@ import ./refusal { Refusal }
 import ./replies { TrialView }
 import ./state { State, database, max_mills }
 import ./views { BidView, MillView, RecipeView }
-import ./weeks { Schedule }
+import ./weeks
 
 pub fn add_routes(edit router: http.Router<Text>) {
   router.write("POST /mill", open_mill)
@@ -41,7 +40,6 @@ type NewName = Text
 data NewMill is Json { name: NewName, invitation: Text? }
 
 fn open_mill(caller: SignedIn<Text>, request: Request, new: NewMill) -> Response {
-  schedule = settings.Given<Schedule>.get()
   database.write(request, caller, (state, tx) => {
     invitations.admit(edit state, new.invitation) catch e { fail e.error() }
     mill = Mill { name: new.name }
@@ -50,7 +48,7 @@ fn open_mill(caller: SignedIn<Text>, request: Request, new: NewMill) -> Response
     if is_name_taken(state, new.name) { fail Refusal.name_taken.error() }
 
     var rng = weeks.new_rng()
-    weeks.start_clock(edit state, tx.now, schedule)
+    weeks.start_clock(edit state, tx.now)
     state.mills.insert(tx.user_id, mill)
     state.region.make_room_for(state.mills.size(), edit rng)
     Created(MillView(state.region, mill)).respond()
@@ -74,9 +72,8 @@ fn show_mill(caller: SignedIn<Text>, request: Request) -> MillView {
 data Purchase is Json { lot: Text, bales: BaleCount }
 
 fn buy(caller: SignedIn<Text>, request: Request, purchase: Purchase) -> Response {
-  schedule = settings.Given<Schedule>.get()
   database.write(request, caller, (state, tx) => {
-    weeks.start_clock(edit state, tx.now, schedule)
+    weeks.start_clock(edit state, tx.now)
     var mill = mill_of(state, tx.user_id)
     buying.buy(edit state.region, edit mill, purchase.lot, purchase.bales) catch e {
       fail e.error()
@@ -91,9 +88,8 @@ data NewSample is Json { lot: Text }
 data SampleView is Json { water_kg: Int, dirt_kg: Int, fee: Crowns }
 
 fn sample(caller: SignedIn<Text>, request: Request, new: NewSample) -> Response {
-  schedule = settings.Given<Schedule>.get()
   database.write(request, caller, (state, tx) => {
-    weeks.start_clock(edit state, tx.now, schedule)
+    weeks.start_clock(edit state, tx.now)
     var mill = mill_of(state, tx.user_id), rng = weeks.new_rng()
     Impurities { water_kg, dirt_kg } = buying.sample(
       state.region,
@@ -112,9 +108,8 @@ fn sample(caller: SignedIn<Text>, request: Request, new: NewSample) -> Response 
 data NewRecipe is Json { blend: Blend }
 
 fn set_recipe(caller: SignedIn<Text>, request: Request, order: Str, new: NewRecipe) -> Response {
-  schedule = settings.Given<Schedule>.get()
   database.write(request, caller, (state, tx) => {
-    weeks.start_clock(edit state, tx.now, schedule)
+    weeks.start_clock(edit state, tx.now)
     var mill = mill_of(state, tx.user_id)
     wanted = recipe.set(state.region, edit mill, order, new.blend) catch e { fail e.error() }
     state.mills.put(tx.user_id, mill)
@@ -146,9 +141,8 @@ fn try_blend(caller: SignedIn<Text>, request: Request, new: NewTrial) -> TrialVi
 data NewBid is Json { bales: BaleCount, price: BidPrice }
 
 fn set_bid(caller: SignedIn<Text>, request: Request, lot: Str, new: NewBid) -> Response {
-  schedule = settings.Given<Schedule>.get()
   database.write(request, caller, (state, tx) => {
-    weeks.start_clock(edit state, tx.now, schedule)
+    weeks.start_clock(edit state, tx.now)
     var mill = mill_of(state, tx.user_id)
     bid = Bid { lot, bales: new.bales, price: new.price }
     bidding.set(state.region, edit mill, bid) catch e { fail e.error() }

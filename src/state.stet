@@ -11,6 +11,7 @@ import ./recipe
 import ./region { Region }
 import ./tender
 import ./trainer
+import ./weeks { Schedule }
 
 // A week closes for every mill in one change, which this keeps short.
 pub const max_mills = 200
@@ -40,6 +41,9 @@ pub type State {
   pub mills: store.Table<Text, Mill, store.InMemory, MillIndexes> = store.Table(),  // by owner
   pub reports: store.Table<(Text, Int), Report> = store.Table(),  // by owner and week
   pub history: store.Table<Int, WeekSummary> = store.Table(),  // by week
+
+  // From the last start that set `WEEK`.
+  pub schedule: Schedule = Schedule { week_length: 168h },
 
   // While the clock runs, this has one row, for the week that's open.
   pub deadlines: store.Table<Int, Deadline, store.InMemory, DeadlineIndexes> = store.Table(),
@@ -148,6 +152,7 @@ pub fn State.remove_member(edit self, edit tx: Tx, _member_id: Str) {
     mills: _,
     reports: _,
     history: _,
+    schedule: _,
     deadlines: _,
     leaver_spent_in: _,
     has_had_trainer: _,
@@ -171,6 +176,7 @@ pub State is saved_state.Stored {
       mills,
       reports,
       history: _,
+      schedule,
       deadlines,
       leaver_spent_in: _,
       has_had_trainer,
@@ -203,6 +209,11 @@ pub State is saved_state.Stored {
       deadline_stands,
     )
     proved require kept_deadline_stands
+
+    length_stands = schedule == before.schedule or (tx.user_id == "" and not is_closing)
+    kept_length_stands =
+      tx.keeps_rule("no player and no close changes a week's length", length_stands)
+    proved require kept_length_stands
 
     trainer_invites = invitations.all_changes(before.invitations, (_, old_row, _) => {
       old_row is not none or tx.role >= trainer.role

@@ -196,6 +196,17 @@ test "each week gets a deadline, which stands unless it passes idle" {
   }) == rule
 }
 
+test "no player and no close changes a week's length" {
+  rule = "no player and no close changes a week's length"
+  shorter = Schedule { week_length: 1s }
+  expect is_allowed("", state => state.schedule = shorter)
+  expect broken_rule(each("ann", "tess"), state => state.schedule = shorter) == rule
+  expect broken_rule("", 0s, state => {
+    close(edit state)
+    state.schedule = shorter
+  }) == rule
+}
+
 test "a week in which nobody played never closes" {
   expect broken_rule("", 0s, is_played: false, state => close(edit state))
     == "a week in which nobody played never closes"

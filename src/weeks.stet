@@ -3,6 +3,7 @@ import random { Rng }
 import settings
 import server/http
 import server/jobs
+import server/rules
 import server/saved_state { Tx }
 import ./buying
 import ./fiber { lengths }
@@ -15,10 +16,20 @@ import ./tender { Outcome }
 
 pub data Schedule { week_length: Duration } where week_length >= 1s
 
-pub fn Schedule.from_settings() -> Schedule {
-  week_length = settings.duration("WEEK") else 168h
+// This is none if `WEEK` is missing or empty.
+pub fn Schedule.from_settings() -> Schedule? {
+  week_length = try settings.duration("WEEK")
   if not 1s <= week_length <= 8760h { fail settings.invalid("WEEK", "it must be from 1s to 8760h") }
   Schedule { week_length }
+}
+
+// The region follows this schedule until a start gives it another. An open week keeps its deadline.
+pub fn keep_schedule(schedule: Schedule) {
+  if database.state().schedule == schedule { return }
+  database.change(rules.no_caller(), (state, tx) => {
+    tx.allow_when_full()
+    state.schedule = schedule
+  })
 }
 
 // Weeks keep their rhythm, unless the server was down for so long that players would get less than
@@ -29,11 +40,10 @@ pub fn Schedule.next_close(self, last: Moment, now: Moment) -> Moment {
 
 pub fn add_clock(edit router: http.Router<Text>) {
   router.background(() => {
-    schedule = settings.Given<Schedule>.get()
     jobs.when_due(
       database,
       state => state.deadlines.times(it => it.closes),
-      (state, tx, week) => on_deadline(edit state, tx, week, schedule),
+      (state, tx, week) => on_deadline(edit state, tx, week),
     )
   })
 }
@@ -41,17 +51,17 @@ pub fn add_clock(edit router: http.Router<Text>) {
 // If the clock is stopped, starts it with a whole week from now. It counts as stopped as soon as an
 // idle week's deadline has passed, even if the job hasn't run yet. So call this before making the
 // player's move, after which the week would no longer look idle.
-pub fn start_clock(edit state: State, now: Moment, schedule: Schedule) {
+pub fn start_clock(edit state: State, now: Moment) {
   week = state.region.week
   if state.deadlines.get(week) is some(due) and (now < due.closes_at or state.is_week_played()) {
     return
   }
 
-  state.deadlines.put(week, Deadline { closes_at: now + schedule.week_length })
+  state.deadlines.put(week, Deadline { closes_at: now + state.schedule.week_length })
 }
 
 // Closes the week if anyone has played in it, and otherwise stops the clock.
-fn on_deadline(edit state: State, tx: Tx, week: Int, schedule: Schedule) {
+fn on_deadline(edit state: State, tx: Tx, week: Int) {
   claim if (old state).has_play() {
     state.is_close_of(old state)
       and state.is_fair_award_of(old state)
@@ -68,7 +78,7 @@ fn on_deadline(edit state: State, tx: Tx, week: Int, schedule: Schedule) {
 
   var rng = new_rng()
   close_week(edit state, edit rng)
-  closes_at = schedule.next_close(due.closes_at, tx.now)
+  closes_at = state.schedule.next_close(due.closes_at, tx.now)
   state.deadlines.insert(state.region.week, Deadline { closes_at })
 }
 
