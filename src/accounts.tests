@@ -1,7 +1,7 @@
 // Scenes about leaving.
 import time
-import server/scenarios { TestClient, wait }
-import ./scenes { bid, in_week_2 }
+import server/scenarios { TestClient, power_loss, start, wait }
+import ./scenes { bid, buy, in_week_2, sample, set_recipe, wait_for_week }
 
 with scenarios
 
@@ -43,5 +43,51 @@ test "a leaver is out of the standings at once" {
   in_week_2((ann, _, cy) => {
     expect cy.delete("/me").status() == 204
     expect standings(ann) == ["Alder", "Birch"]
+  })
+}
+
+type Move = bid | plan | buy | sample
+type Milliseconds = Int where 10 <= it <= 30
+type Aftermath = calm | crash | outage
+
+// Cy has a bale from week 2, so that a recipe can be all that happens in week 3.
+test "whatever a leaver did, and whenever they left, just their spending counts at the close" (
+  moves: [Move; 2],
+  does_ann_bid: Bool,
+  time_left: Milliseconds,
+  aftermath: Aftermath,
+) {
+  in_week_2((ann, _, cy) => {
+    expect buy(cy, "kraft", 1).status() == 201
+    wait_for_week(ann, 3)
+    if does_ann_bid { expect bid(ann, "3-boxes-town", 1, 500).status() == 200 }
+    for move in moves {
+      reply = match move {
+        :bid => bid(cy, "3-boxes-town", 1, 1000)
+        :plan => set_recipe(cy, "3-fluting", "kraft", 1)
+        :buy => buy(cy, "kraft", 1)
+        :sample => sample(cy, "3-boxes-town")
+      }
+
+      expect reply.status() < 300
+    }
+
+    leave_late(cy, Duration.from_ms(time_left))
+    if aftermath is not :calm {
+      power_loss()
+      if aftermath is :outage { wait(5s) }
+      start([])
+    }
+
+    expect standings(ann) == ["Alder", "Birch"]
+    wait(1s)
+    is_played = does_ann_bid or moves.any(move => move is :buy | :sample)
+    expect ann.get("/region").int_at("week") == if is_played { 4 } else { 3 }
+
+    history = ann.get("/history")
+    tenders = List.filled_by(history.int_at("weeks.0.tenders.size"), i => "weeks.0.tenders.{i}")
+    expect tenders.sum(tender => history.int_at("{tender}.sold"))
+      == if does_ann_bid { 1 } else { 0 }
+    expect history.int_at("weeks.0.rolls") == 0
   })
 }
