@@ -24,6 +24,8 @@ None.
 13. A trial is free and changes nothing. It isn't play, and doesn't start the clock.
 14. A trial works out a roll, its faults and its pay by the same rules as the close.
 15. A week's length changes only when someone sets `WEEK`, even through a crash.
+16. Once I've been told that my account is deleted, my mill takes no part in any close, and isn't in
+    the standings, even through a crash.
 
 ## Other rules
 - The game has no end. The region runs for as long as its data is kept, so a new class needs a new

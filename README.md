@@ -176,8 +176,6 @@ break the rule. These gaps apply to all of the rules:
 - The proofs cover calls that don't panic, and they trust the store.
 - It's only tested that a route acts on what the player sent, and that its reply shows the true
   figures, such as a lot's price and fiber length, a report or the order of the standings.
-- The proofs count a mill until it's removed, which is a moment after its owner has left. If the
-  week closes in between, its bids and recipes still count. REVIEWS.md lists that as a bug.
 
 **1. Fiber adds up.** Proved always, and checked again before each change is saved: the fiber that
 has entered the region equals what's in stock, in use, sludge or waste. Sludge and waste never fall.
@@ -279,3 +277,7 @@ make a trial's roll a few kilograms a bale lighter than the real one.
 **15. A week's length stays as it was set.** Proved always: no change that's made for a player, and
 no close, alters the length that the region keeps. Only tested, against a plain model: that a start
 keeps a good `WEEK` and nothing else, through power failures, and that new deadlines follow it.
+
+**16. A leaver's mill is gone.** Checked at every close: each mill's owner still has an account.
+Only tested: that the mill and the account are deleted together, before the reply, through crashes
+and in a week's last milliseconds.

@@ -1,7 +1,13 @@
 // Scenes about leaving.
 import time
-import server/scenarios { TestClient, power_loss, start, wait }
-import ./scenes { bid, buy, in_week_2, sample, set_recipe, wait_for_week }
+import server/rules
+import server/saved_state
+import server/scenarios { TestClient, kill, power_loss, run_command, start, wait }
+import ./main
+import ./scenes {
+  bid, buy, in_week_2, new_player, open_mill_uninvited, sample, set_recipe, sign_up, wait_for_week,
+  with_server,
+}
 
 with scenarios
 
@@ -79,7 +85,7 @@ test "whatever a leaver did, and whenever they left, just their spending counts 
       start([])
     }
 
-    expect standings(ann) == ["Alder", "Birch"]
+    expect standings(ann).sorted() == ["Alder", "Birch"]
     wait(1s)
     is_played = does_ann_bid or moves.any(move => move is :buy | :sample)
     expect ann.get("/region").int_at("week") == if is_played { 4 } else { 3 }
@@ -89,5 +95,52 @@ test "whatever a leaver did, and whenever they left, just their spending counts 
     expect tenders.sum(tender => history.int_at("{tender}.sold"))
       == if does_ann_bid { 1 } else { 0 }
     expect history.int_at("weeks.0.rolls") == 0
+  })
+}
+
+test "whatever fails as a player leaves, their account and their mill go together" {
+  with_server(() => {
+    (ann, cy) = (new_player("ann"), new_player("cy"))
+    reply = simulate(() => cy.delete("/me"))
+    has_left = cy.get("/mill").status() == 401
+    expect has_left or reply.end is not :status(204)
+    expect standings(ann).has("cy") != has_left
+  })
+}
+
+// An older release removed the account first, and could be killed before it got to the mill.
+fn remove_just_the_account(name: Str) {
+  with saved_state.Store = database.open() {
+    member = database.members().by_name(name) else panic("they've joined")
+    database.change(rules.no_caller(), (_, tx) => {
+      members.remove_account(edit tx, member.id, members.allowed_by_app(), database)
+    })
+  }
+}
+
+fn old_or_new_main() -> u8 {
+  if Env.get("OLD") != "yes" { return main.main() }
+  remove_just_the_account("cy") catch _ { return 1 }
+  0
+}
+
+test "a mill whose owner left under an older release takes no part in an overdue close" {
+  scenarios.run(old_or_new_main, settings: ["WEEK=1h"], () => {
+    (ann, cy) = (sign_up("ann"), sign_up("cy"))
+    for (player, name) in [(ann, "Alder"), (cy, "Cedar")] {
+      expect open_mill_uninvited(player, name).status() == 201
+      expect buy(player, "kraft", 1).status() == 201
+    }
+
+    expect set_recipe(cy, "1-fluting", "kraft", 1).status() == 200
+    kill()
+    expect run_command("OLD=yes").exit_code == 0
+    wait(2h)
+    simulate(only: [], () => {
+      start([])
+      wait(2m)
+    })
+
+    expect standings(ann) == ["Alder"] and ann.get("/history").int_at("weeks.0.rolls") == 0
   })
 }

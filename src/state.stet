@@ -144,7 +144,7 @@ fn has_room_for_bids(mill: Mill) -> Bool {
   bales <= 28 and mill.yard.size + bales <= 80
 }
 
-// Closes a removed member's mill, whose bales go to waste. The library calls it as that member.
+// Closes a leaver's mill, whose bales go to waste. The change has to be made as that member.
 pub fn State.remove_member(edit self, edit tx: Tx, _member_id: Str) {
   // A new table won't compile until it's listed here.
   State {

@@ -76,6 +76,12 @@ fn on_deadline(edit state: State, tx: Tx, week: Int) {
   state.deadlines.remove(week)
   if not state.is_week_played() { return }
 
+  // An older release's data may have such a mill. It's removed as the server starts, and this job
+  // is then tried again.
+  if state.mills.all().keys().any(owner => tx.members.get(owner) is none) {
+    panic("a leaver's mill is still open")
+  }
+
   var rng = new_rng()
   close_week(edit state, edit rng)
   closes_at = state.schedule.next_close(due.closes_at, tx.now)

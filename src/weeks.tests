@@ -1,3 +1,6 @@
+import runtime
+import sim
+import tasks
 import ./bidding
 import ./fiber { Fiber }
 import ./history { Tender }
@@ -14,6 +17,21 @@ test "a late close keeps the rhythm, unless that would leave under half a week" 
   expect schedule.next_close(due, due + 5h) == due + 10h
   expect schedule.next_close(due, due + 6h) == due + 16h
   expect schedule.next_close(due, due + 1000h) == due + 1010h
+}
+
+test "a week doesn't close while a mill's owner has no account" {
+  sim.allow_panics(1)
+  tasks.isolated(() => {
+    var state = State {}
+    state.mills.insert("ann", Mill { name: "Ann's", spent: mill.Spending { samples: 15 } })
+    state.deadlines.insert(1, Deadline { closes_at: Moment.epoch() })
+    on_deadline(edit state, saved_state.fake_tx("", Moment.epoch()), 1)
+  }) catch _ {
+    expect (runtime.last_stop()?.message else "").contains("a leaver's mill is still open")
+    return
+  }
+
+  panic("the week closed")
 }
 
 test "a mill keeps five years of reports, and only the samples that it can still use" {
