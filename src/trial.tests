@@ -85,6 +85,39 @@ test "a trial's refusals come in order" with scenarios {
   })
 }
 
+test "a tendered lot's bales come too late for this week's orders, whatever I've bid"
+    with scenarios {
+  in_week_2((ann, _, _) => {
+    blend = [("2-boxes-town", 6), ("kraft", 5)]
+    too_late = try_blend(ann, "2-fluting", blend)
+    expect too_late.status() == 409 and too_late.text_at("error") == "on_tender"
+    expect too_late.text_at("message").contains("would arrive too late for the order")
+    expect buy(ann, "2-boxes-town", 6).text_at("message")
+      == "That lot is on tender this week, so it takes bids."
+
+    expect bid(ann, "2-boxes-town", 6, 48).status() == 200
+    expect refusal(try_blend(ann, "2-fluting", blend)) == (409, "on_tender")
+    expect try_blend(ann, "3-fluting", blend).int_at("to_buy") == 1888
+    expect try_blend(ann, "2-fluting", [("1-boxes-town", 6), ("kraft", 5)]).int_at("to_buy") == 2032
+
+    wait_for_week(ann, 3)
+    expect try_blend(ann, "3-fluting", [("2-boxes-town", 9)]).int_at("to_buy") == 132
+  })
+}
+
+test "on_tender comes between no_such_lot and sold_out, wherever the lots are in the blend"
+    with scenarios {
+  in_week_2((ann, bo, _) => {
+    expect buy(bo, "1-office-town", 28).status() == 201
+    blend = [("1-office-town", 9), ("2-boxes-town", 1)]
+    expect refusal(try_blend(ann, "2-fluting", blend)) == (409, "on_tender")
+    expect refusal(try_blend(ann, "3-fluting", blend)) == (409, "sold_out")
+    expect refusal(try_blend(ann, "2-fluting", [("2-boxes-town", 10)])) == (409, "on_tender")
+    expect refusal(try_blend(ann, "2-fluting", [("2-boxes-town", 1), ("3-boxes-town", 1)]))
+      == (404, "no_such_lot")
+  })
+}
+
 test "a lot that has left the market can be tried, with just the bales that I have" with scenarios {
   in_week_2((ann, bo, _) => {
     expect bid(ann, "2-boxes-town", 9, 48).status() == 200
