@@ -146,7 +146,7 @@ spec fn is_free_for(held: YardBale, order_id: Str) -> Bool {
 }
 
 // A blend may name a lot more than once.
-spec fn asked_for(blend: [Ingredient], lot_id: Str) -> Int {
+pub spec fn asked_for(blend: [Ingredient], lot_id: Str) -> Int {
   blend.sum(part => if part.lot == lot_id { part.bales } else { 0 })
 }
 
@@ -154,7 +154,7 @@ spec fn marked(yard: [YardBale], lot_id: Str, order_id: Str) -> Int {
   yard.count(held => held.lot.label.id == lot_id and held.order == order_id)
 }
 
-spec fn free_for(yard: [YardBale], lot_id: Str, order_id: Str) -> Int {
+pub spec fn free_for(yard: [YardBale], lot_id: Str, order_id: Str) -> Int {
   yard.count(held => held.lot.label.id == lot_id and is_free_for(held, order_id))
 }
 

@@ -42,6 +42,16 @@ pub fn market(state: State, viewer: Str) -> MarketView {
 pub data TrialView is Json { delivery: format.Flat<DeliveryView>, to_buy: Crowns, margin: Crowns }
 
 pub fn try_blend(state: State, viewer: Str, order_id: Str, blend: Blend) -> TrialView {
+  // A trial for this week never counts on bales that can only be won at the close.
+  claim if succeeds and state.region.orders.any(order => order.id == order_id) {
+    state.mills.row(viewer) is some(own) and every offer in state.region.market.offers {
+      if offer.is_on_tender(state.region.week) {
+        recipe.asked_for(blend, offer.lot.label.id)
+          <= recipe.free_for(own.yard, offer.lot.label.id, order_id)
+      }
+    }
+  }
+
   own = state.mills.get(viewer) else fail Refusal.no_mill
   order = state.region.order(order_id)
     else state.region.next_order(order_id)

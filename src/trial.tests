@@ -284,6 +284,38 @@ test "in any game, a trial's cost, blend and refusals are those of a plain model
   }
 }
 
+// A trial doesn't check for room, so the purchases and the recipe may still be refused for that.
+test "in any game, if a trial passes a blend for this week, its bales can be had in time" (
+  seed: u32,
+  steps: [Step; 12],
+  order: Pick,
+  parts: [(Pick, Few); 2],
+) {
+  var state = play(seed, steps)
+  order_id = state.region.orders[order % 3].id
+  blend = parts[..].map(((lot, bales)) => Ingredient { lot: pick_lot(lot), bales })
+  tried = replies.try_blend(state, "ann", order_id, blend) catch _ { return }
+
+  var own = state.mills.get("ann") else panic("she has a mill")
+  spent_before = own.spent.bales
+  {
+    for part in tried.delivery.value.blend {
+      while part.bales > own.yard.count(
+        it => it.lot.label.id == part.lot and (it.order else order_id) == order_id
+      ) {
+        buying.buy(edit state.region, edit own, part.lot, 1)
+      }
+    }
+
+    _ = recipe.set(state.region, edit own, order_id, blend)
+  } catch refused {
+    expect refused is :trucks_full | :yard_full | :machine_full
+    return
+  }
+
+  expect own.spent.bales - spent_before == tried.to_buy
+}
+
 test "if my estimates are right, the close makes the trial's roll, and I earn its margin" (
   seed: u32,
   order: Pick,
