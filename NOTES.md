@@ -81,7 +81,8 @@ None.
 - A trial's `water_kg` is all of the weight that isn't fiber or dirt, as a report's is. Fiber is
   rounded down, so that may be up to 5 kg a bale over my estimate.
 - A well-formed trial's refusals, in order, are 404 `no_mill`, `no_such_order` and `no_such_lot`,
-  and 409 `sold_out`. A lot that's in my yard but no longer on the market has no bales left to buy.
+  and 409 `on_tender` and `sold_out`, wherever the lots are in the blend. A lot that's in my yard
+  but no longer on the market has no bales left to buy.
 - A trial for one of next week's orders uses today's market and yard. It doesn't allow for
   markdowns, rot or rent, or count bales that I've only bid for.
 - A request counts for the week that's open when it's saved, even just after `closes_at`. But a

@@ -144,7 +144,9 @@ the market or in your yard. It makes the roll as the close would, but from your 
 water and dirt, so the real one may differ. `to_buy` is the listed price, or the reserve, of the
 bales that you lack. Those in your yard count unless they're set aside for another order. `margin`
 is `paid`, less `to_buy` and the machine's 300 crowns. A trial is refused if you lack more of a lot
-than the market has left, but room in your trucks, yard and machine isn't checked.
+than the market has left. One for this week's order is also refused if you lack any bale of a lot
+that's on tender, whatever you've bid, since it would arrive too late. Room in your trucks, yard and
+machine isn't checked.
 
 **Fiber** has six lengths, and each trip through recycling moves it down one.
 
@@ -269,10 +271,11 @@ so it can't charge a mill or start the clock.
 **14. A trial follows the close's rules.** One function works out the roll, faults and pay for both.
 Proved: a trial shows its order's price as `paid` if its estimated roll meets every limit, and 0
 otherwise. It's refused as `no_such_lot` just when a lot is in neither the market's list nor the
-yard's. Only tested: finding the order and making those two lists, its other refusals, its `blend`,
-`to_buy` and `margin`, and that the close makes the same roll from bales like the ones it assumed.
-Real bales differ, so the real roll may earn nothing. And even with exact estimates, rounding can
-make a trial's roll a few kilograms a bale lighter than the real one.
+yard's. A trial for this week's order never passes if it needs more of a tendered lot than the yard
+has free for that order. Only tested: finding the order and making those two lists, which other
+refusal it gets, its `blend`, `to_buy` and `margin`, and that the close makes the same roll from
+bales like the ones it assumed. Real bales differ, so the real roll may earn nothing. And even with
+exact estimates, rounding can make a trial's roll a few kilograms a bale lighter than the real one.
 
 **15. A week's length stays as it was set.** Proved always: no change that's made for a player, and
 no close, alters the length that the region keeps. Only tested, against a plain model: that a start

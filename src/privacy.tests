@@ -67,12 +67,12 @@ fn play(edit state: State, move: Move, edit rng: Rng) -> Text? {
   none
 }
 
-fn as_sent(state: State, viewer: Str) -> List<Text> {
+fn as_sent(state: State, viewer: Str, order_week: Int) -> List<Text> {
   // The trial has a bale of each of the newest lots.
   lots =
     replies.market(state, viewer).lots.last_items(recipe.bales_a_roll).map(it => it.label.value.lot)
   asked = Question {
-    order: "{state.region.week}-fluting",
+    order: "{order_week}-fluting",
     blend: lots.map(lot => Ingredient { lot, bales: 1 }),
   }
 
@@ -106,7 +106,9 @@ test "no game gives away the water and dirt of lots that nobody has sampled or u
     other.region.orders = one.region.orders
     other.region.next_orders = one.region.next_orders
     for player in Player.all {
-      expect as_sent(one, player.name) == as_sent(other, player.name)
+      for week in [one.region.week, one.region.week + 1] {
+        expect as_sent(one, player.name, week) == as_sent(other, player.name, week)
+      }
     }
 
     expect one.history.all().values() == other.history.all().values()

@@ -1,4 +1,5 @@
-// Why a player can't do something. A case's name is the code that the client gets.
+// Why a player can't do something. A case's name is the code that the client gets, unless it shares
+// another's in `code_for`.
 import error
 
 pub table Refusal | status: u16 | message: error.Sentence {
@@ -9,6 +10,7 @@ pub table Refusal | status: u16 | message: error.Sentence {
   region_full     | 409         | "The region has no room for another mill."
   no_such_lot     | 404         | "There's no such lot."
   on_tender       | 409         | "That lot is on tender this week, so it takes bids."
+  too_late        | 409         | "That lot is on tender, so its bales would arrive too late for the order."
   sold_out        | 409         | "The lot doesn't have that many bales left."
   not_on_tender   | 409         | "That lot isn't on tender, so buy it at its listed price."
   below_reserve   | 409         | "Your price is below the lot's reserve."
@@ -23,4 +25,10 @@ pub table Refusal | status: u16 | message: error.Sentence {
   machine_full    | 409         | "Your machine can't make another roll this week."
 }
 
-pub fn Refusal.error(self) -> error.Error { error.new(@status, @message, code: "{self}") }
+// These differ from another refusal only in their message.
+table code_for(refusal: Refusal) -> Refusal {
+  :too_late => :on_tender
+  else      => refusal
+}
+
+pub fn Refusal.error(self) -> error.Error { error.new(@status, @message, code: "{code_for(self)}") }

@@ -58,7 +58,8 @@ pub fn try_blend(state: State, viewer: Str, order_id: Str, blend: Blend) -> Tria
     else fail Refusal.no_such_order
 
   listings = state.region.market.listings(state.region.week)
-  tried = trial.run(order, blend, listings, own.known_bales(), own.notebook)
+  is_for_this_week = state.region.order(order_id) is not none
+  tried = trial.run(order, is_for_this_week, blend, listings, own.known_bales(), own.notebook)
   TrialView {
     delivery: format.Flat(DeliveryView(tried.delivery)),
     to_buy: tried.to_buy,

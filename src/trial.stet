@@ -17,6 +17,7 @@ pub fn Trial.margin(self) -> Crowns { @delivery.paid - @to_buy - production.mach
 
 pub fn run(
   order: Order,
+  is_for_this_week: Bool,
   blend: Blend,
   listings: [Listing],
   yard: [KnownBale],
@@ -37,10 +38,20 @@ pub fn run(
     labels.grow_by(part.bales, find_label(part.lot, listings, yard) else fail Refusal.no_such_lot)
   }
 
+  // Won bales arrive after this week's rolls have been made.
+  needs_tender = listings.any(listing => {
+    listing.is_on_tender and lacking(listing.label.id, blend, order.id, yard) > 0
+  })
+
+  if is_for_this_week and needs_tender { fail Refusal.too_late }
+
   delivery = Delivery(order, labels, labels.map(label => notebook.expected_bale(label)))
 
   // The delivery's blend has each lot once, so no bale is counted twice.
-  to_buy = delivery.blend.sum(part => cost_to_buy(part, order.id, listings, yard))
+  to_buy = delivery.blend.sum(part => {
+    cost_to_buy(part.lot, lacking(part.lot, blend, order.id, yard), listings)
+  })
+
   Trial { delivery, to_buy }
 }
 
@@ -49,13 +60,18 @@ fn find_label(lot_id: Str, listings: [Listing], yard: [KnownBale]) -> Label? {
     else yard.first_where(held => held.label.id == lot_id)?.label
 }
 
-fn cost_to_buy(part: Ingredient, order_id: Str, listings: [Listing], yard: [KnownBale]) -> Crowns {
+// The bales of that lot that the blend needs, beyond those that the yard has free for the order.
+fn lacking(lot_id: Str, blend: Blend, order_id: Str, yard: [KnownBale]) -> Int {
+  needed = blend.sum(part => if part.lot == lot_id { Int(part.bales) } else { 0 })
   owned =
-    yard.count(held => held.label.id == part.lot and (held.order is none or held.order == order_id))
-  lacking = part.bales - owned
-  if lacking <= 0 { return 0 }
+    yard.count(held => held.label.id == lot_id and (held.order is none or held.order == order_id))
+  max(needed - owned, 0)
+}
 
-  listing = listings.first_where(each => each.label.id == part.lot) else fail Refusal.sold_out
-  if listing.bales_left is some(left) and left < lacking { fail Refusal.sold_out }
-  lacking * listing.price
+fn cost_to_buy(lot_id: Str, bales: Int, listings: [Listing]) -> Crowns {
+  if bales == 0 { return 0 }
+
+  listing = listings.first_where(each => each.label.id == lot_id) else fail Refusal.sold_out
+  if listing.bales_left is some(left) and left < bales { fail Refusal.sold_out }
+  bales * listing.price
 }

@@ -236,13 +236,23 @@ fn shop_for(state: State, order_id: Str, blend: [Ingredient]) -> Int {
   if not blend.all(part => known_ids.has(part.lot)) { fail Refusal.no_such_lot }
 
   yard.retain(held => (held.order else order_id) == order_id)
-  var cost = 0
+  var missing = List<Text>(), cost = 0
   for lot in blend.flat_map(part => List.filled(part.bales, part.lot)) {
-    if yard.find_where(held => held.lot.label.id == lot) is some(at) {
-      _ = yard.remove(at)
-      continue
+    match yard.find_where(held => held.lot.label.id == lot) {
+      some(at) => _ = yard.remove(at)
+      none => missing.push(lot)
     }
+  }
 
+  // An order's id and a lot's both begin with their week.
+  this_week = "{state.region.week}-"
+  if this_week != "1-"
+      and order_id.starts_with(this_week)
+      and missing.any(lot => lot.starts_with(this_week)) {
+    fail Refusal.too_late
+  }
+
+  for lot in missing {
     cost += match lot {
       "kraft" => 320
       "bleached" => 380
@@ -282,6 +292,15 @@ test "in any game, a trial's cost, blend and refusals are those of a plain model
     for part in blend { merged.get_or_insert(part.lot, 0) += part.bales }
     expect tried.delivery.value.blend == merged.map((lot, bales) => Ingredient { lot, bales })
   }
+}
+
+test "a tendered lot's bales count for this week if I have them, as on data from before tenders" {
+  var state = play(1, [:close])
+  at = state.region.market.find("2-boxes-town") else panic("that lot has come back")
+  _ = state.mills.update("ann", own => own.receive(state.region.market.offers[at].lot, 2, 48))
+  two = Ingredient { lot: "2-boxes-town", bales: 2 }
+  expect replies.try_blend(state, "ann", "2-fluting", [two]).to_buy == 0
+  expect replies.try_blend(state, "ann", "2-fluting", [two, two]) fails :too_late
 }
 
 // A trial doesn't check for room, so the purchases and the recipe may still be refused for that.
