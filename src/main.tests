@@ -32,9 +32,29 @@ test "a mill can't have a blank name, or pose as a rival, by a zero-width space"
   })
 }
 
+test "a mill can't have a blank name, or pose as a rival, by a blank symbol" with scenarios {
+  with_server(() => {
+    expect open_mill(sign_up("ann"), "Alder").status() == 201
+    bo = sign_up("bo")
+    for blank in "\u{1d159}\u{16fe4}\u{13441}\u{13442}\u{fffc}".chars {
+      for name in ["{blank}", "Alder{blank}", "Al{blank}der"] {
+        expect open_mill(bo, name).status() == 400
+      }
+    }
+  })
+}
+
 test "a mill's name may be in any script" with scenarios {
-  name =
-    each("Müller & Söhne", "山田製紙", "می\u{200c}سازیم", "📦 Mill", " Spaced ", "é".repeat(40))
+  name = each(
+    "Müller & Söhne",
+    "山田製紙",
+    "می\u{200c}سازیم",
+    "📦 Mill",
+    " Spaced ",
+    "é".repeat(40),
+    "Mill 🌲",
+    "𠮷田",
+  )
   with_server(() => {
     expect open_mill(sign_up("ann"), name).text_at("name") == name
   })
