@@ -67,9 +67,10 @@ None.
 - A returned lot may list a higher strength than its paper had.
 - Profit starts at 0 and may go below it. There's no cash to run out of, so nobody is put out of
   the game.
-- A mill's name has 1 to 40 characters, and is unique whatever its case. It can't have an invisible
-  character, which rules out the emoji that are built with one, and the only space inside it is the
-  ordinary one. Joiners in Persian and Indic words are allowed, but don't make a name different.
+- A mill's name has 1 to 40 characters, and is unique whatever its case. It can't have the invisible
+  characters that README.md lists, which rules out the emoji that are built with one, and the only
+  space inside it is the ordinary one. Joiners in Persian and Indic words are allowed, but don't
+  make a name different.
 - Each mill that takes the region to a new size brings 40 bales to the market, and some paper in
   use. That's the account's `opening` fiber. The bales join the town dealer's lots of that week, if
   there are any, and are then the same as those. From week 2 on, they're on tender either way.

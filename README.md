@@ -128,6 +128,11 @@ is the strongest, and `bleached` the brightest.
 **A mill** can haul 28 bales of wastepaper a week, keep 80 bales at 4 crowns a week each, and make
 three rolls a week of up to 16 bales, at 300 crowns a roll. Its profit is the score.
 
+**A new mill's name** can't have the blanks U+2800, U+FFFC, U+13441, U+13442, U+16FE4 and U+1D159,
+or a character that Unicode marks as invisible, but for a joiner in a Persian or Indic word. Other
+blank or look-alike characters may pass, such as a Cyrillic A for a Latin one, so two names in the
+standings can still look the same.
+
 **A tender** lasts for the week in which a wastepaper lot is listed, from week 2 on. Pulp, week 1's
 lots and older lots are bought outright. Bidding is free. A bid can't be for more than the lot has,
 and yours may total 28 bales. They hold their room in your yard, but take none of this week's

@@ -34,8 +34,14 @@ pub fn add_routes(edit router: http.Router<Text>) {
 // This is stricter than MillName, as `is_name_taken` is than the table's index. Those two have to
 // take every name that's been saved, or the server wouldn't start.
 type NewName = Text
-  where mill.is_mill_name(it) and account.is_visible_name(unicode.trim(it)),
-    "must be 1 to 40 visible characters"
+  where mill.is_mill_name(it) and is_visible(it), "must be 1 to 40 visible characters"
+
+// The library takes these five for visible, but they print as nothing.
+fn is_visible(name: Str) -> Bool {
+  account.is_visible_name(unicode.trim(name)) and not name.chars.any(char => {
+    char is '\u{fffc}' | '\u{13441}' | '\u{13442}' | '\u{16fe4}' | '\u{1d159}'
+  })
+}
 
 data NewMill is Json { name: NewName, invitation: Text? }
 
