@@ -60,6 +60,21 @@ test "a mill's name may be in any script" with scenarios {
   })
 }
 
+test "a Turkish name can't be taken again in capitals, though accents count" with scenarios {
+  with_server(() => {
+    names: List<Text> = ["Aydın", "İpek", "Işık", "Isik", "Café", "Cafe"]
+    for i, name in names {
+      expect open_mill(sign_up("player{i}"), name).text_at("name") == name
+    }
+
+    bo = sign_up("bo")
+    for name in ["AYDIN", "aydin", "ipek", "IPEK", "IŞIK"] {
+      refused = open_mill(bo, name)
+      expect refused.status() == 409 and refused.text_at("error") == "name_taken"
+    }
+  })
+}
+
 // All of Unicode's first plane that's blank or invisible, and one of the tags beyond it.
 fn unseen_chars() -> List<Char> {
   var chars: List<Char> = ['\u{2800}', '\u{e0041}']
