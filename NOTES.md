@@ -70,7 +70,8 @@ None.
 - A mill's name has 1 to 40 characters, and is unique whatever its case. It can't have the invisible
   characters that README.md lists, which rules out the emoji that are built with one, and the only
   space inside it is the ordinary one. Joiners in Persian and Indic words are allowed, but don't
-  make a name different.
+  make a name different. In deciding whether a name is taken, i, I, ı and İ are one letter, and other
+  accents count. A mill that's already open keeps its name, even one that would now be refused.
 - Each mill that takes the region to a new size brings 40 bales to the market, and some paper in
   use. That's the account's `opening` fiber. The bales join the town dealer's lots of that week, if
   there are any, and are then the same as those. From week 2 on, they're on tender either way.
