@@ -30,3 +30,47 @@ test "a trial's order is sought in this week and next, and a recipe's in this we
       == (404, "no_such_order", "There's no such order this week.")
   })
 }
+
+// Whether the message speaks of this week, and of the next.
+fn weeks_named(reply: Reply) -> (Bool, Bool) {
+  message = reply.text_at("message")
+  (message.contains("this week"), message.contains("next"))
+}
+
+test "a refusal for the trucks names just the week whose trucks are full" {
+  in_week_2((ann, _, _) => {
+    is_this_week = each(true, false)
+    if is_this_week {
+      expect buy(ann, "1-boxes-town", 28).status() == 201
+    } else {
+      for (lot, bales) in [
+        ("boxes-curbside", 9),
+        ("boxes-town", 9),
+        ("boxes-sorters", 8),
+        ("news-town", 2),
+      ] {
+        expect bid(ann, "2-{lot}", bales, 100).status() == 200
+      }
+    }
+
+    replies = [buy(ann, "1-news-town", 1), bid(ann, "2-office-town", 1, 1000)]
+    refused = replies.filter(reply => reply.status() == 409)
+    expect refused.map(reply => weeks_named(reply)) == [(is_this_week, not is_this_week)]
+  })
+}
+
+test "a refusal of an order names just the weeks whose orders that route takes" {
+  in_week_2((ann, _, _) => {
+    expect buy(ann, "kraft", 1).status() == 201
+    is_trial = each(true, false)
+    [last, this, next, later] = [1, 2, 3, 4].map(week => if is_trial {
+      try_blend(ann, "{week}-fluting", [("kraft", 1)])
+    } else {
+      set_recipe(ann, "{week}-fluting", "kraft", 1)
+    }) else panic("there are four")
+
+    for refused in [last, later] {
+      expect weeks_named(refused) == (this.status() == 200, next.status() == 200)
+    }
+  })
+}
