@@ -21,7 +21,7 @@ pub fn set(region: Region, edit mill: Mill, bid: Bid) {
     some(:not_on_tender) => fails :not_on_tender
     some(:below_reserve) => fails :below_reserve
     some(:sold_out) => fails :sold_out
-    some(:trucks_full) => fails :trucks_full
+    some(:bid_trucks_full) => fails :bid_trucks_full
     some(_) => fails :yard_full
   }
 
@@ -34,7 +34,7 @@ pub fn set(region: Region, edit mill: Mill, bid: Bid) {
   // Won bales go on next week's trucks, so this week's hauling doesn't count.
   bids = mill.bids.filter(other => other.lot != bid.lot) + [bid]
   bales = bids.sum(each => Int(each.bales))
-  if bales > wastepaper_bales_a_week { fail Refusal.trucks_full }
+  if bales > wastepaper_bales_a_week { fail Refusal.bid_trucks_full }
   if mill.yard.size + bales > yard_bales { fail Refusal.yard_full }
   mill.bids = bids.sorted_by(each => each.lot[..])
 }
@@ -48,7 +48,13 @@ spec fn refusal_for(region: Region, mill: Mill, bid: Bid) -> Refusal? {
   if bid.bales > offer.bales { return :sold_out }
 
   bales = bid.bales + mill.bids.filter(other => other.lot != bid.lot).sum(other => Int(other.bales))
-  if bales > 28 { :trucks_full } else if mill.yard.size + bales > 80 { :yard_full } else { none }
+  if bales > 28 {
+    :bid_trucks_full
+  } else if mill.yard.size + bales > 80 {
+    :yard_full
+  } else {
+    none
+  }
 }
 
 pub fn withdraw(edit mill: Mill, lot_id: Str) {

@@ -17,9 +17,11 @@ pub table Refusal | status: u16 | message: error.Sentence {
   no_bid          | 404         | "You have no bid on that lot."
   yard_full       | 409         | "Your yard has no room for that many bales."
   trucks_full     | 409         | "Your trucks can't haul that much more wastepaper this week."
+  bid_trucks_full | 409         | "Your trucks can't haul that much more wastepaper next week."
   fresh_pulp      | 409         | "Fresh pulp is always as listed, so there's no need to sample it."
   fully_sampled   | 409         | "You've taken all the samples that you may of that lot."
   no_such_order   | 404         | "There's no such order this week."
+  no_order_to_try | 404         | "There's no such order this week or next."
   no_recipe       | 404         | "You have no recipe for that order."
   not_in_yard     | 409         | "Your yard doesn't have that many spare bales of each lot."
   machine_full    | 409         | "Your machine can't make another roll this week."
@@ -27,8 +29,10 @@ pub table Refusal | status: u16 | message: error.Sentence {
 
 // These differ from another refusal only in their message.
 table code_for(refusal: Refusal) -> Refusal {
-  :too_late => :on_tender
-  else      => refusal
+  :too_late        => :on_tender
+  :bid_trucks_full => :trucks_full
+  :no_order_to_try => :no_such_order
+  else             => refusal
 }
 
 pub fn Refusal.error(self) -> error.Error { error.new(@status, @message, code: "{code_for(self)}") }

@@ -55,7 +55,7 @@ pub fn try_blend(state: State, viewer: Str, order_id: Str, blend: Blend) -> Tria
   own = state.mills.get(viewer) else fail Refusal.no_mill
   order = state.region.order(order_id)
     else state.region.next_order(order_id)
-    else fail Refusal.no_such_order
+    else fail Refusal.no_order_to_try
 
   listings = state.region.market.listings(state.region.week)
   is_for_this_week = state.region.order(order_id) is not none
