@@ -70,8 +70,8 @@ None.
 - A mill's name has 1 to 40 characters, and is unique whatever its case. It can't have the invisible
   characters that README.md lists, which rules out the emoji that are built with one, and the only
   space inside it is the ordinary one. Joiners in Persian and Indic words are allowed, but don't
-  make a name different. In deciding whether a name is taken, i, I, ı and İ are one letter, and other
-  accents count. A mill that's already open keeps its name, even one that would now be refused.
+  make a name different. In deciding whether a name is taken, i, I, ı and İ are one letter, and
+  other accents count. A mill that's already open keeps its name, even one that would be refused.
 - Each mill that takes the region to a new size brings 40 bales to the market, and some paper in
   use. That's the account's `opening` fiber. The bales join the town dealer's lots of that week, if
   there are any, and are then the same as those. From week 2 on, they're on tender either way.
@@ -99,7 +99,9 @@ None.
 - A played week that comes due while the server is down closes when it starts, and no other weeks
   are made up. If that's over half a week late, the next week is a whole one from then. An idle one
   stops the clock.
-- A new `WEEK` applies from the next week on, or from when a stopped clock starts.
+- A new `WEEK` applies from the next week on, or from when a stopped clock starts. It's kept before
+  the server listens, even if the port then turns out to be taken. If it can't be saved, as on a
+  full disk, the start stops.
 - Fiber that's too little to fill a bale is waste, and so is the yard of a mill whose owner leaves.
 - The bales of a lot are all alike. How many there are, and their price, say nothing of their water
   and dirt: dealers count out even shares at their usual water and dirt. A wet lot leaves more of

@@ -277,10 +277,10 @@ so it can't charge a mill or start the clock.
 Proved: a trial shows its order's price as `paid` if its estimated roll meets every limit, and 0
 otherwise. It's refused as `no_such_lot` just when a lot is in neither the market's list nor the
 yard's. A trial for this week's order never passes if it needs more of a tendered lot than the yard
-has free for that order. Only tested: finding the order and making those two lists, which other
-refusal it gets, its `blend`, `to_buy` and `margin`, and that the close makes the same roll from
-bales like the ones it assumed. Real bales differ, so the real roll may earn nothing. And even with
-exact estimates, rounding can make a trial's roll a few kilograms a bale lighter than the real one.
+has free for that order. Only tested: finding the order and making those two lists, when else it's
+refused, its `blend`, `to_buy` and `margin`, and that the close makes the same roll from bales like
+the ones it assumed. Real bales differ, so the real roll may earn nothing. And even with exact
+estimates, rounding can make a trial's roll a few kilograms a bale lighter than the real one.
 
 **15. A week's length stays as it was set.** Proved always: no change that's made for a player, and
 no close, alters the length that the region keeps. Only tested, against a plain model: that a start
