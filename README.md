@@ -128,15 +128,15 @@ is the strongest, and `bleached` the brightest.
 **A mill** can haul 28 bales of wastepaper a week, keep 80 bales at 4 crowns a week each, and make
 three rolls a week of up to 16 bales, at 300 crowns a roll. Its profit is the score.
 
-**A new mill's name** can't have the blanks U+2800, U+FFFC, U+13441, U+13442, U+16FE4 and U+1D159,
-or a character that Unicode marks as invisible, but for a joiner in a Persian or Indic word. Other
-blank or look-alike characters may pass, such as a Cyrillic A for a Latin one, so two names in the
-standings can still look the same.
+**A new mill's name** has 1 to 40 characters, and is unique whatever its case. It can't have the
+blanks U+2800, U+FFFC, U+13441, U+13442, U+16FE4 and U+1D159, or a character that Unicode marks as
+invisible, but for a joiner in a Persian or Indic word. Other blank or look-alike characters may
+pass, such as a Cyrillic A for a Latin one, so two names in the standings can still look the same.
 
 **A tender** lasts for the week in which a wastepaper lot is listed, from week 2 on. Pulp, week 1's
-lots and older lots are bought outright. Bidding is free. A bid can't be for more than the lot has,
-and yours may total 28 bales. They hold their room in your yard, but take none of this week's
-`truck_room`.
+lots and older lots are bought outright, by whoever asks first. Bidding is free. A bid can't be for
+more than the lot has, and yours may total 28 bales. They hold their room in your yard, but take
+none of this week's `truck_room`.
 
 **The award** is part of the close, and ends every bid. Each lot goes to the highest prices first,
 so a bid may be partly filled, and winners pay their own price. Bids that tie take one bale each in
@@ -152,6 +152,10 @@ is `paid`, less `to_buy` and the machine's 300 crowns. A trial is refused if you
 than the market has left. One for this week's order is also refused if you lack any bale of a lot
 that's on tender, whatever you've bid, since it would arrive too late. Room in your trucks, yard and
 machine isn't checked.
+
+**A trial for next week** uses today's market and yard. It doesn't allow for markdowns, rot or rent,
+or count bales that you've only bid for. So it may use a lot that rots at this close, as a lot from
+week 1 does when week 4 closes. You have to buy those bales now, since they'll be gone next week.
 
 **Fiber** has six lengths, and each trip through recycling moves it down one.
 
@@ -177,115 +181,183 @@ strong paper, but little of it.
 
 ## What's proved, and what's tested
 
-The numbers are those of the rules in NOTES.md. "Always" means that no request or background job can
-break the rule. These gaps apply to all of the rules:
+The numbers are those of the rules in NOTES.md. Each is backed in up to four ways:
+
+- **Proved always** means that no request or background job can break it.
+- **Proved** means that it's true of the step that's named, for every input.
+- **Checked** means that the server tests it each time, and saves nothing if it's false.
+- **Only tested** means that it held in the cases that the tests try.
+
+Two gaps apply to all of the rules:
 
 - The proofs cover calls that don't panic, and they trust the store.
 - It's only tested that a route acts on what the player sent, and that its reply shows the true
   figures, such as a lot's price and fiber length, a report or the order of the standings.
 
-**1. Fiber adds up.** Proved always, and checked again before each change is saved: the fiber that
-has entered the region equals what's in stock, in use, sludge or waste. Sludge and waste never fall.
-Fresh pulp enters only as pulp bales in a yard, and other fiber only with a new mill's town, up to
-44 tonnes each. Only tested: which losses count as sludge and which as waste.
+### 1. Fiber adds up
 
-**2. Fiber never lengthens.** Proved always: pick any length, and the fiber in stock or in use
-that's at least that long grows by no more than what enters the region. Proved of papermaking: a
-roll keeps 96% of each length but the fines, and if it's sold, just that fiber goes into use. Proved
-of recycling: a returned bale has no greater share of long fiber than the used paper would have if
-every fiber were one length shorter, give or take 5 kg. Checked on every call: the dealers bale no
-more fiber than there is. Only tested: when and as what grade a roll comes back, and how much of it.
+- **Proved always,** and checked again before each change is saved:
+  - The fiber that has entered the region equals what's in stock, in use, sludge or waste.
+  - Sludge and waste never fall.
+  - Fresh pulp enters only as pulp bales in a yard, and other fiber only with a new mill's town, up
+    to 44 tonnes each.
+- **Only tested:** Each loss is rightly counted as sludge or as waste.
 
-**3. A roll comes from its bales.** Proved: a recipe sets aside just the blend that was asked for,
-and it's accepted whenever the order is this week's, the machine has room and the yard has the
-bales. Setting or canceling it leaves the other recipes their bales. At the close, each roll is
-worked out from its recipe's bales alone, and just those leave the yard. It's no brighter than the
-brightest of them. Only tested: the formulas for strength, brightness and dirt, against a plain
-model.
+### 2. Fiber never lengthens
 
-**4. A roll is paid for if it meets every limit.** Proved always: a recipe is for one of the open
-week's orders. Those don't change until the week closes, and then the next orders take their place
-unchanged. A saved report is never edited, and is kept until it expires or its owner leaves. Proved
-of the close: each recipe gets exactly one roll, which earns its order's price if it meets every
-limit, and nothing otherwise. The saved report has those rolls and the mill's real costs, and the
-profit moves by its sales less those costs. Only tested: the blend, water, dirt and faults that a
-report lists.
+- **Proved always:** For any length, the fiber in stock or in use that's at least that long grows by
+  no more than what enters the region.
+- **Proved of papermaking:** A roll keeps 96% of each length but the fines. If it's sold, just that
+  fiber goes into use.
+- **Proved of recycling:** A returned bale has no greater share of long fiber than the used paper
+  would have if every fiber were one length shorter, give or take 5 kg.
+- **Checked on every call:** The dealers bale no more fiber than there is.
+- **Only tested:** The right amount of a roll comes back, in the right week and as the right grade.
 
-**5. A purchase gets what it pays for.** Proved: it puts exactly the bales asked for in the yard,
-takes as many from their lot, and charges the lot's current price for each. It's refused just when
-there's no such lot, the lot is on tender or has too few bales, or the trucks or yard have no room.
-Then it changes nothing. Proved always: until the close, a mill's bill for bales changes only when
-its yard gains some, and its bill for samples and what it has hauled never fall. Checked before each
-change is saved: a lot is listed once, its description and what's in its bales never change, and it
-never gets dearer. Only tested: the prices of new lots, races for the last bales, and retries. Won
-bales are under 11.
+### 3. A roll comes from its bales
 
-**6. Secrets stay secret.** Proved always: outside a close, nobody changes any mill but their own.
-Proved: the answers to `GET /mill`, `/market`, `/orders` and `/region`, and to any trial, would be
-the same whatever was really in any bale or in the fiber account, and whatever a rival's yard,
-samples, recipes and bids were. That proof doesn't cover a rival's reports, any other route, or a
-secret that a move or a close has copied into something public. Those are only tested, by playing
-twice with different secrets and comparing what rivals are sent. Nothing checks how long a reply
-takes. NOTES.md says what rivals can still work out.
+- **Proved of a recipe:**
+  - It sets aside just the blend that was asked for.
+  - It's accepted whenever the order is this week's, the machine has room and the yard has the
+    bales.
+  - Setting or canceling it leaves the other recipes their bales.
+- **Proved of the close:**
+  - Each roll is worked out from its recipe's bales alone, and just those leave the yard.
+  - It's no brighter than the brightest of them.
+- **Only tested:** The formulas for strength, brightness and dirt match a plain model.
 
-**7. A week closes once, if anyone played.** Proved always: a week closes only if a mill has a
-recipe, a bid or a bill for bales or samples, or a mill that left is on record as having had such a
-bill. Weeks close one at a time, with a report for every mill and a deadline for the next week, and
-profit changes only then. A deadline stands unless it has passed in an idle week, and a week's first
-move leaves it a deadline that's still to come. Proved of the job that runs at a deadline: it closes
-a week that was played, and otherwise just stops the clock. Checked before each change is saved: a
-week never closes before its deadline. Only tested, against a plain model: that each purchase and
-sample counts as play, which requests start the clock, and how far off a new deadline is. Also only
-tested: that a week does close when it's due, through crashes and disk faults, and in a full region
-of 200 mills.
+### 4. A roll is paid for if it meets every limit
 
-**8. There's one trainer.** Proved always: only a caller with the trainer's role makes an
-invitation. Only tested: that `/fiber` needs that role too, and that however often the server is
-restarted, just the trainer who was added last has it.
+- **Proved always:**
+  - A recipe is for one of the open week's orders.
+  - Those orders don't change until the week closes, and then the next orders take their place
+    unchanged.
+  - A saved report is never edited, and is kept until it expires or its owner leaves.
+  - Profit changes only when a week closes.
+- **Proved of the close:**
+  - Each recipe gets exactly one roll, which earns its order's price if it meets every limit, and
+    nothing otherwise.
+  - The saved report has those rolls and the mill's real costs, and the profit moves by its sales
+    less those costs.
+- **Only tested:** A report lists the right blend, water, dirt and faults.
 
-**9. An invitation opens one mill.** Proved always: once a region has a trainer on record, every new
-mill from then on uses up exactly one invitation. Nothing else uses one, and a used one is never
-removed or made good again. Only tested: that a start puts the trainer on record, that the
-invitation is the one whose code was sent, that a good code is accepted, and races and crashes.
+### 5. A mill gets the bales that it pays for
 
-**10. No bid loses a bale to a lower one.** Proved of the reports that a close saves: if my bid
-isn't filled, no lower bid on that lot won anything. An equal bid won no more than mine, or one bale
-more if its mill was lower in the standings. Checked on every change to a mill's bids: they're kept
-in order of lot, with no record of when they were made. Proved of the step that shares out a lot: it
-gives out no more bales than it's handed, and keeps none back from a bid that wants one. Only
-tested, against a plain model: that the close hands it the whole lot and awards all that it gives
-out, and what the history says of a tender.
+- **Proved always:**
+  - Until the close, a mill's bill for bales changes only when its yard gains some. Its bill for
+    samples, and what it has hauled, never fall.
+  - Every bid is on a lot that's on tender.
+  - A mill's bids total 28 bales at most, and fit in its yard beside what's there.
+- **Proved of a purchase:**
+  - It puts exactly the bales asked for in the yard, takes as many from their lot, and charges the
+    lot's current price for each.
+  - It's refused just when there's no such lot, the lot is on tender or has too few bales, or the
+    trucks or yard have no room. Then it changes nothing.
+- **Proved of a bid:**
+  - It replaces just the mill's own bid on that lot.
+  - It's refused for just the reasons in NOTES.md, and then changes nothing.
+- **Proved of the close:**
+  - The report has each of the mill's bids, and none wins more than it asked for.
+  - The mill is charged its own price for each bale that it won, and its yard gains just that many
+    of each lot. They count as hauled, and its bids end.
+- **Proved of the step that hauls won bales:** They're that lot's bales, and it loses as many.
+- **Checked before each change is saved:** A lot is listed once, and never gets dearer. Its
+  description and what's in its bales never change.
+- **Only tested:**
+  - New lots get the right prices.
+  - Won bales keep their samples.
+  - The rule holds through retries, races and crashes, such as a race for the last bales.
 
-**11. A winner gets what they pay for.** Proved: a bid replaces just the mill's own on that lot.
-It's refused for just the reasons in NOTES.md, and then changes nothing. Proved always: every bid is
-on a lot that's on tender, and a mill's bids total 28 bales at most, and fit in its yard beside
-what's there. Proved of the close: the report has each of the mill's bids, and none wins more than
-it asked for. The mill is charged its own price for each bale that it won, its yard gains just that
-many of each lot, they count as hauled, and its bids end. Proved of the step that hauls them:
-they're that lot's bales, and it loses as many. Only tested: that they keep their samples, and races
-and crashes.
+### 6. Secrets stay secret
 
-**12. Bids are sealed.** Proved: the answers named under 6 don't depend on a rival's bids, though a
-bid may start the clock. Whether a bid is accepted depends only on the week, the market and the
-bidder's own mill. Only tested, by playing twice: that no other reply gives a bid away, and that one
-which wins nothing stays secret after the close.
+- **Proved always:** Outside a close, nobody changes any mill but their own.
+- **Proved of `GET /mill`, `/market`, `/orders` and `/region`, and of any trial:** The answer would
+  be the same whatever was really in any bale or in the fiber account, and whatever a rival's yard,
+  samples, recipes and bids were. A bid may start the clock, though.
+- **Proved of a bid:** Whether it's accepted depends only on the week, the market and the bidder's
+  own mill.
+- **Only tested,** by playing twice with different secrets and comparing what rivals are sent:
+  - A rival's reports stay secret, and no other route gives away a bid or any other secret.
+  - No move or close copies a secret into something public.
+  - A bid that wins nothing stays secret after the close.
+- **Not checked at all:** How long a reply takes might tell something.
 
-**13. A trial changes nothing.** Checked by the compiler: its route can only read the stored data,
-so it can't charge a mill or start the clock.
+NOTES.md says what rivals can still work out.
 
-**14. A trial follows the close's rules.** One function works out the roll, faults and pay for both.
-Proved: a trial shows its order's price as `paid` if its estimated roll meets every limit, and 0
-otherwise. It's refused as `no_such_lot` just when a lot is in neither the market's list nor the
-yard's. A trial for this week's order never passes if it needs more of a tendered lot than the yard
-has free for that order. Only tested: finding the order and making those two lists, when else it's
-refused, its `blend`, `to_buy` and `margin`, and that the close makes the same roll from bales like
-the ones it assumed. Real bales differ, so the real roll may earn nothing. And even with exact
-estimates, rounding can make a trial's roll a few kilograms a bale lighter than the real one.
+### 7. A week closes once, if anyone played
 
-**15. A week's length stays as it was set.** Proved always: no change that's made for a player, and
-no close, alters the length that the region keeps. Only tested, against a plain model: that a start
-keeps a good `WEEK` and nothing else, through power failures, and that new deadlines follow it.
+- **Proved always:**
+  - A week closes only if a mill has a recipe, a bid or a bill for bales or samples, or a mill that
+    left is on record as having had such a bill.
+  - Weeks close one at a time, with a report for every mill and a deadline for the next week.
+  - A deadline stands unless it has passed in an idle week.
+  - A week's first move leaves it a deadline that's still to come.
+- **Proved of the job that runs at a deadline:** It closes a week that was played, and otherwise
+  just stops the clock.
+- **Checked before each change is saved:** A week never closes before its deadline.
+- **Only tested:**
+  - Each purchase and sample counts as play, the right requests start the clock, and a new deadline
+    is as far off as it should be. These are compared with a plain model.
+  - A week does close when it's due, through crashes and disk faults, and in a full region of 200
+    mills.
 
-**16. A leaver's mill is gone.** Checked at every close: each mill's owner still has an account.
-Only tested: that the mill and the account are deleted together, before the reply, through crashes
-and in a week's last milliseconds.
+### 8. There's one trainer
+
+- **Proved always:** Only a caller with the trainer's role makes an invitation.
+- **Only tested:**
+  - `/fiber` needs that role too.
+  - However often the server is restarted, just the trainer who was added last has the role.
+
+### 9. An invitation opens one mill
+
+- **Proved always:**
+  - Once a region has a trainer on record, every new mill uses up exactly one invitation.
+  - Nothing else uses one, and a used one is never removed or made good again.
+- **Only tested:**
+  - A start puts the trainer on record.
+  - A good code is accepted, and the invitation that's used is the one whose code was sent.
+  - The rule holds through races and crashes.
+
+### 10. No bid loses a bale to a lower one
+
+- **Proved of the reports that a close saves:** If a bid isn't filled, no lower bid on that lot won
+  anything. An equal bid won no more, or one bale more if its mill was lower in the standings.
+- **Proved of the step that shares out a lot:** It gives out no more bales than it's handed, and
+  keeps none back from a bid that wants one.
+- **Checked on every change to a mill's bids:** They're kept in order of lot, with no record of when
+  they were made.
+- **Only tested,** against a plain model:
+  - The close hands that step the whole lot, and awards all that it gives out.
+  - The history tells how each tender went.
+
+### 11. A trial changes nothing, and follows the close's rules
+
+One function works out the roll, faults and pay for both a trial and the close. But real bales
+differ from the estimates, so the real roll may earn nothing. Even with exact estimates, rounding
+can make a trial's roll a few kilograms a bale lighter than the real one.
+
+- **Proved of its route,** by the compiler: It can only read the stored data, so it can't charge a
+  mill or start the clock.
+- **Proved of a trial:**
+  - It shows its order's price as `paid` if its estimated roll meets every limit, and 0 otherwise.
+  - It's refused as `no_such_lot` just when a lot is in neither the market's list nor the yard's.
+  - For this week's order, it never passes if it needs more of a tendered lot than the yard has free
+    for that order.
+- **Only tested:**
+  - It finds the right order, and is given the right two lists.
+  - Its other refusals, and its `blend`, `to_buy` and `margin`, are right.
+  - The close makes the same roll from bales like the ones that the trial assumed.
+
+### 12. A week's length stays as it was set
+
+- **Proved always:** No change that's made for a player, and no close, alters the length that the
+  region keeps.
+- **Only tested,** against a plain model:
+  - A start keeps a good `WEEK` and nothing else, through power failures.
+  - New deadlines follow it.
+
+### 13. A leaver's mill is gone
+
+- **Checked at every close:** Each mill's owner still has an account.
+- **Only tested:** The mill and the account are deleted together, before the reply, through crashes
+  and in a week's last milliseconds.
