@@ -5,8 +5,8 @@ import server/saved_state
 import server/scenarios { TestClient, kill, power_loss, run_command, start, wait }
 import ./main
 import ./scenes {
-  bid, buy, in_week_2, new_player, open_mill_uninvited, sample, set_recipe, sign_up, wait_for_week,
-  with_server,
+  bid, buy, in_practice_week_2, new_trainee, open_mill_uninvited, sample, set_recipe, sign_up,
+  wait_for_week, in_class,
 }
 
 with scenarios
@@ -24,7 +24,7 @@ fn leave_late(leaver: TestClient, time_left: Duration) {
 }
 
 test "a late leaver's bid takes no bales from a rival" {
-  in_week_2((ann, _, cy) => {
+  in_practice_week_2((ann, _, cy) => {
     expect bid(ann, "2-boxes-town", 6, 100).status() == 200
     expect bid(cy, "2-boxes-town", 9, 200).status() == 200
     leave_late(cy, 10ms)
@@ -36,7 +36,7 @@ test "a late leaver's bid takes no bales from a rival" {
 }
 
 test "a late leaver's bid doesn't close the week" {
-  in_week_2((ann, _, cy) => {
+  in_practice_week_2((ann, _, cy) => {
     expect bid(cy, "2-boxes-town", 9, 200).status() == 200
     leave_late(cy, 10ms)
     wait(1s)
@@ -46,7 +46,7 @@ test "a late leaver's bid doesn't close the week" {
 }
 
 test "a leaver is out of the standings at once" {
-  in_week_2((ann, _, cy) => {
+  in_practice_week_2((ann, _, cy) => {
     expect cy.delete("/me").status() == 204
     expect standings(ann) == ["Alder", "Birch"]
   })
@@ -63,7 +63,7 @@ test "whatever a leaver did, and whenever they left, just their spending counts 
   time_left: Milliseconds,
   aftermath: Aftermath,
 ) {
-  in_week_2((ann, _, cy) => {
+  in_practice_week_2((ann, _, cy) => {
     expect buy(cy, "kraft", 1).status() == 201
     wait_for_week(ann, 3)
     if does_ann_bid { expect bid(ann, "3-boxes-town", 1, 500).status() == 200 }
@@ -99,8 +99,8 @@ test "whatever a leaver did, and whenever they left, just their spending counts 
 }
 
 test "whatever fails as a player leaves, their account and their mill go together" {
-  with_server(() => {
-    (ann, cy) = (new_player("ann"), new_player("cy"))
+  in_class(() => {
+    (ann, cy) = (new_trainee("ann"), new_trainee("cy"))
     reply = simulate(() => cy.delete("/me"))
     has_left = cy.get("/mill").status() == 401
     expect has_left or reply.end is not :status(204)

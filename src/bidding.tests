@@ -3,7 +3,7 @@ import tasks
 import server/scenarios { TestClient, anonymous }
 import server/two_worlds
 import ./scenes {
-  bid, buy, in_week_2, new_player, sample, sign_up, with_server, with_server_in_week_2,
+  bid, buy, in_practice_week_2, new_trainee, sample, sign_up, in_class, in_class_week_2,
 }
 
 with scenarios
@@ -17,7 +17,7 @@ fn lots_on_tender(viewer: TestClient) -> List<Text> {
 }
 
 test "the week's new lots are on tender, so they take bids and not purchases" {
-  in_week_2((ann, _, _) => {
+  in_practice_week_2((ann, _, _) => {
     tendered = lots_on_tender(ann)
     expect tendered.size == 9 and tendered.all(lot => lot.starts_with("2-"))
     expect scenes.listing(ann, "2-boxes-town")
@@ -59,15 +59,15 @@ test "the week's new lots are on tender, so they take bids and not purchases" {
 }
 
 test "nothing is on tender in week 1" {
-  with_server(() => {
-    ann = new_player("ann")
+  in_class(() => {
+    ann = new_trainee("ann")
     expect lots_on_tender(ann).is_empty()
     expect bid(ann, "1-boxes-town", 1, 80).text_at("error") == "not_on_tender"
   })
 }
 
 test "a replaced bid frees its yard room, a refused one leaves it held, and so does a crash" {
-  in_week_2((ann, _, _) => {
+  in_practice_week_2((ann, _, _) => {
     expect buy(ann, "kraft", 72).status() == 201
     expect bid(ann, "2-boxes-town", 8, 48).status() == 200
     expect bid(ann, "2-boxes-town", 7, 49).status() == 200
@@ -85,7 +85,7 @@ test "a replaced bid frees its yard room, a refused one leaves it held, and so d
 }
 
 test "of a purchase and two bids that race for the last room in a yard, one gets it" {
-  in_week_2((ann, _, _) => {
+  in_practice_week_2((ann, _, _) => {
     expect buy(ann, "kraft", 72).status() == 201
     replies = simulate(only: [], () => tasks.map_index(3, i => match i {
       0 => buy(ann, "kraft", 5)
@@ -100,8 +100,8 @@ test "of a purchase and two bids that race for the last room in a yard, one gets
 }
 
 test "rivals can't tell that a mill has bid, even by bidding on the same lot" {
-  two_worlds.run(with_server_in_week_2, worlds => {
-    (ann, bo) = (new_player("ann"), new_player("bo"))
+  two_worlds.run(in_class_week_2, worlds => {
+    (ann, bo) = (new_trainee("ann"), new_trainee("bo"))
     _ = worlds.secretly(owner: ann, outsiders: [bo, anonymous()], () => {
       made = bid(ann, "2-boxes-town", 6, 900)
       expect made.status() == 200

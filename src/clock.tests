@@ -8,20 +8,14 @@ import server/two_worlds
 import ./main
 import ./scenes {
   bid, buy, log_in, open_mill_uninvited, sample, set_recipe, sign_up, try_blend, wait_for_week,
-  with_no_trainer, with_server, with_server_in_week_2,
+  in_practice, in_class, in_class_week_2, new_trainee, new_practice_player, class_week,
 }
 
 with scenarios
 
-fn new_player(name: Str) -> TestClient {
-  player = sign_up(name)
-  expect open_mill_uninvited(player, name).status() == 201
-  player
-}
-
 test "a break costs no rent, and leaves the wastepaper on sale" {
-  with_no_trainer(() => {
-    ann = new_player("ann")
+  in_practice(() => {
+    ann = new_practice_player("ann")
     expect buy(ann, "1-boxes-town", 10).status() == 201
     wait(20s)
     expect ann.get("/mill").int_at("profit") == -840
@@ -57,8 +51,8 @@ fn expect_close_at(viewer: TestClient, deadline: Moment, week: Int) {
 }
 
 test "an idle week stays open and as it was, through a refusal and a restart, until someone plays" {
-  with_no_trainer(() => {
-    ann = new_player("ann")
+  in_practice(() => {
+    ann = new_practice_player("ann")
     shown = all_that_is_shown(ann)
     wait(7s)
     expect closes_at(ann) is none and all_that_is_shown(ann) == shown
@@ -87,8 +81,8 @@ test "an idle week stays open and as it was, through a refusal and a restart, un
 }
 
 test "one sample closes the week on time, for every mill" {
-  with_no_trainer(() => {
-    (ann, bo) = (new_player("ann"), new_player("bo"))
+  in_practice(() => {
+    (ann, bo) = (new_practice_player("ann"), new_practice_player("bo"))
     deadline = closes_at(ann) else panic("the first mill starts the clock")
     wait(1s)
     expect sample(ann, "1-boxes-town").status() == 201
@@ -98,8 +92,8 @@ test "one sample closes the week on time, for every mill" {
 }
 
 test "a purchase closes its week even if the buyer leaves, and a canceled recipe doesn't" {
-  with_no_trainer(() => {
-    (ann, bo) = (new_player("ann"), new_player("bo"))
+  in_practice(() => {
+    (ann, bo) = (new_practice_player("ann"), new_practice_player("bo"))
     expect buy(bo, "kraft", 1).status() == 201
     wait(3s)
     expect set_recipe(bo, "2-fluting", "kraft", 1).status() == 200
@@ -114,8 +108,8 @@ test "a purchase closes its week even if the buyer leaves, and a canceled recipe
 }
 
 test "a retry of a purchase that was already made doesn't start the clock" {
-  with_no_trainer(() => {
-    ann = new_player("ann").with_header("idempotency-key", "key-1")
+  in_practice(() => {
+    ann = new_practice_player("ann").with_header("idempotency-key", "key-1")
     for _ in 0..2 {
       expect buy(ann, "kraft", 1).status() == 201
       wait(7s)
@@ -126,8 +120,8 @@ test "a retry of a purchase that was already made doesn't start the clock" {
 }
 
 test "a purchase that comes after an idle deadline, but before the job, gets a whole week" {
-  with_no_trainer(() => {
-    ann = new_player("ann")
+  in_practice(() => {
+    ann = new_practice_player("ann")
     move_clock(1h)  // The job takes a while to notice this.
     expect closes_at(ann) is not none
     expect buy(ann, "kraft", 1).status() == 201
@@ -139,8 +133,8 @@ test "a purchase that comes after an idle deadline, but before the job, gets a w
 }
 
 test "rivals who race with an idle deadline close that week once" {
-  with_no_trainer(() => {
-    rivals = [new_player("ann"), new_player("bo")]
+  in_practice(() => {
+    rivals = [new_practice_player("ann"), new_practice_player("bo")]
     deadline = closes_at(rivals[0]) else panic("the first mill starts the clock")
     wait(deadline - Clock.now() - each(1s, 2ms, 0s))
     _ = simulate(only: [], () => tasks.map_index(2, i => buy(rivals[i], "kraft", 1)))
@@ -157,10 +151,10 @@ test "rivals who race with an idle deadline close that week once" {
 }
 
 test "whatever fails at an idle deadline, the clock stops and nothing else changes" {
-  with_server(() => {
-    ann = scenes.new_player("ann")
+  in_class(() => {
+    ann = new_trainee("ann")
     shown = all_that_is_shown(ann)
-    wait(scenes.week - 1m)
+    wait(class_week - 1m)
     simulate(() => wait(2m))
     wait(10m)
     expect closes_at(ann) is none and all_that_is_shown(ann) == shown
@@ -168,9 +162,9 @@ test "whatever fails at an idle deadline, the clock stops and nothing else chang
 }
 
 test "rivals see the clock start, but not who started it" {
-  two_worlds.run(with_server_in_week_2, worlds => {
-    (ann, bo, cy) = (scenes.new_player("ann"), scenes.new_player("bo"), scenes.new_player("cy"))
-    wait(scenes.week + 1m)
+  two_worlds.run(in_class_week_2, worlds => {
+    (ann, bo, cy) = (new_trainee("ann"), new_trainee("bo"), new_trainee("cy"))
+    wait(class_week + 1m)
     expect closes_at(bo) is none
     _ = worlds.secretly_either(
       owner: ann,
@@ -195,7 +189,7 @@ fn with_one_start(week: Str, scene: fn()) {
 
 test "a start with no WEEK, or an empty one, keeps the week's length" {
   scenarios.run(main.main, autostart: false, () => {
-    with_one_start("2s", () => expect buy(new_player("ann"), "kraft", 1).status() == 201)
+    with_one_start("2s", () => expect buy(new_practice_player("ann"), "kraft", 1).status() == 201)
     start([])
     ann = log_in("ann")
     wait_for_week(ann, 2)

@@ -3,15 +3,15 @@ import server/scenarios {
   day, kill, move_clock, start, anonymous, checkpoint, count_writes_containing, stored_rows, wait,
 }
 import ./scenes {
-  buy, invite, log_in, new_codes, new_player, open_mill_uninvited, open_mill_with, sign_up,
-  start_with_trainer, with_no_trainer, with_server,
+  buy, invite, log_in, new_codes, new_trainee, open_mill_uninvited, open_mill_with, sign_up,
+  start_with_trainer, in_practice, in_class,
 }
 
 with scenarios
 
 test "a stranger can't waste the market by joining, buying and leaving" {
-  with_server(() => {
-    ann = new_player("ann")
+  in_class(() => {
+    ann = new_trainee("ann")
     market = ann.get("/market").body
     for lot in ["1-boxes-town", "1-news-town", "1-office-town"] {
       stranger = sign_up("stranger")
@@ -26,7 +26,7 @@ test "a stranger can't waste the market by joining, buying and leaving" {
 }
 
 test "the trainer makes from 1 to 200 codes at a time, all different, and nobody else makes any" {
-  with_server(() => {
+  in_class(() => {
     trainer = log_in("trainer")
     expect invite(sign_up("ann"), 2).status() == 403 and invite(anonymous(), 2).status() == 401
     for count in [-1, 0, 201] { expect invite(trainer, count).status() == 400 }
@@ -36,7 +36,7 @@ test "the trainer makes from 1 to 200 codes at a time, all different, and nobody
 }
 
 test "a code isn't saved or logged, even for a retry" {
-  with_server(() => {
+  in_class(() => {
     since = checkpoint()
     trainer = log_in("trainer").with_header("idempotency-key", "key-1")
     code = new_codes(trainer, 1)[0]
@@ -51,20 +51,20 @@ fn is_not_invited(reply: scenarios.Reply) -> Bool {
 }
 
 test "a mill needs a code, before any other refusal of a well-formed request" {
-  with_server(() => {
+  in_class(() => {
     ann = sign_up("ann")
     expect is_not_invited(open_mill_uninvited(ann, "Millrace"))
     for code in ["made-up", ""] { expect is_not_invited(open_mill_with(ann, "Millrace", code)) }
     expect ann.get("/region").json_at("standings") == "[]"
     expect open_mill_uninvited(ann, "").status() == 400
 
-    expect is_not_invited(open_mill_uninvited(new_player("bo"), "Second"))
+    expect is_not_invited(open_mill_uninvited(new_trainee("bo"), "Second"))
     expect is_not_invited(open_mill_uninvited(ann, "bo"))
   })
 }
 
 test "the trainer may run a mill, with a code like anyone else" {
-  with_server(() => {
+  in_class(() => {
     trainer = log_in("trainer")
     expect is_not_invited(open_mill_uninvited(trainer, "Model"))
     expect open_mill_with(trainer, "Model", new_codes(trainer, 1)[0]).status() == 201
@@ -72,7 +72,7 @@ test "the trainer may run a mill, with a code like anyone else" {
 }
 
 test "a code is used up for good by the mill that it opens, and not by a refusal or by time" {
-  with_server(() => {
+  in_class(() => {
     codes = new_codes(log_in("trainer"), 2)
     move_clock(day * 3650)
     (ann, bo) = (sign_up("ann"), sign_up("bo"))
@@ -90,7 +90,7 @@ test "a code is used up for good by the mill that it opens, and not by a refusal
 }
 
 test "of twenty players who send one code at once, one gets a mill" {
-  with_server(() => {
+  in_class(() => {
     code = new_codes(log_in("trainer"), 1)[0]
     players = List.filled_by(20, i => sign_up("player{i}"))
     replies = simulate(
@@ -105,7 +105,7 @@ test "of twenty players who send one code at once, one gets a mill" {
 }
 
 test "whatever fails as rivals race with one code, it opens exactly one mill in the end" {
-  with_server(() => {
+  in_class(() => {
     code = new_codes(log_in("trainer"), 1)[0]
     (rivals, late) = ([sign_up("ann"), sign_up("bo")], sign_up("cy"))
     replies = simulate(() => tasks.map_index(2, i => open_mill_with(rivals[i], "Mill {i}", code)))
@@ -119,7 +119,7 @@ test "whatever fails as rivals race with one code, it opens exactly one mill in 
 }
 
 test "a region is open to all until it has had a trainer, and never again" {
-  with_no_trainer(() => {
+  in_practice(() => {
     (ann, bo, cy) = (sign_up("ann"), sign_up("bo"), sign_up("cy"))
     expect open_mill_uninvited(ann, "Millrace").status() == 201
     start_with_trainer("ann")  // That name is taken, so it adds no trainer.

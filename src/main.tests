@@ -7,13 +7,13 @@ import server/request_search
 import server/scenarios { Reply, TestClient, anonymous, as_user, day, kill, start, wait }
 import server/two_worlds
 import ./scenes {
-  bid, buy, log_in, new_codes, new_player, open_mill, open_mill_with, sample, set_recipe, sign_up,
-  try_blend, week, with_server, with_server_in_week_2,
+  bid, buy, log_in, new_codes, new_trainee, open_mill, open_mill_with, sample, set_recipe, sign_up,
+  try_blend, class_week, in_class, in_class_week_2,
 }
 
 test "a player has one mill, with a name of its own, and it survives a crash" with scenarios {
-  with_server(() => {
-    (ann, bo) = (new_player("ann"), sign_up("bo"))
+  in_class(() => {
+    (ann, bo) = (new_trainee("ann"), sign_up("bo"))
     kill()
     start([])
     expect ann.get("/mill").text_at("name") == "ann"
@@ -26,14 +26,14 @@ test "a player has one mill, with a name of its own, and it survives a crash" wi
 }
 
 test "a mill can't have a blank name, or pose as a rival, by a zero-width space" with scenarios {
-  with_server(() => {
-    (_, bo) = (new_player("ann"), sign_up("bo"))
+  in_class(() => {
+    (_, bo) = (new_trainee("ann"), sign_up("bo"))
     for name in ["ann\u{200b}", "\u{200b}"] { expect open_mill(bo, name).status() == 400 }
   })
 }
 
 test "a mill can't have a blank name, or pose as a rival, by a blank symbol" with scenarios {
-  with_server(() => {
+  in_class(() => {
     expect open_mill(sign_up("ann"), "Alder").status() == 201
     bo = sign_up("bo")
     for blank in "\u{1d159}\u{16fe4}\u{13441}\u{13442}\u{fffc}".chars {
@@ -55,13 +55,13 @@ test "a mill's name may be in any script" with scenarios {
     "Mill 🌲",
     "𠮷田",
   )
-  with_server(() => {
+  in_class(() => {
     expect open_mill(sign_up("ann"), name).text_at("name") == name
   })
 }
 
 test "a Turkish name can't be taken again in capitals, though accents count" with scenarios {
-  with_server(() => {
+  in_class(() => {
     names: List<Text> = ["Aydın", "İpek", "Işık", "Isik", "Café", "Cafe"]
     for i, name in names {
       expect open_mill(sign_up("player{i}"), name).text_at("name") == name
@@ -89,7 +89,7 @@ fn unseen_chars() -> List<Char> {
 test "no character that can't be seen makes a name, or tells one from a rival's" with scenarios {
   // Persian and Hindi words may have joiners in them, which don't always show.
   (head, tail) = each(("Mill", "race"), ("د", "ر"), ("काग", "ज"))
-  with_server(() => {
+  in_class(() => {
     (ann, bo) = (sign_up("ann"), sign_up("bo"))
     expect open_mill(ann, "{head}{tail} 2").status() == 201
     code = new_codes(log_in("trainer"), 1)[0]
@@ -107,8 +107,8 @@ test "no character that can't be seen makes a name, or tells one from a rival's"
 
 test "an old session needs the password to delete the account, which frees the mill's name"
     with scenarios {
-  with_server(() => {
-    ann = new_player("ann")
+  in_class(() => {
+    ann = new_trainee("ann")
     wait(day)
     expect ann.delete("/me").status() == 403
     expect ann.call("DELETE", "/me", `{"password":"ann password"}`).status() == 204
@@ -118,8 +118,8 @@ test "an old session needs the password to delete the account, which frees the m
 }
 
 test "the market shows a lot's label, and not its water or dirt" with scenarios {
-  with_server(() => {
-    ann = new_player("ann")
+  in_class(() => {
+    ann = new_trainee("ann")
     market = ann.get("/market")
     expect market.json_at("lots.0")
       == `{"lot":"1-boxes-town","grade":"boxes","dealer":"town","fiber_mm":1.95,"fines_percent":3,`
@@ -131,9 +131,9 @@ test "the market shows a lot's label, and not its water or dirt" with scenarios 
 }
 
 test "rivals see the same orders, each with just the limits that it sets" with scenarios {
-  with_server(() => {
-    orders = new_player("ann").get("/orders")
-    expect new_player("bo").get("/orders").body == orders.body
+  in_class(() => {
+    orders = new_trainee("ann").get("/orders")
+    expect new_trainee("bo").get("/orders").body == orders.body
     expect orders.int_at("orders.size") == 6 and orders.text_at("orders.0.id") == "1-fluting"
     expect not orders.json_at("orders.0").contains("max_dirt")
     expect orders.int_at("orders.5.limits.max_dirt") == 25
@@ -141,10 +141,10 @@ test "rivals see the same orders, each with just the limits that it sets" with s
 }
 
 test "the next orders are shown a week ahead, and take no recipe until then" with scenarios {
-  with_server(() => {
-    ann = new_player("ann")
+  in_class(() => {
+    ann = new_trainee("ann")
     shown_in_week_1 = ann.get("/orders").json_at("next_orders")
-    sample_and_wait(ann, week + 1m)
+    sample_and_wait(ann, class_week + 1m)
     book = ann.get("/orders")
     expect book.json_at("orders") == shown_in_week_1
     expect book.int_at("next_orders.size") == 6 and book.text_at("next_orders.0.id") == "3-fluting"
@@ -154,7 +154,7 @@ test "the next orders are shown a week ahead, and take no recipe until then" wit
     expect buy(ann, "kraft", 8).status() == 201
     early = set_recipe(ann, "3-fluting", "kraft", 8)
     expect early.status() == 404 and early.text_at("error") == "no_such_order"
-    wait(week)
+    wait(class_week)
     expect ann.get("/orders").json_at("orders") == book.json_at("next_orders")
     expect set_recipe(ann, "3-fluting", "kraft", 8).status() == 200
   })
@@ -167,8 +167,8 @@ fn expect_fiber_adds_up() {
 }
 
 test "only the trainer sees the fiber account" with scenarios {
-  with_server(() => {
-    ann = new_player("ann")
+  in_class(() => {
+    ann = new_trainee("ann")
     expect buy(ann, "kraft", 7).status() == 201
     expect log_in("trainer").get("/fiber").int_at("fresh_pulp") == 3150
     expect ann.get("/fiber").status() == 403 and anonymous().get("/fiber").status() == 401
@@ -176,8 +176,8 @@ test "only the trainer sees the fiber account" with scenarios {
 }
 
 test "when rivals race for the last bales, only those who get them pay" with scenarios {
-  with_server(() => {
-    rivals = [new_player("ann"), new_player("bo"), new_player("cy")]
+  in_class(() => {
+    rivals = [new_trainee("ann"), new_trainee("bo"), new_trainee("cy")]
     replies = simulate(only: [], () => tasks.map_index(3, i => buy(rivals[i], "1-boxes-town", 20)))
     expect replies.count(reply => reply.status() == 201) == 2
     for i, rival in rivals {
@@ -198,8 +198,8 @@ fn buy_once(player: TestClient, i: Int) -> Reply {
 
 test "whatever fails, an acknowledged purchase is kept and a retry isn't charged twice"
     with scenarios {
-  with_server(() => {
-    ann = new_player("ann")
+  in_class(() => {
+    ann = new_trainee("ann")
     replies = simulate(() => tasks.map_index(2, i => buy_once(ann, i)))
     acknowledged = replies.count(reply => reply.end is :status(201))
     expect ann.get("/mill").int_at("yard_room") <= 80 - 2 * acknowledged
@@ -211,8 +211,8 @@ test "whatever fails, an acknowledged purchase is kept and a retry isn't charged
 }
 
 test "the bales of a player who leaves go to waste" with scenarios {
-  with_server(() => {
-    (ann, bo) = (new_player("ann"), sign_up("bo"))
+  in_class(() => {
+    (ann, bo) = (new_trainee("ann"), sign_up("bo"))
     for bales in [-1, 0, 81] { expect buy(ann, "kraft", bales).status() == 400 }
     expect buy(bo, "kraft", 2).text_at("error") == "no_mill"
     expect buy(ann, "kraft", 2).status() == 201
@@ -225,8 +225,8 @@ test "the bales of a player who leaves go to waste" with scenarios {
 
 test "a sample changes its buyer's estimate, and rivals can't tell that it was taken"
     with scenarios {
-  two_worlds.run(with_server_in_week_2, worlds => {
-    (ann, bo) = (new_player("ann"), new_player("bo"))
+  two_worlds.run(in_class_week_2, worlds => {
+    (ann, bo) = (new_trainee("ann"), new_trainee("bo"))
     _ = worlds.secretly(owner: ann, outsiders: [bo, anonymous()], () => {
       reading = sample(ann, "1-news-town")
       expect ann.get("/market").int_at("lots.1.estimate.dirt_kg") == reading.int_at("dirt_kg")
@@ -242,8 +242,8 @@ test "a sample changes its buyer's estimate, and rivals can't tell that it was t
 }
 
 test "rivals can't tell that a mill has bought pulp, or set a recipe" with scenarios {
-  two_worlds.run(with_server_in_week_2, worlds => {
-    (ann, bo) = (new_player("ann"), new_player("bo"))
+  two_worlds.run(in_class_week_2, worlds => {
+    (ann, bo) = (new_trainee("ann"), new_trainee("bo"))
     expect buy(ann, "1-boxes-town", 9).status() == 201
     _ = worlds.secretly(owner: ann, outsiders: [bo, anonymous()], () => {
       expect buy(ann, "kraft", 7).status() == 201
@@ -255,8 +255,8 @@ test "rivals can't tell that a mill has bought pulp, or set a recipe" with scena
 }
 
 test "rivals see wastepaper leave the market, but not who bought it" with scenarios {
-  two_worlds.run(with_server_in_week_2, worlds => {
-    (ann, bo, cy) = (new_player("ann"), new_player("bo"), new_player("cy"))
+  two_worlds.run(in_class_week_2, worlds => {
+    (ann, bo, cy) = (new_trainee("ann"), new_trainee("bo"), new_trainee("cy"))
     _ = worlds.secretly_either(
       owner: ann,
       outsiders: [bo],
@@ -272,8 +272,8 @@ test "rivals see wastepaper leave the market, but not who bought it" with scenar
 // The standings show what Ann spent and how many bales she used, so those are the same in both
 // worlds. The two lots hold different amounts of fiber.
 test "a closed week doesn't tell rivals which bales a mill used, or which it kept" with scenarios {
-  two_worlds.run(with_server_in_week_2, worlds => {
-    (ann, bo) = (new_player("ann"), new_player("bo"))
+  two_worlds.run(in_class_week_2, worlds => {
+    (ann, bo) = (new_trainee("ann"), new_trainee("bo"))
     for lot in ["1-boxes-town", "1-news-town"] { expect buy(ann, lot, 2).status() == 201 }
     _ = worlds.secretly_either(
       owner: ann,
@@ -282,15 +282,15 @@ test "a closed week doesn't tell rivals which bales a mill used, or which it kep
       () => set_recipe(ann, "2-magazine", "1-news-town", 2),
     )
 
-    wait(week + 1m)
+    wait(class_week + 1m)
     expect set_recipe(bo, "3-fluting", "1-boxes-town", 2).text_at("error") == "not_in_yard"
     expect bid(bo, "3-boxes-town", 1, 200).status() == 200
   })
 }
 
 test "a player who leaves gives away nothing about the bales in their yard" with scenarios {
-  two_worlds.run(with_server_in_week_2, worlds => {
-    (ann, bo, cy) = (new_player("ann"), new_player("bo"), new_player("cy"))
+  two_worlds.run(in_class_week_2, worlds => {
+    (ann, bo, cy) = (new_trainee("ann"), new_trainee("bo"), new_trainee("cy"))
 
     // Either Ann or Cy has the bale, and only Cy's goes to waste.
     _ = worlds.secretly_either(
@@ -308,8 +308,8 @@ test "a player who leaves gives away nothing about the bales in their yard" with
 }
 
 test "a recipe comes with a forecast, and holds its bales until it's canceled" with scenarios {
-  with_server(() => {
-    ann = new_player("ann")
+  in_class(() => {
+    ann = new_trainee("ann")
     expect buy(ann, "kraft", 20).status() == 201
     expect set_recipe(ann, "1-newsprint", "kraft", 17).status() == 400
 
@@ -326,8 +326,8 @@ test "a recipe comes with a forecast, and holds its bales until it's canceled" w
 }
 
 test "rivals each have their own recipe for the same order" with scenarios {
-  with_server(() => {
-    (ann, bo) = (new_player("ann"), new_player("bo"))
+  in_class(() => {
+    (ann, bo) = (new_trainee("ann"), new_trainee("bo"))
     _ = plan_linerboard(ann)
     before = ann.get("/mill").body
     expect set_recipe(bo, "1-linerboard", "kraft", 1).text_at("error") == "not_in_yard"
@@ -352,32 +352,32 @@ fn sample_and_wait(player: TestClient, pause: Duration) {
 }
 
 test "what a mill sells comes back weeks later, shorter, for its rivals to buy" with scenarios {
-  with_server(() => {
-    (ann, bo) = (new_player("ann"), new_player("bo"))
+  in_class(() => {
+    (ann, bo) = (new_trainee("ann"), new_trainee("bo"))
     profit = plan_linerboard(ann)
-    wait(week - 1m)
+    wait(class_week - 1m)
     expect ann.get("/mill").int_at("profit") == 0
 
     wait(2m)
     expect ann.get("/mill").int_at("profit") == profit and ann.get("/mill").int_at("yard.size") == 0
     expect set_recipe(ann, "1-linerboard", "kraft", 1).text_at("error") == "no_such_order"
 
-    for _ in 0..2 { sample_and_wait(bo, week) }
+    for _ in 0..2 { sample_and_wait(bo, class_week) }
     expect bid(bo, "4-boxes-sorters", 1, 200).status() == 200
-    wait(week)
+    wait(class_week)
     expect bo.get("/mill").text_at("yard.0.fiber_mm") == "2.40"
     expect_fiber_adds_up()
   })
 }
 
 test "a player comes back to a report of profit and rejected rolls" with scenarios {
-  with_server(() => {
-    (ann, bo) = (new_player("ann"), new_player("bo"))
+  in_class(() => {
+    (ann, bo) = (new_trainee("ann"), new_trainee("bo"))
     profit = plan_linerboard(ann)
     expect buy(ann, "kraft", 1).status() == 201
     expect set_recipe(ann, "1-copy_paper", "kraft", 1).status() == 200
-    wait(week + 1m)
-    sample_and_wait(bo, week)
+    wait(class_week + 1m)
+    sample_and_wait(bo, class_week)
 
     newest = ann.get("/reports?limit=1")
     expect newest.int_at("reports.0.week") == 2
@@ -399,8 +399,8 @@ test "a player comes back to a report of profit and rejected rolls" with scenari
 }
 
 test "everyone sees the standings, and how much fresh pulp went into each week" with scenarios {
-  with_server(() => {
-    (ann, bo) = (new_player("ann"), new_player("bo"))
+  in_class(() => {
+    (ann, bo) = (new_trainee("ann"), new_trainee("bo"))
     expect buy(ann, "1-news-town", 2).status() == 201
     expect set_recipe(ann, "1-fluting", "1-news-town", 2).status() == 200
     expect buy(bo, "kraft", 1).status() == 201
@@ -409,7 +409,7 @@ test "everyone sees the standings, and how much fresh pulp went into each week" 
       == `{"mill":"ann","profit":0,"bales_used":{"fresh_pulp":0,"wastepaper":0}}`
 
     _ = plan_linerboard(bo)
-    wait(week + 1m)
+    wait(class_week + 1m)
     expect bo.get("/region").json_at("standings.0")
       == `{"mill":"ann","profit":-440,"bales_used":{"fresh_pulp":0,"wastepaper":2}}`
     history = ann.get("/history")
@@ -420,10 +420,10 @@ test "everyone sees the standings, and how much fresh pulp went into each week" 
 }
 
 test "whatever fails as a week closes, it closes once for every mill" with scenarios {
-  with_server(() => {
-    rivals = [new_player("ann"), new_player("bo")]
+  in_class(() => {
+    rivals = [new_trainee("ann"), new_trainee("bo")]
     profits = rivals.map(rival => plan_linerboard(rival))
-    wait(week - 1m)
+    wait(class_week - 1m)
     simulate(() => wait(2m))
 
     wait(10m)
@@ -435,8 +435,8 @@ test "whatever fails as a week closes, it closes once for every mill" with scena
 
 test "recipes that race with each other and with the close make just the rolls that were accepted"
     with scenarios {
-  with_server(() => {
-    ann = new_player("ann")
+  in_class(() => {
+    ann = new_trainee("ann")
     expect buy(ann, "kraft", 10).status() == 201
     closes_at = time.parse(ann.get("/region").text_at("closes_at")) else panic("that's a time")
     wait(closes_at - Clock.now() - each(1s, 2ms, 0s))
@@ -464,17 +464,17 @@ test "recipes that race with each other and with the close make just the rolls t
 }
 
 test "the clock waits for the first mill, and an outage costs no weeks" with scenarios {
-  with_server(() => {
+  in_class(() => {
     ann = sign_up("ann")
-    wait(week * 3)
+    wait(class_week * 3)
     expect open_mill(ann, "ann").int_at("week") == 1
     expect buy(ann, "kraft", 1).status() == 201
 
     kill()
-    wait(week * 5)
+    wait(class_week * 5)
     start([])
     wait(1m)
-    sample_and_wait(ann, week - 2m)
+    sample_and_wait(ann, class_week - 2m)
     expect ann.get("/region").int_at("week") == 2
     wait(2m)
     expect ann.get("/region").int_at("week") == 3
@@ -484,7 +484,7 @@ test "the clock waits for the first mill, and an outage costs no weeks" with sce
 // The next two tests find each route by themselves. If one of them can't make a request work, send
 // that route one here.
 fn set_up_customer(name: Str) -> Customer {
-  (owner, spare) = (new_player(name), log_in(name))
+  (owner, spare) = (new_trainee(name), log_in(name))
   expect buy(owner, "1-boxes-town", 2).status() == 201
   expect sample(owner, "1-boxes-town").status() == 201
   expect set_recipe(owner, "2-fluting", "1-boxes-town", 1).status() == 200
@@ -500,7 +500,7 @@ fn set_up_customer(name: Str) -> Customer {
 
 test "each route keeps rivals apart" with scenarios {
   set_time_limit(5m)
-  access_test.run(with_server_in_week_2, set_up_customer, [
+  access_test.run(in_class_week_2, set_up_customer, [
     :shared("/market"),
     :shared("/orders"),
     :shared("/region"),
@@ -515,5 +515,5 @@ test "each route keeps rivals apart" with scenarios {
 }
 
 test "no sequence of requests breaks a rule" (seed: request_search.Seed) with scenarios {
-  request_search.run(with_server_in_week_2, seed, set_up_customer)
+  request_search.run(in_class_week_2, seed, set_up_customer)
 }

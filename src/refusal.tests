@@ -1,6 +1,6 @@
 // Scenes about what a refusal tells the player.
 import server/scenarios { Reply }
-import ./scenes { bid, buy, in_week_2, set_recipe, try_blend }
+import ./scenes { bid, buy, in_practice_week_2, set_recipe, try_blend }
 
 with scenarios
 
@@ -9,7 +9,7 @@ fn told(reply: Reply) -> (Int, Text, Text) {
 }
 
 test "a bid is refused for next week's trucks, and a purchase for this week's" {
-  in_week_2((_, bo, _) => {
+  in_practice_week_2((_, bo, _) => {
     for (dealer, bales) in [("curbside", 9), ("town", 9), ("sorters", 8)] {
       expect bid(bo, "2-boxes-{dealer}", bales, 100).status() == 200
     }
@@ -23,7 +23,7 @@ test "a bid is refused for next week's trucks, and a purchase for this week's" {
 }
 
 test "a trial's order is sought in this week and next, and a recipe's in this week" {
-  in_week_2((ann, _, _) => {
+  in_practice_week_2((ann, _, _) => {
     expect told(try_blend(ann, "4-fluting", [("kraft", 1)]))
       == (404, "no_such_order", "There's no such order this week or next.")
     expect told(set_recipe(ann, "4-fluting", "kraft", 1))
@@ -38,7 +38,7 @@ fn weeks_named(reply: Reply) -> (Bool, Bool) {
 }
 
 test "a refusal for the trucks names just the week whose trucks are full" {
-  in_week_2((ann, _, _) => {
+  in_practice_week_2((ann, _, _) => {
     is_this_week = each(true, false)
     if is_this_week {
       expect buy(ann, "1-boxes-town", 28).status() == 201
@@ -60,7 +60,7 @@ test "a refusal for the trucks names just the week whose trucks are full" {
 }
 
 test "a refusal of an order names just the weeks whose orders that route takes" {
-  in_week_2((ann, _, _) => {
+  in_practice_week_2((ann, _, _) => {
     expect buy(ann, "kraft", 1).status() == 201
     is_trial = each(true, false)
     [last, this, next, later] = [1, 2, 3, 4].map(week => if is_trial {

@@ -4,26 +4,43 @@ import time
 import server/scenarios { Reply, TestClient, anonymous, as_user, start, wait }
 import ./main
 
-pub const week = 24h
+pub const class_week = 24h
 
-pub fn with_server(scene: fn()) {
+// Runs the scene in a region that has a trainer, so each mill needs an invitation.
+pub fn in_class(scene: fn()) {
   scenarios.run(
     main.main,
-    settings: ["WEEK=24h", "TRAINER_NAME=trainer", "TRAINER_PASSWORD=trainer password"],
+    settings: ["WEEK={class_week}", "TRAINER_NAME=trainer", "TRAINER_PASSWORD=trainer password"],
     scene,
   )
 }
 
-// A week with tenders, which comes after another mill has played week 1.
-pub fn with_server_in_week_2(scene: fn()) {
-  with_server(() => {
-    expect sample(new_player("founder"), "1-office-town").status() == 201
-    wait(week + 1m)
+// The same in a week with tenders, after another mill has played week 1.
+pub fn in_class_week_2(scene: fn()) {
+  in_class(() => {
+    expect sample(new_trainee("founder"), "1-office-town").status() == 201
+    wait(class_week + 1m)
     scene()
   })
 }
 
-pub fn with_no_trainer(scene: fn()) { scenarios.run(main.main, settings: ["WEEK=2s"], scene) }
+// Runs the scene in a region that has no trainer, and whose weeks last two seconds.
+pub fn in_practice(scene: fn()) { scenarios.run(main.main, settings: ["WEEK=2s"], scene) }
+
+// Runs a practice region up to week 2, and passes the scene Ann, Bo and Cy. The standings are then
+// Ann's Alder with 0, Cy's Cedar with 0 and Bo's Birch with -15.
+pub fn in_practice_week_2(scene: fn(TestClient, TestClient, TestClient)) {
+  in_practice(() => {
+    (ann, bo, cy) = (sign_up("ann"), sign_up("bo"), sign_up("cy"))
+    for (player, name) in [(ann, "Alder"), (bo, "Birch"), (cy, "Cedar")] {
+      expect open_mill_uninvited(player, name).status() == 201
+    }
+
+    expect sample(bo, "1-boxes-town").status() == 201
+    wait_for_week(ann, 2)
+    scene(ann, bo, cy)
+  })
+}
 
 pub fn start_with_trainer(name: Str) {
   start(["TRAINER_NAME={name}", "TRAINER_PASSWORD={name} password"])
@@ -57,15 +74,22 @@ pub fn open_mill_uninvited(player: TestClient, name: Str) -> Reply {
   player.post("/mill", json.object().put("name", name).finish())
 }
 
-// This and `new_player` get a code from the trainer of `with_server`.
+// Gets a code from the trainer of `in_class`.
 pub fn open_mill(player: TestClient, name: Str) -> Reply {
   open_mill_with(player, name, new_codes(log_in("trainer"), 1)[0])
 }
 
-// Signs up a player, whose mill has their name.
-pub fn new_player(name: Str) -> TestClient {
+// Signs up a player in a class, whose mill has their name.
+pub fn new_trainee(name: Str) -> TestClient {
   player = sign_up(name)
   expect open_mill(player, name).status() == 201
+  player
+}
+
+// The same in a practice region.
+pub fn new_practice_player(name: Str) -> TestClient {
+  player = sign_up(name)
+  expect open_mill_uninvited(player, name).status() == 201
   player
 }
 
@@ -91,21 +115,6 @@ fn blend_json(blend: [(Str, Int)]) -> Text {
 
 pub fn try_blend(player: TestClient, order: Str, blend: [(Str, Int)]) -> Reply {
   player.post("/trials", "\{\"order\":{json.quote(order)},\"blend\":{blend_json(blend)}}")
-}
-
-// Runs a practice region up to week 2, and passes the scene Ann, Bo and Cy. The standings are then
-// Ann's Alder with 0, Cy's Cedar with 0 and Bo's Birch with -15.
-pub fn in_week_2(scene: fn(TestClient, TestClient, TestClient)) {
-  with_no_trainer(() => {
-    (ann, bo, cy) = (sign_up("ann"), sign_up("bo"), sign_up("cy"))
-    for (player, name) in [(ann, "Alder"), (bo, "Birch"), (cy, "Cedar")] {
-      expect open_mill_uninvited(player, name).status() == 201
-    }
-
-    expect sample(bo, "1-boxes-town").status() == 201
-    wait_for_week(ann, 2)
-    scene(ann, bo, cy)
-  })
 }
 
 pub fn wait_for_week(viewer: TestClient, wanted: Int) {

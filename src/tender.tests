@@ -3,14 +3,14 @@ import time
 import server/scenarios { TestClient, kill, start, wait }
 import server/two_worlds
 import ./scenes {
-  bid, buy, in_week_2, listing, new_player, week, with_server_in_week_2, open_mill_uninvited,
-  sample, sign_up, wait_for_week,
+  bid, buy, in_practice_week_2, listing, new_trainee, class_week, in_class_week_2,
+  open_mill_uninvited, sample, sign_up, wait_for_week,
 }
 
 fn bales_won(player: TestClient) -> Int { player.get("/reports").int_at("reports.0.bids.0.won") }
 
 test "the highest prices win, and each winner pays their own" with scenarios {
-  in_week_2((ann, bo, cy) => {
+  in_practice_week_2((ann, bo, cy) => {
     expect bid(cy, "2-boxes-town", 4, 48).status() == 200
     paths = ["/market", "/mill", "/region", "/history"]
     shown = paths.map(path => cy.get(path).body)
@@ -43,7 +43,7 @@ test "the highest prices win, and each winner pays their own" with scenarios {
 
 test "bids that tie take turns from the bottom of the standings, whoever bid first" with scenarios {
   order = each([0, 1, 2], [0, 2, 1], [1, 0, 2], [1, 2, 0], [2, 0, 1], [2, 1, 0])
-  in_week_2((ann, bo, cy) => {
+  in_practice_week_2((ann, bo, cy) => {
     players = [ann, bo, cy]
     for i in order {
       expect bid(players[i], "2-news-town", [8, 1, 8][i], 50).status() == 200
@@ -55,7 +55,7 @@ test "bids that tie take turns from the bottom of the standings, whoever bid fir
 }
 
 test "bids hold yard room and next week's trucks, and won bales pay no rent" with scenarios {
-  in_week_2((ann, _, _) => {
+  in_practice_week_2((ann, _, _) => {
     for (dealer, bales, price) in [("curbside", 9, 36), ("town", 9, 48), ("sorters", 8, 60)] {
       expect bid(ann, "2-boxes-{dealer}", bales, price).status() == 200
     }
@@ -86,7 +86,7 @@ test "bids hold yard room and next week's trucks, and won bales pay no rent" wit
 }
 
 test "only the bids that stand are awarded, and the unsold bales stay on sale" with scenarios {
-  in_week_2((ann, bo, cy) => {
+  in_practice_week_2((ann, bo, cy) => {
     lot = "2-office-town"
     expect listing(ann, lot).ends_with(`"price":81,"on_tender":true,"bales_left":8}`)
     expect bid(ann, lot, 3, 90).status() == 200 and bid(ann, lot, 2, 85).status() == 200
@@ -108,7 +108,7 @@ test "only the bids that stand are awarded, and the unsold bales stay on sale" w
 
 test "a bid starts the clock, plays the week while it stands, and is awarded once after a crash"
     with scenarios {
-  in_week_2((ann, _, _) => {
+  in_practice_week_2((ann, _, _) => {
     wait(3s)
     expect bid(ann, "2-boxes-town", 9, 47).status() == 409
     expect not ann.get("/region").contains("closes_at")
@@ -132,7 +132,7 @@ test "a bid starts the clock, plays the week while it stands, and is awarded onc
 }
 
 test "a new mill's town adds its bales to the tender" with scenarios {
-  in_week_2((ann, _, _) => {
+  in_practice_week_2((ann, _, _) => {
     expect bid(ann, "2-boxes-town", 9, 48).status() == 200
     di = sign_up("di")
     expect open_mill_uninvited(di, "Dale").status() == 201
@@ -147,7 +147,7 @@ test "a new mill's town adds its bales to the tender" with scenarios {
 }
 
 test "won bales keep their samples, long after their lot has gone" with scenarios {
-  in_week_2((ann, bo, _) => {
+  in_practice_week_2((ann, bo, _) => {
     dirt_kg = sample(ann, "2-boxes-town").int_at("dirt_kg")
     expect bid(ann, "2-boxes-town", 9, 48).status() == 200
     for next in 3..=4 {
@@ -160,8 +160,8 @@ test "won bales keep their samples, long after their lot has gone" with scenario
 }
 
 test "a closed week doesn't tell rivals what a bid that won nothing offered" with scenarios {
-  two_worlds.run(with_server_in_week_2, worlds => {
-    (ann, bo) = (new_player("ann"), new_player("bo"))
+  two_worlds.run(in_class_week_2, worlds => {
+    (ann, bo) = (new_trainee("ann"), new_trainee("bo"))
     expect bid(bo, "2-boxes-sorters", 2, 900).status() == 200
     _ = worlds.secretly(owner: ann, outsiders: [bo], () => {
       made = bid(ann, "2-boxes-sorters", 1, 899)
@@ -169,7 +169,7 @@ test "a closed week doesn't tell rivals what a bid that won nothing offered" wit
       made
     })
 
-    wait(week + 1m)
+    wait(class_week + 1m)
     expect bales_won(bo) == 2
     expect bid(bo, "3-boxes-town", 1, 200).status() == 200
     expect scenes.set_recipe(bo, "3-fluting", "2-boxes-sorters", 2).status() == 200
@@ -178,13 +178,13 @@ test "a closed week doesn't tell rivals what a bid that won nothing offered" wit
 
 test "whatever fails as a week closes, each winner gets their bales and pays for them once"
     with scenarios {
-  with_server_in_week_2(() => {
-    rivals = [new_player("ann"), new_player("bo")]
+  in_class_week_2(() => {
+    rivals = [new_trainee("ann"), new_trainee("bo")]
     for i, rival in rivals {
       expect bid(rival, "2-boxes-town", 20, 200 + i).status() == 200
     }
 
-    wait(week - 2m)
+    wait(class_week - 2m)
     simulate(() => wait(2m))
 
     wait(10m)
@@ -196,7 +196,7 @@ test "whatever fails as a week closes, each winner gets their bales and pays for
 }
 
 test "of bids that race with the close, just those that were accepted are awarded" with scenarios {
-  in_week_2((ann, bo, cy) => {
+  in_practice_week_2((ann, bo, cy) => {
     expect sample(cy, "2-news-town").status() == 201
     closes_at = time.parse(ann.get("/region").text_at("closes_at")) else panic("that's a time")
     wait(closes_at - Clock.now() - each(1s, 2ms, 0s))

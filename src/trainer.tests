@@ -2,13 +2,13 @@ import server/scenarios { TestClient, move_clock, run_command, start }
 import ./main
 import ./scenes {
   invite, log_in, new_codes, open_mill_uninvited, open_mill_with, sign_up, start_with_trainer,
-  try_log_in, with_no_trainer,
+  try_log_in, in_practice,
 }
 
 with scenarios
 
 test "a new trainer takes the fiber account from the former one" {
-  with_no_trainer(() => {
+  in_practice(() => {
     start_with_trainer("tess")
     (tess, ann) = (log_in("tess"), sign_up("ann"))
     code = new_codes(tess, 1)[0]
@@ -42,7 +42,7 @@ fn has_trainer_rights(client: TestClient) -> Bool {
 test "whatever the starts, only the trainer who was added last has a trainer's rights" (
   steps: [Step; 8],
 ) {
-  with_no_trainer(() => {
+  in_practice(() => {
     // Everyone keeps the session that they began with.
     var sessions = Map.of_pairs([("bo", sign_up("bo"))]), trainer: Text? = none
     for step in steps {

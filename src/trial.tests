@@ -6,7 +6,7 @@ import ./buying
 import ./mill { Mill }
 import ./replies
 import ./scenes {
-  bid, buy, in_week_2, listing, sample, set_recipe, sign_up, try_blend, wait_for_week,
+  bid, buy, in_practice_week_2, listing, sample, set_recipe, sign_up, try_blend, wait_for_week,
 }
 import ./state { State }
 import ./views { DeliveryView }
@@ -15,7 +15,7 @@ import ./weeks
 fn refusal(reply: Reply) -> (Int, Text) { (reply.status(), reply.text_at("error")) }
 
 test "a trial shows a roll for next week's order, with nothing in the yard" with scenarios {
-  in_week_2((ann, _, _) => {
+  in_practice_week_2((ann, _, _) => {
     book = ann.get("/orders")
     price = book.int_at("next_orders.0.price")
     tried = try_blend(ann, "3-fluting", [("kraft", 10)])
@@ -29,7 +29,7 @@ test "a trial shows a roll for next week's order, with nothing in the yard" with
 }
 
 test "a trial lists each lot once, and a roll with a fault loses money" with scenarios {
-  in_week_2((ann, _, _) => {
+  in_practice_week_2((ann, _, _) => {
     tried = try_blend(ann, "2-copy_paper", [("bleached", 2), ("kraft", 5), ("bleached", 3)])
     expect tried.json_at("blend") == `[{"lot":"bleached","bales":5},{"lot":"kraft","bales":5}]`
     expect tried.json_at("roll")
@@ -40,7 +40,7 @@ test "a trial lists each lot once, and a roll with a fault loses money" with sce
 
 test "my bales count unless another order has them, and the report matches the trial"
     with scenarios {
-  in_week_2((ann, _, _) => {
+  in_practice_week_2((ann, _, _) => {
     expect buy(ann, "kraft", 14).status() == 201
     expect set_recipe(ann, "2-fluting", "kraft", 10).status() == 200
     before = ann.get("/mill").body
@@ -56,7 +56,7 @@ test "my bales count unless another order has them, and the report matches the t
 }
 
 test "a tendered lot costs its reserve, whatever I've bid" with scenarios {
-  in_week_2((ann, _, _) => {
+  in_practice_week_2((ann, _, _) => {
     blend = [("2-boxes-town", 9), ("1-boxes-town", 2), ("kraft", 1)]
     expect try_blend(ann, "3-fluting", blend).int_at("to_buy") == 896
     expect bid(ann, "2-boxes-town", 4, 60).status() == 200
@@ -67,7 +67,7 @@ test "a tendered lot costs its reserve, whatever I've bid" with scenarios {
 }
 
 test "a trial's refusals come in order" with scenarios {
-  in_week_2((ann, _, _) => {
+  in_practice_week_2((ann, _, _) => {
     di = sign_up("di")
     expect try_blend(anonymous(), "2-fluting", [("kraft", 1)]).status() == 401
     for player in [ann, di] {
@@ -87,7 +87,7 @@ test "a trial's refusals come in order" with scenarios {
 
 test "a tendered lot's bales come too late for this week's orders, whatever I've bid"
     with scenarios {
-  in_week_2((ann, _, _) => {
+  in_practice_week_2((ann, _, _) => {
     blend = [("2-boxes-town", 6), ("kraft", 5)]
     too_late = try_blend(ann, "2-fluting", blend)
     expect too_late.status() == 409 and too_late.text_at("error") == "on_tender"
@@ -107,7 +107,7 @@ test "a tendered lot's bales come too late for this week's orders, whatever I've
 
 test "on_tender comes between no_such_lot and sold_out, wherever the lots are in the blend"
     with scenarios {
-  in_week_2((ann, bo, _) => {
+  in_practice_week_2((ann, bo, _) => {
     expect buy(bo, "1-office-town", 28).status() == 201
     blend = [("1-office-town", 9), ("2-boxes-town", 1)]
     expect refusal(try_blend(ann, "2-fluting", blend)) == (409, "on_tender")
@@ -119,7 +119,7 @@ test "on_tender comes between no_such_lot and sold_out, wherever the lots are in
 }
 
 test "a lot that has left the market can be tried, with just the bales that I have" with scenarios {
-  in_week_2((ann, bo, _) => {
+  in_practice_week_2((ann, bo, _) => {
     expect bid(ann, "2-boxes-town", 9, 48).status() == 200
     wait_for_week(ann, 3)
     expect listing(ann, "2-boxes-town") == ""
@@ -130,7 +130,7 @@ test "a lot that has left the market can be tried, with just the bales that I ha
 }
 
 test "a trial isn't play, and doesn't start the clock" with scenarios {
-  in_week_2((ann, _, _) => {
+  in_practice_week_2((ann, _, _) => {
     expect ann.get("/region").contains("closes_at")
     expect try_blend(ann, "3-fluting", [("kraft", 10)]).status() == 200
     wait(3s)
@@ -142,7 +142,7 @@ test "a trial isn't play, and doesn't start the clock" with scenarios {
 }
 
 test "a trial follows my own samples, and matches a recipe's forecast" with scenarios {
-  in_week_2((ann, bo, _) => {
+  in_practice_week_2((ann, bo, _) => {
     blend = [("1-news-town", 9)]
     unsampled = try_blend(ann, "2-newsprint", blend)
     expect unsampled.int_at("dirt_kg") == 9 * 21
@@ -160,7 +160,7 @@ test "a trial follows my own samples, and matches a recipe's forecast" with scen
 }
 
 test "a trial needs no room in the trucks, yard or machine, or on the disk" with scenarios {
-  in_week_2((ann, _, _) => {
+  in_practice_week_2((ann, _, _) => {
     expect buy(ann, "1-boxes-town", 28).status() == 201 and buy(ann, "kraft", 52).status() == 201
     for order in ["2-fluting", "2-linerboard", "2-envelopes"] {
       expect set_recipe(ann, order, "kraft", 16).status() == 200
@@ -175,7 +175,7 @@ test "a trial needs no room in the trucks, yard or machine, or on the disk" with
 }
 
 test "trials that race with the close see one week or the other" with scenarios {
-  in_week_2((ann, bo, _) => {
+  in_practice_week_2((ann, bo, _) => {
     expect bid(ann, "2-boxes-town", 5, 48).status() == 200
     closes_at = time.parse(ann.get("/region").text_at("closes_at")) else panic("that's a time")
     wait(closes_at - Clock.now() - each(1s, 2ms, 0s))
