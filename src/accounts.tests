@@ -1,12 +1,11 @@
 // Scenes about leaving.
-import time
 import server/rules
 import server/saved_state
 import server/scenarios { TestClient, kill, power_loss, run_command, start, wait }
 import ./main
 import ./scenes {
-  bid, buy, in_practice_week_2, new_trainee, open_mill_uninvited, sample, set_recipe, sign_up,
-  wait_for_week, in_class,
+  bid, buy, closes_at, in_class, in_practice_week_2, new_trainee, open_mill_uninvited, sample,
+  set_recipe, sign_up, wait_for_week,
 }
 
 with scenarios
@@ -18,9 +17,9 @@ fn standings(viewer: TestClient) -> List<Text> {
 
 // Deletes the account that long before the deadline. The simulated disk takes 8 ms to save that.
 fn leave_late(leaver: TestClient, time_left: Duration) {
-  closes_at = time.parse(leaver.get("/region").text_at("closes_at")) else panic("that's a time")
-  wait(closes_at - Clock.now() - time_left)
-  expect leaver.delete("/me").status() == 204 and Clock.now() < closes_at
+  deadline = closes_at(leaver) else panic("the clock is stopped")
+  wait(deadline - Clock.now() - time_left)
+  expect leaver.delete("/me").status() == 204 and Clock.now() < deadline
 }
 
 test "a late leaver's bid takes no bales from a rival" {
@@ -40,8 +39,7 @@ test "a late leaver's bid doesn't close the week" {
     expect bid(cy, "2-boxes-town", 9, 200).status() == 200
     leave_late(cy, 10ms)
     wait(1s)
-    region = ann.get("/region")
-    expect region.int_at("week") == 2 and not region.contains("closes_at")
+    expect ann.get("/region").int_at("week") == 2 and closes_at(ann) is none
   })
 }
 

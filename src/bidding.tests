@@ -3,7 +3,7 @@ import tasks
 import server/scenarios { TestClient, anonymous }
 import server/two_worlds
 import ./scenes {
-  bid, buy, in_practice_week_2, new_trainee, sample, sign_up, in_class, in_class_week_2,
+  bid, buy, in_class, in_class_week_2, in_practice_week_2, new_trainee, refusal, sample, sign_up,
 }
 
 with scenarios
@@ -25,8 +25,7 @@ test "the week's new lots are on tender, so they take bids and not purchases" {
     expect scenes.listing(ann, "1-boxes-town")
       .ends_with(`"price":72,"on_tender":false,"bales_left":48}`)
     for bales in [1, 10] {
-      purchase = buy(ann, "2-boxes-town", bales)
-      expect purchase.status() == 409 and purchase.text_at("error") == "on_tender"
+      expect refusal(buy(ann, "2-boxes-town", bales)) == (409, "on_tender")
     }
 
     expect sample(ann, "2-boxes-town").status() == 201
@@ -40,8 +39,7 @@ test "the week's new lots are on tender, so they take bids and not purchases" {
       ("2-boxes-town", 10, 48, 409, "sold_out"),
       ("2-boxes-town", 80, 1000, 409, "sold_out"),
     ] {
-      refused = bid(ann, lot, bales, price)
-      expect refused.status() == status and refused.text_at("error") == code
+      expect refusal(bid(ann, lot, bales, price)) == (status, code)
     }
 
     for (bales, price) in [(9, 1001), (9, 0), (0, 48), (81, 48)] {

@@ -1,14 +1,14 @@
 // Scenes about when the clock runs.
 import tasks
-import time
 import server/scenarios {
   Reply, TestClient, kill, move_clock, power_loss, run_command, start, start_command, wait,
 }
 import server/two_worlds
 import ./main
 import ./scenes {
-  bid, buy, log_in, open_mill_uninvited, sample, set_recipe, sign_up, try_blend, wait_for_week,
-  in_practice, in_class, in_class_week_2, new_trainee, new_practice_player, class_week,
+  bid, buy, class_week, closes_at, in_class, in_class_week_2, in_practice, log_in,
+  new_practice_player, new_trainee, open_mill_uninvited, sample, set_recipe, sign_up, try_blend,
+  wait_for_week, wait_until_time_left,
 }
 
 with scenarios
@@ -21,12 +21,6 @@ test "a break costs no rent, and leaves the wastepaper on sale" {
     expect ann.get("/mill").int_at("profit") == -840
     expect ann.get("/market").text_at("lots.0.lot") == "1-boxes-town"
   })
-}
-
-fn closes_at(viewer: TestClient) -> Moment? {
-  region = viewer.get("/region")
-  if not region.contains("closes_at") { return none }
-  time.parse(region.text_at("closes_at")) else panic("that's a time")
 }
 
 fn all_that_is_shown(viewer: TestClient) -> List<Text> {
@@ -135,8 +129,7 @@ test "a purchase that comes after an idle deadline, but before the job, gets a w
 test "rivals who race with an idle deadline close that week once" {
   in_practice(() => {
     rivals = [new_practice_player("ann"), new_practice_player("bo")]
-    deadline = closes_at(rivals[0]) else panic("the first mill starts the clock")
-    wait(deadline - Clock.now() - each(1s, 2ms, 0s))
+    wait_until_time_left(rivals[0], each(1s, 2ms, 0s))
     _ = simulate(only: [], () => tasks.map_index(2, i => buy(rivals[i], "kraft", 1)))
 
     // A purchase may miss the close that the other's brings, and so make a second week.

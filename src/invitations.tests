@@ -1,10 +1,10 @@
 import tasks
 import server/scenarios {
-  day, kill, move_clock, start, anonymous, checkpoint, count_writes_containing, stored_rows, wait,
+  anonymous, checkpoint, count_writes_containing, day, kill, move_clock, start, stored_rows, wait,
 }
 import ./scenes {
-  buy, invite, log_in, new_codes, new_trainee, open_mill_uninvited, open_mill_with, sign_up,
-  start_with_trainer, in_practice, in_class,
+  buy, in_class, in_practice, invite, log_in, new_codes, new_trainee, open_mill_uninvited,
+  open_mill_with, refusal, sign_up, start_with_trainer,
 }
 
 with scenarios
@@ -46,27 +46,28 @@ test "a code isn't saved or logged, even for a retry" {
   })
 }
 
-fn is_not_invited(reply: scenarios.Reply) -> Bool {
-  reply.status() == 403 and reply.text_at("error") == "not_invited"
-}
+const not_invited: (Int, Text) = (403, "not_invited")
 
 test "a mill needs a code, before any other refusal of a well-formed request" {
   in_class(() => {
     ann = sign_up("ann")
-    expect is_not_invited(open_mill_uninvited(ann, "Millrace"))
-    for code in ["made-up", ""] { expect is_not_invited(open_mill_with(ann, "Millrace", code)) }
+    expect refusal(open_mill_uninvited(ann, "Millrace")) == not_invited
+    for code in ["made-up", ""] {
+      expect refusal(open_mill_with(ann, "Millrace", code)) == not_invited
+    }
+
     expect ann.get("/region").json_at("standings") == "[]"
     expect open_mill_uninvited(ann, "").status() == 400
 
-    expect is_not_invited(open_mill_uninvited(new_trainee("bo"), "Second"))
-    expect is_not_invited(open_mill_uninvited(ann, "bo"))
+    expect refusal(open_mill_uninvited(new_trainee("bo"), "Second")) == not_invited
+    expect refusal(open_mill_uninvited(ann, "bo")) == not_invited
   })
 }
 
 test "the trainer may run a mill, with a code like anyone else" {
   in_class(() => {
     trainer = log_in("trainer")
-    expect is_not_invited(open_mill_uninvited(trainer, "Model"))
+    expect refusal(open_mill_uninvited(trainer, "Model")) == not_invited
     expect open_mill_with(trainer, "Model", new_codes(trainer, 1)[0]).status() == 201
   })
 }
@@ -77,7 +78,7 @@ test "a code is used up for good by the mill that it opens, and not by a refusal
     move_clock(day * 3650)
     (ann, bo) = (sign_up("ann"), sign_up("bo"))
     expect open_mill_with(ann, "Millrace", codes[0]).status() == 201
-    expect is_not_invited(open_mill_with(bo, "Millrace", codes[0]))
+    expect refusal(open_mill_with(bo, "Millrace", codes[0])) == not_invited
     expect open_mill_with(bo, "Millrace", codes[1]).text_at("error") == "name_taken"
     expect open_mill_with(ann, "Second", codes[1]).text_at("error") == "has_mill"
     expect open_mill_with(bo, "Weir", codes[1]).status() == 201
@@ -85,7 +86,7 @@ test "a code is used up for good by the mill that it opens, and not by a refusal
     expect ann.delete("/me").status() == 204
     kill()
     start([])
-    expect is_not_invited(open_mill_with(sign_up("ann"), "Millrace", codes[0]))
+    expect refusal(open_mill_with(sign_up("ann"), "Millrace", codes[0])) == not_invited
   })
 }
 
@@ -98,7 +99,7 @@ test "of twenty players who send one code at once, one gets a mill" {
       () => tasks.map_index(20, i => open_mill_with(players[i], "Mill {i}", code)),
     )
     expect replies.count(reply => reply.status() == 201) == 1
-    expect replies.count(reply => is_not_invited(reply)) == 19
+    expect replies.count(reply => reply.status() != 201 and refusal(reply) == not_invited) == 19
     market = players[0].get("/market")
     expect [0, 1, 2].sum(i => market.int_at("lots.{i}.bales_left")) == 40
   })
@@ -127,16 +128,16 @@ test "a region is open to all until it has had a trainer, and never again" {
 
     start_with_trainer("tess")
     expect buy(ann, "kraft", 1).status() == 201
-    expect is_not_invited(open_mill_uninvited(bo, "Weir"))
+    expect refusal(open_mill_uninvited(bo, "Weir")) == not_invited
 
     start(["TRAINER_NAME="])
-    expect is_not_invited(open_mill_uninvited(bo, "Weir"))
+    expect refusal(open_mill_uninvited(bo, "Weir")) == not_invited
     tess = log_in("tess")
     code = new_codes(tess, 1)[0]
 
     expect tess.delete("/me").status() == 204
     start([])
-    expect is_not_invited(open_mill_uninvited(bo, "Weir"))
+    expect refusal(open_mill_uninvited(bo, "Weir")) == not_invited
     expect open_mill_with(bo, "Weir", code).status() == 201
   })
 }

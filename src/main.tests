@@ -1,14 +1,13 @@
 // These tests run the real server on a simulated network, disk and clock.
 import tasks
-import time
 import unicode
 import server/access_test { Customer }
 import server/request_search
-import server/scenarios { Reply, TestClient, anonymous, as_user, day, kill, start, wait }
+import server/scenarios { Reply, TestClient, anonymous, day, kill, start, wait }
 import server/two_worlds
 import ./scenes {
-  bid, buy, log_in, new_codes, new_trainee, open_mill, open_mill_with, sample, set_recipe, sign_up,
-  try_blend, class_week, in_class, in_class_week_2,
+  bid, buy, class_week, in_class, in_class_week_2, log_in, new_codes, new_trainee, open_mill,
+  open_mill_with, refusal, sample, set_recipe, sign_up, try_blend, wait_until_time_left,
 }
 
 test "a player has one mill, with a name of its own, and it survives a crash" with scenarios {
@@ -69,8 +68,7 @@ test "a Turkish name can't be taken again in capitals, though accents count" wit
 
     bo = sign_up("bo")
     for name in ["AYDIN", "aydin", "ipek", "IPEK", "IŞIK"] {
-      refused = open_mill(bo, name)
-      expect refused.status() == 409 and refused.text_at("error") == "name_taken"
+      expect refusal(open_mill(bo, name)) == (409, "name_taken")
     }
   })
 }
@@ -152,8 +150,7 @@ test "the next orders are shown a week ahead, and take no recipe until then" wit
     expect ann.get("/orders").body == book.body
 
     expect buy(ann, "kraft", 8).status() == 201
-    early = set_recipe(ann, "3-fluting", "kraft", 8)
-    expect early.status() == 404 and early.text_at("error") == "no_such_order"
+    expect refusal(set_recipe(ann, "3-fluting", "kraft", 8)) == (404, "no_such_order")
     wait(class_week)
     expect ann.get("/orders").json_at("orders") == book.json_at("next_orders")
     expect set_recipe(ann, "3-fluting", "kraft", 8).status() == 200
@@ -438,8 +435,7 @@ test "recipes that race with each other and with the close make just the rolls t
   in_class(() => {
     ann = new_trainee("ann")
     expect buy(ann, "kraft", 10).status() == 201
-    closes_at = time.parse(ann.get("/region").text_at("closes_at")) else panic("that's a time")
-    wait(closes_at - Clock.now() - each(1s, 2ms, 0s))
+    wait_until_time_left(ann, each(1s, 2ms, 0s))
 
     // Either recipe needs all of the bales.
     orders = ["1-fluting", "1-linerboard"]

@@ -101,26 +101,17 @@ pub fn sample(player: TestClient, lot: Str) -> Reply {
   player.post("/samples", json.object().put("lot", lot).finish())
 }
 
-pub fn set_recipe(player: TestClient, order: Str, lot: Str, bales: Int) -> Reply {
-  player.put(
-    "/recipes/{order}",
-    "\{\"blend\":[{json.object().put("lot", lot).put("bales", bales).finish()}]}",
-  )
-}
-
 fn blend_json(blend: [(Str, Int)]) -> Text {
   parts = blend.map(((lot, bales)) => json.object().put("lot", lot).put("bales", bales).finish())
   "[{parts.join(",")}]"
 }
 
-pub fn try_blend(player: TestClient, order: Str, blend: [(Str, Int)]) -> Reply {
-  player.post("/trials", "\{\"order\":{json.quote(order)},\"blend\":{blend_json(blend)}}")
+pub fn set_recipe(player: TestClient, order: Str, lot: Str, bales: Int) -> Reply {
+  player.put("/recipes/{order}", "\{\"blend\":{blend_json([(lot, bales)])}}")
 }
 
-pub fn wait_for_week(viewer: TestClient, wanted: Int) {
-  closes_at = time.parse(viewer.get("/region").text_at("closes_at")) else panic("that's a time")
-  wait(closes_at - Clock.now() + 100ms)
-  expect viewer.get("/region").int_at("week") == wanted
+pub fn try_blend(player: TestClient, order: Str, blend: [(Str, Int)]) -> Reply {
+  player.post("/trials", "\{\"order\":{json.quote(order)},\"blend\":{blend_json(blend)}}")
 }
 
 pub fn bid(player: TestClient, lot: Str, bales: Int, price: Int) -> Reply {
@@ -136,3 +127,23 @@ pub fn listing(viewer: TestClient, lot: Str) -> Text {
 
   ""
 }
+
+// This is none while the clock is stopped.
+pub fn closes_at(viewer: TestClient) -> Moment? {
+  region = viewer.get("/region")
+  if not region.contains("closes_at") { return none }
+  time.parse(region.text_at("closes_at")) else panic("that's a time")
+}
+
+pub fn wait_until_time_left(viewer: TestClient, time_left: Duration) {
+  deadline = closes_at(viewer) else panic("the clock is stopped")
+  wait(deadline - Clock.now() - time_left)
+}
+
+pub fn wait_for_week(viewer: TestClient, wanted: Int) {
+  wait_until_time_left(viewer, -100ms)
+  expect viewer.get("/region").int_at("week") == wanted
+}
+
+// A refused request's status and code.
+pub fn refusal(reply: Reply) -> (Int, Text) { (reply.status(), reply.text_at("error")) }

@@ -1,10 +1,9 @@
 import tasks
-import time
 import server/scenarios { TestClient, kill, start, wait }
 import server/two_worlds
 import ./scenes {
-  bid, buy, in_practice_week_2, listing, new_trainee, class_week, in_class_week_2,
-  open_mill_uninvited, sample, sign_up, wait_for_week,
+  bid, buy, class_week, closes_at, in_class_week_2, in_practice_week_2, listing, new_trainee,
+  open_mill_uninvited, refusal, sample, sign_up, wait_for_week, wait_until_time_left,
 }
 
 fn bales_won(player: TestClient) -> Int { player.get("/reports").int_at("reports.0.bids.0.won") }
@@ -37,7 +36,7 @@ test "the highest prices win, and each winner pays their own" with scenarios {
 
     // The bales' arrival isn't play.
     wait(7s)
-    expect ann.get("/region").int_at("week") == 3 and not ann.get("/region").contains("closes_at")
+    expect ann.get("/region").int_at("week") == 3 and closes_at(ann) is none
   })
 }
 
@@ -92,8 +91,7 @@ test "only the bids that stand are awarded, and the unsold bales stay on sale" w
     expect bid(ann, lot, 3, 90).status() == 200 and bid(ann, lot, 2, 85).status() == 200
     expect bid(ann, lot, 2, 80).text_at("error") == "below_reserve"
     expect bid(bo, lot, 8, 200).status() == 200 and bo.delete("/bids/{lot}").status() == 204
-    again = bo.delete("/bids/{lot}")
-    expect again.status() == 404 and again.text_at("error") == "no_bid"
+    expect refusal(bo.delete("/bids/{lot}")) == (404, "no_bid")
     expect bid(cy, lot, 8, 200).status() == 200 and cy.delete("/me").status() == 204
 
     wait_for_week(ann, 3)
@@ -111,12 +109,12 @@ test "a bid starts the clock, plays the week while it stands, and is awarded onc
   in_practice_week_2((ann, _, _) => {
     wait(3s)
     expect bid(ann, "2-boxes-town", 9, 47).status() == 409
-    expect not ann.get("/region").contains("closes_at")
+    expect closes_at(ann) is none
     expect bid(ann, "2-boxes-town", 9, 48).status() == 200
-    expect ann.get("/region").contains("closes_at")
+    expect closes_at(ann) is not none
     expect ann.delete("/bids/2-boxes-town").status() == 204
     wait(3s)
-    expect ann.get("/region").int_at("week") == 2 and not ann.get("/region").contains("closes_at")
+    expect ann.get("/region").int_at("week") == 2 and closes_at(ann) is none
 
     expect bid(ann, "2-boxes-town", 9, 48).status() == 200
     for _ in 0..2 {
@@ -198,8 +196,7 @@ test "whatever fails as a week closes, each winner gets their bales and pays for
 test "of bids that race with the close, just those that were accepted are awarded" with scenarios {
   in_practice_week_2((ann, bo, cy) => {
     expect sample(cy, "2-news-town").status() == 201
-    closes_at = time.parse(ann.get("/region").text_at("closes_at")) else panic("that's a time")
-    wait(closes_at - Clock.now() - each(1s, 2ms, 0s))
+    wait_until_time_left(ann, each(1s, 2ms, 0s))
     rivals = [ann, bo]
     replies =
       simulate(only: [], () => tasks.map_index(2, i => bid(rivals[i], "2-news-town", 4, 50)))

@@ -1,18 +1,16 @@
 import random
 import tasks
-import time
-import server/scenarios { Reply, anonymous, set_disk_fault, wait }
+import server/scenarios { anonymous, set_disk_fault, wait }
 import ./buying
 import ./mill { Mill }
 import ./replies
 import ./scenes {
-  bid, buy, in_practice_week_2, listing, sample, set_recipe, sign_up, try_blend, wait_for_week,
+  bid, buy, closes_at, in_practice_week_2, listing, refusal, sample, set_recipe, sign_up, try_blend,
+  wait_for_week, wait_until_time_left,
 }
 import ./state { State }
 import ./views { DeliveryView }
 import ./weeks
-
-fn refusal(reply: Reply) -> (Int, Text) { (reply.status(), reply.text_at("error")) }
 
 test "a trial shows a roll for next week's order, with nothing in the yard" with scenarios {
   in_practice_week_2((ann, _, _) => {
@@ -90,7 +88,7 @@ test "a tendered lot's bales come too late for this week's orders, whatever I've
   in_practice_week_2((ann, _, _) => {
     blend = [("2-boxes-town", 6), ("kraft", 5)]
     too_late = try_blend(ann, "2-fluting", blend)
-    expect too_late.status() == 409 and too_late.text_at("error") == "on_tender"
+    expect refusal(too_late) == (409, "on_tender")
     expect too_late.text_at("message").contains("would arrive too late for the order")
     expect buy(ann, "2-boxes-town", 6).text_at("message")
       == "That lot is on tender this week, so it takes bids."
@@ -131,7 +129,7 @@ test "a lot that has left the market can be tried, with just the bales that I ha
 
 test "a trial isn't play, and doesn't start the clock" with scenarios {
   in_practice_week_2((ann, _, _) => {
-    expect ann.get("/region").contains("closes_at")
+    expect closes_at(ann) is not none
     expect try_blend(ann, "3-fluting", [("kraft", 10)]).status() == 200
     wait(3s)
     stopped = ann.get("/region")
@@ -177,8 +175,7 @@ test "a trial needs no room in the trucks, yard or machine, or on the disk" with
 test "trials that race with the close see one week or the other" with scenarios {
   in_practice_week_2((ann, bo, _) => {
     expect bid(ann, "2-boxes-town", 5, 48).status() == 200
-    closes_at = time.parse(ann.get("/region").text_at("closes_at")) else panic("that's a time")
-    wait(closes_at - Clock.now() - each(1s, 2ms, 0s))
+    wait_until_time_left(ann, each(1s, 2ms, 0s))
     rivals = [ann, bo]
     trials = simulate(only: [], () => {
       tasks.map_index(2, i => try_blend(rivals[i], "3-fluting", [("2-boxes-town", 6)]))
