@@ -1,6 +1,6 @@
 import tasks
 import server/scenarios {
-  anonymous, checkpoint, count_writes_containing, day, kill, move_clock, start, stored_rows, wait,
+  anonymous, checkpoint, count_writes_containing, day, kill, move_clock, start, stored_rows,
 }
 import ./scenes {
   buy, in_class, in_practice, invite, log_in, new_codes, new_trainee, open_mill_uninvited,
@@ -18,7 +18,6 @@ test "a stranger can't waste the market by joining, buying and leaving" {
       _ = open_mill_uninvited(stranger, "Stranger's")
       _ = buy(stranger, lot, 24)
       expect stranger.delete("/me").status() == 204
-      wait(1s)
     }
 
     expect ann.get("/market").body == market

@@ -24,18 +24,11 @@ test "a player has one mill, with a name of its own, and it survives a crash" wi
   })
 }
 
-test "a mill can't have a blank name, or pose as a rival, by a zero-width space" with scenarios {
-  in_class(() => {
-    (_, bo) = (new_trainee("ann"), sign_up("bo"))
-    for name in ["ann\u{200b}", "\u{200b}"] { expect open_mill(bo, name).status() == 400 }
-  })
-}
-
 test "a mill can't have a blank name, or pose as a rival, by a blank symbol" with scenarios {
   in_class(() => {
     expect open_mill(sign_up("ann"), "Alder").status() == 201
     bo = sign_up("bo")
-    for blank in "\u{1d159}\u{16fe4}\u{13441}\u{13442}\u{fffc}".chars {
+    for blank in "\u{200b}\u{1d159}\u{16fe4}\u{13441}\u{13442}\u{fffc}".chars {
       for name in ["{blank}", "Alder{blank}", "Al{blank}der"] {
         expect open_mill(bo, name).status() == 400
       }
@@ -110,7 +103,6 @@ test "an old session needs the password to delete the account, which frees the m
     wait(day)
     expect ann.delete("/me").status() == 403
     expect ann.call("DELETE", "/me", `{"password":"ann password"}`).status() == 204
-    wait(1m)
     expect open_mill(sign_up("bo"), "ann").status() == 201
   })
 }
@@ -214,7 +206,6 @@ test "the bales of a player who leaves go to waste" with scenarios {
     expect buy(bo, "kraft", 2).text_at("error") == "no_mill"
     expect buy(ann, "kraft", 2).status() == 201
     expect ann.delete("/me").status() == 204
-    wait(1m)
     expect log_in("trainer").get("/fiber").int_at("waste") == 900
     expect_fiber_adds_up()
   })
@@ -298,7 +289,6 @@ test "a player who leaves gives away nothing about the bales in their yard" with
     )
 
     expect cy.delete("/me").status() == 204
-    wait(1m)
     expect set_recipe(bo, "2-fluting", "1-boxes-town", 1).text_at("error") == "not_in_yard"
     expect bid(bo, "2-boxes-town", 1, 200).status() == 200
   })
