@@ -1,8 +1,6 @@
 // Scenes about leaving.
-import server/rules
-import server/saved_state
-import server/scenarios { TestClient, kill, power_loss, run_command, start, wait }
-import ./main
+import server/scenarios { TestClient, kill, power_loss, start, wait }
+import ./old_release { old_or_new_main }
 import ./scenes {
   bid, buy, closes_at, in_class, in_practice_week_2, new_trainee, open_mill_uninvited, sample,
   set_recipe, sign_up, wait_for_week,
@@ -106,22 +104,6 @@ test "whatever fails as a player leaves, their account and their mill go togethe
   })
 }
 
-// An older release removed the account first, and could be killed before it got to the mill.
-fn remove_just_the_account(name: Str) {
-  with saved_state.Store = database.open() {
-    member = database.members().by_name(name) else panic("they've joined")
-    database.change(rules.no_caller(), (_, tx) => {
-      members.remove_account(edit tx, member.id, members.allowed_by_app(), database)
-    })
-  }
-}
-
-fn old_or_new_main() -> u8 {
-  if Env.get("OLD") != "yes" { return main.main() }
-  remove_just_the_account("cy") catch _ { return 1 }
-  0
-}
-
 test "a mill whose owner left under an older release takes no part in an overdue close" {
   scenarios.run(old_or_new_main, settings: ["WEEK=1h"], () => {
     (ann, cy) = (sign_up("ann"), sign_up("cy"))
@@ -132,7 +114,7 @@ test "a mill whose owner left under an older release takes no part in an overdue
 
     expect set_recipe(cy, "1-fluting", "kraft", 1).status() == 200
     kill()
-    expect run_command("OLD=yes").exit_code == 0
+    old_release.remove_just_the_account("cy")
     wait(2h)
     simulate(only: [], () => {
       start([])

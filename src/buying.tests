@@ -1,10 +1,5 @@
 import random
-
-fn new_game() -> (Region, Mill) {
-  var region = Region {}, rng = random.new(1)
-  region.make_room_for(1, edit rng)
-  (region, Mill { name: "Ann's" })
-}
+import ./games { new_game }
 
 test "bought wastepaper leaves the market, at its listed price" {
   var (region, mill) = new_game()

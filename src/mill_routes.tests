@@ -1,6 +1,5 @@
-import server/members
-import server/scenarios { run_command, start }
-import ./main
+import server/scenarios { start }
+import ./old_release { old_or_new_main }
 import ./scenes { log_in }
 
 // Unicode counts these as letters, marks or symbols, but they print as nothing.
@@ -19,29 +18,10 @@ test "in all of Unicode, what can't be seen is kept out of a name, and any other
   }
 }
 
-// Saves a mill with none of today's checks on its name. Only an admin can be added with no server.
-fn open_mill_the_old_way(name: Str) {
-  with saved_state.Store = database.open() {
-    members.add_admin_from_env_with("PLAYER", "PASSWORD", database, (draft, player) => {
-      draft.state.mills.insert(player.id, Mill { name })
-    })
-  }
-}
-
-fn old_or_new_main() -> u8 {
-  name = Env.get("OLD_MILL") else return main.main()
-  open_mill_the_old_way(name) catch _ { return 1 }
-  0
-}
-
 test "mills that are already open play on, whatever their names" with scenarios {
   scenarios.run(old_or_new_main, autostart: false, () => {
     saved = [("ann", "Aydın"), ("bo", "AYDIN"), ("cy", "\u{1d159}")]
-    for (player, name) in saved {
-      expect run_command("OLD_MILL={name} PLAYER={player} PASSWORD='{player} password'").exit_code
-        == 0
-    }
-
+    for (player, name) in saved { old_release.open_mill(player, name) }
     start([])
     for (player, name) in saved {
       expect scenes.buy(log_in(player), "kraft", 1).text_at("name") == name

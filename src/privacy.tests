@@ -5,6 +5,7 @@ import random { Rng }
 import server/saved_state
 import ./bidding
 import ./buying
+import ./games { add_mill }
 import ./mill { Bid }
 import ./recipe { Ingredient }
 import ./weeks
@@ -20,11 +21,6 @@ type Move =
   | make_from_pulp(Player, Pick, Few)
   | reopen(Player)
   | close
-
-fn open_mill(edit state: State, owner: Str, edit rng: Rng) {
-  state.mills.insert(owner, Mill { name: owner })
-  state.region.make_room_for(state.mills.size(), edit rng)
-}
 
 // Returns the code of the refusal, if there is one.
 fn play(edit state: State, move: Move, edit rng: Rng) -> Text? {
@@ -59,7 +55,7 @@ fn play(edit state: State, move: Move, edit rng: Rng) -> Text? {
     :reopen(player) => {
       var tx = saved_state.fake_tx(player.name, Moment.epoch())
       state.remove_member(edit tx, player.name)
-      open_mill(edit state, player.name, edit rng)
+      add_mill(edit state, player.name, edit rng)
     }
     :close => weeks.close_week(edit state, edit rng)
   }
@@ -95,8 +91,8 @@ test "no game gives away the water and dirt of lots that nobody has sampled or u
 
   // The larger the lots, the more their sizes could tell.
   for i in 0..if is_crowded { 27 } else { 0 } {
-    open_mill(edit one, "{i}", edit one_rng)
-    open_mill(edit other, "{i}", edit other_rng)
+    add_mill(edit one, "{i}", edit one_rng)
+    add_mill(edit other, "{i}", edit other_rng)
   }
 
   for move in Player.all.map(player => Move.reopen(player)) + moves + List.filled(5, Move.close) {

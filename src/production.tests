@@ -1,12 +1,6 @@
-import random
 import ./buying
+import ./games { new_game }
 import ./lot
-
-fn new_game() -> (Region, Mill) {
-  var region = Region {}, rng = random.new(1)
-  region.make_room_for(1, edit rng)
-  (region, Mill { name: "Ann's" })
-}
 
 fn plan(edit region: Region, edit mill: Mill, order_id: Str, lot: Str, bales: mill.BaleCount) {
   buying.buy(edit region, edit mill, lot, bales)

@@ -1,10 +1,9 @@
-import random
 import ./buying
+import ./games { new_game }
 
 // The mill has 10 bales of boxes and 4 of kraft.
-fn new_game() -> (Region, Mill) {
-  var region = Region {}, mill = Mill { name: "Ann's" }, rng = random.new(1)
-  region.make_room_for(1, edit rng)
+fn stocked_game() -> (Region, Mill) {
+  var (region, mill) = new_game()
   buying.buy(edit region, edit mill, "1-boxes-town", 10)
   buying.buy(edit region, edit mill, "kraft", 4)
   (region, mill)
@@ -13,7 +12,7 @@ fn new_game() -> (Region, Mill) {
 fn boxes(bales: BaleCount) -> Ingredient { Ingredient { lot: "1-boxes-town", bales } }
 
 test "two recipes can't have the same bale, and a refused recipe leaves the old one" {
-  var (region, mill) = new_game()
+  var (region, mill) = stocked_game()
   _ = set(region, edit mill, "1-fluting", [boxes(6)])
   _ = set(region, edit mill, "1-linerboard", [boxes(4), Ingredient { lot: "kraft", bales: 4 }])
   expect set(region, edit mill, "1-fluting", [boxes(4), boxes(3)]) fails :not_in_yard
@@ -25,7 +24,7 @@ test "two recipes can't have the same bale, and a refused recipe leaves the old 
 }
 
 test "the machine makes three of this week's orders" {
-  var (region, mill) = new_game()
+  var (region, mill) = stocked_game()
   for order in region.orders[..3] { _ = set(region, edit mill, order.id, [boxes(1)]) }
   expect set(region, edit mill, "1-envelopes", [boxes(1)]) fails :machine_full
   _ = set(region, edit mill, "1-fluting", [boxes(2)])

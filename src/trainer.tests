@@ -1,8 +1,8 @@
-import server/scenarios { TestClient, move_clock, run_command, start }
-import ./main
+import server/scenarios { TestClient, move_clock, start }
+import ./old_release { old_or_new_main }
 import ./scenes {
-  invite, log_in, new_codes, open_mill_uninvited, open_mill_with, sign_up, start_with_trainer,
-  try_log_in, in_practice,
+  in_practice, invite, log_in, new_codes, open_mill_uninvited, open_mill_with, sign_up,
+  start_with_trainer, try_log_in,
 }
 
 with scenarios
@@ -72,24 +72,9 @@ test "whatever the starts, only the trainer who was added last has a trainer's r
   })
 }
 
-fn add_trainer_the_old_way() {
-  with saved_state.Store = database.open() {
-    members.add_admin_from_env("TRAINER_NAME", "TRAINER_PASSWORD", database)
-  }
-}
-
-fn old_or_new_main() -> u8 {
-  if Env.get("OLD") != "yes" { return main.main() }
-  add_trainer_the_old_way() catch _ { return 1 }
-  0
-}
-
 test "of the trainers that an older release added, only the last keeps the role" {
   scenarios.run(old_or_new_main, autostart: false, () => {
-    for name in ["tess", "theo", "tam"] {
-      _ = run_command("OLD=yes TRAINER_NAME={name} TRAINER_PASSWORD='{name} password'")
-    }
-
+    for name in ["tess", "theo", "tam"] { old_release.add_trainer(name) }
     start_with_trainer(each("", "tess", "tam"))
     expect ["tess", "theo", "tam"].map(name => has_trainer_rights(log_in(name)))
       == [false, false, true]

@@ -2,7 +2,7 @@ import random
 import tasks
 import server/scenarios { anonymous, set_disk_fault, wait }
 import ./buying
-import ./mill { Mill }
+import ./games { add_mill }
 import ./replies
 import ./scenes {
   bid, buy, closes_at, in_practice_week_2, listing, refusal, sample, set_recipe, sign_up, try_blend,
@@ -201,8 +201,7 @@ fn pick_lot(pick: Pick) -> Str { lot_ids[pick % lot_ids.size] }
 // Plays the steps for Ann, who has the region's one mill. Many of them are refused.
 fn play(seed: u32, steps: [Step]) -> State {
   var state = State {}, rng = random.new(seed)
-  state.mills.insert("ann", Mill { name: "Ann's" })
-  state.region.make_room_for(1, edit rng)
+  add_mill(edit state, "ann", edit rng)
   for step in steps {
     var own = state.mills.get("ann") else panic("she has a mill")
     {

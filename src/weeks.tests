@@ -3,6 +3,7 @@ import sim
 import tasks
 import ./bidding
 import ./fiber { Fiber }
+import ./games { add_mill }
 import ./history { Tender }
 import ./market { Market }
 import ./mill { Bid, Mill, YardBale }
@@ -81,13 +82,9 @@ type Premium = Int where 0 <= it <= 2
 data Offered { player: Player, lot: Pick, bales: Few, premium: Premium }
 type Move = plan(Plan) | bid(Offered) | close
 
-fn new_game(edit rng: Rng) -> State {
+fn two_mills(edit rng: Rng) -> State {
   var state = State {}
-  for player in Player.all {
-    state.mills.insert(player.name, Mill { name: player.name })
-    state.region.make_room_for(state.mills.size(), edit rng)
-  }
-
+  for player in Player.all { add_mill(edit state, player.name, edit rng) }
   state
 }
 
@@ -203,7 +200,7 @@ test "in any crowded week, the award is that of a plain model" (
 }
 
 test "won bales count as gone when the new lots are priced, and in the history's supply" {
-  var rng = random.new(1), idle = new_game(edit rng)
+  var rng = random.new(1), idle = two_mills(edit rng)
   close_week(edit idle, edit rng)
   var busy = copy idle, same_rng = copy rng
   try_bid(edit busy, "ann", lot: 0, bales: 5, premium: 0)
@@ -308,7 +305,7 @@ test "in any game, fiber adds up and never lengthens, and every week closes fair
   seed: u32,
   moves: List<Move>,
 ) {
-  var rng = random.new(seed), state = new_game(edit rng)
+  var rng = random.new(seed), state = two_mills(edit rng)
 
   // The last weeks let all of the paper come back.
   for move in moves + List.filled(5, Move.close) {
@@ -353,7 +350,7 @@ test "whatever the mills have made, a new lot is never cheaper where its grade i
   stream: Stream,
   sources: (Sources, Sources),
 ) {
-  var rng = random.new(1), state = new_game(edit rng)
+  var rng = random.new(1), state = two_mills(edit rng)
   for plan in plans { try_plan(edit state, plan) }
   markets = [sources.0, sources.1].map(each => market_after_close(copy state, stream, each))
   [fewer, more] =
@@ -367,7 +364,7 @@ test "whatever the mills have made, a new lot is never cheaper where its grade i
 
 test "each mill that makes a roll drives new lots' prices up, and an idle one doesn't" {
   (players, price) = each((0, 56), (1, 56), (2, 72))
-  var rng = random.new(1), state = new_game(edit rng)
+  var rng = random.new(1), state = two_mills(edit rng)
   for player in Player.all[..players] {
     plan = Plan { player, order: 0, lot: 0, wastepaper: 1, pulp: 1, is_bleached: false }
     try_plan(edit state, plan)
