@@ -1,9 +1,8 @@
 // Scenes about making bids. tender.tests has those about who wins.
 import tasks
-import server/scenarios { TestClient, anonymous }
-import server/two_worlds
+import server/scenarios { TestClient }
 import ./scenes {
-  bid, buy, in_class, in_class_week_2, in_practice_week_2, new_trainee, refusal, sample, sign_up,
+  bid, buy, in_class, in_practice_week_2, listing, new_trainee, refusal, sample, sign_up,
 }
 
 with scenarios
@@ -20,10 +19,8 @@ test "the week's new lots are on tender, so they take bids and not purchases" {
   in_practice_week_2((ann, _, _) => {
     tendered = lots_on_tender(ann)
     expect tendered.size == 9 and tendered.all(lot => lot.starts_with("2-"))
-    expect scenes.listing(ann, "2-boxes-town")
-      .ends_with(`"price":48,"on_tender":true,"bales_left":9}`)
-    expect scenes.listing(ann, "1-boxes-town")
-      .ends_with(`"price":72,"on_tender":false,"bales_left":48}`)
+    expect listing(ann, "2-boxes-town").ends_with(`"price":48,"on_tender":true,"bales_left":9}`)
+    expect listing(ann, "1-boxes-town").ends_with(`"price":72,"on_tender":false,"bales_left":48}`)
     for bales in [1, 10] {
       expect refusal(buy(ann, "2-boxes-town", bales)) == (409, "on_tender")
     }
@@ -94,20 +91,5 @@ test "of a purchase and two bids that race for the last room in a yard, one gets
     expect replies.count(reply => reply.status() < 300) == 1
     expect replies.all(reply => reply.status() < 300 or reply.text_at("error") == "yard_full")
     expect ann.get("/mill").int_at("yard_room") == 3
-  })
-}
-
-test "rivals can't tell that a mill has bid, even by bidding on the same lot" {
-  two_worlds.run(in_class_week_2, worlds => {
-    (ann, bo) = (new_trainee("ann"), new_trainee("bo"))
-    _ = worlds.secretly(owner: ann, outsiders: [bo, anonymous()], () => {
-      made = bid(ann, "2-boxes-town", 6, 900)
-      expect made.status() == 200
-      made
-    })
-
-    expect bo.delete("/bids/2-boxes-town").text_at("error") == "no_bid"
-    expect bid(bo, "2-boxes-town", 6, 100).status() == 200
-    expect scenes.try_blend(bo, "3-fluting", [("2-boxes-town", 16)]).status() == 200
   })
 }

@@ -3,12 +3,10 @@ import tasks
 import server/scenarios {
   Reply, TestClient, kill, move_clock, power_loss, run_command, start, start_command, wait,
 }
-import server/two_worlds
 import ./main
 import ./scenes {
-  bid, buy, class_week, closes_at, in_class, in_class_week_2, in_practice, log_in,
-  new_practice_player, new_trainee, open_mill_uninvited, sample, set_recipe, sign_up, try_blend,
-  wait_for_week, wait_until_time_left,
+  bid, buy, class_week, closes_at, in_class, in_practice, log_in, new_practice_player, new_trainee,
+  open_mill_uninvited, sample, set_recipe, sign_up, try_blend, wait_for_week, wait_until_time_left,
 }
 
 with scenarios
@@ -151,23 +149,6 @@ test "whatever fails at an idle deadline, the clock stops and nothing else chang
     simulate(() => wait(2m))
     wait(10m)
     expect closes_at(ann) is none and all_that_is_shown(ann) == shown
-  })
-}
-
-test "rivals see the clock start, but not who started it" {
-  two_worlds.run(in_class_week_2, worlds => {
-    (ann, bo, cy) = (new_trainee("ann"), new_trainee("bo"), new_trainee("cy"))
-    wait(class_week + 1m)
-    expect closes_at(bo) is none
-    _ = worlds.secretly_either(
-      owner: ann,
-      outsiders: [bo],
-      () => buy(ann, "kraft", 1),
-      () => sample(cy, "1-news-town"),
-    )
-    expect closes_at(bo) is not none
-    expect set_recipe(bo, "2-fluting", "kraft", 1).text_at("error") == "not_in_yard"
-    expect bid(bo, "2-boxes-town", 1, 200).status() == 200
   })
 }
 

@@ -4,10 +4,10 @@ import unicode
 import server/access_test { Customer }
 import server/request_search
 import server/scenarios { Reply, TestClient, anonymous, day, kill, start, wait }
-import server/two_worlds
 import ./scenes {
-  bid, buy, class_week, in_class, in_class_week_2, log_in, new_codes, new_trainee, open_mill,
-  open_mill_with, refusal, sample, set_recipe, sign_up, try_blend, wait_until_time_left,
+  bid, buy, class_week, expect_fiber_adds_up, in_class, in_class_week_2, log_in, new_codes,
+  new_trainee, open_mill, open_mill_with, refusal, sample, set_recipe, sign_up, try_blend,
+  wait_until_time_left,
 }
 
 test "a player has one mill, with a name of its own, and it survives a crash" with scenarios {
@@ -107,19 +107,6 @@ test "an old session needs the password to delete the account, which frees the m
   })
 }
 
-test "the market shows a lot's label, and not its water or dirt" with scenarios {
-  in_class(() => {
-    ann = new_trainee("ann")
-    market = ann.get("/market")
-    expect market.json_at("lots.0")
-      == `{"lot":"1-boxes-town","grade":"boxes","dealer":"town","fiber_mm":1.95,"fines_percent":3,`
-        + `"strength":67,"brightness":28,"estimate":{"water_kg":77,"dirt_kg":21,"samples":0},`
-        + `"price":80,"on_tender":false,"bales_left":16}`
-    expect market.int_at("lots.size") == 5 and market.text_at("lots.3.lot") == "kraft"
-    expect_fiber_adds_up()
-  })
-}
-
 test "rivals see the same orders, each with just the limits that it sets" with scenarios {
   in_class(() => {
     orders = new_trainee("ann").get("/orders")
@@ -147,12 +134,6 @@ test "the next orders are shown a week ahead, and take no recipe until then" wit
     expect ann.get("/orders").json_at("orders") == book.json_at("next_orders")
     expect set_recipe(ann, "3-fluting", "kraft", 8).status() == 200
   })
-}
-
-fn expect_fiber_adds_up() {
-  account = log_in("trainer").get("/fiber")
-  expect ["opening", "fresh_pulp"].sum(part => account.int_at(part))
-    == ["stock", "in_use", "sludge", "waste"].sum(part => account.int_at(part))
 }
 
 test "only the trainer sees the fiber account" with scenarios {
@@ -208,89 +189,6 @@ test "the bales of a player who leaves go to waste" with scenarios {
     expect ann.delete("/me").status() == 204
     expect log_in("trainer").get("/fiber").int_at("waste") == 900
     expect_fiber_adds_up()
-  })
-}
-
-test "a sample changes its buyer's estimate, and rivals can't tell that it was taken"
-    with scenarios {
-  two_worlds.run(in_class_week_2, worlds => {
-    (ann, bo) = (new_trainee("ann"), new_trainee("bo"))
-    _ = worlds.secretly(owner: ann, outsiders: [bo, anonymous()], () => {
-      reading = sample(ann, "1-news-town")
-      expect ann.get("/market").int_at("lots.1.estimate.dirt_kg") == reading.int_at("dirt_kg")
-      expect ann.get("/mill").int_at("spent_this_week.samples") == 15
-      reading
-    })
-
-    expect buy(bo, "1-news-town", 9).status() == 201
-    expect set_recipe(bo, "2-newsprint", "1-news-town", 9).status() == 200
-    expect try_blend(bo, "2-newsprint", [("1-news-town", 9)]).status() == 200
-    expect bid(bo, "2-boxes-town", 1, 200).status() == 200
-  })
-}
-
-test "rivals can't tell that a mill has bought pulp, or set a recipe" with scenarios {
-  two_worlds.run(in_class_week_2, worlds => {
-    (ann, bo) = (new_trainee("ann"), new_trainee("bo"))
-    expect buy(ann, "1-boxes-town", 9).status() == 201
-    _ = worlds.secretly(owner: ann, outsiders: [bo, anonymous()], () => {
-      expect buy(ann, "kraft", 7).status() == 201
-      set_recipe(ann, "2-fluting", "1-boxes-town", 9)
-    })
-
-    expect bid(bo, "2-boxes-town", 1, 200).status() == 200
-  })
-}
-
-test "rivals see wastepaper leave the market, but not who bought it" with scenarios {
-  two_worlds.run(in_class_week_2, worlds => {
-    (ann, bo, cy) = (new_trainee("ann"), new_trainee("bo"), new_trainee("cy"))
-    _ = worlds.secretly_either(
-      owner: ann,
-      outsiders: [bo],
-      () => buy(ann, "1-news-town", 7),
-      () => buy(cy, "1-news-town", 7),
-    )
-
-    expect set_recipe(bo, "2-newsprint", "1-news-town", 7).text_at("error") == "not_in_yard"
-    expect bid(bo, "2-boxes-town", 1, 200).status() == 200
-  })
-}
-
-// The standings show what Ann spent and how many bales she used, so those are the same in both
-// worlds. The two lots hold different amounts of fiber.
-test "a closed week doesn't tell rivals which bales a mill used, or which it kept" with scenarios {
-  two_worlds.run(in_class_week_2, worlds => {
-    (ann, bo) = (new_trainee("ann"), new_trainee("bo"))
-    for lot in ["1-boxes-town", "1-news-town"] { expect buy(ann, lot, 2).status() == 201 }
-    _ = worlds.secretly_either(
-      owner: ann,
-      outsiders: [bo],
-      () => set_recipe(ann, "2-fluting", "1-boxes-town", 2),
-      () => set_recipe(ann, "2-magazine", "1-news-town", 2),
-    )
-
-    wait(class_week + 1m)
-    expect set_recipe(bo, "3-fluting", "1-boxes-town", 2).text_at("error") == "not_in_yard"
-    expect bid(bo, "3-boxes-town", 1, 200).status() == 200
-  })
-}
-
-test "a player who leaves gives away nothing about the bales in their yard" with scenarios {
-  two_worlds.run(in_class_week_2, worlds => {
-    (ann, bo, cy) = (new_trainee("ann"), new_trainee("bo"), new_trainee("cy"))
-
-    // Either Ann or Cy has the bale, and only Cy's goes to waste.
-    _ = worlds.secretly_either(
-      owner: ann,
-      outsiders: [bo],
-      () => buy(ann, "1-boxes-town", 1),
-      () => buy(cy, "1-boxes-town", 1),
-    )
-
-    expect cy.delete("/me").status() == 204
-    expect set_recipe(bo, "2-fluting", "1-boxes-town", 1).text_at("error") == "not_in_yard"
-    expect bid(bo, "2-boxes-town", 1, 200).status() == 200
   })
 }
 

@@ -118,6 +118,11 @@ pub fn bid(player: TestClient, lot: Str, bales: Int, price: Int) -> Reply {
   player.put("/bids/{lot}", json.object().put("bales", bales).put("price", price).finish())
 }
 
+// What the first bid in the player's last report won.
+pub fn bales_won(player: TestClient) -> Int {
+  player.get("/reports").int_at("reports.0.bids.0.won")
+}
+
 // The market's JSON for that lot, or "" if it isn't listed.
 pub fn listing(viewer: TestClient, lot: Str) -> Text {
   market = viewer.get("/market")
@@ -147,3 +152,10 @@ pub fn wait_for_week(viewer: TestClient, wanted: Int) {
 
 // A refused request's status and code.
 pub fn refusal(reply: Reply) -> (Int, Text) { (reply.status(), reply.text_at("error")) }
+
+// This reads the account as the trainer of `in_class`.
+pub fn expect_fiber_adds_up() {
+  account = log_in("trainer").get("/fiber")
+  expect ["opening", "fresh_pulp"].sum(part => account.int_at(part))
+    == ["stock", "in_use", "sludge", "waste"].sum(part => account.int_at(part))
+}

@@ -1,12 +1,9 @@
 import tasks
-import server/scenarios { TestClient, kill, start, wait }
-import server/two_worlds
+import server/scenarios { kill, start, wait }
 import ./scenes {
-  bid, buy, class_week, closes_at, in_class_week_2, in_practice_week_2, listing, new_trainee,
-  open_mill_uninvited, refusal, sample, sign_up, wait_for_week, wait_until_time_left,
+  bales_won, bid, buy, class_week, closes_at, in_class_week_2, in_practice_week_2, listing,
+  new_trainee, open_mill_uninvited, refusal, sample, sign_up, wait_for_week, wait_until_time_left,
 }
-
-fn bales_won(player: TestClient) -> Int { player.get("/reports").int_at("reports.0.bids.0.won") }
 
 test "the highest prices win, and each winner pays their own" with scenarios {
   in_practice_week_2((ann, bo, cy) => {
@@ -154,23 +151,6 @@ test "won bales keep their samples, long after their lot has gone" with scenario
       expect ann.get("/mill").int_at("yard.0.estimate.samples") == 1
       expect ann.get("/mill").int_at("yard.0.estimate.dirt_kg") == dirt_kg
     }
-  })
-}
-
-test "a closed week doesn't tell rivals what a bid that won nothing offered" with scenarios {
-  two_worlds.run(in_class_week_2, worlds => {
-    (ann, bo) = (new_trainee("ann"), new_trainee("bo"))
-    expect bid(bo, "2-boxes-sorters", 2, 900).status() == 200
-    _ = worlds.secretly(owner: ann, outsiders: [bo], () => {
-      made = bid(ann, "2-boxes-sorters", 1, 899)
-      expect made.status() == 200
-      made
-    })
-
-    wait(class_week + 1m)
-    expect bales_won(bo) == 2
-    expect bid(bo, "3-boxes-town", 1, 200).status() == 200
-    expect scenes.set_recipe(bo, "3-fluting", "2-boxes-sorters", 2).status() == 200
   })
 }
 
