@@ -1,9 +1,9 @@
 // Scenes about leaving.
-import server/scenarios { TestClient, kill, power_loss, start, wait }
+import server/scenarios { TestClient, day, kill, power_loss, start, wait }
 import ./old_release { old_or_new_main }
 import ./scenes {
-  bid, buy, closes_at, in_class, in_practice_week_2, new_trainee, open_mill_uninvited, sample,
-  set_recipe, sign_up, wait_for_week,
+  bid, buy, closes_at, expect_fiber_adds_up, in_class, in_practice_week_2, new_trainee, open_mill,
+  open_mill_uninvited, sample, set_recipe, sign_up, wait_for_week,
 }
 
 with scenarios
@@ -122,5 +122,27 @@ test "a mill whose owner left under an older release takes no part in an overdue
     })
 
     expect standings(ann) == ["Alder"] and ann.get("/history").int_at("weeks.0.rolls") == 0
+  })
+}
+
+test "an old session needs the password to delete the account, which frees the mill's name" {
+  in_class(() => {
+    ann = new_trainee("ann")
+    wait(day)
+    expect ann.delete("/me").status() == 403
+    expect ann.call("DELETE", "/me", `{"password":"ann password"}`).status() == 204
+    expect open_mill(sign_up("bo"), "ann").status() == 201
+  })
+}
+
+test "the bales of a player who leaves go to waste" {
+  in_class(() => {
+    (ann, bo) = (new_trainee("ann"), sign_up("bo"))
+    for bales in [-1, 0, 81] { expect buy(ann, "kraft", bales).status() == 400 }
+    expect buy(bo, "kraft", 2).text_at("error") == "no_mill"
+    expect buy(ann, "kraft", 2).status() == 201
+    expect ann.delete("/me").status() == 204
+    expect scenes.log_in("trainer").get("/fiber").int_at("waste") == 900
+    expect_fiber_adds_up()
   })
 }

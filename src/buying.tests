@@ -1,5 +1,8 @@
 import random
+import tasks
+import server/scenarios { Reply, TestClient }
 import ./games { new_game }
+import ./scenes { expect_fiber_adds_up, in_class, new_trainee }
 
 test "bought wastepaper leaves the market, at its listed price" {
   var (region, mill) = new_game()
@@ -33,4 +36,40 @@ test "a lot can be sampled five times, for a fee, on the market or in the yard" 
   expect sample(region, edit mill, "1-news-town", edit rng) fails :no_such_lot
   expect sample(region, edit mill, "kraft", edit rng) fails :fresh_pulp
   expect mill.spent.samples == 75
+}
+
+test "when rivals race for the last bales, only those who get them pay" with scenarios {
+  in_class(() => {
+    rivals = [new_trainee("ann"), new_trainee("bo"), new_trainee("cy")]
+    replies =
+      simulate(only: [], () => tasks.map_index(3, i => scenes.buy(rivals[i], "1-boxes-town", 20)))
+    expect replies.count(reply => reply.status() == 201) == 2
+    for i, rival in rivals {
+      bales = if replies[i].status() == 201 { 20 } else { 0 }
+      expect bales == 20 or replies[i].text_at("error") == "sold_out"
+      expect rival.get("/mill").int_at("yard_room") == 80 - bales
+      expect rival.get("/mill").int_at("spent_this_week.bales") == 80 * bales
+    }
+
+    expect rivals[0].get("/market").int_at("lots.0.bales_left") == 8
+    expect_fiber_adds_up()
+  })
+}
+
+fn buy_once(player: TestClient, i: Int) -> Reply {
+  scenes.buy(player.with_header("idempotency-key", "key-{i}"), "1-news-town", 2)
+}
+
+test "whatever fails, an acknowledged purchase is kept and a retry isn't charged twice"
+    with scenarios {
+  in_class(() => {
+    ann = new_trainee("ann")
+    replies = simulate(() => tasks.map_index(2, i => buy_once(ann, i)))
+    acknowledged = replies.count(reply => reply.end is :status(201))
+    expect ann.get("/mill").int_at("yard_room") <= 80 - 2 * acknowledged
+
+    for i in 0..2 { expect buy_once(ann, i).status() == 201 }
+    expect ann.get("/mill").int_at("yard.0.bales") == 4
+    expect ann.get("/mill").int_at("spent_this_week.bales") == 280
+  })
 }

@@ -5,8 +5,9 @@ import server/scenarios {
 }
 import ./main
 import ./scenes {
-  bid, buy, class_week, closes_at, in_class, in_practice, log_in, new_practice_player, new_trainee,
-  open_mill_uninvited, sample, set_recipe, sign_up, try_blend, wait_for_week, wait_until_time_left,
+  bid, buy, class_week, closes_at, expect_fiber_adds_up, in_class, in_practice, log_in,
+  new_practice_player, new_trainee, open_mill, open_mill_uninvited, plan_linerboard, sample,
+  sample_and_wait, set_recipe, sign_up, try_blend, wait_for_week, wait_until_time_left,
 }
 
 with scenarios
@@ -316,5 +317,37 @@ test "in any game, the week and its deadline are those of a plain model" (steps:
         (shown, due) => expect shown == due
       }
     }
+  })
+}
+
+test "whatever fails as a week closes, it closes once for every mill" {
+  in_class(() => {
+    rivals = [new_trainee("ann"), new_trainee("bo")]
+    profits = rivals.map(rival => plan_linerboard(rival))
+    wait(class_week - 1m)
+    simulate(() => wait(2m))
+
+    wait(10m)
+    expect rivals[0].get("/region").int_at("week") == 2
+    expect rivals.map(rival => rival.get("/mill").int_at("profit")) == profits
+    expect_fiber_adds_up()
+  })
+}
+
+test "the clock waits for the first mill, and an outage costs no weeks" {
+  in_class(() => {
+    ann = sign_up("ann")
+    wait(class_week * 3)
+    expect open_mill(ann, "ann").int_at("week") == 1
+    expect buy(ann, "kraft", 1).status() == 201
+
+    kill()
+    wait(class_week * 5)
+    start([])
+    wait(1m)
+    sample_and_wait(ann, class_week - 2m)
+    expect ann.get("/region").int_at("week") == 2
+    wait(2m)
+    expect ann.get("/region").int_at("week") == 3
   })
 }

@@ -1,4 +1,9 @@
 import random
+import server/scenarios { wait }
+import ./scenes {
+  bid, class_week, expect_fiber_adds_up, in_class, new_trainee, plan_linerboard, sample_and_wait,
+  set_recipe,
+}
 
 fn kraft(kg: fiber.Kg) -> Fiber { Fiber { by_length: [kg, 0, 0, 0, 0, 0] } }
 
@@ -70,4 +75,23 @@ test "a pile that can't fill a bale is waste" {
   kg = each(0, 1, 300)
   pile = Pile { stream: :news, due: 1, fiber: kraft(kg), brightness_total: 0 }
   expect recycle(pile, edit rng) == Recycled { batches: [], waste_kg: kg }
+}
+
+test "what a mill sells comes back weeks later, shorter, for its rivals to buy" with scenarios {
+  in_class(() => {
+    (ann, bo) = (new_trainee("ann"), new_trainee("bo"))
+    profit = plan_linerboard(ann)
+    wait(class_week - 1m)
+    expect ann.get("/mill").int_at("profit") == 0
+
+    wait(2m)
+    expect ann.get("/mill").int_at("profit") == profit and ann.get("/mill").int_at("yard.size") == 0
+    expect set_recipe(ann, "1-linerboard", "kraft", 1).text_at("error") == "no_such_order"
+
+    for _ in 0..2 { sample_and_wait(bo, class_week) }
+    expect bid(bo, "4-boxes-sorters", 1, 200).status() == 200
+    wait(class_week)
+    expect bo.get("/mill").text_at("yard.0.fiber_mm") == "2.40"
+    expect_fiber_adds_up()
+  })
 }

@@ -159,3 +159,15 @@ pub fn expect_fiber_adds_up() {
   expect ["opening", "fresh_pulp"].sum(part => account.int_at(part))
     == ["stock", "in_use", "sludge", "waste"].sum(part => account.int_at(part))
 }
+
+// Plans a roll of pure kraft, which always passes, and returns the profit that it will make.
+pub fn plan_linerboard(player: TestClient) -> Int {
+  expect buy(player, "kraft", 10).status() == 201
+  set_recipe(player, "1-linerboard", "kraft", 10).int_at("order.price") - 3200 - 300
+}
+
+// A week closes only if someone has played in it.
+pub fn sample_and_wait(player: TestClient, pause: Duration) {
+  expect sample(player, "1-office-town").status() == 201
+  wait(pause)
+}

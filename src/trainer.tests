@@ -1,8 +1,8 @@
-import server/scenarios { TestClient, move_clock, start }
+import server/scenarios { TestClient, anonymous, move_clock, start }
 import ./old_release { old_or_new_main }
 import ./scenes {
-  in_practice, invite, log_in, new_codes, open_mill_uninvited, open_mill_with, sign_up,
-  start_with_trainer, try_log_in,
+  buy, in_class, in_practice, invite, log_in, new_codes, new_trainee, open_mill_uninvited,
+  open_mill_with, sign_up, start_with_trainer, try_log_in,
 }
 
 with scenarios
@@ -79,5 +79,14 @@ test "of the trainers that an older release added, only the last keeps the role"
     expect ["tess", "theo", "tam"].map(name => has_trainer_rights(log_in(name)))
       == [false, false, true]
     expect open_mill_uninvited(sign_up("ann"), "Millrace").text_at("error") == "not_invited"
+  })
+}
+
+test "only the trainer sees the fiber account" {
+  in_class(() => {
+    ann = new_trainee("ann")
+    expect buy(ann, "kraft", 7).status() == 201
+    expect log_in("trainer").get("/fiber").int_at("fresh_pulp") == 3150
+    expect ann.get("/fiber").status() == 403 and anonymous().get("/fiber").status() == 401
   })
 }
