@@ -2,8 +2,8 @@
 import server/scenarios { TestClient, day, kill, power_loss, start, wait }
 import ./old_release { old_or_new_main }
 import ./scenes {
-  bid, buy, closes_at, expect_fiber_adds_up, in_class, in_practice_week_2, new_trainee, open_mill,
-  open_mill_uninvited, sample, set_recipe, sign_up, wait_for_week,
+  bid, buy, closes_at, expect_fiber_adds_up, in_class, in_practice_week_2, listing, new_trainee,
+  open_mill, open_mill_uninvited, sample, set_recipe, sign_up, wait_for_week,
 }
 
 with scenarios
@@ -45,6 +45,19 @@ test "a leaver is out of the standings at once" {
   in_practice_week_2((ann, _, cy) => {
     expect cy.delete("/me").status() == 204
     expect standings(ann) == ["Alder", "Birch"]
+  })
+}
+
+test "a mill that takes a leaver's place may have its name, but gets no reports and no new town" {
+  in_practice_week_2((ann, _, cy) => {
+    di = sign_up("di")
+    expect cy.delete("/me").status() == 204 and open_mill_uninvited(di, "CEDAR").status() == 201
+    expect di.get("/reports").json_at("reports") == "[]"
+    expect listing(ann, "2-boxes-town").ends_with(`"bales_left":9}`)
+
+    expect open_mill_uninvited(sign_up("eve"), "Elm").status() == 201
+    expect listing(ann, "2-boxes-town").ends_with(`"bales_left":25}`)
+    expect standings(ann) == ["Alder", "CEDAR", "Elm", "Birch"]
   })
 }
 

@@ -2,7 +2,9 @@ import random
 import tasks
 import server/scenarios { Reply, TestClient }
 import ./games { new_game }
-import ./scenes { expect_fiber_adds_up, in_class, new_trainee }
+import ./scenes {
+  expect_fiber_adds_up, in_class, in_practice_week_2, new_trainee, refusal, wait_for_week,
+}
 
 test "bought wastepaper leaves the market, at its listed price" {
   var (region, mill) = new_game()
@@ -36,6 +38,22 @@ test "a lot can be sampled five times, for a fee, on the market or in the yard" 
   expect sample(region, edit mill, "1-news-town", edit rng) fails :no_such_lot
   expect sample(region, edit mill, "kraft", edit rng) fails :fresh_pulp
   expect mill.spent.samples == 75
+}
+
+test "a lot that sells out is listed until the close, and can be sampled for the fee"
+    with scenarios {
+  in_practice_week_2((ann, bo, cy) => {
+    lot = "1-news-town"
+    expect scenes.buy(ann, lot, 28).status() == 201 and scenes.buy(bo, lot, 8).status() == 201
+    expect scenes.listing(cy, lot).ends_with(`"bales_left":0}`)
+    expect refusal(scenes.buy(cy, lot, 1)) == (409, "sold_out")
+    expect scenes.sample(cy, lot).status() == 201
+
+    wait_for_week(ann, 3)
+    expect scenes.listing(cy, lot) == "" and cy.get("/reports").int_at("reports.0.profit") == -15
+    expect refusal(scenes.sample(cy, lot)) == (404, "no_such_lot")
+    expect scenes.sample(ann, lot).status() == 201
+  })
 }
 
 test "when rivals race for the last bales, only those who get them pay" with scenarios {

@@ -1,7 +1,7 @@
 // Scenes about when the clock runs.
 import tasks
 import server/scenarios {
-  Reply, TestClient, kill, move_clock, power_loss, run_command, start, start_command, wait,
+  Reply, TestClient, day, kill, move_clock, power_loss, run_command, start, start_command, wait,
 }
 import ./main
 import ./scenes {
@@ -187,6 +187,15 @@ test "the last good WEEK is kept, even before there's a mill" {
     start([])
     ann = sign_up("ann")
     _ = expect_to_start_clock(ann, week: 3s, () => open_mill_uninvited(ann, "Alder"))
+  })
+}
+
+test "a week may last a year, and no longer" {
+  scenarios.run(main.main, autostart: false, () => {
+    expect run_command("WEEK=8761h DATA=data").exit_code == 2
+    start(["WEEK=8760h"])
+    ann = sign_up("ann")
+    _ = expect_to_start_clock(ann, week: day * 365, () => open_mill_uninvited(ann, "Alder"))
   })
 }
 

@@ -4,8 +4,8 @@ import server/access_test { Customer }
 import server/request_search
 import server/scenarios { anonymous, kill, start }
 import ./scenes {
-  bid, buy, in_class, in_class_week_2, log_in, new_codes, new_trainee, open_mill, open_mill_with,
-  refusal, sample, set_recipe, sign_up, try_blend,
+  bid, buy, in_class, in_class_week_2, in_practice, log_in, new_codes, new_trainee, open_mill,
+  open_mill_with, refusal, sample, set_recipe, sign_up, try_blend,
 }
 
 test "a player has one mill, with a name of its own, and it survives a crash" with scenarios {
@@ -92,6 +92,10 @@ test "no character that can't be seen makes a name, or tells one from a rival's"
 
     expect open_mill_with(bo, "{head}{tail} 3", code).status() == 201
   })
+}
+
+test "the health check needs no token" with scenarios {
+  in_practice(() => expect anonymous().get("/healthz").status() == 200)
 }
 
 // The next two tests find each route by themselves. If one of them can't make a request work, send

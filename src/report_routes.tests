@@ -1,7 +1,8 @@
 // Scenes about looking back over the weeks that have closed.
 import server/scenarios { wait }
 import ./scenes {
-  buy, class_week, in_class, new_trainee, plan_linerboard, sample_and_wait, set_recipe,
+  buy, class_week, in_class, in_practice_week_2, new_trainee, plan_linerboard, sample_and_wait,
+  set_recipe,
 }
 
 with scenarios
@@ -52,5 +53,15 @@ test "everyone sees the standings, and how much fresh pulp went into each week" 
     expect history.int_at("weeks.0.rolls") == 3 and history.int_at("weeks.0.rejected") == 2
     expect history.json_at("weeks.0.bales_used") == `{"fresh_pulp":11,"wastepaper":2}`
     expect history.int_at("weeks.0.supply.bales") > 78
+  })
+}
+
+test "a page has from 1 to 100 weeks" {
+  in_practice_week_2((ann, _, _) => {
+    for path in ["/reports", "/history"] {
+      for limit in [0, 101] { expect ann.get("{path}?limit={limit}").status() == 400 }
+      page = ann.get("{path}?limit=100")
+      expect page.status() == 200 and not page.contains(`"next"`)
+    }
   })
 }

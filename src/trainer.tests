@@ -1,4 +1,5 @@
-import server/scenarios { TestClient, anonymous, move_clock, start }
+import server/scenarios { TestClient, anonymous, checkpoint, move_clock, run_command, start }
+import ./main
 import ./old_release { old_or_new_main }
 import ./scenes {
   buy, in_class, in_practice, invite, log_in, new_codes, new_trainee, open_mill_uninvited,
@@ -20,6 +21,19 @@ test "a new trainer takes the fiber account from the former one" {
     expect log_in("theo").get("/fiber").status() == 200
     for former in [tess, log_in("tess")] { expect not has_trainer_rights(former) }
     expect open_mill_with(ann, "Millrace", code).status() == 201
+  })
+}
+
+test "a trainer who can't be added stops a start on new data, and is only a warning after that" {
+  scenarios.run(main.main, autostart: false, () => {
+    expect run_command("TRAINER_NAME=tess TRAINER_PASSWORD=x DATA=data").exit_code == 2
+    start([])
+    expect open_mill_uninvited(sign_up("ann"), "Alder").status() == 201
+
+    since = checkpoint()
+    start(["TRAINER_NAME=tess", "TRAINER_PASSWORD=x"])
+    expect since.was_logged("TRAINER_PASSWORD")
+    expect open_mill_uninvited(sign_up("bo"), "Birch").status() == 201
   })
 }
 

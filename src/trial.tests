@@ -53,6 +53,37 @@ test "my bales count unless another order has them, and the report matches the t
   })
 }
 
+test "a margin counts the yard's bales as free" with scenarios {
+  in_practice_week_2((ann, _, _) => {
+    blend = [("2-boxes-town", 3), ("1-boxes-town", 9)]
+    before = try_blend(ann, "3-fluting", blend)
+    expect before.int_at("to_buy") == 792
+    expect buy(ann, "1-boxes-town", 9).status() == 201
+
+    after = try_blend(ann, "3-fluting", blend)
+    expect after.json_at("roll") == before.json_at("roll") and after.int_at("to_buy") == 144
+    expect after.int_at("margin") == before.int_at("margin") + 648
+  })
+}
+
+test "a trial for next week may use a lot that rots at this close" with scenarios {
+  in_practice_week_2((ann, bo, _) => {
+    for next in 3..=4 {
+      expect sample(bo, "1-boxes-town").status() == 201
+      wait_for_week(ann, next)
+    }
+
+    tried = try_blend(ann, "5-fluting", [("1-boxes-town", 12)])
+    expect tried.status() == 200 and tried.int_at("to_buy") == 708
+    expect buy(ann, "1-boxes-town", 5).status() == 201
+
+    wait_for_week(ann, 5)
+    expect try_blend(ann, "5-fluting", [("1-boxes-town", 5)]).int_at("to_buy") == 0
+    expect refusal(try_blend(ann, "5-fluting", [("1-boxes-town", 12)])) == (409, "sold_out")
+    expect refusal(buy(ann, "1-boxes-town", 7)) == (404, "no_such_lot")
+  })
+}
+
 test "a tendered lot costs its reserve, whatever I've bid" with scenarios {
   in_practice_week_2((ann, _, _) => {
     blend = [("2-boxes-town", 9), ("1-boxes-town", 2), ("kraft", 1)]
