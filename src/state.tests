@@ -86,6 +86,7 @@ test "each new mill uses one invitation, and nothing else uses any" {
   expect broken_rule("", 0s, state => {
     close(edit state)
     admit(edit state, "bo", [])
+    state.reports.insert(("bo", 1), Report { ..profit_of_five(), sales: 4 })  // with no profit
   }) == rule
 }
 
