@@ -1,42 +1,9 @@
 // One player's mill.
-import unicode
 import ./bale { Crowns }
 import ./lab { Notebook }
 import ./lot { Label, Lot }
+import ./mill_name { MillName }
 import ./refusal { Refusal }
-
-pub type MillName = Text where is_mill_name(it), "must be 1 to 40 printable characters"
-
-pub fn is_mill_name(name: Str) -> Bool {
-  name.char_count() <= 40
-    and not unicode.trim(name).is_empty()
-    and not name.chars.any(char => char.is_unsafe_to_print())
-}
-
-// Names have the same key if they differ only in case, or by characters that are marked invisible.
-pub fn name_key(name: Str) -> Text {
-  seen = unicode.split_where(name, char => unicode.is_default_ignorable(char))
-  with_one_i(unicode.name_key(seen.join("")))
-}
-
-// Turkish pairs ı with I, and i with İ, so all four count as i. Unicode's own folding leaves ı as
-// it is, and turns İ into an i with a dot above, which comes after any accent below the letter.
-fn with_one_i(folded: Str) -> Text {
-  var key = "", is_over_i = false
-  for char in unicode.nfd(folded).chars {
-    if is_over_i and char == dot_above { continue }
-    is_over_i = char is 'i' | 'ı' or (is_over_i and comes_before_dot(char))
-    key.push_char(if char == 'ı' { 'i' } else { char })
-  }
-
-  key
-}
-
-const dot_above = '\u{307}'
-
-fn comes_before_dot(accent: Char) -> Bool {
-  unicode.nfd("{dot_above}{accent}") == "{accent}{dot_above}"
-}
 
 // The standings are in the order of this key, so the greatest is at the bottom.
 pub fn place(profit: Crowns, name: Str) -> (Int, Str) { (-profit, name) }

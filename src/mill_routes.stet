@@ -1,8 +1,6 @@
 // The routes by which a player runs their own mill. A refusal undoes its whole change, so it
 // neither uses up an invitation nor starts the clock.
 import json { Json }
-import unicode
-import server/account
 import server/http { Created, Reply, Request, Response, SignedIn }
 import server/saved_state
 import server/verbs { Verbs }
@@ -12,6 +10,7 @@ import ./buying
 import ./invitations
 import ./lab
 import ./mill { BaleCount, Bid, BidPrice, Mill }
+import ./mill_name { NewName }
 import ./recipe { Blend }
 import ./refusal { Refusal }
 import ./replies { TrialView }
@@ -29,18 +28,6 @@ pub fn add_routes(edit router: http.Router<Text>) {
   router.write("POST /trials", try_blend)
   router.write("PUT /bids/:lot", set_bid)
   router.write("DELETE /bids/:lot", withdraw_bid)
-}
-
-// This is stricter than MillName, as `is_name_taken` is than the table's index. Those two have to
-// take every name that's been saved, or the server wouldn't start.
-type NewName = Text
-  where mill.is_mill_name(it) and is_visible(it), "must be 1 to 40 visible characters"
-
-// The library takes these five for visible, but they print as nothing.
-fn is_visible(name: Str) -> Bool {
-  account.is_visible_name(unicode.trim(name)) and not name.chars.any(char => {
-    char is '\u{fffc}' | '\u{13441}' | '\u{13442}' | '\u{16fe4}' | '\u{1d159}'
-  })
 }
 
 data NewMill is Json { name: NewName, invitation: Text? }
@@ -62,9 +49,9 @@ fn open_mill(caller: SignedIn<Text>, request: Request, new: NewMill) -> Response
 }
 
 fn is_name_taken(state: State, name: Str) -> Bool {
-  key = mill.name_key(name)
+  key = mill_name.taken_key(name)
   for row in state.mills.all() {
-    if mill.name_key(row.value().name) == key { return true }
+    if mill_name.taken_key(row.value().name) == key { return true }
   }
 
   false

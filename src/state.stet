@@ -1,12 +1,12 @@
 // The stored data. The rules that every change to it has to pass are in state_rules.stet.
 part state_rules
 
-import unicode
 import server/saved_state { Tx }
 import server/store
 import ./fiber { lengths }
 import ./history { WeekSummary }
 import ./mill { Mill }
+import ./mill_name
 import ./order { Order }
 import ./production { Report }
 import ./recipe
@@ -23,7 +23,9 @@ pub const weeks_of_reports = 260
 pub data MillIndexes { name: store.Index<Text> }
 
 pub MillIndexes is store.Indexes<Text, Mill> {
-  fn add_keys(edit self, _owner: Text, mill: Mill) { @name.add_unique(unicode.name_key(mill.name)) }
+  fn add_keys(edit self, _owner: Text, mill: Mill) {
+    @name.add_unique(mill_name.index_key(mill.name))
+  }
 }
 
 pub data Deadline { closes_at: Moment }
