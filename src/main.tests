@@ -1,24 +1,9 @@
-// These tests run the real server on a simulated network, disk and clock.
+// Scenes about all of the routes together. Those about one part of the game are beside its module.
 import server/access_test { Customer }
 import server/request_search
-import server/scenarios { anonymous, kill, start }
+import server/scenarios { anonymous }
 import ./scenes {
-  bid, buy, in_class, in_class_week_2, in_practice, log_in, new_trainee, open_mill, sample,
-  set_recipe, sign_up, try_blend,
-}
-
-test "a player has one mill, with a name of its own, and it survives a crash" with scenarios {
-  in_class(() => {
-    (ann, bo) = (new_trainee("ann"), sign_up("bo"))
-    kill()
-    start([])
-    expect ann.get("/mill").text_at("name") == "ann"
-    expect bo.get("/mill").text_at("error") == "no_mill"
-    expect open_mill(ann, "Second").text_at("error") == "has_mill"
-    expect open_mill(bo, " ANN").text_at("error") == "name_taken"
-    for name in ["", " ", "a\nb", "a".repeat(41)] { expect open_mill(bo, name).status() == 400 }
-    expect open_mill(anonymous(), "Ghost").status() == 401
-  })
+  bid, buy, in_class_week_2, in_practice, log_in, new_trainee, sample, set_recipe, try_blend,
 }
 
 test "the health check needs no token" with scenarios {

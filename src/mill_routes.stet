@@ -7,14 +7,14 @@ import server/verbs { Verbs }
 import ./bale { Crowns, Impurities }
 import ./bidding
 import ./buying
-import ./invitations
 import ./lab
 import ./mill { BaleCount, Bid, BidPrice, Mill }
 import ./mill_name { NewName }
+import ./opening
 import ./recipe { Blend }
 import ./refusal { Refusal }
 import ./replies { TrialView }
-import ./state { State, database, max_mills }
+import ./state { State, database }
 import ./views { BidView, MillView, RecipeView }
 import ./weeks
 
@@ -34,27 +34,14 @@ data NewMill is Json { name: NewName, invitation: Text? }
 
 fn open_mill(caller: SignedIn<Text>, request: Request, new: NewMill) -> Response {
   database.write(request, caller, (state, tx) => {
-    invitations.admit(edit state, new.invitation) catch e { fail e.error() }
-    mill = Mill { name: new.name }
-    if state.mills.has(tx.user_id) { fail Refusal.has_mill.error() }
-    if state.mills.size() >= max_mills { fail Refusal.region_full.error() }
-    if is_name_taken(state, new.name) { fail Refusal.name_taken.error() }
-
-    var rng = weeks.new_rng()
     weeks.start_clock(edit state, tx.now)
-    state.mills.insert(tx.user_id, mill)
-    state.region.make_room_for(state.mills.size(), edit rng)
+    var rng = weeks.new_rng()
+    mill = opening.open(edit state, tx.user_id, new.name, new.invitation, edit rng) catch e {
+      fail e.error()
+    }
+
     Created(MillView(state.region, mill)).respond()
   })
-}
-
-fn is_name_taken(state: State, name: Str) -> Bool {
-  key = mill_name.taken_key(name)
-  for row in state.mills.all() {
-    if mill_name.taken_key(row.value().name) == key { return true }
-  }
-
-  false
 }
 
 fn show_mill(caller: SignedIn<Text>, request: Request) -> MillView {

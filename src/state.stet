@@ -15,9 +15,6 @@ import ./tender
 import ./trainer
 import ./weeks { Schedule }
 
-// A week closes for every mill in one change, which this keeps short.
-pub const max_mills = 200
-
 pub const weeks_of_reports = 260
 
 pub data MillIndexes { name: store.Index<Text> }
