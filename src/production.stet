@@ -3,6 +3,7 @@ part proofs/production
 
 import ./bale { Bale, Crowns }
 import ./fiber { lengths }
+import ./lab { Notebook }
 import ./lot { Label }
 import ./mill { BalesUsed, Mill, Spending, YardBale }
 import ./order { Fault, Order, meets }
@@ -14,7 +15,8 @@ import ./tender { Outcome }
 pub const machine_cost_a_roll: Crowns = 300
 const rent_a_bale: Crowns = 4
 
-// `water_kg` and `dirt_kg` are what the bales turned out to hold.
+// One order's roll, and its pay. `water_kg` and `dirt_kg` are what the bales held. In a report
+// those are the real figures, and in a forecast or a trial they're the mill's estimates.
 pub data Delivery {
   order: Order,
   blend: List<Ingredient>,
@@ -38,6 +40,11 @@ pub fn Delivery.new(order: Order, labels: [Label], bales: [Bale]) -> Delivery {
     paid: if faults.is_empty() { order.price } else { 0 },
     faults,
   }
+}
+
+// What bales with these labels would make and earn if the mill's estimates were right.
+pub fn forecast(order: Order, labels: [Label], notebook: Notebook) -> Delivery {
+  Delivery(order, labels, labels.map(label => notebook.expected_bale(label)))
 }
 
 pub data Costs { bales: Crowns, samples: Crowns, machine: Crowns, rent: Crowns }

@@ -46,7 +46,7 @@ test "bales that are wetter than their samples make a roll that's too light" {
   mill.notebook.samples["1-boxes-town"] = [bale.Impurities { water_kg: 50, dirt_kg: 20 }]
   plan(edit region, edit mill, "1-fluting", "1-boxes-town", 10)
 
-  forecast = recipe.forecast(mill.yard.map(held => held.lot.label), mill.notebook)
-  expect region.orders[0].limits.faults(forecast).is_empty()
+  labels = mill.yard.map(held => held.lot.label)
+  expect forecast(region.orders[0], labels, mill.notebook).faults.is_empty()
   expect run_week(edit region, edit mill, []).deliveries[0].faults == [:too_light]
 }

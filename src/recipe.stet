@@ -1,13 +1,11 @@
 // A recipe sets aside bales in the yard for one of the week's orders. It's kept as a mark on each
 // of those bales, so it can't name a bale that isn't there, or one that another recipe has.
 import ./fiber { lengths }
-import ./lab { Notebook }
 import ./lot { Label }
 import ./mill { BaleCount, Mill, Yard, YardBale }
 import ./order { Order }
 import ./refusal { Refusal }
 import ./region { Region }
-import ./roll { Roll }
 
 pub const rolls_a_week = 3
 pub const bales_a_roll = 16
@@ -156,9 +154,4 @@ spec fn marked(yard: [YardBale], lot_id: Str, order_id: Str) -> Int {
 
 pub spec fn free_for(yard: [YardBale], lot_id: Str, order_id: Str) -> Int {
   yard.count(held => held.lot.label.id == lot_id and is_free_for(held, order_id))
-}
-
-// The roll that bales with these labels would make if the mill's estimates were right.
-pub fn forecast(labels: [Label], notebook: Notebook) -> Roll {
-  roll.make(labels.map(label => notebook.expected_bale(label)))
 }

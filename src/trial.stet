@@ -45,7 +45,7 @@ pub fn run(
 
   if is_for_this_week and needs_tender { fail Refusal.too_late }
 
-  delivery = Delivery(order, labels, labels.map(label => notebook.expected_bale(label)))
+  delivery = production.forecast(order, labels, notebook)
 
   // The delivery's blend has each lot once, so no bale is counted twice.
   to_buy = delivery.blend.sum(part => {

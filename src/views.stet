@@ -86,12 +86,12 @@ pub data RecipeView is Json {
 
 pub fn RecipeView.new(yard: [KnownBale], notebook: Notebook, order: Order) -> RecipeView {
   labels = yard.filter(held => held.order == order.id).map(held => held.label)
-  forecast = recipe.forecast(labels, notebook)
+  expected = production.forecast(order, labels, notebook)
   RecipeView {
-    order,
-    blend: recipe.blend_of(labels),
-    forecast: RollView(forecast),
-    likely_faults: order.limits.faults(forecast),
+    order: expected.order,
+    blend: expected.blend,
+    forecast: RollView(expected.roll),
+    likely_faults: expected.faults,
   }
 }
 
