@@ -20,6 +20,9 @@ pub data Limits { min_kg: Int, min_strength: Int, min_brightness: Int?, max_dirt
 // Every mill may fill each order once. `price` is for the whole roll.
 pub data Order { id: Text, product: Product, limits: Limits, price: Crowns }
 
+// Orders are shown a week ahead, so one that a player can see is due at this close or the next.
+pub type Due = this_week | next_week
+
 // An order may ask for this many points over its product's lowest limits, and pays for each.
 const most_extra_points = 10
 const price_a_point: Crowns = 7

@@ -3,7 +3,7 @@ import random { Rng }
 import ./bale { Bale }
 import ./fiber { lengths }
 import ./market { Market }
-import ./order { Order }
+import ./order { Due, Order }
 import ./recycling { PaperInUse }
 
 pub data Region {
@@ -42,8 +42,9 @@ pub spec fn Region.at_least(self, length: Int) -> Int {
 
 pub fn Region.order(self, id: Str) -> Order? { @orders.first_where(order => order.id == id) }
 
-pub fn Region.next_order(self, id: Str) -> Order? {
-  @next_orders.first_where(order => order.id == id)
+pub fn Region.shown_order(self, id: Str) -> (Order, Due)? {
+  if @order(id) is some(found) { return (found, :this_week) }
+  (try @next_orders.first_where(order => order.id == id), :next_week)
 }
 
 // A region that was saved before it had next orders has none until its next close.

@@ -53,13 +53,14 @@ pub fn try_blend(state: State, viewer: Str, order_id: Str, blend: Blend) -> Tria
   }
 
   own = state.mills.get(viewer) else fail Refusal.no_mill
-  order = state.region.order(order_id)
-    else state.region.next_order(order_id)
-    else fail Refusal.no_order_to_try
+  (order, due) = state.region.shown_order(order_id) else fail Refusal.no_order_to_try
+  known = trial.Known {
+    listings: state.region.market.listings(state.region.week),
+    yard: own.known_bales(),
+    notebook: own.notebook,
+  }
 
-  listings = state.region.market.listings(state.region.week)
-  is_for_this_week = state.region.order(order_id) is not none
-  tried = trial.run(order, is_for_this_week, blend, listings, own.known_bales(), own.notebook)
+  tried = trial.run(order, due, blend, known)
   TrialView {
     delivery: format.Flat(DeliveryView(tried.delivery)),
     to_buy: tried.to_buy,

@@ -3,6 +3,7 @@ import tasks
 import server/scenarios { anonymous, set_disk_fault, wait }
 import ./buying
 import ./games { add_mill }
+import ./recipe { Ingredient }
 import ./replies
 import ./scenes {
   bid, buy, closes_at, in_practice_week_2, listing, refusal, sample, set_recipe, sign_up, try_blend,
