@@ -1,8 +1,14 @@
-// Scenes about what a refusal tells the player.
+// What a refusal tells the player.
 import server/scenarios { Reply }
 import ./scenes { bid, buy, in_practice_week_2, refusal, set_recipe, try_blend }
 
 with scenarios
+
+test "a refusal's code is its name, but for three that share another's" {
+  shared = Refusal.all.filter(each => each.error().code != each.name)
+  expect shared.map(each => "{each} {each.error().code}")
+    == ["too_late on_tender", "bid_trucks_full trucks_full", "no_order_to_try no_such_order"]
+}
 
 test "a bid is refused for next week's trucks, and a purchase for this week's" {
   in_practice_week_2((_, bo, _) => {
