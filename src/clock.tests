@@ -1,13 +1,11 @@
 // Scenes about when the clock runs.
 import tasks
-import server/scenarios {
-  Reply, TestClient, day, kill, move_clock, power_loss, run_command, start, start_command, wait,
-}
+import server/scenarios { TestClient, kill, move_clock, power_loss, run_command, start, wait }
 import ./main
 import ./scenes {
-  bid, buy, class_week, closes_at, expect_fiber_adds_up, in_class, in_practice, log_in,
-  new_practice_player, new_trainee, open_mill, open_mill_uninvited, plan_linerboard, sample,
-  sample_and_wait, set_recipe, sign_up, try_blend, wait_for_week, wait_until_time_left,
+  bid, buy, class_week, closes_at, expect_fiber_adds_up, expect_to_start_clock, in_class,
+  in_practice, new_practice_player, new_trainee, open_mill, open_mill_uninvited, plan_linerboard,
+  sample, sample_and_wait, set_recipe, sign_up, try_blend, wait_until_time_left,
 }
 
 with scenarios
@@ -24,16 +22,6 @@ test "a break costs no rent, and leaves the wastepaper on sale" {
 
 fn all_that_is_shown(viewer: TestClient) -> List<Text> {
   ["/mill", "/market", "/orders", "/reports", "/history"].map(path => viewer.get(path).body)
-}
-
-// Makes a move, and expects a whole week from some moment during it. Returns that deadline.
-fn expect_to_start_clock(player: TestClient, week: Duration = 2s, move: fn() -> Reply) -> Moment {
-  before = Clock.now()
-  expect move().status() < 300
-  after = Clock.now()
-  deadline = closes_at(player) else panic("the clock didn't start")
-  expect before - 1ms + week <= deadline <= after + week
-  deadline
 }
 
 fn expect_close_at(viewer: TestClient, deadline: Moment, week: Int) {
@@ -150,61 +138,6 @@ test "whatever fails at an idle deadline, the clock stops and nothing else chang
     simulate(() => wait(2m))
     wait(10m)
     expect closes_at(ann) is none and all_that_is_shown(ann) == shown
-  })
-}
-
-// A scene's `start` can't unset a variable, so this server is given `WEEK` as a command is.
-fn with_one_start(week: Str, scene: fn()) {
-  server = start_command("WEEK={week} PORT={scenarios.port} DATA=data")
-  wait(500ms)
-  scene()
-  server.signal(:kill)
-  expect server.wait_for_exit(1s) == 137
-}
-
-test "a start with no WEEK, or an empty one, keeps the week's length" {
-  scenarios.run(main.main, autostart: false, () => {
-    with_one_start("2s", () => expect buy(new_practice_player("ann"), "kraft", 1).status() == 201)
-    start([])
-    ann = log_in("ann")
-    wait_for_week(ann, 2)
-    expect closes_at(ann) is some(deadline) and deadline <= Clock.now() + 2s
-    wait(3s)
-    expect closes_at(ann) is none
-
-    start(["WEEK="])
-    _ = expect_to_start_clock(ann, () => buy(ann, "kraft", 1))
-  })
-}
-
-test "the last good WEEK is kept, even before there's a mill" {
-  scenarios.run(main.main, autostart: false, () => {
-    for week in ["1h", "3s"] {
-      with_one_start(week, () => {})
-    }
-
-    expect run_command("WEEK=0s DATA=data").exit_code == 2
-    start([])
-    ann = sign_up("ann")
-    _ = expect_to_start_clock(ann, week: 3s, () => open_mill_uninvited(ann, "Alder"))
-  })
-}
-
-test "a week may last a year, and no longer" {
-  scenarios.run(main.main, autostart: false, () => {
-    expect run_command("WEEK=8761h DATA=data").exit_code == 2
-    start(["WEEK=8760h"])
-    ann = sign_up("ann")
-    _ = expect_to_start_clock(ann, week: day * 365, () => open_mill_uninvited(ann, "Alder"))
-  })
-}
-
-test "a region that has kept no WEEK has seven days, and a new one doesn't shorten an open week" {
-  scenarios.run(main.main, () => {
-    ann = sign_up("ann")
-    deadline = expect_to_start_clock(ann, week: 168h, () => open_mill_uninvited(ann, "Alder"))
-    start(["WEEK=3s"])
-    expect buy(ann, "kraft", 1).status() == 201 and closes_at(ann) == deadline
   })
 }
 

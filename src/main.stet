@@ -14,9 +14,10 @@ import ./mill_routes
 import ./privacy
 import ./region_routes
 import ./report_routes
+import ./schedule { Schedule }
 import ./state { database }
 import ./trainer
-import ./weeks { Schedule }
+import ./weeks
 
 fn add_routes(edit router: http.Router<Text>) {
   accounts.add_routes(edit router)
@@ -36,14 +37,14 @@ fn main() {
   system.private_file_modes()  // so that this machine's other users can't read what it saves
   host = settings.host("HOST") else "127.0.0.1"
   port = settings.port("PORT") else 8080
-  schedule = Schedule.from_settings()
+  new_schedule = Schedule.from_settings()
   http_config = http.Config { max_body: 65_536, staff_role: trainer.role }
 
   // Check the settings first, since opening the data may upgrade it, and that can't be undone.
   http_config.validate(host)
   with saved_state.Store = database.open() {
     trainer.set_up()
-    if schedule is some(given) { weeks.keep_schedule(given) }
+    if new_schedule is some(given) { schedule.keep(given) }
     cores.each(config.core_count(port), _ => {
       http.serve(
         host,

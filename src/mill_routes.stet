@@ -14,6 +14,7 @@ import ./opening
 import ./recipe { Blend }
 import ./refusal { Refusal }
 import ./replies { TrialView }
+import ./seeds
 import ./state { State, database }
 import ./views { BidView, MillView, RecipeView }
 import ./weeks
@@ -35,7 +36,7 @@ data NewMill is Json { name: NewName, invitation: Text? }
 fn open_mill(caller: SignedIn<Text>, request: Request, new: NewMill) -> Response {
   database.write(request, caller, (state, tx) => {
     weeks.start_clock(edit state, tx.now)
-    var rng = weeks.new_rng()
+    var rng = seeds.new_rng()
     mill = opening.open(edit state, tx.user_id, new.name, new.invitation, edit rng) catch e {
       fail e.error()
     }
@@ -70,7 +71,7 @@ data SampleView is Json { water_kg: Int, dirt_kg: Int, fee: Crowns }
 fn sample(caller: SignedIn<Text>, request: Request, new: NewSample) -> Response {
   database.write(request, caller, (state, tx) => {
     weeks.start_clock(edit state, tx.now)
-    var mill = mill_of(state, tx.user_id), rng = weeks.new_rng()
+    var mill = mill_of(state, tx.user_id), rng = seeds.new_rng()
     Impurities { water_kg, dirt_kg } = buying.sample(
       state.region,
       edit mill,

@@ -171,3 +171,17 @@ pub fn sample_and_wait(player: TestClient, pause: Duration) {
   expect sample(player, "1-office-town").status() == 201
   wait(pause)
 }
+
+// Makes a move, and expects a whole week from some moment during it. Returns that deadline.
+pub fn expect_to_start_clock(
+  player: TestClient,
+  week: Duration = 2s,
+  move: fn() -> Reply,
+) -> Moment {
+  before = Clock.now()
+  expect move().status() < 300
+  after = Clock.now()
+  deadline = closes_at(player) else panic("the clock didn't start")
+  expect before - 1ms + week <= deadline <= after + week
+  deadline
+}

@@ -11,9 +11,9 @@ import ./order { Order }
 import ./production { Report }
 import ./recipe
 import ./region { Region }
+import ./schedule { Schedule }
 import ./tender
 import ./trainer
-import ./weeks { Schedule }
 
 pub const weeks_of_reports = 260
 

@@ -1,9 +1,7 @@
 // The game's clock, which closes each week for all of the mills in one change.
 import random { Rng }
-import settings
 import server/http
 import server/jobs
-import server/rules
 import server/saved_state { Tx }
 import ./buying
 import ./fiber { lengths }
@@ -11,32 +9,9 @@ import ./history { WeekSummary }
 import ./market { Offer }
 import ./mill { Mill }
 import ./production { Report }
+import ./seeds
 import ./state { Deadline, State, database, has_closed, weeks_of_reports }
 import ./tender { Outcome }
-
-pub data Schedule { week_length: Duration } where week_length >= 1s
-
-// This is none if `WEEK` is missing or empty.
-pub fn Schedule.from_settings() -> Schedule? {
-  week_length = try settings.duration("WEEK")
-  if not 1s <= week_length <= 8760h { fail settings.invalid("WEEK", "it must be from 1s to 8760h") }
-  Schedule { week_length }
-}
-
-// The region follows this schedule until a start gives it another. An open week keeps its deadline.
-pub fn keep_schedule(schedule: Schedule) {
-  if database.state().schedule == schedule { return }
-  database.change(rules.no_caller(), (state, tx) => {
-    tx.allow_when_full()
-    state.schedule = schedule
-  })
-}
-
-// Weeks keep their rhythm, unless the server was down for so long that players would get less than
-// half a week. They couldn't play then, so they get a whole one, and no weeks are made up.
-pub fn Schedule.next_close(self, last: Moment, now: Moment) -> Moment {
-  if now - last <= @week_length / 2 { last + @week_length } else { now + @week_length }
-}
 
 pub fn add_clock(edit router: http.Router<Text>) {
   router.background(() => {
@@ -82,7 +57,7 @@ fn on_deadline(edit state: State, tx: Tx, week: Int) {
     panic("a leaver's mill is still open")
   }
 
-  var rng = new_rng()
+  var rng = seeds.new_rng()
   close_week(edit state, edit rng)
   closes_at = state.schedule.next_close(due.closes_at, tx.now)
   state.deadlines.insert(state.region.week, Deadline { closes_at })
@@ -187,6 +162,3 @@ spec fn keeps_reports(before: State, after: State) -> Bool {
       or (key.1 == before.region.week - 260 and after.reports.row(key) is none)
   }
 }
-
-// Players mustn't be able to predict a lot's water and dirt, so each change gets a new seed.
-pub fn new_rng() -> Rng { random.new(Random.below(Int.max_value())) }
