@@ -1,7 +1,10 @@
 // Scenes about when the clock runs.
+import runtime
+import sim
 import tasks
 import server/scenarios { TestClient, kill, move_clock, power_loss, run_command, start, wait }
 import ./main
+import ./mill { Mill, Spending }
 import ./scenes {
   bid, buy, class_week, closes_at, expect_fiber_adds_up, expect_to_start_clock, in_class,
   in_practice, new_practice_player, new_trainee, open_mill, open_mill_uninvited, plan_linerboard,
@@ -139,6 +142,21 @@ test "whatever fails at an idle deadline, the clock stops and nothing else chang
     wait(10m)
     expect closes_at(ann) is none and all_that_is_shown(ann) == shown
   })
+}
+
+test "a week doesn't close while a mill's owner has no account" {
+  sim.allow_panics(1)
+  tasks.isolated(() => {
+    var state = State {}
+    state.mills.insert("ann", Mill { name: "Ann's", spent: Spending { samples: 15 } })
+    state.deadlines.insert(1, Deadline { closes_at: Moment.epoch() })
+    on_deadline(edit state, saved_state.fake_tx("", Moment.epoch()), 1)
+  }) catch _ {
+    expect (runtime.last_stop()?.message else "").contains("a leaver's mill is still open")
+    return
+  }
+
+  panic("the week closed")
 }
 
 // README.md's rules for the clock, worked out from just which requests were accepted.

@@ -9,6 +9,7 @@ import server/http
 import server/members
 import server/saved_state
 import ./accounts
+import ./clock
 import ./invitations
 import ./mill_routes
 import ./privacy
@@ -17,7 +18,6 @@ import ./report_routes
 import ./schedule { Schedule }
 import ./state { database }
 import ./trainer
-import ./weeks
 
 fn add_routes(edit router: http.Router<Text>) {
   accounts.add_routes(edit router)
@@ -25,7 +25,7 @@ fn add_routes(edit router: http.Router<Text>) {
   mill_routes.add_routes(edit router)
   region_routes.add_routes(edit router)
   report_routes.add_routes(edit router)
-  weeks.add_clock(edit router)
+  clock.add_job(edit router)
   router.health("/healthz", () => true)
 }
 

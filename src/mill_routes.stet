@@ -7,6 +7,7 @@ import server/verbs { Verbs }
 import ./bale { Crowns, Impurities }
 import ./bidding
 import ./buying
+import ./clock
 import ./lab
 import ./mill { BaleCount, Bid, BidPrice, Mill }
 import ./mill_name { NewName }
@@ -17,7 +18,6 @@ import ./replies { TrialView }
 import ./seeds
 import ./state { State, database }
 import ./views { BidView, MillView, RecipeView }
-import ./weeks
 
 pub fn add_routes(edit router: http.Router<Text>) {
   router.write("POST /mill", open_mill)
@@ -35,7 +35,7 @@ data NewMill is Json { name: NewName, invitation: Text? }
 
 fn open_mill(caller: SignedIn<Text>, request: Request, new: NewMill) -> Response {
   database.write(request, caller, (state, tx) => {
-    weeks.start_clock(edit state, tx.now)
+    clock.start_if_stopped(edit state, tx.now)
     var rng = seeds.new_rng()
     mill = opening.open(edit state, tx.user_id, new.name, new.invitation, edit rng) catch e {
       fail e.error()
@@ -54,7 +54,7 @@ data Purchase is Json { lot: Text, bales: BaleCount }
 
 fn buy(caller: SignedIn<Text>, request: Request, purchase: Purchase) -> Response {
   database.write(request, caller, (state, tx) => {
-    weeks.start_clock(edit state, tx.now)
+    clock.start_if_stopped(edit state, tx.now)
     var mill = mill_of(state, tx.user_id)
     buying.buy(edit state.region, edit mill, purchase.lot, purchase.bales) catch e {
       fail e.error()
@@ -70,7 +70,7 @@ data SampleView is Json { water_kg: Int, dirt_kg: Int, fee: Crowns }
 
 fn sample(caller: SignedIn<Text>, request: Request, new: NewSample) -> Response {
   database.write(request, caller, (state, tx) => {
-    weeks.start_clock(edit state, tx.now)
+    clock.start_if_stopped(edit state, tx.now)
     var mill = mill_of(state, tx.user_id), rng = seeds.new_rng()
     Impurities { water_kg, dirt_kg } = buying.sample(
       state.region,
@@ -90,7 +90,7 @@ data NewRecipe is Json { blend: Blend }
 
 fn set_recipe(caller: SignedIn<Text>, request: Request, order: Str, new: NewRecipe) -> Response {
   database.write(request, caller, (state, tx) => {
-    weeks.start_clock(edit state, tx.now)
+    clock.start_if_stopped(edit state, tx.now)
     var mill = mill_of(state, tx.user_id)
     wanted = recipe.set(state.region, edit mill, order, new.blend) catch e { fail e.error() }
     state.mills.put(tx.user_id, mill)
@@ -123,7 +123,7 @@ data NewBid is Json { bales: BaleCount, price: BidPrice }
 
 fn set_bid(caller: SignedIn<Text>, request: Request, lot: Str, new: NewBid) -> Response {
   database.write(request, caller, (state, tx) => {
-    weeks.start_clock(edit state, tx.now)
+    clock.start_if_stopped(edit state, tx.now)
     var mill = mill_of(state, tx.user_id)
     bid = Bid { lot, bales: new.bales, price: new.price }
     bidding.set(state.region, edit mill, bid) catch e { fail e.error() }

@@ -7,6 +7,7 @@ import server/scenarios { anonymous, wait }
 import server/two_worlds
 import ./bidding
 import ./buying
+import ./closing
 import ./games { add_mill }
 import ./mill { Bid }
 import ./recipe { Ingredient }
@@ -14,7 +15,6 @@ import ./scenes {
   bales_won, bid, buy, class_week, closes_at, expect_fiber_adds_up, in_class, in_class_week_2,
   new_trainee, sample, set_recipe, try_blend,
 }
-import ./weeks
 
 test "the market shows a lot's label, and not its water or dirt" with scenarios {
   in_class(() => {
@@ -208,7 +208,7 @@ fn play(edit state: State, move: Move, edit rng: Rng) -> Text? {
       state.remove_member(edit tx, player.name)
       add_mill(edit state, player.name, edit rng)
     }
-    :close => weeks.close_week(edit state, edit rng)
+    :close => closing.close_week(edit state, edit rng)
   }
 
   none

@@ -58,6 +58,21 @@ pub State is store.Tables
 
 pub const database = saved_state.Database<State>.new()
 
+pub fn State.mills_of(self, owners: [Text]) -> List<Mill> {
+  claim result.size == owners.size
+    and every i, owner in owners { identical(@mills.row(owner), some(result[i])) }
+
+  var mills = List<Mill>()
+  for done, owner in owners {
+    invariant mills.size == done
+      and every i in 0..done { identical(@mills.row(owners[i]), some(mills[i])) }
+
+    mills.push(@mills.get(owner) else panic("each of those owners has a mill"))
+  }
+
+  mills
+}
+
 // A mill has a recipe or a bid, or one has bought or sampled in the open week, even if its owner
 // has left.
 pub fn State.is_week_played(self) -> Bool {

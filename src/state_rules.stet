@@ -187,7 +187,7 @@ fn rule_6_mills_are_private(before: State, after: State, edit tx: Tx) {
   proved require kept_only_own_mill
 }
 
-// Rule 7: a week closes once, if anyone played. `weeks.on_deadline` claims that a played one does.
+// Rule 7: a week closes once, if anyone played. `clock.on_deadline` claims that a played one does.
 fn rule_7_weeks_close_once(before: State, after: State, edit tx: Tx) {
   State { region, mills, reports, deadlines, .. } = after
   closes = is_closing(before, after)
@@ -275,7 +275,7 @@ fn rule_9_invitations_open_one_mill(before: State, after: State, edit tx: Tx) {
 }
 
 // Rule 10: no bid loses a bale to a lower one. That's claimed by `tender.award` and
-// `weeks.close_week`, and the type `mill.Bids` can't record when a bid was made.
+// `closing.close_week`, and the type `mill.Bids` can't record when a bid was made.
 
 // Rule 11: a trial changes nothing, and follows the close's rules. That's claimed by `trial.run`,
 // `replies.try_blend` and `mill_routes.try_blend`.
@@ -290,4 +290,4 @@ fn rule_12_week_length_stands(before: State, after: State, edit tx: Tx) {
 }
 
 // Rule 13: a leaver's mill is gone. `accounts.leave` deletes it with the account, and
-// `weeks.on_deadline` checks that each mill has an owner.
+// `clock.on_deadline` checks that each mill has an owner.

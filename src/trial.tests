@@ -2,6 +2,7 @@ import random
 import tasks
 import server/scenarios { anonymous, set_disk_fault, wait }
 import ./buying
+import ./closing
 import ./games { add_mill }
 import ./recipe { Ingredient }
 import ./replies
@@ -11,7 +12,6 @@ import ./scenes {
 }
 import ./state { State }
 import ./views { DeliveryView }
-import ./weeks
 
 test "a trial shows a roll for next week's order, with nothing in the yard" with scenarios {
   in_practice_week_2((ann, _, _) => {
@@ -249,7 +249,7 @@ fn play(seed: u32, steps: [Step]) -> State {
     } catch _ {}
 
     state.mills.put("ann", own)
-    if step is :close { weeks.close_week(edit state, edit rng) }
+    if step is :close { closing.close_week(edit state, edit rng) }
   }
 
   state

@@ -1,6 +1,3 @@
-import runtime
-import sim
-import tasks
 import ./bidding
 import ./fiber { Fiber }
 import ./games { add_mill }
@@ -11,21 +8,6 @@ import ./recipe { Ingredient }
 import ./recycling { Stream }
 import ./roll
 import ./tender { Outcome }
-
-test "a week doesn't close while a mill's owner has no account" {
-  sim.allow_panics(1)
-  tasks.isolated(() => {
-    var state = State {}
-    state.mills.insert("ann", Mill { name: "Ann's", spent: mill.Spending { samples: 15 } })
-    state.deadlines.insert(1, Deadline { closes_at: Moment.epoch() })
-    on_deadline(edit state, saved_state.fake_tx("", Moment.epoch()), 1)
-  }) catch _ {
-    expect (runtime.last_stop()?.message else "").contains("a leaver's mill is still open")
-    return
-  }
-
-  panic("the week closed")
-}
 
 test "a mill keeps five years of reports, and only the samples that it can still use" {
   var state = State {}, mill = Mill { name: "Ann's" }, rng = random.new(1)

@@ -1,67 +1,12 @@
-// The game's clock, which closes each week for all of the mills in one change.
+// Closing a week for all of the mills in one change: the award, the rolls, and the next week.
 import random { Rng }
-import server/http
-import server/jobs
-import server/saved_state { Tx }
 import ./buying
 import ./fiber { lengths }
 import ./history { WeekSummary }
 import ./market { Offer }
-import ./mill { Mill }
 import ./production { Report }
-import ./seeds
-import ./state { Deadline, State, database, has_closed, weeks_of_reports }
+import ./state { State, has_closed, weeks_of_reports }
 import ./tender { Outcome }
-
-pub fn add_clock(edit router: http.Router<Text>) {
-  router.background(() => {
-    jobs.when_due(
-      database,
-      state => state.deadlines.times(it => it.closes),
-      (state, tx, week) => on_deadline(edit state, tx, week),
-    )
-  })
-}
-
-// If the clock is stopped, starts it with a whole week from now. It counts as stopped as soon as an
-// idle week's deadline has passed, even if the job hasn't run yet. So call this before making the
-// player's move, after which the week would no longer look idle.
-pub fn start_clock(edit state: State, now: Moment) {
-  week = state.region.week
-  if state.deadlines.get(week) is some(due) and (now < due.closes_at or state.is_week_played()) {
-    return
-  }
-
-  state.deadlines.put(week, Deadline { closes_at: now + state.schedule.week_length })
-}
-
-// Closes the week if anyone has played in it, and otherwise stops the clock.
-fn on_deadline(edit state: State, tx: Tx, week: Int) {
-  claim if (old state).has_play() {
-    state.is_close_of(old state)
-      and state.is_fair_award_of(old state)
-      and state.region.week == (old state).region.week + 1
-  } else {
-    identical(state, State { ..old state, deadlines: state.deadlines })
-      and state.deadlines.row(week) is none
-  }
-
-  due = state.deadlines.get(week) else panic("a row that's due is there")
-  if tx.now < due.closes_at { panic("the job runs only when it's due") }
-  state.deadlines.remove(week)
-  if not state.is_week_played() { return }
-
-  // An older release's data may have such a mill. It's removed as the server starts, and this job
-  // is then tried again.
-  if state.mills.all().keys().any(owner => tx.members.get(owner) is none) {
-    panic("a leaver's mill is still open")
-  }
-
-  var rng = seeds.new_rng()
-  close_week(edit state, edit rng)
-  closes_at = state.schedule.next_close(due.closes_at, tx.now)
-  state.deadlines.insert(state.region.week, Deadline { closes_at })
-}
 
 pub fn close_week(edit state: State, edit rng: Rng) {
   claim state.mills.sum_change((old state).mills, mill => mill.stock_kg())
@@ -143,15 +88,7 @@ fn award_to(state: State, owners: [Text], tendered: [Offer]) -> List<List<Outcom
     }
   }
 
-  var mills = List<Mill>()
-  for done, owner in owners {
-    invariant mills.size == done
-      and every i in 0..done { identical(state.mills.row(owners[i]), some(mills[i])) }
-
-    mills.push(state.mills.get(owner) else panic("that key was just listed"))
-  }
-
-  tender.award(tendered, mills)
+  tender.award(tendered, state.mills_of(owners))
 }
 
 // No report changes, but for the new ones of the week that was open and those that have expired.
