@@ -3,7 +3,7 @@ import server/account
 import server/http { Anyone, NoLimit, Request, Response, SignedIn }
 import server/members
 import server/verbs { Verbs }
-import ./state { database, State }
+import ./state { database }
 
 pub fn add_routes(edit router: http.Router<Text>) {
   router.write("POST /logout", log_out)
@@ -16,7 +16,8 @@ pub fn add_routes(edit router: http.Router<Text>) {
   })
 
   // This removes a leaver's stored replies, and any mill that an older release had yet to remove.
-  members.on_removed(edit router, database, State.remove_member)
+  // The change is made as the leaver, and the proofs know them only as `tx.user_id`.
+  members.on_removed(edit router, database, (state, tx, _) => state.remove_mill(tx.user_id))
 }
 
 // server/members limits these two itself. Give any other route that lets anyone write a rate limit
@@ -41,7 +42,7 @@ fn leave(caller: SignedIn<Text>, request: Request) -> Response {
   database.write(request, caller, (state, tx) => {
     tx.allow_when_full()
     owner = copy tx.user_id
-    state.remove_member(edit tx, owner)
+    state.remove_mill(owner)
     members.remove_account(edit tx, owner, members.as_self(), database)
     http.empty(204)
   })

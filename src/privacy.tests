@@ -2,7 +2,6 @@
 // secrets, and expect rivals to see no difference.
 import json
 import random { Rng }
-import server/saved_state
 import server/scenarios { anonymous, wait }
 import server/two_worlds
 import ./bidding
@@ -204,8 +203,7 @@ fn play(edit state: State, move: Move, edit rng: Rng) -> Text? {
       }
     }
     :reopen(player) => {
-      var tx = saved_state.fake_tx(player.name, Moment.epoch())
-      state.remove_member(edit tx, player.name)
+      state.remove_mill(player.name)
       add_mill(edit state, player.name, edit rng)
     }
     :close => closing.close_week(edit state, edit rng)

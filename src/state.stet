@@ -132,8 +132,8 @@ pub spec fn State.is_fair_award_of(self, before: State) -> Bool {
   }
 }
 
-// Closes a leaver's mill, whose bales go to waste. The change has to be made as that member.
-pub fn State.remove_member(edit self, edit tx: Tx, _member_id: Str) {
+// Deletes a leaver's mill and reports. Its bales go to waste.
+pub fn State.remove_mill(edit self, owner: Str) {
   // A new table won't compile until it's listed here.
   State {
     region: _,
@@ -147,11 +147,11 @@ pub fn State.remove_member(edit self, edit tx: Tx, _member_id: Str) {
     invitations: _,
   } = self
 
-  mill = @mills.get(tx.user_id) else return
+  mill = @mills.get(owner) else return
   @region.waste_kg += mill.stock_kg()
   if mill.has_spent() { @leaver_spent_in = @region.week }
-  @mills.remove(tx.user_id)
-  _ = @reports.remove_range(:under(tx.user_id))
+  @mills.remove(owner)
+  _ = @reports.remove_range(:under(owner))
 }
 
 pub State is saved_state.Stored {

@@ -321,9 +321,9 @@ test "no player and no close changes a week's length" {
 // Rule 13: a leaver's mill is gone.
 
 test "a removed member's mill and reports are deleted, and nobody else's are" {
-  var state = State {}, tx = saved_state.fake_tx("ann", Moment.epoch())
+  var state = State {}
   for owner in ["ann", "bo"] { state.mills.insert(owner, Mill { name: owner }) }
   close(edit state)
-  state.remove_member(edit tx, "ann")
+  state.remove_mill("ann")
   expect state.mills.all().keys() == ["bo"] and state.reports.size() == 0
 }
