@@ -36,9 +36,12 @@ pub fn set(region: Region, edit mill: Mill, bid: Bid) {
   bales = bids.sum(each => Int(each.bales))
   if bales > wastepaper_bales_a_week { fail Refusal.bid_trucks_full }
   if mill.yard.size + bales > yard_bales { fail Refusal.yard_full }
+
+  // allow(slow-guard): it checks the order of 28 bids at most, since each is for a bale or more.
   mill.bids = bids.sorted_by(each => each.lot[..])
 }
 
+// The limits are spelled out, so that a slip in one of the mill's constants can't change this too.
 spec fn refusal_for(region: Region, mill: Mill, bid: Bid) -> Refusal? {
   if bid.lot == "kraft" or bid.lot == "bleached" { return :not_on_tender }
   offer =
@@ -63,5 +66,7 @@ pub fn withdraw(edit mill: Mill, lot_id: Str) {
   claim succeeds == (old mill).bids.any(bid => bid.lot == lot_id)
 
   if not mill.bids.any(bid => bid.lot == lot_id) { fail Refusal.no_bid }
+
+  // allow(slow-guard): as in `set`, there are 28 bids at most.
   mill.bids = mill.bids.filter(bid => bid.lot != lot_id)
 }

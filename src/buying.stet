@@ -77,6 +77,7 @@ spec fn listing(region: Region, lot_id: Str) -> (Lot, Int)? {
   (offer.lot, offer.price)
 }
 
+// The limits are spelled out, so that a slip in one of the mill's constants can't change this too.
 spec fn refusal_for(region: Region, mill: Mill, lot_id: Str, bales: Int) -> Refusal? {
   var hauled = mill.hauled
   if not is_pulp(lot_id) {

@@ -92,6 +92,7 @@ fn award_to(state: State, owners: [Text], tendered: [Offer]) -> List<List<Outcom
 }
 
 // No report changes, but for the new ones of the week that was open and those that have expired.
+// The 260 is spelled out, so that a slip in `weeks_of_reports` can't change this too.
 spec fn keeps_reports(before: State, after: State) -> Bool {
   every key: (Text, Int) {
     identical(after.reports.row(key), before.reports.row(key))

@@ -1,4 +1,4 @@
-// Scenes about all of the routes together. Those about one part of the game are beside its module.
+// Scenes about the server as a whole. Those about one part of the game are beside its module.
 import server/access_test { Customer }
 import server/request_search
 import server/scenarios { anonymous }

@@ -19,6 +19,8 @@ pub data Market { offers: List<Offer> = [] }
 
 pub fn Market.fiber_kg(self) -> Int { @offers.sum(offer => offer.fiber_kg()) }
 
+// The same sum for claims, where it can't overflow. It's written out again so that the claims don't
+// rest on the code: `Region.kg_at_mills` is proved to agree with it.
 pub spec fn Market.held_kg(self) -> Int { @offers.sum(offer => offer.fiber_kg()) }
 
 pub spec fn Market.at_least(self, length: Int) -> Int {

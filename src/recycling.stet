@@ -25,6 +25,8 @@ pub data PaperInUse { piles: List<Pile> = [] }
 
 pub fn PaperInUse.fiber_kg(self) -> Int { @piles.sum(pile => pile.fiber.kg()) }
 
+// The same sum for claims, where it can't overflow. It's written out again so that the claims don't
+// rest on the code: `Region.kg_at_mills` is proved to agree with it.
 pub spec fn PaperInUse.held_kg(self) -> Int { @piles.sum(pile => pile.fiber.kg()) }
 
 pub spec fn PaperInUse.at_least(self, length: Int) -> Int {

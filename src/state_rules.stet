@@ -163,6 +163,7 @@ fn rule_5_bales_are_paid_for(before: State, after: State, edit tx: Tx) {
   }
 }
 
+// The limits are spelled out, so that a slip in one of the mill's constants can't change this too.
 fn has_room_for_bids(mill: Mill) -> Bool {
   bales = mill.bids.sum(bid => Int(bid.bales))
   bales <= 28 and mill.yard.size + bales <= 80
