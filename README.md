@@ -1,32 +1,93 @@
 # The Same Fibers Again
 
-A paper mill game, served over HTTP. Rivals buy and blend wastepaper, and everything that they sell
-returns weeks later with shorter, weaker fibers. Fresh pulp is dear, and what you put in today is
-your rivals' wastepaper next month.
+This is a paper mill game for trainee wastepaper buyers, and for the trainers who teach them. It's
+served over HTTP, and you can play it in a class or practice on your own.
 
-## Running it
+Each player runs a mill in one invented region. You buy bales of old boxes, newspapers and office
+paper, sample them for water and dirt, and blend them to meet orders for strength and brightness.
+The mill with the most profit leads. Everything that you sell returns weeks later with shorter,
+weaker fibers, and fresh pulp is dear, so what you put in today is your rivals' wastepaper next
+month.
+
+## A first week
+
+You need Stet and curl 7.82 or later. Run these commands in order, in one shell, from the project's
+folder. The first ones build the game, and start a practice region whose weeks last two minutes:
 
     stet build
-    WEEK=5m tmp/main
+    WEEK=2m tmp/main > practice.log 2>&1 &
+    SERVER=$!
+    until curl -s 127.0.0.1:8080/healthz; do sleep 1; done
 
-It listens on `HOST` and `PORT` (127.0.0.1 and 8080), and keeps one region in the folder `DATA`
-(data). The first week begins when the first mill opens, and the clock waits whenever nobody is
-playing.
+Join, and define two helpers. One sends a request as you, and the other waits for a week to begin:
 
-`WEEK` is how long a week lasts, from 1s to 8760h, and any other value stops the start. The region
-keeps the last one that it was started with, and uses that if `WEEK` is missing or empty. If it has
-kept none, as on data from an older release, a week is seven days. **An open week can't be
-shortened,** even by a start with a new `WEEK`, so set it before anyone plays.
+    TOKEN=$(curl -s 127.0.0.1:8080/join --json '{"name": "ann", "password": "a long password"}' |
+      sed 's/.*"token":"\([^"]*\)".*/\1/')
+    api() { route=$1; shift; curl -s "127.0.0.1:8080$route" -H "Authorization: Bearer $TOKEN" "$@"; echo; }
+    wait_for_week() { until api /region | grep -q "\"week\":$1,"; do sleep 1; done; }
 
-A region that has never had a trainer is for practice. Anyone who can reach it may open a mill, and
-it ignores `invitation`.
+Opening the first mill begins week 1. Look at the orders and the market, sample a lot, buy some
+bales, and set a recipe for one order:
+
+    api /mill --json '{"name": "Millrace"}'
+    api /orders
+    api /market
+    api /samples --json '{"lot": "1-boxes-town"}'
+    api /purchases --json '{"lot": "1-boxes-town", "bales": 9}'
+    api /purchases --json '{"lot": "kraft", "bales": 1}'
+    api /recipes/1-fluting -X PUT \
+      --json '{"blend": [{"lot": "1-boxes-town", "bales": 9}, {"lot": "kraft", "bales": 1}]}'
+
+The last reply forecasts the roll, and lists the limits that it's likely to miss. You may change the
+recipe until the week closes. Then your report shows what really happened:
+
+    wait_for_week 2
+    api /reports
+
+## A first bid
+
+From week 2 on, the week's new wastepaper is sold by sealed bids. What you win arrives as the week
+closes, so bid for what next week's orders need, which are the `next_orders`. A trial shows the roll
+that you can expect from a blend, before you own its bales:
+
+    api /orders
+    api /market
+    api /trials --json '{"order": "3-fluting",
+      "blend": [{"lot": "2-boxes-town", "bales": 3}, {"lot": "1-boxes-town", "bales": 7}]}'
+
+The market shows `2-boxes-town` with `"on_tender": true`, and its `price` is the reserve, the least
+that you may bid for a bale. Trials are free, so change the blend until it has no `faults`.
+
+The trial's `margin` is what the roll would earn, less the machine's cost and the bales that you
+still lack, at their listed price or reserve. It counts the bales in your yard as free, so it isn't
+all yours to bid. First take off what you paid for those, and any samples and rent. Then bid:
+
+    api /bids/2-boxes-town -X PUT --json '{"bales": 3, "price": 95}'
+    api /mill
+
+Higher bids are filled first, but you pay what you bid, so name what a bale is worth to you. Your
+mill now lists the bid, and has 3 bales less `yard_room`. You may send the bid again to change it,
+or withdraw it with `-X DELETE`. It's awarded as the week closes:
+
+    wait_for_week 3
+    api /reports
+    api /history
+
+Your report shows how many bales the bid `won`, and they're in your yard. The history's `tenders`
+show the `lowest_price` that won any of each lot, which is a guide to your next bid. When you've
+finished, stop the server:
+
+    kill $SERVER; wait $SERVER
 
 ## Starting a class
 
-Start on a new data folder, with a trainer. They log in as a player does, can see the fiber account,
-and make a code for each trainee:
+A region that has never had a trainer is for practice. Anyone who can reach it may open a mill, and
+it ignores `invitation`. For a class, start on a new data folder, with a trainer. They log in as a
+player does, can see the fiber account, and make a code for each trainee:
 
     DATA=class WEEK=5m TRAINER_NAME=tess TRAINER_PASSWORD='a long password' tmp/main &
+    SERVER=$!
+    until curl -s 127.0.0.1:8080/healthz; do sleep 1; done
 
     TOKEN=$(curl -s 127.0.0.1:8080/login --json '{"name": "tess", "password": "a long password"}' |
       sed 's/.*"token":"\([^"]*\)".*/\1/')
@@ -41,60 +102,26 @@ without `TRAINER_NAME`, while mills that were already open play on.
 set a new name. The former trainer is then just a player, even in a session that's already open.
 Their unused codes stay good.
 
-## A first week
+A trainer can't be added if a player has the name, or if the password is under 8 characters. On new
+data, that stops the start. **On data that has players, it only logs a warning,** and the server
+runs as it did before. So a practice region stays open to all.
 
-This is in a practice region. In a class, add your `invitation` to the first call of `/mill`.
+## Settings
 
-    TOKEN=$(curl -s 127.0.0.1:8080/join --json '{"name": "ann", "password": "a long password"}' |
-      sed 's/.*"token":"\([^"]*\)".*/\1/')
-    api() { path=$1; shift; curl -s "127.0.0.1:8080$path" -H "Authorization: Bearer $TOKEN" "$@"; echo; }
+The server listens on `HOST` and `PORT` (127.0.0.1 and 8080), and keeps one region in the folder
+`DATA` (data).
 
-    api /mill --json '{"name": "Millrace"}'
-    api /orders
-    api /market
-    api /samples --json '{"lot": "1-boxes-town"}'
-    api /purchases --json '{"lot": "1-boxes-town", "bales": 9}'
-    api /purchases --json '{"lot": "kraft", "bales": 1}'
-    api /recipes/1-fluting -X PUT \
-      --json '{"blend": [{"lot": "1-boxes-town", "bales": 9}, {"lot": "kraft", "bales": 1}]}'
-
-The last reply forecasts the roll, and lists the limits that it's likely to miss. Change the recipe
-until you like it. Once the week has closed, `api /reports` shows what really happened.
-
-## A first bid
-
-From week 2 on, the week's new wastepaper is sold by sealed bids. What you win arrives as the week
-closes, so bid for what next week's orders need, which are the `next_orders`:
-
-    api /orders
-    api /market
-    api /samples --json '{"lot": "2-boxes-town"}'
-    api /trials --json '{"order": "3-fluting",
-      "blend": [{"lot": "2-boxes-town", "bales": 3}, {"lot": "1-boxes-town", "bales": 7}]}'
-
-The market shows that lot with `"on_tender": true`, and its `price` is the reserve, the least that
-you may bid for a bale. The trial shows the roll that you can expect from that blend, and its
-`margin` is how much you could bid over the reserves, in all, before the roll lost money. Trials are
-free, so change the blend until it has no `faults`, and then bid:
-
-    api /bids/2-boxes-town -X PUT --json '{"bales": 3, "price": 95}'
-    api /mill
-
-Higher bids are filled first, but you pay what you bid, so name what a bale is worth to you. Your
-mill now lists the bid, and has 3 bales less `yard_room`. Send it again to change it, or withdraw it
-with `api /bids/2-boxes-town -X DELETE`. Once the week has closed:
-
-    api /reports
-    api /history
-
-Your report shows how many bales the bid `won`, and they're in your yard. The history's `tenders`
-show the `lowest_price` that won any of each lot, which is a guide to your next bid.
+`WEEK` is how long a week lasts, from 1s to 8760h, and any other value stops the start. The region
+keeps the last one that it was started with, and uses that if `WEEK` is missing or empty. If it has
+kept none, as on data from an older release, a week is seven days. **An open week can't be
+shortened,** even by a start with a new `WEEK`, so set it before anyone plays.
 
 ## Routes
 
 | Route | What it does |
 |-|-|
-| `POST /join`, `POST /login` | Take a `name` and a `password`, and return a token. The rest need it |
+| `GET /healthz` | Answers 200 while the server is up, and needs no token |
+| `POST /join`, `POST /login` | Take a `name` and a `password`, and return a token. All of the routes below need it |
 | `POST /logout`, `DELETE /me` | End a session, or delete the account and its mill. Ten minutes after logging in, deleting takes the `password` too |
 | `POST /invitations` | Takes a `count` from 1 to 200, and returns that many new `codes`. Only the trainer may call this |
 | `POST /mill`, `GET /mill` | Open your mill, with a `name` and in a class an `invitation`, or see its profit, yard, recipes and bids |
@@ -110,8 +137,9 @@ show the `lowest_price` that won any of each lot, which is a guide to your next 
 | `GET /history` | Each week's tenders, and its use of fresh pulp, beside the wastepaper that was on sale after it |
 | `GET /fiber` | Where all of the fiber is, in kilograms. Only the trainer may see this |
 
-The last week comes first in `/reports` and `/history`. They take a `limit`, and `from` set to the
-previous page's `next`. A refusal has a code and a message, as in `{"error": "sold_out", …}`.
+The last week comes first in `/reports` and `/history`. They take a `limit` from 1 to 100, and
+`from` set to the previous page's `next`. A refusal has a code and a message, as in
+`{"error": "sold_out", …}`.
 
 ## How the game works
 
@@ -148,10 +176,11 @@ bales stay on sale.
 the market or in your yard. It makes the roll as the close would, but from your own estimates of
 water and dirt, so the real one may differ. `to_buy` is the listed price, or the reserve, of the
 bales that you lack. Those in your yard count unless they're set aside for another order. `margin`
-is `paid`, less `to_buy` and the machine's 300 crowns. A trial is refused if you lack more of a lot
-than the market has left. One for this week's order is also refused if you lack any bale of a lot
-that's on tender, whatever you've bid, since it would arrive too late. Room in your trucks, yard and
-machine isn't checked.
+is `paid`, less `to_buy` and the machine's 300 crowns, so it leaves out what your own bales cost.
+
+**A trial is refused** if you lack more of a lot than the market has left. One for this week's order
+is also refused if you lack any bale of a lot that's on tender, whatever you've bid, since it would
+arrive too late. Room in your trucks, yard and machine isn't checked.
 
 **A trial for next week** uses today's market and yard. It doesn't allow for markdowns, rot or rent,
 or count bales that you've only bid for. So it may use a lot that rots at this close, as a lot from
