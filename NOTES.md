@@ -51,7 +51,8 @@ None.
   use. That's the account's `opening` fiber. The bales join the town dealer's lots of that week, if
   there are any, and are then the same as those. From week 2 on, they're on tender either way.
 - Anyone who has joined may read the market, the orders, the standings and the history, even with no
-  mill. A move of theirs gets 404 `no_mill`, before any other refusal of a well-formed request.
+  mill. They get 404 `no_mill` for a purchase, sample, recipe, bid or trial, or for taking one back,
+  before any other refusal of a well-formed request.
 - What rivals can work out from the market, the standings and the history is part of the game. They
   see a lot's bales go down, each mill's profit and bales used after a close, the count of rolls,
   what each tender sold and its lowest winning price, and weeks later the paper that was sold. With
