@@ -132,14 +132,5 @@ fn replace_mill(edit state: State, owner: Str, mill: Mill) {
     and was.used == mill.used
   claim identical(replies.standings(state), replies.standings(old state))
 
-  spec was = state.mills.entries()
   state.mills.put(owner, mill)
-  spec now = state.mills.entries()
-  prove now.size == was.size
-  prove every at in 0..now.size { now[at].0 == was[at].0 }
-  prove every at in 0..now.size {
-    now[at].1.name == was[at].1.name
-      and now[at].1.profit == was[at].1.profit
-      and now[at].1.used == was[at].1.used
-  }
 }

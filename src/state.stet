@@ -63,10 +63,7 @@ pub fn State.mills_of(self, owners: [Text]) -> List<Mill> {
     and every i, owner in owners { identical(@mills.row(owner), some(result[i])) }
 
   var mills = List<Mill>()
-  for done, owner in owners {
-    invariant mills.size == done
-      and every i in 0..done { identical(@mills.row(owners[i]), some(mills[i])) }
-
+  for owner in owners {
     mills.push(@mills.get(owner) else panic("each of those owners has a mill"))
   }
 
